@@ -8,3 +8,7 @@ pub data Spot { x: Int where 0 <= it <= width, y: Int where 0 <= it <= height }
 pub fn Spot.squared_distance(self, other: Spot) -> Int {
   (@x - other.x) * (@x - other.x) + (@y - other.y) * (@y - other.y)
 }
+
+pub fn Spot.is_within(self, range: u16, other: Spot) -> Bool {
+  @squared_distance(other) <= Int(range) * range
+}

@@ -4,6 +4,12 @@ import ./paper { Spot }
 
 pub const largest_drop = 400
 
+// A splash needs more mud than this to make a person. Any other is a speck.
+pub const minimum_splash = 20
+
+// A speck counts as a splash's stray if it's this close, from one drop's middle to another's.
+const stray_range = 36
+
 // A round blot, whose radius is the square root of its mud.
 pub data Drop { spot: Spot, mud: Int where 1 <= it <= largest_drop }
 
@@ -18,22 +24,43 @@ pub fn Drop.touches(self, other: Drop) -> Bool {
 // Drops that have run together. Each stays where it fell, so the splash keeps its shape.
 pub data Splash { drops: List<Drop> where it.size >= 1 }
 
+// Claims add up mud with `grains`, which can't overflow. The code's own totals are called `mud`.
+pub spec fn Splash.grains(self) -> Int { @drops.sum(drop => drop.mud) }
+
 pub fn Splash.mud(self) -> Int { @drops.sum(drop => drop.mud) }
+
+pub fn mud_in(splashes: [Splash]) -> Int {
+  claim result == splashes.sum(splash => splash.grains())
+
+  splashes.sum(splash => splash.mud())
+}
 
 pub fn Splash.touches(self, drop: Drop) -> Bool { @drops.any(own => own.touches(drop)) }
 
-fn are_apart(a: Splash, b: Splash) -> Bool { b.drops.all(drop => not a.touches(drop)) }
+pub fn Splash.is_large(self) -> Bool { @mud() > minimum_splash }
+
+pub fn Splash.is_stray_of(self, other: Splash) -> Bool {
+  @drops.any(own => other.drops.any(drop => own.spot.is_within(stray_range, drop.spot)))
+}
+
+pub fn are_apart(a: Splash, b: Splash) -> Bool { b.drops.all(drop => not a.touches(drop)) }
+
+pub spec fn are_all_apart(splashes: [Splash]) -> Bool {
+  every later in 0..splashes.size {
+    every earlier in 0..later { are_apart(splashes[earlier], splashes[later]) }
+  }
+}
 
 // The splashes that are lying on the paper.
 pub type Spatter { pub readonly splashes: List<Splash> }
   // Two drops that touch are never in different splashes.
-  claim every later in 0..@splashes.size {
-    every earlier in 0..later { are_apart(@splashes[earlier], @splashes[later]) }
-  }
+  claim are_all_apart(@splashes)
 
 pub fn Spatter.new() -> Spatter { Spatter { splashes: [] } }
 
-pub fn Spatter.mud(self) -> Int { @splashes.sum(splash => splash.mud()) }
+pub spec fn Spatter.grains(self) -> Int { @splashes.sum(splash => splash.grains()) }
+
+pub fn Spatter.mud(self) -> Int { mud_in(@splashes) }
 
 // The drop and all the splashes that it touches become one splash, and the rest are left alone.
 pub fn Spatter.land(edit self, drop: Drop) {
@@ -41,17 +68,16 @@ pub fn Spatter.land(edit self, drop: Drop) {
   spec others = old @splashes.filter(splash => not splash.touches(drop))
   claim @splashes.size == others.size + 1 and @splashes[..others.size] == others
   claim @splashes[others.size].drops == joined.flat_map(splash => splash.drops) + [drop]
-  claim @mud() == old @mud() + drop.mud
+  claim @grains() == old @grains() + drop.mud
 
-  touched = take_where(edit @splashes, splash => splash.touches(drop))
-  merged = merge(touched, drop)
+  merged = merge(@take_where(splash => splash.touches(drop)), drop)
   prove every other in @splashes { are_apart(other, merged) }
   @splashes.push(merged)
 }
 
 fn merge(splashes: [Splash], drop: Drop) -> Splash {
   claim result.drops == splashes.flat_map(splash => splash.drops) + [drop]
-  claim result.mud() == splashes.sum(splash => splash.mud()) + drop.mud
+  claim result.grains() == splashes.sum(splash => splash.grains()) + drop.mud
   claim every own in result.drops {
     own == drop or any splash in splashes { splash.drops.has(own) }
   }
@@ -63,44 +89,41 @@ fn merge(splashes: [Splash], drop: Drop) -> Splash {
   Splash { drops }
 }
 
-spec fn are_all_apart(splashes: [Splash]) -> Bool {
-  every later in 0..splashes.size {
-    every earlier in 0..later { are_apart(splashes[earlier], splashes[later]) }
+// Lifts some of the splashes off the paper, and returns them.
+pub fn Spatter.take_where(edit self, is_taken: pure fn(Splash) -> Bool) -> List<Splash> {
+  spec all = old @splashes
+  claim result == all.filter(splash => is_taken(splash))
+  claim @splashes == all.filter(splash => not is_taken(splash))
+  claim @grains() + result.sum(splash => splash.grains()) == old @grains()
+  claim are_all_apart(result) and are_clear_of(@splashes, result)
+
+  var kept = List<Splash>(), taken = List<Splash>()
+  for at, splash in @splashes.take() {
+    invariant taken == all[..at].filter(it => is_taken(it))
+    invariant kept == all[..at].filter(it => not is_taken(it))
+    invariant kept.sum(it => it.grains()) + taken.sum(it => it.grains())
+      == all[..at].sum(it => it.grains())
+    invariant are_all_apart(kept) and are_all_apart(taken) and are_clear_of(kept, taken)
+    invariant every i in at..all.size {
+      every one in kept { are_apart(one, all[i]) }
+    }
+
+    invariant every i in at..all.size {
+      every one in taken { are_apart(one, all[i]) }
+    }
+
+    prove every one in taken { are_apart(splash, one) } by { apart_both_ways(one, splash) }
+    if is_taken(splash) { taken.push(splash) } else { kept.push(splash) }
+  }
+
+  @splashes = kept
+  taken
+}
+
+pub spec fn are_clear_of(these: [Splash], those: [Splash]) -> Bool {
+  every a in these {
+    every b in those { are_apart(a, b) }
   }
 }
 
 proof fn apart_both_ways(a: Splash, b: Splash) { claim are_apart(a, b) == are_apart(b, a) }
-
-fn take_where(edit splashes: List<Splash>, is_taken: pure fn(Splash) -> Bool) -> List<Splash> {
-  proved require are_all_apart(splashes)
-  claim result == old splashes.filter(splash => is_taken(splash))
-  claim splashes == old splashes.filter(splash => not is_taken(splash))
-  claim are_all_apart(splashes) and are_all_apart(result)
-  claim every left in splashes {
-    every gone in result { are_apart(left, gone) }
-  }
-
-  var taken = List<Splash>()
-  all = splashes.take()
-  for at, splash in take all {
-    invariant taken == (old splashes)[..at].filter(splash => is_taken(splash))
-    invariant splashes == (old splashes)[..at].filter(splash => not is_taken(splash))
-    invariant are_all_apart(splashes) and are_all_apart(taken)
-    invariant every left in splashes {
-      every gone in taken { are_apart(left, gone) }
-    }
-
-    invariant every i in at..(old splashes).size {
-      every left in splashes { are_apart(left, (old splashes)[i]) }
-    }
-
-    invariant every i in at..(old splashes).size {
-      every gone in taken { are_apart(gone, (old splashes)[i]) }
-    }
-
-    prove every gone in taken { are_apart(splash, gone) } by { apart_both_ways(gone, splash) }
-    if is_taken(splash) { taken.push(splash) } else { splashes.push(splash) }
-  }
-
-  taken
-}

@@ -1,4 +1,4 @@
-fn drop_at(x: Int, y: Int, mud: Int) -> Drop { Drop { spot: Spot { x, y }, mud } }
+import ./helpers { drop_at }
 
 fn sizes_after(drops: [Drop]) -> List<Int> {
   var spatter = Spatter()

@@ -1,0 +1,168 @@
+// Where all the mud is. It goes from the river to the rope, from the rope to the page, and from a
+// splash into a person, and only the functions here can move it.
+import ./paper { Spot }
+import ./splash { Drop, Spatter, Splash, are_all_apart, are_clear_of, mud_in }
+
+// The rope carries its mud in knots, which are counted from the tip.
+pub const knot_count = 12
+pub const knot_capacity = 200
+pub const rope_capacity = knot_count * knot_capacity
+
+// One scroll takes this much, which makes about a thousand people. It has no room for more.
+pub const river_mud = 40 * rope_capacity
+
+// How long a throw takes to land, in ticks.
+pub const flight_ticks = 30
+
+pub type Knot = Int where 0 <= it < knot_count
+pub type Load = Int where 0 <= it <= knot_capacity
+
+// Drops that have left the rope together. They already have their spots, and count as on the page.
+pub data Throw { from: Spot, drops: List<Drop>, ticks_flown: Int where 0 <= it <= flight_ticks = 0 }
+
+pub spec fn Throw.grains(self) -> Int { @drops.sum(drop => drop.mud) }
+
+pub fn Throw.mud(self) -> Int { @drops.sum(drop => drop.mud) }
+
+// A person is made of one splash, and has picked up the specks that lay around it.
+pub data Person { splash: Splash, specks: List<Splash> }
+
+pub spec fn Person.grains(self) -> Int { @splash.grains() + @specks.sum(speck => speck.grains()) }
+
+pub fn Person.mud(self) -> Int { @splash.mud() + mud_in(@specks) }
+
+pub type Scroll {
+  pub readonly dipped: Int where 0 <= it <= river_mud,
+  pub readonly loads: List<Load> where it.size == knot_count,
+  pub readonly falling: List<Throw>,
+  pub readonly spatter: Spatter,
+  pub readonly people: List<Person>,
+}
+  // The mud on the rope and on the page always adds up to what was dipped.
+  claim @loads.sum(load => load) + page_grains(@falling, @spatter, @people) == @dipped
+  claim every person in @people { person.splash.is_large() }
+  claim every person in @people {
+    every speck in person.specks { not speck.is_large() }
+  }
+
+pub spec fn page_grains(falling: [Throw], spatter: Spatter, people: [Person]) -> Int {
+  falling.sum(throw => throw.grains()) + spatter.grains() + people.sum(person => person.grains())
+}
+
+pub fn Scroll.new() -> Scroll {
+  Scroll {
+    dipped: 0,
+    loads: List.filled(knot_count, 0),
+    falling: [],
+    spatter: Spatter(),
+    people: [],
+  }
+}
+
+pub fn Scroll.on_rope(self) -> Int { @loads.sum(load => load) }
+
+pub fn Scroll.on_page(self) -> Int {
+  claim @on_rope() + result == @dipped
+
+  @falling.sum(throw => throw.mud()) + @spatter.mud() + @people.sum(person => person.mud())
+}
+
+// Fills a knot, or gives it all that the river has left.
+pub fn Scroll.dip(edit self, knot: Knot) {
+  claim @loads[knot] == knot_capacity or @dipped == river_mud
+  claim @dipped - old @dipped == @loads[knot] - old @loads[knot]
+  claim @people == old @people and @spatter == old @spatter and @falling == old @falling
+
+  soaked = min(knot_capacity - @loads[knot], river_mud - @dipped)
+  @loads[knot] += soaked
+  @dipped += soaked
+}
+
+// Returns false if the knot doesn't hold that much mud.
+pub fn Scroll.fling(edit self, knot: Knot, take throw: Throw) -> Bool {
+  claim result == (old throw.grains() <= old @loads[knot])
+  claim if result { @falling == old @falling + [old throw] } else { identical(self, old self) }
+  claim @dipped == old @dipped and @people == old @people and @spatter == old @spatter
+
+  if throw.mud() > @loads[knot] { return false }
+  @loads[knot] -= throw.mud()
+  @falling.push(throw)
+  true
+}
+
+// Moves the falling mud on by a tick, and lands the oldest throw if its time is up. Returns how
+// much mud landed.
+pub fn Scroll.fall(edit self) -> Int {
+  claim @spatter.grains() == old @spatter.grains() + result
+  claim @dipped == old @dipped and @loads == old @loads and @people == old @people
+
+  age(edit @falling)
+  if @falling.is_empty() or @falling[0].ticks_flown < flight_ticks { return 0 }
+  throw = @falling.remove(0)
+  land(edit @spatter, throw.drops)
+  throw.mud()
+}
+
+fn age(edit throws: List<Throw>) {
+  claim throws.sum(throw => throw.grains()) == old throws.sum(throw => throw.grains())
+
+  for edit throw in throws { throw.ticks_flown = min(throw.ticks_flown + 1, flight_ticks) }
+}
+
+fn land(edit spatter: Spatter, drops: [Drop]) {
+  claim spatter.grains() == old spatter.grains() + drops.sum(drop => drop.mud)
+
+  for at, drop in drops {
+    invariant spatter.grains() == old spatter.grains() + drops[..at].sum(it => it.mud)
+
+    spatter.land(drop)
+  }
+}
+
+// Each splash above the minimum size stands up as one person. Nobody does while any mud is still
+// falling, since it may be about to merge with them.
+pub fn Scroll.stand_up(edit self) {
+  spec large = old @spatter.splashes.filter(splash => splash.is_large())
+  spec small = old @spatter.splashes.filter(splash => not splash.is_large())
+  spec elders = old @people.size
+  claim if not old @falling.is_empty() { identical(self, old self) }
+  claim if old @falling.is_empty() {
+    @people.size == elders + large.size
+      and (every i, splash in large { @people[elders + i].splash == splash })
+      and (every splash in @spatter.splashes { not splash.is_large() })
+  }
+
+  // Nobody is made of mud that touches any other splash or speck.
+  claim if old @falling.is_empty() { are_all_apart(large) and are_clear_of(small, large) }
+  claim @people.size >= elders and @people[..elders] == old @people
+  claim @dipped == old @dipped and @loads == old @loads
+
+  if not @falling.is_empty() { return }
+  splashes = @spatter.take_where(splash => splash.is_large())
+  @people.append(make_people(splashes, edit @spatter))
+}
+
+// If a speck is near two splashes, the older one gets it.
+fn make_people(splashes: [Splash], edit specks: Spatter) -> List<Person> {
+  proved require every speck in specks.splashes { not speck.is_large() }
+  claim result.size == splashes.size and every i, person in result { person.splash == splashes[i] }
+  claim every person in result {
+    every speck in person.specks { not speck.is_large() }
+  }
+
+  claim every speck in specks.splashes { not speck.is_large() }
+  claim result.sum(it => it.grains()) + specks.grains()
+    == splashes.sum(it => it.grains()) + old specks.grains()
+
+  var people = List<Person>()
+  for at, splash in splashes {
+    invariant people.sum(it => it.grains()) + specks.grains()
+      == splashes[..at].sum(it => it.grains()) + old specks.grains()
+
+    invariant every person in people { every speck in person.specks { not speck.is_large() } }
+    invariant every speck in specks.splashes { not speck.is_large() }
+    people.push(Person { splash, specks: specks.take_where(speck => speck.is_stray_of(splash)) })
+  }
+
+  people
+}

@@ -1,0 +1,53 @@
+import ./helpers { drop_at, scroll_of, spatter_with }
+
+fn sizes(scroll: Scroll) -> List<Int> { scroll.people.map(person => person.splash.mud()) }
+
+test "a splash makes a person only if it's above the minimum" {
+  scroll = scroll_of([drop_at(100, 300, 20), drop_at(300, 300, 21)])
+  expect sizes(scroll) == [21]
+  expect scroll.spatter.mud() == 20 and scroll.on_page() == 41
+}
+
+test "two large drops that touch make one person" {
+  expect sizes(scroll_of([drop_at(100, 300, 100), drop_at(118, 300, 64)])) == [164]
+  expect sizes(scroll_of([drop_at(100, 300, 100), drop_at(119, 300, 64)])) == [100, 64]
+}
+
+test "a speck from an earlier flick merges with new mud" {
+  var scroll = scroll_of([drop_at(100, 300, 12)])
+  spatter_with(edit scroll, [drop_at(104, 300, 12)])
+  scroll.stand_up()
+  scroll.stand_up()
+  expect sizes(scroll) == [24]
+}
+
+test "a speck between two people goes to just one, and a far one to nobody" {
+  scroll = scroll_of([
+    drop_at(100, 300, 50), drop_at(150, 300, 50), drop_at(125, 300, 2), drop_at(187, 300, 3),
+  ])
+  expect scroll.people.map(person => person.specks.size) == [1, 0]
+  expect scroll.spatter.mud() == 3
+}
+
+test "nobody stands up while a drop is still falling" {
+  var scroll = Scroll()
+  spatter_with(edit scroll, [drop_at(100, 300, 50)])
+  expect scroll.fling(0, Throw { from: Spot { x: 0, y: 0 }, drops: [drop_at(105, 300, 50)] })
+  scroll.stand_up()
+  expect scroll.people.is_empty()
+  expect (scroll.on_rope(), scroll.on_page(), scroll.dipped) == (100, 100, 200)
+}
+
+test "a dry knot throws nothing, and a full one soaks up no more" {
+  var scroll = Scroll()
+  scroll.dip(1)
+  scroll.dip(1)
+  expect not scroll.fling(0, Throw { from: Spot { x: 0, y: 0 }, drops: [drop_at(5, 5, 1)] })
+  expect (scroll.on_rope(), scroll.on_page(), scroll.dipped) == (200, 0, 200)
+}
+
+test "the river runs out" {
+  var scroll = scroll_of(List.filled_by(480, i => drop_at(i % 60 * 80, i / 60 * 80, 200)))
+  scroll.dip(0)
+  expect (scroll.on_rope(), scroll.dipped, scroll.people.size) == (0, 96_000, 480)
+}
