@@ -159,8 +159,12 @@ fn make_people(splashes: [Splash], edit specks: Spatter) -> List<Person> {
     invariant people.sum(it => it.grains()) + specks.grains()
       == splashes[..at].sum(it => it.grains()) + old specks.grains()
 
-    invariant every person in people { every speck in person.specks { not speck.is_large() } }
+    invariant every person in people {
+      every speck in person.specks { not speck.is_large() }
+    }
+
     invariant every speck in specks.splashes { not speck.is_large() }
+
     people.push(Person { splash, specks: specks.take_where(speck => speck.is_stray_of(splash)) })
   }
 
