@@ -1,0 +1,209 @@
+// Who is in which family. People are known by their numbers, in the order that they stood up.
+import ./paper { Spot }
+
+pub const neighbor_range = 80
+pub const largest_family = 7
+
+// Each person has one household, which is numbered after whoever began it. A household of two or
+// more is a family.
+pub type Kinship { pub readonly spots: List<Spot>, pub readonly households: List<Int> }
+  claim @spots.size == @households.size
+  claim every household in @households { 0 <= household < @households.size }
+  claim every household in @households { size_of(@households, household) <= largest_family }
+  // Nobody is left alone beside someone whose household has room.
+  claim every person in 0..@spots.size {
+    every other in 0..@spots.size { not is_left_out(@spots, @households, person, other) }
+  }
+
+pub fn Kinship.new() -> Kinship { Kinship { spots: [], households: [] } }
+
+fn size_of(households: [Int], household: Int) -> Int { households.count(it => it == household) }
+
+fn is_alone(households: [Int], person: Int) -> Bool { size_of(households, households[person]) == 1 }
+
+fn has_room(households: [Int], person: Int) -> Bool {
+  size_of(households, households[person]) < largest_family
+}
+
+fn are_neighbors(a: Spot, b: Spot) -> Bool { a.is_within(neighbor_range, b) }
+
+spec fn is_left_out(spots: [Spot], households: [Int], person: Int, other: Int) -> Bool {
+  require spots.size == households.size and 0 <= person < spots.size and 0 <= other < spots.size
+
+  person != other
+    and are_neighbors(spots[person], spots[other])
+    and is_alone(households, person)
+    and has_room(households, other)
+}
+
+// A newcomer joins the nearest neighbor whose household has room, and brings in any other
+// neighbors who were alone.
+pub fn Kinship.welcome(edit self, spot: Spot) {
+  claim @spots == old @spots + [spot]
+
+  // Whoever has a family stays in it.
+  claim every person, household in old @households {
+    if size_of(old @households, household) > 1 { @households[person] == household }
+  }
+
+  // Only neighbors are ever brought together.
+  claim every person, household in old @households {
+    @households[person] == household or are_neighbors(@spots[person], spot)
+  }
+
+  claim @households[old @spots.size] == old @household_for(spot)
+
+  household = @household_for(spot)
+  spec newcomer = @spots.size
+  @spots.push(spot)
+  @households.push(household)
+  gather(edit @households, household, @spots, spot)
+
+  prove every person in 0..newcomer {
+    if @households[person] == household { size_of(@households, household) > 1 }
+  } by {
+    two_share(@households, person, newcomer)
+  }
+
+  prove every person in 0..newcomer {
+    if is_alone(@households, person) { is_alone(old @households, person) }
+  }
+
+  prove every person in 0..newcomer {
+    if has_room(@households, person) { has_room(old @households, person) }
+  }
+
+  prove every person in 0..newcomer { not is_left_out(@spots, @households, person, newcomer) }
+  prove every other in 0..newcomer { not is_left_out(@spots, @households, newcomer, other) }
+  prove every person in 0..newcomer {
+    every other in 0..newcomer {
+      not is_left_out(old @spots, old @households, person, other)
+        and not is_left_out(@spots, @households, person, other)
+    }
+  }
+}
+
+// If no neighbor has room, this is the number of a new household.
+fn Kinship.household_for(self, spot: Spot) -> Int {
+  claim 0 <= result <= @spots.size and size_of(@households, result) < largest_family
+  claim if result == @spots.size {
+    every person, there in @spots {
+      not (are_neighbors(there, spot) and has_room(@households, person))
+    }
+  } else {
+    any person, there in @spots { are_neighbors(there, spot) and @households[person] == result }
+  }
+
+  var host: Int? = none, nearest = 0
+  for person, there in @spots {
+    invariant if host is some(found) {
+      0 <= found < person and are_neighbors(@spots[found], spot) and has_room(@households, found)
+    } else {
+      every other in 0..person {
+        not (are_neighbors(@spots[other], spot) and has_room(@households, other))
+      }
+    }
+
+    if not (are_neighbors(there, spot) and has_room(@households, person)) { continue }
+    if host is none or there.squared_distance(spot) < nearest {
+      host = person
+      nearest = there.squared_distance(spot)
+    }
+  }
+
+  if host is some(person) { @households[person] } else { @households.size }
+}
+
+// Moves the lone people near a spot into a household, for as long as it has room.
+fn gather(edit households: List<Int>, household: Int, spots: [Spot], spot: Spot) {
+  proved require spots.size == households.size and size_of(households, household) <= largest_family
+  claim is_gathered(old households, households, household, spots, spot, spots.size)
+
+  for person, there in spots {
+    invariant is_gathered(old households, households, household, spots, spot, person)
+
+    if not are_neighbors(there, spot) or not is_alone(households, person) { continue }
+    prove every other in 0..spots.size {
+      other == person or households[other] != households[person]
+    } by {
+      two_share(households, person, other)
+    }
+
+    if size_of(households, household) < largest_family { households[person] = household }
+  }
+}
+
+// What `gather` has done once it has looked at the first `done` people.
+spec fn is_gathered(
+  was: [Int],
+  now: [Int],
+  household: Int,
+  spots: [Spot],
+  spot: Spot,
+  done: Int,
+) -> Bool {
+  now.size == was.size
+    and now.size == spots.size
+    and size_of(was, household) <= size_of(now, household) <= largest_family
+    and every person in 0..now.size {
+      is_invited = are_neighbors(spots[person], spot) and is_alone(was, person)
+      if now[person] == household {
+        was[person] == household or is_invited
+      } else {
+        now[person] == was[person]
+          and size_of(now, now[person]) == size_of(was, was[person])
+          and (person >= done or not is_invited or size_of(now, household) == largest_family)
+      }
+    }
+}
+
+proof fn two_share(households: [Int], first: Int, second: Int) {
+  require 0 <= first < households.size and 0 <= second < households.size
+  claim if first != second and households[first] == households[second] {
+    size_of(households, households[first]) > 1
+  }
+}
+
+pub data Family { key household: Int, members: List<Int> }
+
+pub fn Kinship.families(self) -> List<Family> {
+  // Nobody belongs to two families.
+  claim every i, one in result {
+    every j, other in result {
+      i == j or every person in one.members { not other.members.has(person) }
+    }
+  }
+
+  claim every family in result { 2 <= family.members.size <= largest_family }
+
+  var families = List<Family>()
+  for household in 0..@households.size {
+    invariant every family in families {
+      family.household < household
+        and every person in family.members { @households.get(person) == family.household }
+    }
+
+    invariant every j in 0..families.size {
+      every i in 0..j { families[i].household < families[j].household }
+    }
+
+    members = @members(household)
+    if members.size > 1 { families.push(Family { household, members }) }
+  }
+
+  families
+}
+
+pub fn Kinship.members(self, household: Int) -> List<Int> {
+  claim result.size == size_of(@households, household)
+  claim every person in result {
+    0 <= person < @households.size and @households[person] == household
+  }
+
+  var members = List<Int>()
+  for person, theirs in @households {
+    if theirs == household { members.push(person) }
+  }
+
+  members
+}
