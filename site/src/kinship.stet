@@ -166,14 +166,17 @@ proof fn two_share(households: [Int], first: Int, second: Int) {
 
 pub data Family { key household: Int, members: List<Int> }
 
-pub fn Kinship.families(self) -> List<Family> {
-  // Nobody belongs to two families.
-  claim every i, one in result {
-    every j, other in result {
+// Nobody belongs to two families.
+pub spec fn are_separate(families: [Family]) -> Bool {
+  every i, one in families {
+    every j, other in families {
       i == j or every person in one.members { not other.members.has(person) }
     }
   }
+}
 
+pub fn Kinship.families(self) -> List<Family> {
+  claim are_separate(result)
   claim every family in result { 2 <= family.members.size <= largest_family }
 
   var families = List<Family>()
@@ -206,4 +209,35 @@ pub fn Kinship.members(self, household: Int) -> List<Int> {
   }
 
   members
+}
+
+pub type Side = left | right
+
+// A person turns to the side where more of their family is. It's none for someone who's alone.
+pub fn Kinship.side_to_face(self, person: Int) -> Side? {
+  require 0 <= person < @spots.size
+  claim (result is none) == every other in 0..@spots.size { not @are_kin(person, other) }
+
+  // Nobody turns their back on their whole family.
+  claim if result is some(side) {
+    any other in 0..@spots.size {
+      @are_kin(person, other) and side_of(@spots[other], @spots[person]) == side
+    }
+  }
+
+  var on_left = 0, on_right = 0
+  for other, there in @spots {
+    if not @are_kin(person, other) { continue }
+    if there.x < @spots[person].x { on_left += 1 } else { on_right += 1 }
+  }
+
+  if on_left > on_right { :left } else if on_right > 0 { :right } else { none }
+}
+
+pub fn Kinship.are_kin(self, person: Int, other: Int) -> Bool {
+  person != other and @households[person] == @households[other]
+}
+
+spec fn side_of(spot: Spot, from: Spot) -> Side {
+  if spot.x < from.x { :left } else { :right }
 }

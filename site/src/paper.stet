@@ -2,6 +2,11 @@
 pub const width = 4800
 pub const height = 800
 
+// Mud lands on the plain, which lies between the mountains and the river.
+pub const plain_top = 240.0
+pub const plain_bottom = 680.0
+pub const river_top = 716.0
+
 // A point on the paper. Since mud can only lie at a Spot, none is ever lost over an edge.
 pub data Spot { x: Int where 0 <= it <= width, y: Int where 0 <= it <= height }
 
