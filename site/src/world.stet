@@ -1,0 +1,82 @@
+// Ties the rope, the scroll and the village together, and moves them on a tick at a time.
+import random { Rng }
+import ./hand { Hand }
+import ./rope { ticks_a_second }
+import ./scroll { Scroll, knot_capacity }
+import ./spray { spray }
+import ./village { Village }
+
+const ticks_between_throws = 5
+const ticks_to_soak_a_knot = 3
+
+// The mud stands up once none has landed for this long.
+const drying_ticks = 70
+
+pub type Event = landed(mud: Int) | stood_up(people: Int)
+
+pub type World {
+  pub hand: Hand,
+  pub readonly scroll: Scroll = Scroll(),
+  pub readonly village: Village = Village(),
+  // How long the mud has been still, or none if it has all dried.
+  still_ticks: Int? = none,
+  ticks: Int = 0,
+  spare_ticks: F64 = 0.0,
+  rng: Rng,
+}
+  claim @village.villagers.size == @scroll.people.size
+
+pub fn World.new(hand_x: F64, seed: Int) -> World {
+  World { hand: Hand(hand_x), rng: random.new(seed) }
+}
+
+pub fn World.is_wet(self) -> Bool { @still_ticks is not none }
+
+// Ticks all have one length, so the rope behaves the same at any frame rate.
+pub fn World.advance(edit self, seconds: F64) -> List<Event> {
+  var events = List<Event>()
+  @spare_ticks += seconds * ticks_a_second
+  while @spare_ticks >= 1.0 {
+    @spare_ticks -= 1.0
+    @ticks += 1
+    @hand.tick()
+    if @ticks % ticks_to_soak_a_knot == 0 { @soak() }
+    if @ticks % ticks_between_throws == 0 { @throw() }
+    if @settle() is some(event) { events.push(event) }
+  }
+
+  events
+}
+
+// While its tip is in the river, mud creeps up the rope.
+fn World.soak(edit self) {
+  if not @hand.rope.is_in_river() { return }
+  knot = @scroll.loads.find_where(load => load < knot_capacity) else return
+  @scroll.dip(knot)
+}
+
+fn World.throw(edit self) {
+  knot = @hand.rope.hardest_whipped(@scroll.loads) else return
+  point = @hand.rope.points[knot]
+  throw = spray(point.position, point.velocity, @scroll.loads[knot], edit @rng)
+  if @scroll.fling(knot, throw) { @still_ticks = 0 }
+}
+
+fn World.settle(edit self) -> Event? {
+  still_ticks = try @still_ticks
+  if not @scroll.falling.is_empty() {
+    mud = @scroll.fall()
+    return if mud > 0 { :landed(mud) } else { none }
+  }
+
+  if still_ticks < drying_ticks {
+    @still_ticks = still_ticks + 1
+    return none
+  }
+
+  elders = @scroll.people.size
+  @still_ticks = none
+  @scroll.stand_up()
+  @village.catch_up(@scroll.people)
+  :stood_up(@scroll.people.size - elders)
+}

@@ -1,0 +1,65 @@
+import ./vector { xy }
+
+fn lead(edit world: World, x: F64, y: F64, seconds: F64) {
+  world.hand.lead(xy(x, y))
+  _ = world.advance(seconds)
+}
+
+fn dipped_world() -> World {
+  var world = World(600.0, 1)
+  world.hand.grab(xy(600.0, 600.0))
+  _ = world.advance(1.0)
+  world
+}
+
+test "a dry rope makes nobody, however it's swung" {
+  var world = World(600.0, 1)
+  world.hand.grab(xy(600.0, 200.0))
+  for x in [200.0, 1000.0, 200.0] { lead(edit world, x, 200.0, 0.3) }
+
+  expect world.scroll == Scroll() and not world.is_wet()
+}
+
+test "a dip fills the rope, and none spills as she floats up or is called from far off" {
+  var world = dipped_world()
+  world.hand.release()
+  _ = world.advance(5.0)
+  expect world.hand.position.y < 160.0
+  world.hand.grab(xy(2000.0, 400.0))
+  _ = world.advance(2.0)
+  expect (world.hand.position - xy(2000.0, 400.0)).length() < 1.0
+  expect (world.scroll.on_rope(), world.scroll.dipped) == (2400, 2400)
+}
+
+test "mud stays wet while the rope is swinging, and then stands up" {
+  var world = dipped_world()
+  for x in [300.0, 900.0, 300.0] { lead(edit world, x, 300.0, 0.3) }
+
+  expect world.is_wet() and world.scroll.on_page() > 0 and world.scroll.people.is_empty()
+  events = world.advance(4.0)
+  expect world.scroll.people.size >= 5 and not world.is_wet()
+  expect events.last() == some(Event.stood_up(world.scroll.people.size))
+}
+
+type Move = grab(x: u8, y: u8) | lead(x: u8, y: u8) | release
+
+test "after any gestures, every large splash stands up and the rope comes to rest" (
+  moves: [Move; 6],
+) {
+  var world = dipped_world()
+  for move in moves {
+    match move {
+      :grab(x, y) => world.hand.grab(xy(F64(x) * 20.0 - 100.0, F64(y) * 4.0 - 100.0))
+      :lead(x, y) => world.hand.lead(xy(F64(x) * 20.0 - 100.0, F64(y) * 4.0 - 100.0))
+      :release => world.hand.release()
+    }
+
+    _ = world.advance(0.2)
+  }
+
+  world.hand.release()
+  _ = world.advance(5.0)
+  expect not world.is_wet() and world.scroll.falling.is_empty()
+  expect world.scroll.spatter.splashes.all(splash => splash.mud() <= 20)
+  expect (world.hand.rope.points[0].position - world.hand.position).length() < 210.0
+}
