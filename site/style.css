@@ -60,3 +60,31 @@ h1 { margin: 0; font-size: 1.55rem; font-weight: 400; letter-spacing: 0.03em }
 
 .stage { position: relative; overflow: hidden; background: var(--silk) }
 .stage > canvas { position: absolute; inset: 0; width: 100%; height: 100% }
+#life { cursor: grab; touch-action: none; user-select: none }
+#life:active { cursor: grabbing }
+
+main > footer {
+  display: flex;
+  flex-wrap: wrap;
+  align-items: center;
+  justify-content: space-between;
+  gap: 0.4rem 1.5rem;
+  font-variant-numeric: lining-nums tabular-nums;
+}
+
+main > footer p { margin: 0 }
+#mud { color: var(--faded) }
+#mud b { color: var(--silk); font-weight: 400 }
+#census { font-size: 1.15rem }
+
+.gauge {
+  display: inline-flex;
+  width: 4rem;
+  height: 0.55rem;
+  margin-right: 0.6rem;
+  overflow: hidden;
+  border: 1px solid #7d6a4e;
+  border-radius: 1rem;
+}
+
+.gauge > span { background: #c99a52 }

@@ -1,10 +1,42 @@
-import test_tabs { css, open_tab }
+import test_tabs { css, wait }
+import ./playing {
+  census, color, dip, make_people, mud_shown, open_page, people_shown, point, stage, swing,
+}
 
 with test_tabs
 
-test "a muddy river runs below a pale plain" {
-  tab = open_tab("/")
-  height = tab.bounding_box(css("#ground")).height
-  expect tab.color_at(css("#ground"), 300, height * 0.5).b > 150
-  expect tab.color_at(css("#ground"), 300, height * 0.97).b < 110
+test "a muddy river runs below a pale, empty plain" {
+  tab = open_page()
+  expect color(tab, "#ground", 300, 400).b > 150 and color(tab, "#ground", 300, 780).b < 110
+  expect census(tab) == "0 people, 0 families" and mud_shown(tab) == [0, 0, 0]
+}
+
+test "dipping loads the rope, and swinging it makes people" {
+  tab = open_page()
+  dip(tab)
+  expect tab.texts(css("#mud")) == ["2,400 on the rope + 0 on the page = 2,400 grains dipped"]
+  swing(tab)
+  mud = mud_shown(tab)
+  expect mud[1] > 0 and mud[0] + mud[1] == 2400 and mud[2] == 2400
+  expect people_shown(tab) == 0
+  wait(3s)
+  expect people_shown(tab) >= 5
+}
+
+test "a pointer that has let go doesn't swing the rope" {
+  tab = open_page()
+  dip(tab)
+  tab.pointer_up()
+  swing(tab)
+  expect mud_shown(tab) == [2400, 0, 2400]
+}
+
+test "after an interrupted touch, Nuwa floats up with her muddy rope" {
+  tab = open_page()
+  tab.finger_down(stage, 500.0 * playing.scale_of(tab), 690.0 * playing.scale_of(tab))
+  wait(1s)
+  expect color(tab, "#life", 500, 340).a == 0
+  tab.cancel_touch()
+  wait(5s)
+  expect color(tab, "#life", 500, 340).r == 0x5b and mud_shown(tab) == [2400, 0, 2400]
 }

@@ -40,8 +40,9 @@ pub fn Hand.lead(edit self, point: Vector) {
 
 pub fn Hand.release(edit self) { @guide = :nobody(0) }
 
-// Moves her along without disturbing the rope.
-pub fn Hand.carry(edit self, offset: Vector) {
+// Moves her along the scroll without disturbing the rope.
+pub fn Hand.carry(edit self, distance: F64) {
+  offset = xy(distance, 0.0)
   @position += offset
   @target += offset
   @rope.carry(offset)

@@ -1,30 +1,77 @@
-// The canvas that shows the scroll.
+// The canvases that show the scroll, with their frame loop and their pointer.
 import browser
-import ./art/brush
-import ./art/landscape
-import ./paper
+import extra/gestures
+import ./art/brush { Pen }
+import ./scene { Scene }
+import ./studio
 import ./viewport { Viewport }
 
-const landscape_scale = 1.5
+var pointers = gestures.Pointers.new()
 
-fn show(canvas: HTMLCanvasElement) {
-  pen = canvas.get_context("2d") else return
-  sheet = brush.new_sheet(F64(paper.width), F64(paper.height), landscape_scale)
-  landscape.paint(sheet)
-  canvas.width = canvas.client_width
-  canvas.height = canvas.client_height
-  shown = Viewport {}.resized(F64(canvas.width), F64(canvas.height))
-  pen.scale(shown.scale, shown.scale)
-  pen.draw_image(sheet.canvas, 0, 0, paper.width, paper.height)
+fn animate(life: HTMLCanvasElement) {
+  ground = document.element("canvas#ground")
+  studio.resize(F64(life.client_width), F64(life.client_height))
+  var picture = Scene(studio.creation)
+  var painted: Viewport? = none
+  var last_frame = await Window.next_frame()
+  loop {
+    now = await Window.next_frame()
+
+    // A hidden tab gets no frames, so a long gap counts as a short one.
+    seconds = min(now - last_frame, 100.0) / 1000.0
+    last_frame = now
+    studio.resize(F64(life.client_width), F64(life.client_height))
+    studio.advance(seconds)
+    picture.advance(studio.creation, seconds)
+    if painted != studio.shown { picture.paint_ground(wipe(ground)) }
+    picture.paint_life(wipe(life), studio.creation, studio.shown)
+    painted = studio.shown
+  }
+}
+
+// Clears a canvas, and returns a pen that works in the paper's units.
+fn wipe(canvas: HTMLCanvasElement) -> Pen {
+  sharpness = min(window.device_pixel_ratio, 2.0)
+  width = (F64(canvas.client_width) * sharpness).round()
+  height = (F64(canvas.client_height) * sharpness).round()
+  if F64(canvas.width) != width { canvas.width = width }
+  if F64(canvas.height) != height { canvas.height = height }
+  pen = canvas.get_context("2d") else panic("this browser can't draw on a canvas")
+  pen.reset_transform()
+  pen.clear_rect(0, 0, width, height)
+  scale = studio.shown.scale * sharpness
+  pen.set_transform(scale, 0, 0, scale, -studio.shown.left * scale, 0)
+  pen
+}
+
+fn press(event: PointerEvent) {
+  if event.button != 0 { return }
+  @pointers.press(event)
+  if @pointers.count() == 1 { studio.lead(event.x, event.y) } else { studio.let_go() }
+}
+
+fn move(event: PointerEvent) {
+  motion = @pointers.move(event) else return
+  if motion.pointer_count == 1 { studio.lead(motion.x, motion.y) }
+}
+
+fn lift(event: PointerEvent) {
+  @pointers.cancel(event)
+  studio.let_go()
 }
 
 pub view Stage() {
   <div class="stage">
+    <canvas id="ground" aria-hidden="true"></canvas>
     <canvas
-      id="ground"
+      id="life"
       role="img"
-      aria-label="Mountains, a plain and a muddy river"
-      on.mount={show(element)}
+      aria-label="Nuwa and her rope, above a plain and a muddy river"
+      on.mount={await animate(element)}
+      on.pointerdown={press(event)}
+      on.pointermove={move(event)}
+      on.pointerup={lift(event)}
+      on.pointercancel={lift(event)}
     ></canvas>
   </div>
 }

@@ -1,0 +1,55 @@
+// Steps and questions that the page tests share. Positions are in the paper's units, from the left
+// of the stage.
+import test_tabs { BrowserTab, TestColor, css, open_blank_tab, wait }
+
+pub const stage: Text = css("#life")
+
+pub fn open_page() -> BrowserTab {
+  tab = open_blank_tab()
+  tab.set_frame_rate(10)
+  tab.visit("/")
+  wait(300ms)
+  tab
+}
+
+pub fn scale_of(tab: BrowserTab) -> F64 { tab.bounding_box(stage).height / 800.0 }
+
+pub fn point(tab: BrowserTab, x: F64, y: F64) {
+  tab.point_at(stage, x * scale_of(tab), y * scale_of(tab))
+}
+
+pub fn color(tab: BrowserTab, canvas: Str, x: F64, y: F64) -> TestColor {
+  tab.color_at(css(canvas), x * scale_of(tab), y * scale_of(tab))
+}
+
+// This leaves the pointer down.
+pub fn dip(tab: BrowserTab) {
+  point(tab, 700, 690)
+  tab.pointer_down()
+  wait(1s)
+}
+
+pub fn swing(tab: BrowserTab) {
+  for x in [400.0, 1000.0, 400.0, 1000.0] {
+    point(tab, x, 330)
+    wait(300ms)
+  }
+}
+
+pub fn make_people(tab: BrowserTab) {
+  dip(tab)
+  swing(tab)
+  tab.pointer_up()
+  wait(3s)
+}
+
+// The mud on the rope, on the page and dipped.
+pub fn mud_shown(tab: BrowserTab) -> List<Int> {
+  tab.texts(css("#mud b")).filter_map(text => text.replace(",", "").to_int())
+}
+
+pub fn census(tab: BrowserTab) -> Text { tab.texts(css("#census"))[0] }
+
+pub fn people_shown(tab: BrowserTab) -> Int {
+  census(tab).cut(' ').0.to_int() else panic("the census should begin with a number")
+}
