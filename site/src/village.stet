@@ -1,6 +1,7 @@
 // How the people of a scroll live: where they stand, whom they face and who their families are. It
 // all follows from the people and their order, so it never has to be saved.
 import math { tau }
+import ./clan { Clan }
 import ./figure { Figure }
 import ./kinship { Family, Kinship, Side }
 import ./paper { Spot }
@@ -9,13 +10,14 @@ import ./vector { Vector, xy }
 
 const elbow_room = 30
 
-// `origin` is the middle of their splash, and `household` is none while they're alone.
-pub data Villager { figure: Figure, origin: Vector, spot: Spot, side: Side, household: Int? = none }
+// `origin` is the middle of their splash, and `clan` is none while they're alone.
+pub data Villager { figure: Figure, origin: Vector, spot: Spot, side: Side, clan: Clan? = none }
 
 pub type Village {
   pub readonly villagers: List<Villager>,
   pub readonly families: List<Family>,
   kinship: Kinship,
+  clans: Map<Int, Clan> = Map(),  // These are found by household.
 }
   claim @villagers.size == @kinship.spots.size
   claim kinship.are_separate(@families)
@@ -33,6 +35,11 @@ pub fn Village.catch_up(edit self, people: [Person]) {
     looks = Figure.of_person(person)
     side: Side = if looks.lean < 0.0 { :left } else { :right }
     @kinship.welcome(spot)
+    household = @kinship.households[@villagers.size]
+    if household != @villagers.size and not @clans.has(household) {
+      @clans[household] = Clan { number: @clans.size }
+    }
+
     @villagers.push(Villager { figure: looks, origin, spot, side })
   }
 
@@ -40,12 +47,16 @@ pub fn Village.catch_up(edit self, people: [Person]) {
   for number in 0..@villagers.size {
     side = @kinship.side_to_face(number) else continue
     @villagers[number].side = side
-    @villagers[number].household = @kinship.households[number]
+    @villagers[number].clan = @clans.get(@kinship.households[number])
   }
 }
 
 pub fn Village.family_of(self, number: Int) -> Family? {
   @families.first_where(family => family.members.has(number))
+}
+
+pub fn Village.clan_of(self, family: Family) -> Clan {
+  @clans.get(family.household) else panic("every family is given a clan when it forms")
 }
 
 // People stand on their own splash, unless someone is in the way. Then they look along a spiral for

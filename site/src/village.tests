@@ -16,10 +16,16 @@ test "neighbors turn toward one another" {
     == [:right, :right, :left, :left]
 }
 
-test "only those with neighbors have a household" {
+test "only those with neighbors have a family" {
   village = village_along([100, 900, 150])
-  expect village.villagers.map(it => it.household) == [some(0), none, some(0)]
+  expect village.villagers.map(it => it.clan?.number) == [some(0), none, some(0)]
   expect village.family_of(1) is none and village.family_of(2)?.household == 0
+}
+
+test "families are named in the order that they form" {
+  village = village_along([100, 900, 950, 150])
+  expect village.families.map(family => village.clan_of(family).title())
+    == ["Jiang family", "Feng family"]
 }
 
 test "people stand on their splash, or step aside if it's taken" {

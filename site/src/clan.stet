@@ -1,0 +1,47 @@
+// What tells one family from another: its name, and the color that it wears.
+
+// Feng comes first, since it's said to have been Nuwa's own surname.
+const surnames: List<Text> = words_of("""
+  Feng Jiang Yao Ji Li Wang Zhang Liu Chen Yang Huang Zhao Wu Zhou Xu Sun Ma Zhu Hu Guo
+  He Lin Gao Luo Zheng Liang Xie Song Tang Han Deng Cao Peng Zeng Xiao Tian Dong Pan Yuan Cai
+  Yu Du Ye Cheng Wei Su Ding Ren Shen Lu Cui Zhong Tan Fan Jin Shi Liao Jia Xia Fu
+  Fang Bai Zou Meng Xiong Qin Qiu Yin Xue Yan Duan Lei Hou Long Tao Gu Mao Hao Gong Shao
+  """)
+
+const given_names: List<Text> = words_of("""
+  An Bao Chun Dan En Fei Guang Hua Jing Kang Lan Mei Ning Ping Qing Rong Shan Ting Wen Xin Yun Zhen
+  Bo Cong Dai Fen Hai Jun Kai Lian Ming Nian Pei Quan Rui Shu Tong Xiu Ying Zhi Hong
+  """)
+
+const dyes: List<Text> =
+  words_of("#c4452f #37729e #dba336 #3f8f72 #8c4f80 #dd7f3e #6fa9b0 #d98088 #7f913f")
+
+fn words_of(text: Str) -> List<Text> { text.words().map(word => Text(word)) }
+
+// Families are numbered in the order that they formed.
+pub data Clan { number: Size }
+
+pub fn Clan.surname(self) -> Text { surnames[@number % surnames.size] }
+
+// Once the surnames run out they're used again, as in "Feng family no. 2".
+pub fn Clan.title(self) -> Text {
+  round = @number / surnames.size + 1
+  if round == 1 { "{@surname()} family" } else { "{@surname()} family no. {round}" }
+}
+
+pub fn Clan.dye(self) -> Text { dyes[@number % dyes.size] }
+
+// Someone who's alone has no surname yet.
+pub fn name_of(person: Int, clan: Clan?) -> Text {
+  given = given_names[person % given_names.size]
+  if clan is some(theirs) { "{theirs.surname()} {given}" } else { given }
+}
+
+// Someone who's alone wears undyed hemp.
+pub fn dye_of(clan: Clan?) -> Text { clan?.dye() else "#b3a68f" }
+
+expect name_of(1, none) == "Bao" and name_of(1, Clan { number: 4 }) == "Li Bao"
+
+test "no two families have the same title" {
+  expect Set.of(List.filled_by(2500, number => Clan { number }.title())).size == 2500
+}
