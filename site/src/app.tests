@@ -40,3 +40,11 @@ test "after an interrupted touch, Nuwa floats up with her muddy rope" {
   wait(5s)
   expect color(tab, "#life", 500, 340).r == 0x5b and mud_shown(tab) == [2400, 0, 2400]
 }
+
+test "people are painted on the plain once they've stood up" {
+  tab = open_page()
+  expect playing.paint_along(tab, 430) == 0
+  make_people(tab)
+  wait(2s)
+  expect playing.paint_along(tab, 430) > 0
+}

@@ -53,3 +53,9 @@ pub fn census(tab: BrowserTab) -> Text { tab.texts(css("#census"))[0] }
 pub fn people_shown(tab: BrowserTab) -> Int {
   census(tab).cut(' ').0.to_int() else panic("the census should begin with a number")
 }
+
+// Counts the points along a level line where something that moves has been painted.
+pub fn paint_along(tab: BrowserTab, y: F64) -> Int {
+  pixels_down = y * scale_of(tab)
+  List.filled_by(100, i => tab.color_at(stage, F64(i) * 12.0, pixels_down)).count(it => it.a == 255)
+}

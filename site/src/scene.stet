@@ -5,30 +5,39 @@ import ./art/brush { Pen }
 import ./art/landscape
 import ./art/mud
 import ./art/nuwa { Nuwa }
+import ./crowd { Crowd }
 import ./paper
 import ./viewport { Viewport }
 import ./world { World }
 
 const landscape_scale = 1.5
 
-pub type Scene { backdrop: HTMLCanvasElement, goddess: Nuwa, time: F64 = 0.0 }
+pub type Scene { backdrop: HTMLCanvasElement, goddess: Nuwa, actors: Crowd, time: F64 = 0.0 }
 
 pub fn Scene.new(world: World) -> Scene {
   sheet = brush.new_sheet(F64(paper.width), F64(paper.height), landscape_scale)
   landscape.paint(sheet)
-  Scene { backdrop: sheet.canvas, goddess: Nuwa(world.hand.position) }
+  Scene { backdrop: sheet.canvas, goddess: Nuwa(world.hand.position), actors: Crowd(world.village) }
 }
 
 pub fn Scene.advance(edit self, world: World, seconds: F64) {
   @time += seconds
+  @actors.advance(world.village, seconds)
   @goddess.follow(world.hand.position, seconds, @time)
 }
 
-pub fn Scene.paint_ground(self, pen: Pen) {
+pub fn Scene.paint_ground(self, pen: Pen, world: World, shown: Viewport) {
   pen.draw_image(@backdrop, 0, 0, paper.width, paper.height)
+  for number, villager in world.village.villagers {
+    if not shown.shows(villager.origin.x) { continue }
+    if villager.clan is some(clan) { brush.wash(pen, villager.feet(), 58, 30, clan.dye(), 0.14) }
+    mud.paint_origin(pen, world.scroll.people[number], "{brush.wet_mud}58")
+  }
 }
 
-pub fn Scene.paint_life(self, pen: Pen, world: World, shown: Viewport) {
+pub fn Scene.paint_life(edit self, pen: Pen, world: World, shown: Viewport) {
+  @goddess.paint_mist(pen)
+  @actors.paint(pen, world, shown, @time)
   for splash in world.scroll.spatter.splashes {
     if shown.shows(F64(splash.drops[0].spot.x)) { mud.paint_splash(pen, splash, brush.wet_mud) }
   }

@@ -12,7 +12,7 @@ fn animate(life: HTMLCanvasElement) {
   ground = document.element("canvas#ground")
   studio.resize(F64(life.client_width), F64(life.client_height))
   var picture = Scene(studio.creation)
-  var painted: Viewport? = none
+  var painted: (Viewport, Int)? = none
   var last_frame = await Window.next_frame()
   loop {
     now = await Window.next_frame()
@@ -23,9 +23,13 @@ fn animate(life: HTMLCanvasElement) {
     studio.resize(F64(life.client_width), F64(life.client_height))
     studio.advance(seconds)
     picture.advance(studio.creation, seconds)
-    if painted != studio.shown { picture.paint_ground(wipe(ground)) }
+    subject = (studio.shown, Int(studio.creation.scroll.people.size))
+    if painted != subject {
+      picture.paint_ground(wipe(ground), studio.creation, studio.shown)
+    }
+
     picture.paint_life(wipe(life), studio.creation, studio.shown)
-    painted = studio.shown
+    painted = subject
   }
 }
 

@@ -13,6 +13,8 @@ const elbow_room = 30
 // `origin` is the middle of their splash, and `clan` is none while they're alone.
 pub data Villager { figure: Figure, origin: Vector, spot: Spot, side: Side, clan: Clan? = none }
 
+pub fn Villager.feet(self) -> Vector { Vector.at(@spot) }
+
 pub type Village {
   pub readonly villagers: List<Villager>,
   pub readonly families: List<Family>,

@@ -3,7 +3,7 @@ import browser
 import math { pi, tau }
 import ../paper
 import ../rope { Rope }
-import ../scroll { Load, Throw, flight_ticks }
+import ../scroll { Load, Person, Throw, flight_ticks }
 import ../splash { Drop, Splash }
 import ../vector { Vector, xy }
 import ./brush { Pen, wet_mud }
@@ -60,6 +60,12 @@ pub fn paint_throw(pen: Pen, throw: Throw) {
 fn point_of_flight(throw: Throw, drop: Drop, share: F64) -> Vector {
   eased = share * (2.0 - share)
   Vector.at(throw.from).toward(Vector.at(drop.spot), eased) - xy(0, 16.0 * (share * pi).sin())
+}
+
+// The splash and the specks that someone was made of.
+pub fn paint_origin(pen: Pen, person: Person, color: Str) {
+  paint_splash(pen, person.splash, color)
+  for speck in person.specks { paint_splash(pen, speck, color) }
 }
 
 // A splash is one shape, with a neck between each drop and the next if they touch.

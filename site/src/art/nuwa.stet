@@ -72,8 +72,12 @@ fn Nuwa.place(self, point: Vector) -> Vector {
   @hand + xy(point.x * @breadth() - 58.0 * @turn, point.y - 8.0)
 }
 
+// A mist travels with her, so that she stands out from the mountains.
+pub fn Nuwa.paint_mist(self, pen: Pen) {
+  brush.wash(pen, @place(xy(-45, 15)), 190, 105, shell_white, 0.7)
+}
+
 pub fn Nuwa.paint(self, pen: Pen) {
-  brush.wash(pen, @place(xy(-25, 15)), 135, 95, shell_white, 0.75)
   brush.stroke(pen, @ribbon, 7.5, color: ink)
   brush.stroke(pen, @ribbon, 5.6, color: "#8fc0b4")
   paint_tail(pen, @tail)

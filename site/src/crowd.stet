@@ -1,0 +1,121 @@
+// Acts out the village. People rise from their splashes one after another, dry into their colors,
+// turn to their families and fidget. None of this changes the village itself.
+import browser
+import ./art/brush { Pen, wet_mud }
+import ./art/mud
+import ./art/sprite { Sprite }
+import ./clan
+import ./figure { Pose }
+import ./viewport { Viewport }
+import ./village { Village, Villager }
+import ./world { World }
+
+const rising_seconds = 0.55
+const dyeing_seconds = 0.6
+
+// `age` is negative while they wait to rise, and `turn` goes from -1 for left to 1 for right. When
+// their color changes, the `former` one fades away.
+type Actor {
+  age: F64,
+  turn: F64,
+  costume: Sprite? = none,
+  former: Sprite? = none,
+  former_opacity: F64 = 0.0,
+}
+
+pub type Crowd { actors: List<Actor> }
+
+// Those who are in the village already don't rise again.
+pub fn Crowd.new(village: Village) -> Crowd {
+  Crowd { actors: village.villagers.map(villager => Actor { age: 60.0, turn: turn_of(villager) }) }
+}
+
+fn turn_of(villager: Villager) -> F64 {
+  if villager.side == :left { -1.0 } else { 1.0 }
+}
+
+// The time from one newcomer's rising to the next's.
+pub fn seconds_apart(newcomers: Int) -> F64 { min(0.09, 1.4 / F64(max(newcomers, 1))) }
+
+pub fn Crowd.advance(edit self, village: Village, seconds: F64) {
+  newcomers = village.villagers[@actors.size..]
+  for place, villager in newcomers {
+    @actors.push(Actor {
+      age: -F64(place) * seconds_apart(newcomers.size),
+      turn: if villager.figure.lean < 0.0 { -1.0 } else { 1.0 },
+    })
+  }
+
+  for number, villager in village.villagers {
+    edit actor = @actors[number]
+    actor.age += seconds
+    actor.former_opacity = max(actor.former_opacity - seconds / dyeing_seconds, 0.0)
+    if actor.former_opacity == 0.0 { actor.former = none }
+    if actor.age > rising_seconds + dyeing_seconds {
+      actor.turn = (actor.turn + turn_of(villager) * seconds * 7.0).clamp(-1.0, 1.0)
+    }
+  }
+}
+
+pub fn Crowd.paint(edit self, pen: Pen, world: World, shown: Viewport, time: F64) {
+  villagers = world.village.villagers
+
+  // Rounding this up keeps sprites crisp, and saves repainting them at each step of a resize.
+  sharpness = (pen.get_transform().a * 2.0 + 0.6).ceil() / 2.0
+  var cast = List<Int>()
+  for number, villager in villagers {
+    if not shown.shows(villager.origin.x) { continue }
+    if @actors[number].age > 0.0 { cast.push(number) }
+    if @actors[number].age >= rising_seconds { continue }
+    pen.global_alpha = min(1.0 - @actors[number].age / rising_seconds, 1.0)
+    mud.paint_origin(pen, world.scroll.people[number], wet_mud)
+    pen.global_alpha = 1
+  }
+
+  cast.sort_by(number => villagers[number].spot.y)
+  for number in cast {
+    @actors[number].dress(villagers[number], sharpness)
+    @actors[number].paint(pen, villagers[number], time + F64(number) * 1.7)
+  }
+}
+
+fn Actor.dress(edit self, villager: Villager, sharpness: F64) {
+  dye: Text = if @age < rising_seconds { wet_mud } else { clan.dye_of(villager.clan) }
+  if @costume is some(worn) and worn.dye == dye and worn.sharpness == sharpness { return }
+  @former = @costume.take()
+  @former_opacity = 1.0
+  @costume = Sprite(villager.figure, dye, sharpness)
+}
+
+fn Actor.paint(self, pen: Pen, villager: Villager, time: F64) {
+  feet = villager.origin.toward(
+    villager.feet(),
+    ((@age - rising_seconds) / dyeing_seconds).clamp(0.0, 1.0),
+  )
+  risen = spring(min(@age / rising_seconds, 1.0))
+  (sway, hop) = fidget(villager.figure.pose, time)
+  size = villager.figure.height / 100.0
+  breadth = if @turn < 0.0 { min(@turn, -0.3) } else { max(@turn, 0.3) }
+  slant = villager.figure.lean * 0.14 + sway * @turn
+
+  pen.save()
+  pen.transform(size * breadth, 0, -size * slant * risen, size * risen, feet.x, feet.y - hop * size)
+  if @costume is some(worn) { worn.stamp(pen, 1.0) }
+  if @former is some(worn) { worn.stamp(pen, @former_opacity) }
+  pen.restore()
+}
+
+// Goes from 0 to 1, and overshoots on the way.
+fn spring(share: F64) -> F64 {
+  rest = share - 1.0
+  1.0 + rest * rest * (2.9 * rest + 1.9)
+}
+
+// How far forward someone is swaying, and how high they've hopped.
+table fidget(pose: Pose, time: F64) -> (F64, F64) {
+  :sitting  | _ => (0.05 * (time * 1.1).sin(), 0.0)
+  :standing | _ => (0.035 * (time * 1.6).sin(), 0.0)
+  :bowing   | _ => (0.2 * max((time * 1.7).sin(), 0.0).pow(2.0), 0.0)
+  :striding | _ => (0.04 * (time * 3.5).sin(), 3.0 * (time * 3.5).cos().abs())
+  :dancing  | _ => (0.14 * (time * 3.0).sin(), 9.0 * (time * 3.0).cos().abs())
+}
