@@ -35,10 +35,10 @@ test "after an interrupted touch, Nuwa floats up with her muddy rope" {
   tab = open_page()
   tab.finger_down(stage, 500.0 * playing.scale_of(tab), 690.0 * playing.scale_of(tab))
   wait(1s)
-  expect color(tab, "#life", 500, 340).a == 0
+  expect color(tab, "#life", 500, 290).a == 0
   tab.cancel_touch()
   wait(5s)
-  expect color(tab, "#life", 500, 340).r == 0x5b and mud_shown(tab) == [2400, 0, 2400]
+  expect color(tab, "#life", 500, 290).r == 0x5b and mud_shown(tab) == [2400, 0, 2400]
 }
 
 test "people are painted on the plain once they've stood up" {

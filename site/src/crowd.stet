@@ -6,7 +6,6 @@ import ./art/mud
 import ./art/sprite { Sprite }
 import ./clan
 import ./figure { Pose }
-import ./viewport { Viewport }
 import ./village { Village, Villager }
 import ./world { World }
 
@@ -57,14 +56,14 @@ pub fn Crowd.advance(edit self, village: Village, seconds: F64) {
   }
 }
 
-pub fn Crowd.paint(edit self, pen: Pen, world: World, shown: Viewport, time: F64) {
+pub fn Crowd.paint(edit self, pen: Pen, world: World, time: F64) {
   villagers = world.village.villagers
 
   // Rounding this up keeps sprites crisp, and saves repainting them at each step of a resize.
   sharpness = (pen.get_transform().a * 2.0 + 0.6).ceil() / 2.0
   var cast = List<Int>()
   for number, villager in villagers {
-    if not shown.shows(villager.origin.x) { continue }
+    if not world.shown.shows(villager.origin.x) { continue }
     if @actors[number].age > 0.0 { cast.push(number) }
     if @actors[number].age >= rising_seconds { continue }
     pen.global_alpha = min(1.0 - @actors[number].age / rising_seconds, 1.0)

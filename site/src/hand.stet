@@ -4,7 +4,7 @@ import ./paper
 import ./rope { Rope, ticks_a_second }
 import ./vector { Vector, xy }
 
-const resting_height = 150.0
+const resting_height = 100.0
 const floating_speed = 300.0
 
 // She stays where she was let go for this long, so that the next swing can begin there.

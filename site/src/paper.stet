@@ -3,7 +3,7 @@ pub const width = 4800
 pub const height = 800
 
 // Mud lands on the plain, which lies between the mountains and the river.
-pub const plain_top = 240.0
+pub const plain_top = 265.0
 pub const plain_bottom = 680.0
 pub const river_top = 716.0
 

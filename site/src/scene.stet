@@ -7,7 +7,6 @@ import ./art/mud
 import ./art/nuwa { Nuwa }
 import ./crowd { Crowd }
 import ./paper
-import ./viewport { Viewport }
 import ./world { World }
 
 const landscape_scale = 1.5
@@ -26,20 +25,22 @@ pub fn Scene.advance(edit self, world: World, seconds: F64) {
   @goddess.follow(world.hand.position, seconds, @time)
 }
 
-pub fn Scene.paint_ground(self, pen: Pen, world: World, shown: Viewport) {
+pub fn Scene.paint_ground(self, pen: Pen, world: World) {
   pen.draw_image(@backdrop, 0, 0, paper.width, paper.height)
   for number, villager in world.village.villagers {
-    if not shown.shows(villager.origin.x) { continue }
+    if not world.shown.shows(villager.origin.x) { continue }
     if villager.clan is some(clan) { brush.wash(pen, villager.feet(), 58, 30, clan.dye(), 0.14) }
     mud.paint_origin(pen, world.scroll.people[number], "{brush.wet_mud}58")
   }
 }
 
-pub fn Scene.paint_life(edit self, pen: Pen, world: World, shown: Viewport) {
+pub fn Scene.paint_life(edit self, pen: Pen, world: World) {
   @goddess.paint_mist(pen)
-  @actors.paint(pen, world, shown, @time)
+  @actors.paint(pen, world, @time)
   for splash in world.scroll.spatter.splashes {
-    if shown.shows(F64(splash.drops[0].spot.x)) { mud.paint_splash(pen, splash, brush.wet_mud) }
+    if world.shown.shows(F64(splash.drops[0].spot.x)) {
+      mud.paint_splash(pen, splash, brush.wet_mud)
+    }
   }
 
   for throw in world.scroll.falling { mud.paint_throw(pen, throw) }

@@ -5,16 +5,15 @@ import ./paper
 import ./scroll { Load, Throw }
 import ./splash { Drop }
 import ./vector { Vector, xy }
+import ./viewport { Viewport }
 
-const margin = 40.0
-
-pub fn spray(from: Vector, velocity: Vector, load: Load, edit rng: Rng) -> Throw {
+pub fn spray(from: Vector, velocity: Vector, load: Load, shown: Viewport, edit rng: Rng) -> Throw {
   require load > 0
 
   force = min(velocity.length() / 3600.0, 1.0)
   heading = velocity.y.atan2(velocity.x) + 0.2 * rng.normal()
   reach = (70.0 + 250.0 * force) * (0.25 + 0.75 * rng.float())
-  landing = onto_plain(from + Vector.polar(reach, heading) + xy(0.0, 20.0))
+  landing = onto_plain(from + Vector.polar(reach, heading) + xy(0.0, 110.0 * rng.float()), shown)
 
   // Most splashes are small, and a few are much larger.
   wanted = (30.0 + 170.0 * rng.float().pow(1.5)).to_int_clamped(1, 200)
@@ -53,10 +52,12 @@ fn string_of_drops(start: Vector, heading: F64, mud: Int, smear: F64, edit rng: 
   drops
 }
 
-// Mud that's thrown at the mountains, at the river or off the scroll bounces back onto the plain.
-fn onto_plain(point: Vector) -> Vector {
+// Mud that's thrown at the mountains, at the river or out of view bounces back onto the plain.
+fn onto_plain(point: Vector, shown: Viewport) -> Vector {
+  width = min(shown.width, F64(paper.width))
+  margin = min(40.0, width / 4.0)
   xy(
-    bounce(point.x, margin, F64(paper.width) - margin),
+    bounce(point.x, shown.left + margin, shown.left + width - margin),
     bounce(point.y, paper.plain_top, paper.plain_bottom),
   )
 }

@@ -1,6 +1,6 @@
 type Coordinate = Int where -500 <= it <= 5300
 
-test "a throw takes some of a knot's mud and never more, and lands near the plain" (
+test "a throw takes some of a knot's mud and never more, and lands in view" (
   x: Coordinate,
   y: Coordinate,
   dx: i16,
@@ -10,15 +10,21 @@ test "a throw takes some of a knot's mud and never more, and lands near the plai
 ) {
   if load == 0 { return }
   var rng = random.new(seed)
-  throw = spray(xy(F64(x), F64(y)), xy(F64(dx), F64(dy)), load, edit rng)
+  throw = spray(
+    xy(F64(x), F64(y)),
+    xy(F64(dx), F64(dy)),
+    load,
+    Viewport { left: 1000.0, width: 500.0 },
+    edit rng,
+  )
   expect 1 <= throw.mud() <= load
-  expect throw.drops.all(drop => 180 <= drop.spot.y <= 740)
+  expect throw.drops.all(drop => 180 <= drop.spot.y <= 740 and 990 <= drop.spot.x <= 1510)
 }
 
 fn drops_at_speed(speed: F64) -> List<Drop> {
   var rng = random.new(1), drops = List<Drop>()
   for _ in 0..200 {
-    drops.append(spray(xy(500.0, 400.0), xy(speed, 0.0), 200, edit rng).drops)
+    drops.append(spray(xy(500.0, 400.0), xy(speed, 0.0), 200, Viewport {}, edit rng).drops)
   }
 
   drops

@@ -24,11 +24,9 @@ fn animate(life: HTMLCanvasElement) {
     studio.advance(seconds)
     picture.advance(studio.creation, seconds)
     subject = (studio.shown, Int(studio.creation.scroll.people.size))
-    if painted != subject {
-      picture.paint_ground(wipe(ground), studio.creation, studio.shown)
-    }
+    if painted != subject { picture.paint_ground(wipe(ground), studio.creation) }
 
-    picture.paint_life(wipe(life), studio.creation, studio.shown)
+    picture.paint_life(wipe(life), studio.creation)
     painted = subject
   }
 }

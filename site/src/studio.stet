@@ -1,20 +1,13 @@
 // The page's state, and all the ways to change it.
-import ./viewport { Viewport }
 import ./world { World }
 
-pub var creation = World(0.0, Random.below(1_000_000_000))
-pub var shown = Viewport { width: 0.0 }
+pub var creation = World(Random.below(1_000_000_000))
+pub live shown = @creation.shown
 
 pub fn advance(seconds: F64) { _ = @creation.advance(seconds) }
 
-// Nuwa stays as far across the screen as she was. She begins a little right of the middle.
 pub fn resize(pixels_across: F64, pixels_down: F64) {
-  resized = @shown.resized(pixels_across, pixels_down)
-  if resized == @shown { return }
-  x = @creation.hand.position.x
-  share = if @shown.width == 0.0 { 0.68 } else { (x - @shown.left) / @shown.width }
-  @creation.hand.carry(resized.left + resized.width * share - x)
-  @shown = resized
+  @creation.show(@creation.shown.resized(pixels_across, pixels_down))
 }
 
 // Takes hold of Nuwa's hand if need be, and leads it to a pixel of the stage. She stays in view.

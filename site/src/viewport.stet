@@ -7,7 +7,7 @@ pub data Viewport { left: F64 = 0.0, width: F64 = 1400.0, scale: F64 = 1.0 }
 
 pub fn Viewport.resized(self, pixels_across: F64, pixels_down: F64) -> Viewport {
   scale = max(pixels_down, 1.0) / F64(paper.height)
-  Viewport { width: pixels_across / scale, scale }.rolled_to(@left)
+  Viewport { width: max(pixels_across, 1.0) / scale, scale }.rolled_to(@left)
 }
 
 pub fn Viewport.furthest_left(self) -> F64 { max(F64(paper.width) - @width, 0.0) }

@@ -4,6 +4,7 @@ import ./hand { Hand }
 import ./rope { ticks_a_second }
 import ./scroll { Scroll, knot_capacity }
 import ./spray { spray }
+import ./viewport { Viewport }
 import ./village { Village }
 
 const ticks_between_throws = 5
@@ -16,6 +17,7 @@ pub type Event = landed(mud: Int) | stood_up(people: Int)
 
 pub type World {
   pub hand: Hand,
+  pub readonly shown: Viewport,
   pub readonly scroll: Scroll = Scroll(),
   pub readonly village: Village = Village(),
   // How long the mud has been still, or none if it has all dried.
@@ -26,8 +28,18 @@ pub type World {
 }
   claim @village.villagers.size == @scroll.people.size
 
-pub fn World.new(hand_x: F64, seed: Int) -> World {
-  World { hand: Hand(hand_x), rng: random.new(seed) }
+// Nuwa begins a little to the right of the middle.
+pub fn World.new(seed: Int) -> World {
+  shown = Viewport {}
+  World { hand: Hand(shown.width * 0.68), shown, rng: random.new(seed) }
+}
+
+// Nuwa stays as far across the screen as she was.
+pub fn World.show(edit self, shown: Viewport) {
+  if shown == @shown { return }
+  share = (@hand.position.x - @shown.left) / @shown.width
+  @hand.carry(shown.left + shown.width * share - @hand.position.x)
+  @shown = shown
 }
 
 pub fn World.is_wet(self) -> Bool { @still_ticks is not none }
@@ -58,7 +70,7 @@ fn World.soak(edit self) {
 fn World.throw(edit self) {
   knot = @hand.rope.hardest_whipped(@scroll.loads) else return
   point = @hand.rope.points[knot]
-  throw = spray(point.position, point.velocity, @scroll.loads[knot], edit @rng)
+  throw = spray(point.position, point.velocity, @scroll.loads[knot], @shown, edit @rng)
   if @scroll.fling(knot, throw) { @still_ticks = 0 }
 }
 

@@ -6,14 +6,14 @@ fn lead(edit world: World, x: F64, y: F64, seconds: F64) {
 }
 
 fn dipped_world() -> World {
-  var world = World(600.0, 1)
+  var world = World(1)
   world.hand.grab(xy(600.0, 600.0))
   _ = world.advance(1.0)
   world
 }
 
 test "a dry rope makes nobody, however it's swung" {
-  var world = World(600.0, 1)
+  var world = World(1)
   world.hand.grab(xy(600.0, 200.0))
   for x in [200.0, 1000.0, 200.0] { lead(edit world, x, 200.0, 0.3) }
 
@@ -24,7 +24,7 @@ test "a dip fills the rope, and none spills as she floats up or is called from f
   var world = dipped_world()
   world.hand.release()
   _ = world.advance(5.0)
-  expect world.hand.position.y < 160.0
+  expect world.hand.position.y < 110.0
   world.hand.grab(xy(2000.0, 400.0))
   _ = world.advance(2.0)
   expect (world.hand.position - xy(2000.0, 400.0)).length() < 1.0
