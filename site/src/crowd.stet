@@ -6,7 +6,8 @@ import ./art/mud
 import ./art/sprite { Sprite }
 import ./clan
 import ./figure { Pose }
-import ./village { Village, Villager }
+import ./kinship { Side }
+import ./village { Village, Villager, first_side }
 import ./world { World }
 
 const rising_seconds = 0.55
@@ -26,11 +27,13 @@ pub type Crowd { actors: List<Actor> }
 
 // Those who are in the village already don't rise again.
 pub fn Crowd.new(village: Village) -> Crowd {
-  Crowd { actors: village.villagers.map(villager => Actor { age: 60.0, turn: turn_of(villager) }) }
+  Crowd {
+    actors: village.villagers.map(villager => Actor { age: 60.0, turn: turn_of(villager.side) }),
+  }
 }
 
-fn turn_of(villager: Villager) -> F64 {
-  if villager.side == :left { -1.0 } else { 1.0 }
+fn turn_of(side: Side) -> F64 {
+  if side == :left { -1.0 } else { 1.0 }
 }
 
 // The time from one newcomer's rising to the next's.
@@ -41,7 +44,7 @@ pub fn Crowd.advance(edit self, village: Village, seconds: F64) {
   for place, villager in newcomers {
     @actors.push(Actor {
       age: -F64(place) * seconds_apart(newcomers.size),
-      turn: if villager.figure.lean < 0.0 { -1.0 } else { 1.0 },
+      turn: turn_of(first_side(villager.figure)),
     })
   }
 
@@ -51,7 +54,7 @@ pub fn Crowd.advance(edit self, village: Village, seconds: F64) {
     actor.former_opacity = max(actor.former_opacity - seconds / dyeing_seconds, 0.0)
     if actor.former_opacity == 0.0 { actor.former = none }
     if actor.age > rising_seconds + dyeing_seconds {
-      actor.turn = (actor.turn + turn_of(villager) * seconds * 7.0).clamp(-1.0, 1.0)
+      actor.turn = (actor.turn + turn_of(villager.side) * seconds * 7.0).clamp(-1.0, 1.0)
     }
   }
 }

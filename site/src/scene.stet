@@ -2,27 +2,52 @@
 // everything that moves.
 import browser
 import ./art/brush { Pen }
+import ./art/homestead
 import ./art/landscape
 import ./art/mud
 import ./art/nuwa { Nuwa }
 import ./crowd { Crowd }
 import ./paper
+import ./viewport { Viewport }
 import ./world { World }
 
 const landscape_scale = 1.5
 
-pub type Scene { backdrop: HTMLCanvasElement, goddess: Nuwa, actors: Crowd, time: F64 = 0.0 }
+pub type Scene {
+  backdrop: HTMLCanvasElement,
+  goddess: Nuwa,
+  actors: Crowd,
+  // Each of these creeps up to the size of a home, so that its parts appear one by one.
+  growth: List<F64>,
+  time: F64 = 0.0,
+}
 
 pub fn Scene.new(world: World) -> Scene {
   sheet = brush.new_sheet(F64(paper.width), F64(paper.height), landscape_scale)
   landscape.paint(sheet)
-  Scene { backdrop: sheet.canvas, goddess: Nuwa(world.hand.position), actors: Crowd(world.village) }
+  Scene {
+    backdrop: sheet.canvas,
+    goddess: Nuwa(world.hand.position),
+    actors: Crowd(world.village),
+    growth: world.village.homes.map(home => F64(home.size)),
+  }
 }
 
 pub fn Scene.advance(edit self, world: World, seconds: F64) {
   @time += seconds
   @actors.advance(world.village, seconds)
   @goddess.follow(world.hand.position, seconds, @time)
+  @growth.grow_to(world.village.homes.size, 0.0)
+  for i, home in world.village.homes {
+    @growth[i] = min(@growth[i] + 1.5 * seconds, F64(home.size))
+  }
+}
+
+// All that the ground's picture depends on. It needn't be painted again while this stays the same.
+pub data Ground { shown: Viewport, people: Int, growth: List<F64> }
+
+pub fn Scene.ground(self, world: World) -> Ground {
+  Ground { shown: world.shown, people: world.scroll.people.size, growth: @growth }
 }
 
 pub fn Scene.paint_ground(self, pen: Pen, world: World) {
@@ -31,6 +56,11 @@ pub fn Scene.paint_ground(self, pen: Pen, world: World) {
     if not world.shown.shows(villager.origin.x) { continue }
     if villager.clan is some(clan) { brush.wash(pen, villager.feet(), 58, 30, clan.dye(), 0.14) }
     mud.paint_origin(pen, world.scroll.people[number], "{brush.wet_mud}58")
+  }
+
+  homes = world.village.homes
+  for i in List.filled_by(homes.size, it => it).sorted_by(it => homes[it].spot.y) {
+    if world.shown.shows(F64(homes[i].spot.x)) { homestead.paint(pen, homes[i], @growth[i]) }
   }
 }
 

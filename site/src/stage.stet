@@ -4,7 +4,6 @@ import extra/gestures
 import ./art/brush { Pen }
 import ./scene { Scene }
 import ./studio
-import ./viewport { Viewport }
 
 var pointers = gestures.Pointers.new()
 
@@ -12,7 +11,7 @@ fn animate(life: HTMLCanvasElement) {
   ground = document.element("canvas#ground")
   studio.resize(F64(life.client_width), F64(life.client_height))
   var picture = Scene(studio.creation)
-  var painted: (Viewport, Int)? = none
+  var painted: scene.Ground? = none
   var last_frame = await Window.next_frame()
   loop {
     now = await Window.next_frame()
@@ -23,7 +22,7 @@ fn animate(life: HTMLCanvasElement) {
     studio.resize(F64(life.client_width), F64(life.client_height))
     studio.advance(seconds)
     picture.advance(studio.creation, seconds)
-    subject = (studio.shown, Int(studio.creation.scroll.people.size))
+    subject = picture.ground(studio.creation)
     if painted != subject { picture.paint_ground(wipe(ground), studio.creation) }
 
     picture.paint_life(wipe(life), studio.creation)

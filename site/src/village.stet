@@ -1,4 +1,4 @@
-// How the people of a scroll live: where they stand, whom they face and who their families are. It
+// How the people of a scroll live: where they stand, whom they face and where their homes are. It
 // all follows from the people and their order, so it never has to be saved.
 import math { tau }
 import ./clan { Clan }
@@ -8,7 +8,14 @@ import ./paper { Spot }
 import ./scroll { Person }
 import ./vector { Vector, xy }
 
-const elbow_room = 30
+const elbow_room = 36
+const home_room = 58
+
+// A family builds a cottage once it has this many people.
+const builders = 3
+
+// `spot` is the middle of the cottage, and `size` is how many people live in it.
+pub data Home { household: Int, clan: Clan, spot: Spot, size: Int }
 
 // `origin` is the middle of their splash, and `clan` is none while they're alone.
 pub data Villager { figure: Figure, origin: Vector, spot: Spot, side: Side, clan: Clan? = none }
@@ -18,6 +25,7 @@ pub fn Villager.feet(self) -> Vector { Vector.at(@spot) }
 pub type Village {
   pub readonly villagers: List<Villager>,
   pub readonly families: List<Family>,
+  pub readonly homes: List<Home> = [],
   kinship: Kinship,
   clans: Map<Int, Clan> = Map(),  // These are found by household.
 }
@@ -31,26 +39,48 @@ pub fn Village.catch_up(edit self, people: [Person]) {
   require @villagers.size <= people.size
   claim @villagers.size == people.size
 
-  for person in people[@villagers.size..] {
-    origin = figure.middle(person.splash.drops)
-    spot = place_to_stand(origin, @kinship.spots)
-    looks = Figure.of_person(person)
-    side: Side = if looks.lean < 0.0 { :left } else { :right }
-    @kinship.welcome(spot)
-    household = @kinship.households[@villagers.size]
-    if household != @villagers.size and not @clans.has(household) {
-      @clans[household] = Clan { number: @clans.size }
-    }
-
-    @villagers.push(Villager { figure: looks, origin, spot, side })
-  }
+  for person in people[@villagers.size..] { @welcome(person) }
 
   @families = @kinship.families()
+  for edit home in @homes { home.size = @kinship.members(home.household).size }
+
   for number in 0..@villagers.size {
     side = @kinship.side_to_face(number) else continue
     @villagers[number].side = side
     @villagers[number].clan = @clans.get(@kinship.households[number])
   }
+}
+
+fn Village.welcome(edit self, person: Person) {
+  claim @villagers.size == old @villagers.size + 1
+
+  origin = figure.middle(person.splash.drops)
+  spot = find_room(origin, elbow_room, @taken_spots())
+  looks = Figure.of_person(person)
+  @kinship.welcome(spot)
+  @villagers.push(Villager { figure: looks, origin, spot, side: first_side(looks) })
+
+  household = @kinship.households[@villagers.size - 1]
+  members = @kinship.members(household)
+  if members.size < 2 { return }
+  theirs = @clans.get(household) else Clan { number: @clans.size }
+  @clans[household] = theirs
+  if members.size < builders or @homes.any(home => home.household == household) { return }
+  site = find_room(@villagers[members[0]].feet() - xy(0.0, 60.0), home_room, @taken_spots())
+  @homes.push(Home { household, clan: theirs, spot: site, size: members.size })
+}
+
+// Until they have a family, people face the way that they lean.
+pub fn first_side(looks: Figure) -> Side {
+  if looks.lean < 0.0 { :left } else { :right }
+}
+
+// A cottage is as much in the way as a person at each of its corners.
+fn Village.taken_spots(self) -> List<Spot> {
+  corners = [xy(-22, -12), xy(22, -12), xy(-22, 12), xy(22, 12)]
+  @kinship.spots + @homes.flat_map(home => {
+    corners.map(corner => (Vector.at(home.spot) + corner).nearest_spot())
+  })
 }
 
 pub fn Village.family_of(self, number: Int) -> Family? {
@@ -61,16 +91,17 @@ pub fn Village.clan_of(self, family: Family) -> Clan {
   @clans.get(family.household) else panic("every family is given a clan when it forms")
 }
 
-// People stand on their own splash, unless someone is in the way. Then they look along a spiral for
-// a free place, and settle for the roomiest if there's none.
-fn place_to_stand(origin: Vector, taken: [Spot]) -> Spot {
-  var best = origin.nearest_spot(), most_room = -1
-  crowd = taken.filter(spot => spot.is_within(3 * elbow_room, best))
-  for step in 0..40 {
-    point = origin + Vector.polar(8.0 * F64(step).sqrt(), F64(step) * tau * 0.382)
-    spot = xy(point.x, min(point.y, paper.plain_bottom + 15.0)).nearest_spot()
+// Looks along a spiral from `wish` for a spot that's `wanted` away from everything, and settles for
+// the roomiest if there's none.
+fn find_room(wish: Vector, wanted: u8, taken: [Spot]) -> Spot {
+  var best = wish.nearest_spot(), most_room = -1
+  crowd = taken.filter(spot => spot.is_within(4 * u16(wanted), best))
+  for step in 0..50 {
+    point = wish + Vector.polar(F64(wanted) / 4.0 * F64(step).sqrt(), F64(step) * tau * 0.382)
+    x = point.x.clamp(30.0, F64(paper.width) - 30.0)
+    spot = xy(x, point.y.clamp(paper.plain_top - 35.0, paper.plain_bottom - 10.0)).nearest_spot()
     room = crowd.map(other => other.squared_distance(spot)).min() else return spot
-    if room >= elbow_room * elbow_room { return spot }
+    if room >= Int(wanted) * wanted { return spot }
     if room > most_room {
       best = spot
       most_room = room

@@ -31,7 +31,14 @@ test "families are named in the order that they form" {
 test "people stand on their splash, or step aside if it's taken" {
   [first, second] = village_along([300, 300]).villagers else panic("there should be two")
   expect first.spot == Spot { x: 300, y: 300 }
-  expect not second.spot.is_within(29, first.spot) and second.spot.is_within(40, first.spot)
+  expect not second.spot.is_within(35, first.spot) and second.spot.is_within(40, first.spot)
+}
+
+test "a family of three builds one cottage, clear of its people, and keeps it as it grows" {
+  expect village_along([100, 150]).homes.is_empty()
+  (three, four) = (village_along([100, 150, 200]), village_along([100, 150, 200, 250]))
+  expect three.villagers.all(it => not it.spot.is_within(57, three.homes[0].spot))
+  expect four.homes == [Home { ..three.homes[0], size: 4 }]
 }
 
 type Along = Int where 0 <= it <= 600
