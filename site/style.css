@@ -88,3 +88,6 @@ main > footer p { margin: 0 }
 }
 
 .gauge > span { background: #c99a52 }
+
+.tools { display: flex; align-items: center; gap: 0.15rem }
+.tools .primary { margin-right: 0.4rem }

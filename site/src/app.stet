@@ -1,10 +1,13 @@
+import widgets/dialog
 import ./stage { Stage }
 import ./tally { Tally }
+import ./toolbar { Toolbar }
 
 view Page() {
   <main class="dark">
-    <header><h1>"Nuwa Flicks the Rope"</h1></header>
+    <header><h1>"Nuwa Flicks the Rope"</h1><Toolbar/></header>
     <div class="mount"><Stage/></div>
     <footer><Tally/></footer>
+    <dialog.ConfirmDialog/>
   </main>
 }

@@ -1,15 +1,29 @@
 // Steps and questions that the page tests share. Positions are in the paper's units, from the left
 // of the stage.
+import json
 import test_tabs { BrowserTab, TestColor, css, open_blank_tab, wait }
+import ./helpers { drop_at, scroll_of }
 
 pub const stage: Text = css("#life")
 
-pub fn open_page() -> BrowserTab {
+pub fn open_page(saved: Text? = none) -> BrowserTab {
   tab = open_blank_tab()
+  if saved is some(text) { tab.store(:local, "scroll", text) }
   tab.set_frame_rate(10)
   tab.visit("/")
   wait(300ms)
   tab
+}
+
+// A family of three, someone who's alone, a couple far down the scroll, and two specks. One speck
+// lies above the first person, and the other is near nobody.
+pub fn open_hamlet() -> BrowserTab {
+  trio = [
+    drop_at(300, 500, 100), drop_at(315, 500, 100), drop_at(370, 500, 120), drop_at(430, 500, 30),
+  ]
+  others = [drop_at(800, 600, 60), drop_at(4000, 500, 150), drop_at(4060, 500, 150)]
+  specks = [drop_at(300, 475, 4), drop_at(1100, 600, 16)]
+  open_page(saved: json.encode(scroll_of(trio[..] + others + specks).saved()))
 }
 
 pub fn scale_of(tab: BrowserTab) -> F64 { tab.bounding_box(stage).height / 800.0 }

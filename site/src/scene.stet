@@ -16,24 +16,26 @@ const landscape_scale = 1.5
 pub type Scene {
   backdrop: HTMLCanvasElement,
   goddess: Nuwa,
+  edition: Int? = none,
   actors: Crowd,
   // Each of these creeps up to the size of a home, so that its parts appear one by one.
-  growth: List<F64>,
+  growth: List<F64> = [],
   time: F64 = 0.0,
 }
 
 pub fn Scene.new(world: World) -> Scene {
   sheet = brush.new_sheet(F64(paper.width), F64(paper.height), landscape_scale)
   landscape.paint(sheet)
-  Scene {
-    backdrop: sheet.canvas,
-    goddess: Nuwa(world.hand.position),
-    actors: Crowd(world.village),
-    growth: world.village.homes.map(home => F64(home.size)),
-  }
+  Scene { backdrop: sheet.canvas, goddess: Nuwa(world.hand.position), actors: Crowd(world.village) }
 }
 
 pub fn Scene.advance(edit self, world: World, seconds: F64) {
+  if @edition != world.edition {
+    @edition = world.edition
+    @actors = Crowd(world.village)
+    @growth = world.village.homes.map(home => F64(home.size))
+  }
+
   @time += seconds
   @actors.advance(world.village, seconds)
   @goddess.follow(world.hand.position, seconds, @time)
@@ -44,10 +46,15 @@ pub fn Scene.advance(edit self, world: World, seconds: F64) {
 }
 
 // All that the ground's picture depends on. It needn't be painted again while this stays the same.
-pub data Ground { shown: Viewport, people: Int, growth: List<F64> }
+pub data Ground { shown: Viewport, edition: Int, people: Int, growth: List<F64> }
 
 pub fn Scene.ground(self, world: World) -> Ground {
-  Ground { shown: world.shown, people: world.scroll.people.size, growth: @growth }
+  Ground {
+    shown: world.shown,
+    edition: world.edition,
+    people: world.scroll.people.size,
+    growth: @growth,
+  }
 }
 
 pub fn Scene.paint_ground(self, pen: Pen, world: World) {

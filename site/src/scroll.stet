@@ -1,5 +1,6 @@
 // Where all the mud is. It goes from the river to the rope, from the rope to the page, and from a
 // splash into a person, and only the functions here can move it.
+import json { Json }
 import ./paper { Spot }
 import ./splash { Drop, Spatter, Splash, are_all_apart, are_clear_of, mud_in }
 
@@ -25,7 +26,7 @@ pub spec fn Throw.grains(self) -> Int { @drops.sum(drop => drop.mud) }
 pub fn Throw.mud(self) -> Int { @drops.sum(drop => drop.mud) }
 
 // A person is made of one splash, and has picked up the specks that lay around it.
-pub data Person { splash: Splash, specks: List<Splash> }
+pub data Person is Json { splash: Splash, specks: List<Splash> }
 
 pub spec fn Person.grains(self) -> Int { @splash.grains() + @specks.sum(speck => speck.grains()) }
 
@@ -169,4 +170,34 @@ fn make_people(splashes: [Splash], edit specks: Spatter) -> List<Person> {
   }
 
   people
+}
+
+// What's kept of a scroll between visits. `loose` has the drops that aren't part of anyone.
+pub data Saved is Json {
+  loads: List<Load> where it.size == knot_count,
+  people: List<Person>,
+  loose: List<Drop>,
+}
+
+pub fn Scroll.saved(self) -> Saved {
+  loose =
+    @spatter.splashes.flat_map(splash => splash.drops) + @falling.flat_map(throw => throw.drops)
+  Saved { loads: @loads, people: @people, loose }
+}
+
+// This is none if what was saved breaks a scroll's rules, as it might after an edit by hand.
+pub fn Scroll.restore(saved: Saved) -> Scroll? {
+  claim if result is some(scroll) {
+    scroll.people == saved.people and scroll.loads == saved.loads
+  }
+
+  for person in saved.people {
+    if not person.splash.is_large() or person.specks.any(speck => speck.is_large()) { return none }
+  }
+
+  var spatter = Spatter()
+  land(edit spatter, saved.loose)
+  dipped = saved.loads.sum(load => load) + spatter.mud() + saved.people.sum(person => person.mud())
+  if not (0 <= dipped <= river_mud) { return none }
+  Scroll { dipped, loads: saved.loads, falling: [], spatter, people: saved.people }
 }

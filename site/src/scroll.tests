@@ -51,3 +51,15 @@ test "the river runs out" {
   scroll.dip(0)
   expect (scroll.on_rope(), scroll.dipped, scroll.people.size) == (0, 96_000, 480)
 }
+
+test "a saved scroll comes back as it was" {
+  scroll = scroll_of([drop_at(100, 300, 50), drop_at(125, 300, 2), drop_at(400, 300, 3)])
+  expect Scroll.restore(json.decode<Saved>(json.encode(scroll.saved()))) == scroll
+}
+
+test "a saved scroll is refused if someone is too small, or it has more mud than the river" {
+  tiny = Person { splash: Splash { drops: [drop_at(5, 5, 20)] }, specks: [] }
+  expect Scroll.restore(Saved { ..Scroll().saved(), people: [tiny] }) is none
+  expect Scroll.restore(Saved { ..Scroll().saved(), loose: List.filled(241, drop_at(5, 5, 400)) })
+    is none
+}

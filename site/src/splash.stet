@@ -1,5 +1,6 @@
 // Drops of mud, and the splashes that they merge into. Mud is counted in whole grains, so that no
 // rounding can make or lose any.
+import json { Json }
 import ./paper { Spot }
 
 pub const largest_drop = 400
@@ -11,7 +12,7 @@ pub const minimum_splash = 20
 const stray_range = 36
 
 // A round blot, whose radius is the square root of its mud.
-pub data Drop { spot: Spot, mud: Int where 1 <= it <= largest_drop }
+pub data Drop is Json { spot: Spot, mud: Int where 1 <= it <= largest_drop }
 
 pub fn Drop.radius(self) -> F64 { F64(@mud).sqrt() }
 
@@ -22,7 +23,7 @@ pub fn Drop.touches(self, other: Drop) -> Bool {
 }
 
 // Drops that have run together. Each stays where it fell, so the splash keeps its shape.
-pub data Splash { drops: List<Drop> where it.size >= 1 }
+pub data Splash is Json { drops: List<Drop> where it.size >= 1 }
 
 // Claims add up mud with `grains`, which can't overflow. The code's own totals are called `mud`.
 pub spec fn Splash.grains(self) -> Int { @drops.sum(drop => drop.mud) }

@@ -1,10 +1,29 @@
 // The page's state, and all the ways to change it.
+import storage
+import ./scroll { Saved, Scroll }
 import ./world { World }
+
+live kept = storage.slot("scroll", Scroll().saved(), on.outside_change: open_saved())
 
 pub var creation = World(Random.below(1_000_000_000))
 pub live shown = @creation.shown
 
-pub fn advance(seconds: F64) { _ = @creation.advance(seconds) }
+task resume { open_saved() }
+
+fn open_saved() { @creation.open(Scroll.restore(@kept.value) else Scroll()) }
+
+fn save() { @kept.set(@creation.scroll.saved()) }
+
+pub fn start_over() {
+  @creation.open(Scroll())
+  save()
+}
+
+pub fn advance(seconds: F64) {
+  for happening in @creation.advance(seconds) {
+    if happening is :stood_up(_) { save() }
+  }
+}
 
 pub fn resize(pixels_across: F64, pixels_down: F64) {
   @creation.show(@creation.shown.resized(pixels_across, pixels_down))

@@ -20,6 +20,8 @@ pub type World {
   pub readonly shown: Viewport,
   pub readonly scroll: Scroll = Scroll(),
   pub readonly village: Village = Village(),
+  // This changes whenever the scroll is replaced by another.
+  pub readonly edition: Int = 0,
   // How long the mud has been still, or none if it has all dried.
   still_ticks: Int? = none,
   ticks: Int = 0,
@@ -40,6 +42,15 @@ pub fn World.show(edit self, shown: Viewport) {
   share = (@hand.position.x - @shown.left) / @shown.width
   @hand.carry(shown.left + shown.width * share - @hand.position.x)
   @shown = shown
+}
+
+pub fn World.open(edit self, take scroll: Scroll) {
+  scroll.stand_up()
+  @village = Village()
+  @village.catch_up(scroll.people)
+  @scroll = scroll
+  @still_ticks = none
+  @edition += 1
 }
 
 pub fn World.is_wet(self) -> Bool { @still_ticks is not none }

@@ -1,0 +1,44 @@
+import test_tabs { wait }
+import ./playing { census, make_people, mud_shown, open_hamlet, open_page, people_shown }
+
+with test_tabs
+
+test "a saved scroll opens with its people and its mud" {
+  tab = open_hamlet()
+  expect census(tab) == "6 people, 2 families" and mud_shown(tab) == [184, 730, 914]
+}
+
+test "new people are still there after a reload" {
+  tab = open_page()
+  make_people(tab)
+  (people, mud) = (census(tab), mud_shown(tab))
+  tab.reload()
+  expect people_shown(tab) > 0 and census(tab) == people and mud_shown(tab) == mud
+}
+
+test "two tabs share one scroll, even if one is in the middle of a swing" {
+  (first, second) = (open_hamlet(), open_page())
+  playing.dip(first)
+  playing.swing(first)
+  second.click("New scroll")
+  second.click("Wash it away")
+  wait(2s)
+  for tab in [first, second] {
+    expect people_shown(tab) == 0 and mud_shown(tab) == [0, 0, 0]
+  }
+}
+
+test "a new scroll has to be confirmed, and then stays empty" {
+  tab = open_hamlet()
+  tab.click("New scroll")
+  tab.click("Cancel")
+  expect people_shown(tab) == 6
+  tab.click("New scroll")
+  tab.click("Wash it away")
+  tab.reload()
+  expect people_shown(tab) == 0 and tab.is_disabled("New scroll")
+}
+
+test "a save that can't be read gives an empty scroll" {
+  expect people_shown(open_page(saved: "mud")) == 0
+}

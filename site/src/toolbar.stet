@@ -1,0 +1,30 @@
+// The buttons above the scroll.
+import icons { Icon }
+import widgets/dialog
+import ./studio
+
+action ask_to_start_over() {
+  skip if running
+
+  detail = "Everyone on this one goes back to the river, and that can't be undone."
+  if await dialog.confirm(
+    "Begin a new scroll?",
+    detail: detail,
+    accept: "Wash it away",
+    is_destructive: true,
+  ) {
+    studio.start_over()
+  }
+}
+
+pub view Toolbar() {
+  <div class="tools">
+    <button
+      class="ghost"
+      disabled={studio.creation.scroll.dipped == 0}
+      on.click={ask_to_start_over()}
+    >
+      <Icon name={icons.scroll}/><span>"New scroll"</span>
+    </button>
+  </div>
+}
