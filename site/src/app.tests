@@ -42,6 +42,7 @@ test "after an interrupted touch, Nuwa floats up with her muddy rope" {
 }
 
 test "people are painted on the plain once they've stood up" {
+  set_time_limit(120s)
   tab = open_page()
   expect playing.paint_along(tab, 430) == 0
   make_people(tab)

@@ -40,6 +40,10 @@ pub fn Hand.lead(edit self, point: Vector) {
 
 pub fn Hand.release(edit self) { @guide = :nobody(0) }
 
+pub fn Hand.stop(edit self) {
+  self = Hand { position: @position, rope: Rope(@position), target: @position }
+}
+
 // Moves her along the scroll without disturbing the rope.
 pub fn Hand.carry(edit self, distance: F64) {
   offset = xy(distance, 0.0)

@@ -19,6 +19,12 @@ pub fn start_over() {
   save()
 }
 
+pub fn undo() {
+  if not @creation.can_undo() { return }
+  @creation.undo()
+  save()
+}
+
 pub fn advance(seconds: F64) {
   for happening in @creation.advance(seconds) {
     if happening is :stood_up(_) { save() }

@@ -42,3 +42,15 @@ test "a new scroll has to be confirmed, and then stays empty" {
 test "a save that can't be read gives an empty scroll" {
   expect people_shown(open_page(saved: "mud")) == 0
 }
+
+test "Undo takes back the last flick for good, and leaves the rest" {
+  tab = open_hamlet()
+  expect tab.is_disabled("Undo")
+  make_people(tab)
+  expect people_shown(tab) > 6
+  tab.click("Undo")
+  wait(300ms)
+  expect tab.is_disabled("Undo")
+  tab.reload()
+  expect census(tab) == "6 people, 2 families" and mud_shown(tab) == [2400, 730, 3130]
+}

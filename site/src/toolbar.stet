@@ -19,6 +19,9 @@ action ask_to_start_over() {
 
 pub view Toolbar() {
   <div class="tools">
+    <button class="ghost" disabled={not studio.creation.can_undo()} on.click={studio.undo()}>
+      <Icon name={icons.undo_2}/><span>"Undo"</span>
+    </button>
     <button
       class="ghost"
       disabled={studio.creation.scroll.dipped == 0}

@@ -1,5 +1,6 @@
 // Ties the rope, the scroll and the village together, and moves them on a tick at a time.
 import random { Rng }
+import extra/undo
 import ./hand { Hand }
 import ./rope { ticks_a_second }
 import ./scroll { Scroll, knot_capacity }
@@ -27,6 +28,7 @@ pub type World {
   ticks: Int = 0,
   spare_ticks: F64 = 0.0,
   rng: Rng,
+  history: undo.History<Scroll> = undo.History<Scroll>.new(max_steps: 20),
 }
   claim @village.villagers.size == @scroll.people.size
 
@@ -45,6 +47,21 @@ pub fn World.show(edit self, shown: Viewport) {
 }
 
 pub fn World.open(edit self, take scroll: Scroll) {
+  @history.clear()
+  @switch_to(scroll)
+}
+
+pub fn World.can_undo(self) -> Bool { @history.can_undo() }
+
+// Goes back to just before the last flick, which is all the mud that was wet at the same time.
+pub fn World.undo(edit self) {
+  var scroll = copy @scroll
+  if @history.undo(edit scroll) { @switch_to(scroll) }
+}
+
+// The rope is stilled, or it might spatter the scroll that has just been put under it.
+fn World.switch_to(edit self, take scroll: Scroll) {
+  @hand.stop()
   scroll.stand_up()
   @village = Village()
   @village.catch_up(scroll.people)
@@ -82,6 +99,7 @@ fn World.throw(edit self) {
   knot = @hand.rope.hardest_whipped(@scroll.loads) else return
   point = @hand.rope.points[knot]
   throw = spray(point.position, point.velocity, @scroll.loads[knot], @shown, edit @rng)
+  if not @is_wet() { @history.record(@scroll) }
   if @scroll.fling(knot, throw) { @still_ticks = 0 }
 }
 

@@ -41,7 +41,17 @@ test "mud stays wet while the rope is swinging, and then stands up" {
   expect events.last() == some(Event.stood_up(world.scroll.people.size))
 }
 
-type Move = grab(x: u8, y: u8) | lead(x: u8, y: u8) | release
+test "undoing in the middle of a swing puts the mud back on the rope, where it stays" {
+  var world = dipped_world()
+  for x in [300.0, 900.0] { lead(edit world, x, 300.0, 0.15) }
+
+  expect world.scroll.on_page() > 0
+  world.undo()
+  lead(edit world, 300.0, 300.0, 3.0)
+  expect world.scroll == dipped_world().scroll and not world.can_undo()
+}
+
+type Move = grab(x: u8, y: u8) | lead(x: u8, y: u8) | release | undo
 
 test "after any gestures, every large splash stands up and the rope comes to rest" (
   moves: [Move; 6],
@@ -52,6 +62,7 @@ test "after any gestures, every large splash stands up and the rope comes to res
       :grab(x, y) => world.hand.grab(xy(F64(x) * 20.0 - 100.0, F64(y) * 4.0 - 100.0))
       :lead(x, y) => world.hand.lead(xy(F64(x) * 20.0 - 100.0, F64(y) * 4.0 - 100.0))
       :release => world.hand.release()
+      :undo => world.undo()
     }
 
     _ = world.advance(0.2)
