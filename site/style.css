@@ -64,18 +64,17 @@ h1 { margin: 0; font-size: 1.55rem; font-weight: 400; letter-spacing: 0.03em }
 #life:active { cursor: grabbing }
 
 main > footer {
-  display: flex;
-  flex-wrap: wrap;
+  display: grid;
+  grid-template: "mud overview census" / 31rem 1fr 13rem;
   align-items: center;
-  justify-content: space-between;
   gap: 0.4rem 1.5rem;
   font-variant-numeric: lining-nums tabular-nums;
 }
 
 main > footer p { margin: 0 }
-#mud { color: var(--faded) }
+#mud { grid-area: mud; color: var(--faded) }
 #mud b { color: var(--silk); font-weight: 400 }
-#census { font-size: 1.15rem }
+#census { grid-area: census; text-align: right; font-size: 1.15rem }
 
 .gauge {
   display: inline-flex;

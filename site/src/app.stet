@@ -1,4 +1,5 @@
 import widgets/dialog
+import ./overview { Overview }
 import ./stage { Stage }
 import ./tally { Tally }
 import ./toolbar { Toolbar }
@@ -7,7 +8,7 @@ view Page() {
   <main class="dark">
     <header><h1>"Nuwa Flicks the Rope"</h1><Toolbar/></header>
     <div class="mount"><Stage/></div>
-    <footer><Tally/></footer>
+    <footer><Tally/><Overview/></footer>
     <dialog.ConfirmDialog/>
   </main>
 }

@@ -1,4 +1,4 @@
-import test_tabs { BrowserTab, wait }
+import test_tabs { BrowserTab, css, wait }
 import ./playing { color, open_hamlet }
 
 with test_tabs
@@ -8,9 +8,10 @@ fn paint_at(tab: BrowserTab, x: F64, y: F64) -> Text {
   if it.a == 0 { "none" } else { "#{it.r.hex(2)}{it.g.hex(2)}{it.b.hex(2)}" }
 }
 
-// Looks for a color along the lap or the hem of whoever is at a spot.
+// Looks for a color along the lap or the hem of whoever is at a spot. A small figure has only
+// a few pixels there that are clear of the inked folds.
 fn wears(tab: BrowserTab, x: F64, y: F64, dye: Str) -> Bool {
-  [-4.0, -2.0, 0.0, 2.0, 4.0].any(dx => paint_at(tab, x + dx, y - 5.0) == dye)
+  [-8.0, -4.0, 0.0, 4.0, 8.0].any(dx => paint_at(tab, x + dx, y - 5.0) == dye)
 }
 
 test "a family wears its color, someone alone wears hemp, and a speck stays mud" {
@@ -33,4 +34,35 @@ test "a new scroll wipes away the people, their stains and their cottage" {
 test "someone whose family is to their right holds their fan on that side" {
   tab = open_hamlet()
   expect paint_at(tab, 341, 450) != "none" and paint_at(tab, 275, 450) == "none"
+}
+
+// The loose speck is at 1100, so it shows how far the scroll has rolled.
+test "the wheel and two fingers roll the scroll, without spilling any mud" {
+  tab = open_hamlet()
+  scale = playing.scale_of(tab)
+  tab.scroll_by(playing.stage, 0, 500.0 * scale)
+  wait(300ms)
+  expect paint_at(tab, 600, 600) == "#5b3a1e"
+
+  for finger in [1, 2] {
+    tab.finger_down(playing.stage, 600, F64(finger) * 60.0, finger: finger)
+  }
+
+  for finger in [1, 2] {
+    tab.finger_move(playing.stage, 600.0 - 200.0 * scale, F64(finger) * 60.0, finger: finger)
+  }
+
+  wait(300ms)
+  expect paint_at(tab, 400, 600) == "#5b3a1e" and playing.mud_shown(tab) == [184, 730, 914]
+}
+
+test "the overview marks the couple down the scroll, and its slider rolls to them" {
+  tab = open_hamlet()
+  strip = tab.bounding_box(css("#overview"))
+  mark = tab.color_at(css("#overview"), strip.width * 4000.0 / 4800.0, strip.height * 500.0 / 800.0)
+  expect (mark.r, mark.g, mark.b) == (0x37, 0x72, 0x9e)
+  tab.type("Roll the scroll", "100")
+  wait(300ms)
+  right_edge = tab.bounding_box(playing.stage).width / playing.scale_of(tab)
+  expect wears(tab, right_edge - 800.0, 500, "#37729e")
 }

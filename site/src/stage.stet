@@ -53,12 +53,24 @@ fn press(event: PointerEvent) {
 
 fn move(event: PointerEvent) {
   motion = @pointers.move(event) else return
-  if motion.pointer_count == 1 { studio.lead(motion.x, motion.y) }
+  if motion.pointer_count == 1 {
+    studio.lead(motion.x, motion.y)
+  } else {
+    studio.roll_by(-motion.dx)
+  }
 }
 
 fn lift(event: PointerEvent) {
   @pointers.cancel(event)
   studio.let_go()
+}
+
+// With Ctrl, the wheel is left to zoom the browser.
+fn turn_wheel(event: PointerEvent) {
+  if event.ctrl or event.meta { return }
+  event.prevent_default()
+  motion = gestures.wheel(event)
+  studio.roll_by(-motion.dx - motion.dy)
 }
 
 pub view Stage() {
@@ -73,6 +85,7 @@ pub view Stage() {
       on.pointermove={move(event)}
       on.pointerup={lift(event)}
       on.pointercancel={lift(event)}
+      on.wheel={turn_wheel(event)}
     ></canvas>
   </div>
 }

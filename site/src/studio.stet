@@ -35,6 +35,10 @@ pub fn resize(pixels_across: F64, pixels_down: F64) {
   @creation.show(@creation.shown.resized(pixels_across, pixels_down))
 }
 
+pub fn roll_to(left: F64) { @creation.show(@creation.shown.rolled_to(left)) }
+
+pub fn roll_by(pixels: F64) { roll_to(@shown.left + pixels / @shown.scale) }
+
 // Takes hold of Nuwa's hand if need be, and leads it to a pixel of the stage. She stays in view.
 pub fn lead(x: F64, y: F64) {
   point = @shown.point_under(x.clamp(0.0, @shown.width * @shown.scale), y)
