@@ -90,3 +90,19 @@ main > footer p { margin: 0 }
 
 .tools { display: flex; align-items: center; gap: 0.15rem }
 .tools .primary { margin-right: 0.4rem }
+
+#advice {
+  position: absolute;
+  inset: auto 0.5rem 2.2%;
+  width: fit-content;
+  margin: 0 auto;
+  padding: 0.3rem 1.1rem;
+  border-radius: 2px;
+  background: #38220fc4;
+  color: #fbf1d8;
+  font-size: 1.1rem;
+  font-style: italic;
+  line-height: 1.25;
+  text-align: center;
+  pointer-events: none;
+}

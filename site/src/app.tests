@@ -49,3 +49,23 @@ test "people are painted on the plain once they've stood up" {
   wait(2s)
   expect playing.paint_along(tab, 430) > 0
 }
+
+test "the advice follows the mud from the river to the people" {
+  tab = open_page()
+  expect tab.is_visible("Drag Nuwa down, and dip her rope in this muddy river.")
+  dip(tab)
+  expect tab.is_visible("The rope is muddy. Drag Nuwa to and fro, and swing it hard!")
+  swing(tab)
+  expect tab.is_visible("Let the mud settle, and it will stand up.")
+}
+
+test "the keyboard can ask for a flick, and asking twice doesn't dip twice" {
+  tab = open_page()
+  tab.press_in("Flick for me", "enter")
+  wait(2s)
+  tab.press("enter")
+  wait(3s)
+  expect mud_shown(tab) == [0, 2400, 2400] and people_shown(tab) >= 12
+  expect tab.is_focused("Flick for me")
+  expect tab.is_visible("Point at anyone to meet them, or dip the rope again.")
+}

@@ -37,17 +37,18 @@ pub data Figure {
   lean: F64,
 }
 
+// A giant takes more mud than one knot holds, so it only comes of splashes that merge.
 table build_for(mud: Int) -> Build {
   ..=45     => :child
   46..=90   => :slender
   91..=160  => :sturdy
-  161..=340 => :stout
+  161..=230 => :stout
   else      => :giant
 }
 
 table pose_for(stretch_in_tenths: Int) -> Pose {
-  ..=12   => :sitting
-  13..=16 => :standing
+  ..=13   => :sitting
+  14..=16 => :standing
   17..=19 => :bowing
   20..=24 => :striding
   else    => :dancing

@@ -12,7 +12,7 @@ fn build_of(mud: Int) -> Build {
 }
 
 test "size decides the build" {
-  builds = [21, 45, 46, 90, 91, 160, 161, 340, 341].map(mud => build_of(mud))
+  builds = [21, 45, 46, 90, 91, 160, 161, 230, 231].map(mud => build_of(mud))
   expect builds == [:child, :child, :slender, :slender, :sturdy, :sturdy, :stout, :stout, :giant]
 }
 

@@ -1,5 +1,6 @@
 // Nuwa's hand, and the rope that hangs from it. It follows the player, or else floats up to the sky
 // and out of the way.
+import ./flourish { Flourish }
 import ./paper
 import ./rope { Rope, ticks_a_second }
 import ./vector { Vector, xy }
@@ -10,7 +11,7 @@ const floating_speed = 300.0
 // She stays where she was let go for this long, so that the next swing can begin there.
 const lingering_ticks = 90
 
-pub type Guide = nobody(ticks: Int) | player
+pub type Guide = nobody(ticks: Int) | player | herself(Flourish)
 
 // `gap` is the part of the way to `target` that she still has to fly. She holds the rope steady for
 // that part, so that calling her from far off spills nothing.
@@ -38,6 +39,11 @@ pub fn Hand.lead(edit self, point: Vector) {
   @target = xy(point.x.clamp(0.0, F64(paper.width)), point.y.clamp(20.0, paper.river_top - 30.0))
 }
 
+pub fn Hand.perform(edit self, flourish: Flourish) {
+  @grab(flourish.point())
+  @guide = :herself(flourish)
+}
+
 pub fn Hand.release(edit self) { @guide = :nobody(0) }
 
 pub fn Hand.stop(edit self) {
@@ -50,9 +56,16 @@ pub fn Hand.carry(edit self, distance: F64) {
   @position += offset
   @target += offset
   @rope.carry(offset)
+  if edit @guide is :herself(flourish) { flourish.middle += offset }
 }
 
 pub fn Hand.tick(edit self) {
+  if edit @guide is :herself(flourish) {
+    flourish.seconds += 1.0 / ticks_a_second
+    @target = flourish.point()
+    if flourish.is_over() { @release() }
+  }
+
   if @guide is :nobody(ticks) {
     @guide = :nobody(min(ticks + 1, lingering_ticks))
     if ticks == lingering_ticks {

@@ -1,6 +1,7 @@
 // The canvases that show the scroll, with their frame loop and their pointer.
 import browser
 import extra/gestures
+import ./advice { advice }
 import ./art/brush { Pen }
 import ./scene { Scene }
 import ./studio
@@ -87,5 +88,6 @@ pub view Stage() {
       on.pointercancel={lift(event)}
       on.wheel={turn_wheel(event)}
     ></canvas>
+    <p id="advice" role="status">{advice(studio.creation)}</p>
   </div>
 }

@@ -19,6 +19,8 @@ pub fn start_over() {
   save()
 }
 
+pub fn flick() { @creation.flick() }
+
 pub fn undo() {
   if not @creation.can_undo() { return }
   @creation.undo()

@@ -19,6 +19,14 @@ action ask_to_start_over() {
 
 pub view Toolbar() {
   <div class="tools">
+    // This isn't `disabled` while she swings, since it would lose the keyboard's focus.
+    <button
+      class="primary"
+      aria-disabled={not studio.creation.can_flick()}
+      on.click={studio.flick()}
+    >
+      "Flick for me"
+    </button>
     <button class="ghost" disabled={not studio.creation.can_undo()} on.click={studio.undo()}>
       <Icon name={icons.undo_2}/><span>"Undo"</span>
     </button>

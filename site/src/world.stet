@@ -1,9 +1,10 @@
 // Ties the rope, the scroll and the village together, and moves them on a tick at a time.
 import random { Rng }
 import extra/undo
+import ./flourish { Flourish }
 import ./hand { Hand }
 import ./rope { ticks_a_second }
-import ./scroll { Scroll, knot_capacity }
+import ./scroll { Scroll, knot_capacity, river_mud }
 import ./spray { spray }
 import ./viewport { Viewport }
 import ./village { Village }
@@ -49,6 +50,14 @@ pub fn World.show(edit self, shown: Viewport) {
 pub fn World.open(edit self, take scroll: Scroll) {
   @history.clear()
   @switch_to(scroll)
+}
+
+pub fn World.can_flick(self) -> Bool {
+  @hand.guide is :nobody(_) and (@scroll.dipped < river_mud or @scroll.on_rope() > 0)
+}
+
+pub fn World.flick(edit self) {
+  if @can_flick() { @hand.perform(Flourish(@shown, edit @rng)) }
 }
 
 pub fn World.can_undo(self) -> Bool { @history.can_undo() }

@@ -1,3 +1,4 @@
+import ./advice
 import ./vector { xy }
 
 fn lead(edit world: World, x: F64, y: F64, seconds: F64) {
@@ -73,4 +74,30 @@ test "after any gestures, every large splash stands up and the rope comes to res
   expect not world.is_wet() and world.scroll.falling.is_empty()
   expect world.scroll.spatter.splashes.all(splash => splash.mud() <= 20)
   expect (world.hand.rope.points[0].position - world.hand.position).length() < 210.0
+}
+
+test "a flick of her own makes a crowd in view, on a phone or a wide screen" {
+  var world = World(each(0..8))
+  world.show(world.shown.resized(each(380.0, 1400.0, 3000.0), 800.0).rolled_to(1000.0))
+  world.flick()
+  _ = world.advance(6.0)
+  expect world.scroll.people.size >= 12 and world.scroll.on_rope() == 0
+  expect world.village.villagers.all(it => 1000.0 < it.origin.x < 1000.0 + world.shown.width)
+}
+
+test "flicking fills the scroll with every kind of person, until the river runs out" {
+  set_time_limit(120s)
+  var world = World(1)
+  for flick in 0..40 {
+    world.show(world.shown.rolled_to(F64(flick % 5) * 850.0))
+    world.flick()
+    _ = world.advance(6.0)
+  }
+
+  expect world.scroll.on_page() == 96_000 and not world.can_flick()
+  expect advice.advice(world).starts_with("This scroll is full.")
+  figures = world.village.villagers.map(it => it.figure)
+  expect Set.of(figures.map(it => it.build)).size == 5
+  expect Set.of(figures.map(it => it.pose)).size == 5
+  expect Set.of(figures.map(it => it.belonging)).size == 9
 }
