@@ -15,6 +15,8 @@ input {
   margin: 0;
   padding: 0;
   border: 0;
+  border-radius: 0;
+  overflow: visible;
   background: none;
   cursor: ew-resize;
 }

@@ -8,7 +8,9 @@ import ./art/mud
 import ./art/nuwa { Nuwa }
 import ./crowd { Crowd }
 import ./paper
+import ./vector { xy }
 import ./viewport { Viewport }
+import ./village { Village }
 import ./world { World }
 
 const landscape_scale = 1.5
@@ -71,8 +73,9 @@ pub fn Scene.paint_ground(self, pen: Pen, world: World) {
   }
 }
 
-pub fn Scene.paint_life(edit self, pen: Pen, world: World) {
+pub fn Scene.paint_life(edit self, pen: Pen, world: World, introduced: Int?) {
   @goddess.paint_mist(pen)
+  if introduced is some(number) { paint_ties(pen, world.village, number) }
   @actors.paint(pen, world, @time)
   for splash in world.scroll.spatter.splashes {
     if world.shown.shows(F64(splash.drops[0].spot.x)) {
@@ -84,4 +87,17 @@ pub fn Scene.paint_life(edit self, pen: Pen, world: World) {
 
   mud.paint_rope(pen, world.hand.rope, world.scroll.loads, @time)
   @goddess.paint(pen)
+}
+
+// Rings someone's feet, and runs a red thread from there to each of their relatives.
+fn paint_ties(pen: Pen, village: Village, number: Int) {
+  feet = village.villagers[number].feet()
+  brush.wash(pen, feet - xy(0, 24), 52, 62, brush.shell_white, 0.95)
+  brush.oval(pen, feet, 21, 7, "{brush.cinnabar}aa")
+  family = village.family_of(number) else return
+  for member in family.members {
+    theirs = village.villagers[member].feet()
+    brush.line(pen, [feet, feet.toward(theirs, 0.5) + xy(0, 9), theirs], 2, color: brush.cinnabar)
+    brush.oval(pen, theirs, 13, 4.5, "{brush.cinnabar}aa")
+  }
 }

@@ -3,6 +3,7 @@ import browser
 import extra/gestures
 import ./advice { advice }
 import ./art/brush { Pen }
+import ./card { Card }
 import ./scene { Scene }
 import ./studio
 
@@ -26,7 +27,7 @@ fn animate(life: HTMLCanvasElement) {
     subject = picture.ground(studio.creation)
     if painted != subject { picture.paint_ground(wipe(ground), studio.creation) }
 
-    picture.paint_life(wipe(life), studio.creation)
+    picture.paint_life(wipe(life), studio.creation, studio.introduced)
     painted = subject
   }
 }
@@ -49,10 +50,15 @@ fn wipe(canvas: HTMLCanvasElement) -> Pen {
 fn press(event: PointerEvent) {
   if event.button != 0 { return }
   @pointers.press(event)
-  if @pointers.count() == 1 { studio.lead(event.x, event.y) } else { studio.let_go() }
+  if @pointers.count() > 1 { return studio.let_go() }
+
+  // A press on someone only calls Nuwa if it turns into a drag.
+  studio.choose(studio.person_at(event.x, event.y))
+  if studio.chosen is none { studio.lead(event.x, event.y) }
 }
 
 fn move(event: PointerEvent) {
+  if @pointers.count() == 0 { return studio.point_at(studio.person_at(event.x, event.y)) }
   motion = @pointers.move(event) else return
   if motion.pointer_count == 1 {
     studio.lead(motion.x, motion.y)
@@ -86,8 +92,12 @@ pub view Stage() {
       on.pointermove={move(event)}
       on.pointerup={lift(event)}
       on.pointercancel={lift(event)}
+      on.pointerleave={studio.point_at(none)}
       on.wheel={turn_wheel(event)}
     ></canvas>
     <p id="advice" role="status">{advice(studio.creation)}</p>
+    <div aria-live="polite">
+      if studio.introduced is some(number) { <Card number={number} key={number}/> }
+    </div>
   </div>
 }

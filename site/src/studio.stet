@@ -8,13 +8,31 @@ live kept = storage.slot("scroll", Scroll().saved(), on.outside_change: open_sav
 pub var creation = World(Random.below(1_000_000_000))
 pub live shown = @creation.shown
 
+// The card shows whoever was chosen by a click or a tap, or else whoever is under the pointer.
+pub var chosen: Int? = none
+var pointed_at: Int? = none
+pub live introduced = if @chosen is none { @pointed_at } else { @chosen }
+
+pub fn choose(person: Int?) {
+  @chosen = person
+  @pointed_at = none
+}
+
+pub fn point_at(person: Int?) { @pointed_at = person }
+
+pub fn person_at(x: F64, y: F64) -> Int? { @creation.village.person_at(@shown.point_under(x, y)) }
+
 task resume { open_saved() }
 
-fn open_saved() { @creation.open(Scroll.restore(@kept.value) else Scroll()) }
+fn open_saved() {
+  choose(none)
+  @creation.open(Scroll.restore(@kept.value) else Scroll())
+}
 
 fn save() { @kept.set(@creation.scroll.saved()) }
 
 pub fn start_over() {
+  choose(none)
   @creation.open(Scroll())
   save()
 }
@@ -23,6 +41,7 @@ pub fn flick() { @creation.flick() }
 
 pub fn undo() {
   if not @creation.can_undo() { return }
+  choose(none)
   @creation.undo()
   save()
 }
@@ -37,12 +56,16 @@ pub fn resize(pixels_across: F64, pixels_down: F64) {
   @creation.show(@creation.shown.resized(pixels_across, pixels_down))
 }
 
-pub fn roll_to(left: F64) { @creation.show(@creation.shown.rolled_to(left)) }
+pub fn roll_to(left: F64) {
+  choose(none)
+  @creation.show(@shown.rolled_to(left))
+}
 
 pub fn roll_by(pixels: F64) { roll_to(@shown.left + pixels / @shown.scale) }
 
 // Takes hold of Nuwa's hand if need be, and leads it to a pixel of the stage. She stays in view.
 pub fn lead(x: F64, y: F64) {
+  choose(none)
   point = @shown.point_under(x.clamp(0.0, @shown.width * @shown.scale), y)
   if @creation.hand.guide == :player {
     @creation.hand.lead(point)

@@ -87,6 +87,21 @@ pub fn Village.family_of(self, number: Int) -> Family? {
   @families.first_where(family => family.members.has(number))
 }
 
+// Finds whoever is painted at a point, or near enough for a finger.
+pub fn Village.person_at(self, point: Vector) -> Int? {
+  var found: Int? = none, nearest = 12.0
+  for number, villager in @villagers {
+    half = villager.figure.height * (if villager.figure.pose == :sitting { 0.33 } else { 0.5 })
+    miss = (point - villager.feet() + xy(0.0, half)).length() - half * 0.7
+    if miss < nearest {
+      found = number
+      nearest = miss
+    }
+  }
+
+  found
+}
+
 pub fn Village.clan_of(self, family: Family) -> Clan {
   @clans.get(family.household) else panic("every family is given a clan when it forms")
 }

@@ -1,0 +1,81 @@
+// The card that shows someone up close, beside the splash that they came from.
+import browser
+import icons { Icon }
+import ./art/body
+import ./art/brush { Pen }
+import ./art/mud
+import ./clan
+import ./introduction { introduce }
+import ./scroll { Person }
+import ./studio
+import ./vector { Vector, xy }
+import ./village { Villager }
+
+fn paint_portrait(canvas: HTMLCanvasElement, number: Int) {
+  pen = canvas.get_context("2d") else return
+  villager = studio.creation.village.villagers[number]
+  pen.scale(2, 2)
+  paint_splash(pen, studio.creation.scroll.people[number], villager.origin)
+  brush.stroke(pen, [xy(102, 84), xy(113, 78), xy(126, 80)], 2, color: brush.cinnabar)
+  brush.sketch(pen, "M121 75 L127 80 L120 84", 1.3, color: brush.cinnabar)
+  paint_figure(pen, villager)
+}
+
+fn paint_splash(pen: Pen, person: Person, origin: Vector) {
+  var reach = 26.0
+  for drop in person.splash.drops + person.specks.flat_map(speck => speck.drops) {
+    reach = max(reach, (Vector.at(drop.spot) - origin).length() + drop.radius())
+  }
+
+  scale = 48.0 / reach
+  pen.save()
+  pen.transform(scale, 0, 0, scale, 52.0 - origin.x * scale, 82.0 - origin.y * scale)
+  mud.paint_origin(pen, person, brush.wet_mud)
+  pen.restore()
+}
+
+fn paint_figure(pen: Pen, villager: Villager) {
+  scale = match villager.figure.belonging {
+    :kite => 0.74
+    :parasol => 0.9
+    else => 0.98
+  }
+
+  pen.transform(scale, 0, -0.14 * villager.figure.lean * scale, scale, 182, 138)
+  body.paint(pen, villager.figure, clan.dye_of(villager.clan))
+}
+
+pub view Card(number: Int) {
+  live about = introduce(studio.creation.village, number, studio.creation.scroll.people[number])
+  live feet = studio.creation.village.villagers[number].feet()
+  live across = (@feet.x - studio.shown.left) / studio.shown.width
+
+  <aside
+    class="light"
+    class.on-left={@across > 0.5}
+    class.above={@feet.y > 440.0}
+    aria-label={@about.name}
+    style.--x="{100.0 * @across}%"
+    style.--y="{@feet.y * studio.shown.scale}px"
+  >
+    <h2>{@about.name}</h2>
+    <p>{@about.family}</p>
+    <canvas
+      key={@about.name}  // They change their clothes when they take a family's name.
+      width="520"
+      height="288"
+      aria-hidden="true"
+      on.mount={paint_portrait(element, number)}
+    ></canvas>
+    <dl>
+      for i, it in @about.traits key i {
+        <div><dt>{it.cause}</dt><dd>{it.effect}</dd></div>
+      }
+    </dl>
+    if studio.chosen is not none {
+      <button class="ghost icon small" aria-label="Close the card" on.click={studio.choose(none)}>
+        <Icon name={icons.x}/>
+      </button>
+    }
+  </aside>
+}
