@@ -65,7 +65,7 @@ h1 { margin: 0; font-size: 1.55rem; font-weight: 400; letter-spacing: 0.03em }
 
 main > footer {
   display: grid;
-  grid-template: "mud overview census" / 31rem 1fr 13rem;
+  grid-template: "mud overview census" / 31rem 1fr 15.5rem;
   align-items: center;
   gap: 0.4rem 1.5rem;
   font-variant-numeric: lining-nums tabular-nums;
@@ -74,7 +74,7 @@ main > footer {
 main > footer p { margin: 0 }
 #mud { grid-area: mud; color: var(--faded) }
 #mud b { color: var(--silk); font-weight: 400 }
-#census { grid-area: census; text-align: right; font-size: 1.15rem }
+#census { grid-area: census; justify-self: end; font-size: 1.1rem; white-space: nowrap }
 
 .gauge {
   display: inline-flex;
@@ -106,3 +106,8 @@ main > footer p { margin: 0 }
   text-align: center;
   pointer-events: none;
 }
+
+dialog.light { background: #fbf5e6; color: var(--ink) }
+dialog.light h2 { margin: 0; font-size: 1.5rem; font-weight: 400 }
+.register > header { display: flex; align-items: center; justify-content: space-between }
+.register [role="tree"] { max-height: calc(100dvh - 11rem) }

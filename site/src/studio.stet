@@ -18,6 +18,11 @@ pub fn choose(person: Int?) {
   @pointed_at = none
 }
 
+pub fn visit(person: Int) {
+  roll_to(@creation.village.villagers[person].feet().x - @shown.width / 2.0)
+  choose(person)
+}
+
 pub fn point_at(person: Int?) { @pointed_at = person }
 
 pub fn person_at(x: F64, y: F64) -> Int? { @creation.village.person_at(@shown.point_under(x, y)) }

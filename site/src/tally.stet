@@ -1,8 +1,11 @@
 // The figures under the scroll.
+import icons { Icon }
+import ./register { Register }
 import ./scroll { rope_capacity }
 import ./studio
 
 pub view Tally() {
+  var shows_register = false
   live on_rope = studio.creation.scroll.on_rope()
   live dipped = studio.creation.scroll.dipped
   live on_page = studio.creation.scroll.on_page()
@@ -18,7 +21,9 @@ pub view Tally() {
     <b>{@dipped.with_commas()}</b>
     " grains dipped"
   </p>
-  <p id="census">
+  <button id="census" class="ghost" aria-haspopup="dialog" on.click={@shows_register = true}>
+    <Icon name={icons.users}/>
     "{@people.with_noun("person", "people")}, {@families.with_noun("family", "families")}"
-  </p>
+  </button>
+  if @shows_register { <Register on.close={@shows_register = false}/> }
 }
