@@ -1,4 +1,5 @@
 import widgets/dialog
+import widgets/toasts
 import ./overview { Overview }
 import ./stage { Stage }
 import ./tally { Tally }
@@ -10,5 +11,6 @@ view Page() {
     <div class="mount"><Stage/></div>
     <footer><Tally/><Overview/></footer>
     <dialog.ConfirmDialog/>
+    <toasts.ToastList/>
   </main>
 }

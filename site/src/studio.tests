@@ -54,3 +54,13 @@ test "Undo takes back the last flick for good, and leaves the rest" {
   tab.reload()
   expect census(tab) == "6 people, 2 families" and mud_shown(tab) == [2400, 730, 3130]
 }
+
+test "the saved picture spans everyone, and not just those in view" {
+  tab = open_hamlet()
+  tab.click("Save picture")
+  expect test_tabs.becomes_true(10s, () => tab.downloads().size == 1)
+  png = tab.downloads()[0]
+
+  // They stand from 308 to 4060, with a margin of 220 on each side, at 1.5 pixels a unit.
+  expect png.name == "nuwa-scroll.png" and png.body.be32(16) == 6288 and png.body.be32(20) == 1200
+}

@@ -1,6 +1,8 @@
 // The buttons above the scroll.
 import icons { Icon }
 import widgets/dialog
+import widgets/toasts
+import ./keepsake
 import ./studio
 
 action ask_to_start_over() {
@@ -17,6 +19,14 @@ action ask_to_start_over() {
   }
 }
 
+action save_picture() {
+  skip if running
+
+  if not await keepsake.download(studio.creation.scroll) {
+    toasts.show("This browser couldn't make the picture.", kind: :error)
+  }
+}
+
 pub view Toolbar() {
   <div class="tools">
     // This isn't `disabled` while she swings, since it would lose the keyboard's focus.
@@ -29,6 +39,9 @@ pub view Toolbar() {
     </button>
     <button class="ghost" disabled={not studio.creation.can_undo()} on.click={studio.undo()}>
       <Icon name={icons.undo_2}/><span>"Undo"</span>
+    </button>
+    <button class="ghost" on.click={save_picture()}>
+      <Icon name={icons.image_down}/><span>"Save picture"</span>
     </button>
     <button
       class="ghost"
