@@ -69,3 +69,11 @@ test "the keyboard can ask for a flick, and asking twice doesn't dip twice" {
   expect tab.is_focused("Flick for me")
   expect tab.is_visible("Point at anyone to meet them, or dip the rope again.")
 }
+
+test "sound is off at first, and people are still made with it on" {
+  tab = open_page()
+  expect tab.attribute("Sound", "aria-pressed") == "false"
+  tab.click("Sound")
+  make_people(tab)
+  expect tab.attribute("Sound", "aria-pressed") == "true" and people_shown(tab) > 0
+}

@@ -1,6 +1,7 @@
 // The page's state, and all the ways to change it.
 import storage
 import ./scroll { Saved, Scroll }
+import ./sound
 import ./world { World }
 
 live kept = storage.slot("scroll", Scroll().saved(), on.outside_change: open_saved())
@@ -53,7 +54,14 @@ pub fn undo() {
 
 pub fn advance(seconds: F64) {
   for happening in @creation.advance(seconds) {
-    if happening is :stood_up(_) { save() }
+    match happening {
+      :landed(mud) => sound.plop(mud)
+      :stood_up(count) => {
+        save()
+        villagers = @creation.village.villagers
+        sound.greet(villagers[villagers.size - count..])
+      }
+    }
   }
 }
 

@@ -3,6 +3,7 @@ import icons { Icon }
 import widgets/dialog
 import widgets/toasts
 import ./keepsake
+import ./sound
 import ./studio
 
 action ask_to_start_over() {
@@ -49,6 +50,9 @@ pub view Toolbar() {
       on.click={ask_to_start_over()}
     >
       <Icon name={icons.scroll}/><span>"New scroll"</span>
+    </button>
+    <button class="ghost icon" aria-label="Sound" aria-pressed={sound.is_on} on.click={sound.toggle()}>
+      <Icon name={if sound.is_on { icons.volume_2 } else { icons.volume_x }}/>
     </button>
   </div>
 }
