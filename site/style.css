@@ -33,7 +33,15 @@ main > header {
   gap: 0.4rem 1rem;
 }
 
-h1 { margin: 0; font-size: 1.55rem; font-weight: 400; letter-spacing: 0.03em }
+h1 {
+  display: flex;
+  align-items: center;
+  gap: 0.7rem;
+  margin: 0;
+  font-size: 1.55rem;
+  font-weight: 400;
+  letter-spacing: 0.03em;
+}
 
 /* The painting is mounted on brocade, between two wooden rollers. */
 .mount {
@@ -71,8 +79,7 @@ main > footer {
   font-variant-numeric: lining-nums tabular-nums;
 }
 
-main > footer p { margin: 0 }
-#mud { grid-area: mud; color: var(--faded) }
+#mud { grid-area: mud; margin: 0; color: var(--faded) }
 #mud b { color: var(--silk); font-weight: 400 }
 #census { grid-area: census; justify-self: end; font-size: 1.1rem; white-space: nowrap }
 
@@ -89,6 +96,7 @@ main > footer p { margin: 0 }
 .gauge > span { background: #c99a52 }
 
 .tools { display: flex; align-items: center; gap: 0.15rem }
+.tools .icon { color: inherit }
 .tools .primary { margin-right: 0.4rem }
 
 #advice {
@@ -111,3 +119,36 @@ dialog.light { background: #fbf5e6; color: var(--ink) }
 dialog.light h2 { margin: 0; font-size: 1.5rem; font-weight: 400 }
 .register > header { display: flex; align-items: center; justify-content: space-between }
 .register [role="tree"] { max-height: calc(100dvh - 11rem) }
+.help { width: min(38rem, 100vw - 2rem); max-width: none }
+dialog.help h2 { margin-bottom: 0.9rem; outline: none }
+.help li + li { margin-top: 0.3rem }
+
+@media (max-width: 62rem) {
+  main > footer { grid-template: "overview census" "mud mud" / 1fr 15.5rem; gap: 0.1rem 0.8rem }
+
+  /* The buttons keep their words for screen readers. */
+  .tools span { position: absolute; width: 1px; height: 1px; overflow: hidden; clip-path: inset(50%) }
+}
+
+@media (max-width: 46rem), (max-height: 32rem) {
+  main { gap: 0.7rem; padding: 0.4rem }
+  h1 { font-size: 1.2rem }
+  h1 img { width: 1.5rem; height: 1.5rem }
+  .mount { padding: 5px 9px }
+  .mount::before, .mount::after { width: 9px; inset-block: -4px }
+  #advice { padding: 0.2rem 0.7rem; font-size: 0.9rem }
+  #census { padding-inline: 0.3rem; font-size: 0.9rem }
+  #mud { font-size: 0.75rem; white-space: nowrap }
+  .gauge { display: none }
+}
+
+@media (max-width: 46rem) {
+  main > header { justify-content: center }
+  main > footer { grid-template-columns: 1fr 11.8rem }
+  #mud { text-align: center }
+  .stage:has(aside) #advice { opacity: 0 }
+}
+
+@media (min-width: 46rem) and (max-height: 32rem) {
+  main > footer { grid-template: "mud overview census" / 21rem 1fr 11.8rem }
+}

@@ -1,16 +1,20 @@
 import widgets/dialog
 import widgets/toasts
+import widgets/tooltips
 import ./overview { Overview }
 import ./stage { Stage }
 import ./tally { Tally }
 import ./toolbar { Toolbar }
 
 view Page() {
-  <main class="dark">
-    <header><h1>"Nuwa Flicks the Rope"</h1><Toolbar/></header>
+  <main class="dark" on.keydown={toolbar.press(event)}>
+    <header>
+      <h1><img src="/seal.svg" alt="" width="32" height="32"/>"Nuwa Flicks the Rope"</h1><Toolbar/>
+    </header>
     <div class="mount"><Stage/></div>
     <footer><Tally/><Overview/></footer>
     <dialog.ConfirmDialog/>
     <toasts.ToastList/>
+    <tooltips.Tooltips/>
   </main>
 }

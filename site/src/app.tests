@@ -77,3 +77,29 @@ test "sound is off at first, and people are still made with it on" {
   make_people(tab)
   expect tab.attribute("Sound", "aria-pressed") == "true" and people_shown(tab) > 0
 }
+
+test "each shortcut that the story lists does what it says" {
+  tab = open_page()
+  tab.press("?")
+  expect tab.has_text(css("dl.shortcuts"), "Flick for me")
+  tab.click("Back to the river")
+  tab.press("f")
+  wait(2s)
+  expect mud_shown(tab)[1] > 0
+  tab.press("ctrl+z")
+  expect mud_shown(tab) == [2400, 0, 2400]
+  tab.press("right")
+  expect tab.value("Roll the scroll") != "0"
+  tab.press("left")
+  expect tab.value("Roll the scroll") == "0"
+}
+
+test "the page and a card fit a phone" {
+  tab = playing.open_hamlet()
+  tab.resize(360, 700)
+  wait(300ms)
+  point(tab, 370, 485)
+  card = tab.bounding_box(css("aside"))
+  expect card.x >= 0.0 and card.x + card.width <= 360.0
+  expect not tab.overflows_horizontally(css("html")) and tab.bounding_box(stage).height > 450.0
+}

@@ -1,10 +1,37 @@
-// The buttons above the scroll.
+// The buttons above the scroll, and the keyboard's shortcuts.
 import icons { Icon }
 import widgets/dialog
+import widgets/shortcuts { Command }
 import widgets/toasts
+import ./help { Help }
 import ./keepsake
 import ./sound
 import ./studio
+
+type Action = flick | undo | roll_left | roll_right | help
+
+const commands = [
+  Command { id: Action.flick, label: "Flick for me", keys: "f" },
+  Command { id: Action.undo, label: "Undo", keys: "mod+z" },
+  Command { id: Action.roll_left, label: "Roll left", keys: "left" },
+  Command { id: Action.roll_right, label: "Roll right", keys: "right" },
+  Command { id: Action.help, label: "The story", keys: "?" },
+]
+
+var listener = shortcuts.Listener()
+var shows_help = false
+
+pub fn press(event: KeyEvent) {
+  if event.key == "Escape" { studio.choose(none) }
+  chosen = @listener.press(event, commands) else return
+  match chosen {
+    :flick => studio.flick()
+    :undo => studio.undo()
+    :roll_left => studio.roll_by(-80.0)
+    :roll_right => studio.roll_by(80.0)
+    :help => @shows_help = true
+  }
+}
 
 action ask_to_start_over() {
   skip if running
@@ -51,8 +78,15 @@ pub view Toolbar() {
     >
       <Icon name={icons.scroll}/><span>"New scroll"</span>
     </button>
-    <button class="ghost icon" aria-label="Sound" aria-pressed={sound.is_on} on.click={sound.toggle()}>
+    <button class="ghost icon" aria-label="Sound"
+      data-tip="Sound" aria-pressed={sound.is_on} on.click={sound.toggle()}>
       <Icon name={if sound.is_on { icons.volume_2 } else { icons.volume_x }}/>
     </button>
+    <button class="ghost icon" aria-label="The story" data-tip="The story, and how to play" on.click={@shows_help = true}>
+      <Icon name={icons.book_open}/>
+    </button>
   </div>
+  if @shows_help {
+    <Help on.close={@shows_help = false}><shortcuts.Sheet commands={commands}/></Help>
+  }
 }
