@@ -38,7 +38,10 @@ test "after an interrupted touch, Nuwa floats up with her muddy rope" {
   expect color(tab, "#life", 500, 290).a == 0
   tab.cancel_touch()
   wait(5s)
-  expect color(tab, "#life", 500, 290).r == 0x5b and mud_shown(tab) == [2400, 0, 2400]
+
+  // The breeze moves the muddy tip a little to either side.
+  expect [494.0, 500.0, 506.0].any(x => color(tab, "#life", x, 290).r == 0x5b)
+    and mud_shown(tab) == [2400, 0, 2400]
 }
 
 test "people are painted on the plain once they've stood up" {

@@ -59,6 +59,13 @@ pub fn Crowd.advance(edit self, village: Village, seconds: F64) {
   }
 }
 
+// This goes from 0 while someone is all mud to 1 when they have their colors.
+pub fn Crowd.dryness(self, number: Int) -> F64 { @actors[number].dryness() }
+
+pub fn Crowd.total_dryness(self) -> F64 { @actors.sum(actor => actor.dryness()) }
+
+fn Actor.dryness(self) -> F64 { ((@age - rising_seconds) / dyeing_seconds).clamp(0.0, 1.0) }
+
 pub fn Crowd.paint(edit self, pen: Pen, world: World, time: F64) {
   villagers = world.village.villagers
 
@@ -90,10 +97,7 @@ fn Actor.dress(edit self, villager: Villager, sharpness: F64) {
 }
 
 fn Actor.paint(self, pen: Pen, villager: Villager, time: F64) {
-  feet = villager.origin.toward(
-    villager.feet(),
-    ((@age - rising_seconds) / dyeing_seconds).clamp(0.0, 1.0),
-  )
+  feet = villager.origin.toward(villager.feet(), @dryness())
   risen = spring(min(@age / rising_seconds, 1.0))
   (sway, hop) = fidget(villager.figure.pose, time)
   size = villager.figure.height / 100.0

@@ -11,10 +11,20 @@ pub view Help(children: view(), on.close) {
     </p>
     <ul>
       <li><b>"Drag"</b>" to lead her. Dip the rope in the river, and swing it hard."</li>
-      <li><b>"Pause,"</b>" and the mud stands up. Drops that touch run together first, which is how giants are made."</li>
-      <li><b>"Point at anyone"</b>" to see how their splash's size, stretch and specks shaped them."</li>
-      <li><b>"Crowd them."</b>" Neighbors become a family and wear one color, and three can build a cottage."</li>
-      <li><b>"Roll on"</b>" for more room, with the wheel, two fingers or the strip below the scroll."</li>
+      <li>
+        <b>"Pause,"</b>
+        " and the mud stands up. Drops that touch run together first, which is how giants are made."
+      </li>
+      <li>
+        <b>"Point at anyone"</b>" to see how their splash's size, stretch and specks shaped them."
+      </li>
+      <li>
+        <b>"Crowd them."</b>
+        " Neighbors become a family and wear one color, and three can build a cottage."
+      </li>
+      <li>
+        <b>"Roll on"</b>" for more room, with the wheel, two fingers or the strip below the scroll."
+      </li>
     </ul>
     children()
     <footer><button class="primary" on.click={on.close()}>"Back to the river"</button></footer>

@@ -41,6 +41,7 @@ pub fn Rope.carry(edit self, offset: Vector) {
 // Moves the rope on by one tick, with its end at `hand`.
 pub fn Rope.swing(edit self, hand: Vector) {
   var positions = @points.map(point => coast(point))
+  unkink(edit positions)
   for _ in 0..14 { tighten(edit positions, hand) }
 
   for i, position in positions {
@@ -58,6 +59,16 @@ fn above_bed(position: Vector) -> Vector { xy(position.x, min(position.y, river_
 fn coast(point: Point) -> Vector {
   drag = if point.position.y > paper.river_top { 0.8 } else { 0.985 }
   point.position + (point.velocity * drag + xy(0.0, gravity / ticks_a_second)) / ticks_a_second
+}
+
+// A rope is a little stiff, so it curls where a chain would fold.
+fn unkink(edit positions: List<Vector>) {
+  for i in 1..positions.size - 1 {
+    push = (positions[i - 1].toward(positions[i + 1], 0.5) - positions[i]) * 0.2
+    positions[i] += push
+    positions[i - 1] -= push * 0.5
+    positions[i + 1] -= push * 0.5
+  }
 }
 
 fn tighten(edit positions: List<Vector>, hand: Vector) {

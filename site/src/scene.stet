@@ -38,7 +38,8 @@ pub fn Scene.advance(edit self, world: World, seconds: F64) {
     @growth = world.village.homes.map(home => F64(home.size))
   }
 
-  @time += seconds
+  // Fidgeting and rippling go by this clock, so it stops for those who want less motion.
+  if not Window.matches_media("(prefers-reduced-motion: reduce)") { @time += seconds }
   @actors.advance(world.village, seconds)
   @goddess.follow(world.hand.position, seconds, @time)
   @growth.grow_to(world.village.homes.size, 0.0)
@@ -48,13 +49,14 @@ pub fn Scene.advance(edit self, world: World, seconds: F64) {
 }
 
 // All that the ground's picture depends on. It needn't be painted again while this stays the same.
-pub data Ground { shown: Viewport, edition: Int, people: Int, growth: List<F64> }
+pub data Ground { shown: Viewport, edition: Int, people: Int, dryness: F64, growth: List<F64> }
 
 pub fn Scene.ground(self, world: World) -> Ground {
   Ground {
     shown: world.shown,
     edition: world.edition,
     people: world.scroll.people.size,
+    dryness: @actors.total_dryness(),
     growth: @growth,
   }
 }
@@ -63,7 +65,10 @@ pub fn Scene.paint_ground(self, pen: Pen, world: World) {
   pen.draw_image(@backdrop, 0, 0, paper.width, paper.height)
   for number, villager in world.village.villagers {
     if not world.shown.shows(villager.origin.x) { continue }
-    if villager.clan is some(clan) { brush.wash(pen, villager.feet(), 58, 30, clan.dye(), 0.14) }
+    if villager.clan is some(clan) {
+      brush.wash(pen, villager.feet(), 58, 30, clan.dye(), 0.14 * @actors.dryness(number))
+    }
+
     mud.paint_origin(pen, world.scroll.people[number], "{brush.wet_mud}58")
   }
 
@@ -85,8 +90,9 @@ pub fn Scene.paint_life(edit self, pen: Pen, world: World, introduced: Int?) {
 
   for throw in world.scroll.falling { mud.paint_throw(pen, throw) }
 
+  @goddess.paint_train(pen)
   mud.paint_rope(pen, world.hand.rope, world.scroll.loads, @time)
-  @goddess.paint(pen)
+  @goddess.paint_body(pen)
 }
 
 // Rings someone's feet, and runs a red thread from there to each of their relatives.

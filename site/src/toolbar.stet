@@ -78,11 +78,21 @@ pub view Toolbar() {
     >
       <Icon name={icons.scroll}/><span>"New scroll"</span>
     </button>
-    <button class="ghost icon" aria-label="Sound"
-      data-tip="Sound" aria-pressed={sound.is_on} on.click={sound.toggle()}>
+    <button
+      class="ghost icon"
+      aria-label="Sound"
+      data-tip="Sound"
+      aria-pressed={sound.is_on}
+      on.click={sound.toggle()}
+    >
       <Icon name={if sound.is_on { icons.volume_2 } else { icons.volume_x }}/>
     </button>
-    <button class="ghost icon" aria-label="The story" data-tip="The story, and how to play" on.click={@shows_help = true}>
+    <button
+      class="ghost icon"
+      aria-label="The story"
+      data-tip="The story, and how to play"
+      on.click={@shows_help = true}
+    >
       <Icon name={icons.book_open}/>
     </button>
   </div>

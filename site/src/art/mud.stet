@@ -9,7 +9,12 @@ import ../vector { Vector, xy }
 import ./brush { Pen, wet_mud }
 
 pub fn paint_rope(pen: Pen, rope: Rope, loads: [Load], time: F64) {
-  points = rope.points.map(point => point.position)
+  points = List.filled_by(rope.points.size, i => {
+    // A breeze ripples the rope, except where it's held. It's only painted, and throws no mud.
+    freedom = 1.0 - F64(i) / F64(rope.points.size - 1)
+    rope.points[i].position + xy(9.0 * freedom * (time * 1.8 - freedom * 7.0).sin(), 0)
+  })
+
   if rope.is_in_river() { paint_ripples(pen, points, time) }
 
   // What's under the river can't be seen.

@@ -58,7 +58,13 @@ fn trail(
   chain[0] = start
   for i in 1..chain.size {
     rest = Vector.polar(link_length, angle_at(F64(i) / F64(chain.size)))
-    link = (chain[i] - chain[i - 1]).toward(xy(rest.x * heading, rest.y), stiffness)
+    var link = (chain[i] - chain[i - 1]).toward(xy(rest.x * heading, rest.y), stiffness)
+    if i > 1 {
+      // Each link can only bend so far from the one before it.
+      before = chain[i - 1] - chain[i - 2]
+      link = before + (link.with_length(link_length) - before).limited_to(link_length * 0.38)
+    }
+
     chain[i] = chain[i - 1] + link.with_length(link_length)
   }
 }
@@ -77,11 +83,13 @@ pub fn Nuwa.paint_mist(self, pen: Pen) {
   brush.wash(pen, @place(xy(-45, 15)), 190, 105, shell_white, 0.7)
 }
 
-pub fn Nuwa.paint(self, pen: Pen) {
+pub fn Nuwa.paint_train(self, pen: Pen) {
   brush.stroke(pen, @ribbon, 7.5, color: ink)
   brush.stroke(pen, @ribbon, 5.6, color: "#8fc0b4")
   paint_tail(pen, @tail)
+}
 
+pub fn Nuwa.paint_body(self, pen: Pen) {
   origin = @place(Vector {})
   pen.save()
   pen.transform(@breadth(), 0, 0, 1, origin.x, origin.y)
