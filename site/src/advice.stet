@@ -2,15 +2,22 @@
 import ./scroll { river_mud }
 import ./world { World }
 
+// The view counts as crowded when each person has less of its width than this.
+const crowded_width = 11.0
+
 pub fn advice(world: World) -> Str {
-  scroll = world.scroll
-  words(scroll.on_rope() > 0, world.is_wet(), scroll.people.is_empty(), scroll.dipped == river_mud)
+  is_muddy = world.scroll.on_rope() > 0
+  if world.is_wet() and is_muddy { return "Keep swinging, or pause to let the mud stand up." }
+  if world.is_wet() { return "Let the mud settle, and it will stand up." }
+  if is_muddy { return "The rope is muddy. Drag Nuwa to and fro, and swing it hard!" }
+  if world.scroll.dipped == river_mud { return "This scroll is full. Save a picture of it, or begin a new one." }
+  if world.scroll.people.is_empty() { return "Drag Nuwa down, and dip her rope in this muddy river." }
+  if is_crowded(world) { return "It's getting crowded. Roll along the scroll to find more room." }
+  "Point at anyone to meet them, or dip the rope again."
 }
 
-table words(is_muddy: Bool, is_wet: Bool, is_empty: Bool, is_river_dry: Bool) -> Str {
-  _     | true | _    | _    => "Let the mud settle, and it will stand up."
-  true  | _    | _    | _    => "The rope is muddy. Drag Nuwa to and fro, and swing it hard!"
-  false | _    | _    | true => "This scroll is full. Save a picture of it, or begin a new one."
-  false | _    | true | _    => "Drag Nuwa down, and dip her rope in this muddy river."
-  false | _    | _    | _    => "Point at anyone to meet them, or dip the rope again."
+fn is_crowded(world: World) -> Bool {
+  shown = world.shown
+  in_view = world.village.villagers.count(it => 0.0 <= it.feet().x - shown.left <= shown.width)
+  F64(in_view) * crowded_width > shown.width
 }

@@ -58,8 +58,9 @@ test "the advice follows the mud from the river to the people" {
   expect tab.is_visible("Drag Nuwa down, and dip her rope in this muddy river.")
   dip(tab)
   expect tab.is_visible("The rope is muddy. Drag Nuwa to and fro, and swing it hard!")
-  swing(tab)
-  expect tab.is_visible("Let the mud settle, and it will stand up.")
+  point(tab, 300, 330)
+  wait(300ms)
+  expect tab.is_visible("Keep swinging, or pause to let the mud stand up.")
 }
 
 test "the keyboard can ask for a flick, and asking twice doesn't dip twice" {

@@ -101,3 +101,16 @@ test "flicking fills the scroll with every kind of person, until the river runs 
   expect Set.of(figures.map(it => it.pose)).size == 5
   expect Set.of(figures.map(it => it.belonging)).size == 9
 }
+
+test "a crowded view suggests rolling on" {
+  var world = World(1)
+  world.show(world.shown.resized(380.0, 800.0))
+  for _ in 0..3 {
+    world.flick()
+    _ = world.advance(6.0)
+  }
+
+  expect advice.advice(world).starts_with("It's getting crowded.")
+  world.show(world.shown.rolled_to(1000.0))
+  expect advice.advice(world).starts_with("Point at anyone")
+}
