@@ -9,10 +9,22 @@ pub fn advice(world: World) -> Str {
   is_muddy = world.scroll.on_rope() > 0
   if world.is_wet() and is_muddy { return "Keep swinging, or pause to let the mud stand up." }
   if world.is_wet() { return "Let the mud settle, and it will stand up." }
-  if is_muddy { return "The rope is muddy. Drag Nuwa to and fro, and swing it hard!" }
-  if world.scroll.dipped == river_mud { return "This scroll is full. Save a picture of it, or begin a new one." }
-  if world.scroll.people.is_empty() { return "Drag Nuwa down, and dip her rope in this muddy river." }
-  if is_crowded(world) { return "It's getting crowded. Roll along the scroll to find more room." }
+  if is_muddy {
+    return "The rope is muddy. Drag Nuwa to and fro, and swing it hard!"
+  }
+
+  if world.scroll.dipped == river_mud {
+    return "This scroll is full. Save a picture of it, or begin a new one."
+  }
+
+  if world.scroll.people.is_empty() {
+    return "Drag Nuwa down, and dip her rope in this muddy river."
+  }
+
+  if is_crowded(world) {
+    return "It's getting crowded. Roll along the scroll to find more room."
+  }
+
   "Point at anyone to meet them, or dip the rope again."
 }
 

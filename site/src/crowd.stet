@@ -73,7 +73,12 @@ pub fn Crowd.paint(edit self, pen: Pen, world: World, time: F64) {
   sharpness = (pen.get_transform().a * 2.0 + 0.6).ceil() / 2.0
   var cast = List<Int>()
   for number, villager in villagers {
-    if not world.shown.shows(villager.origin.x) { continue }
+    if not world.shown.shows(villager.origin.x) {
+      // A whole scroll's sprites would take too much of a phone's memory.
+      @actors[number].costume = none
+      continue
+    }
+
     if @actors[number].age > 0.0 { cast.push(number) }
     if @actors[number].age >= rising_seconds { continue }
     pen.global_alpha = min(1.0 - @actors[number].age / rising_seconds, 1.0)

@@ -1,6 +1,7 @@
 import ./paper { Spot }
 import ./scroll { Scroll, Throw }
 import ./splash { Drop }
+import ./world { World }
 
 pub fn drop_at(x: Int, y: Int, mud: Int) -> Drop { Drop { spot: Spot { x, y }, mud } }
 
@@ -20,4 +21,16 @@ pub fn scroll_of(drops: [Drop]) -> Scroll {
   spatter_with(edit scroll, drops)
   scroll.stand_up()
   scroll
+}
+
+// Nuwa flicks her way along the scroll, again and again.
+pub fn world_after(flicks: Int) -> World {
+  var world = World(1)
+  for flick in 0..flicks {
+    world.show(world.shown.rolled_to(F64(flick % 5) * 850.0))
+    world.flick()
+    _ = world.advance(6.0)
+  }
+
+  world
 }

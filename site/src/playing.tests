@@ -65,7 +65,8 @@ pub fn mud_shown(tab: BrowserTab) -> List<Int> {
 pub fn census(tab: BrowserTab) -> Text { tab.texts(css("#census"))[0] }
 
 pub fn people_shown(tab: BrowserTab) -> Int {
-  census(tab).cut(' ').0.to_int() else panic("the census should begin with a number")
+  census(tab).cut(' ').0.replace(",", "").to_int()
+    else panic("the census should begin with a number")
 }
 
 // Counts the points along a level line where something that moves has been painted.

@@ -2,7 +2,7 @@
 // everything that moves.
 import browser
 import ./art/brush { Pen }
-import ./art/homestead
+import ./art/homestead { Homestead }
 import ./art/landscape
 import ./art/mud
 import ./art/nuwa { Nuwa }
@@ -20,8 +20,9 @@ pub type Scene {
   goddess: Nuwa,
   edition: Int? = none,
   actors: Crowd,
-  // Each of these creeps up to the size of a home, so that its parts appear one by one.
-  growth: List<F64> = [],
+  homesteads: List<Homestead> = [],
+  painted: Ground? = none,
+  painted_seconds_ago: F64 = 0.0,
   time: F64 = 0.0,
 }
 
@@ -35,33 +36,37 @@ pub fn Scene.advance(edit self, world: World, seconds: F64) {
   if @edition != world.edition {
     @edition = world.edition
     @actors = Crowd(world.village)
-    @growth = world.village.homes.map(home => F64(home.size))
+    @homesteads = world.village.homes.map(home => Homestead(F64(home.size)))
   }
 
   // Fidgeting and rippling go by this clock, so it stops for those who want less motion.
   if not Window.matches_media("(prefers-reduced-motion: reduce)") { @time += seconds }
+  @painted_seconds_ago += seconds
   @actors.advance(world.village, seconds)
   @goddess.follow(world.hand.position, seconds, @time)
-  @growth.grow_to(world.village.homes.size, 0.0)
-  for i, home in world.village.homes {
-    @growth[i] = min(@growth[i] + 1.5 * seconds, F64(home.size))
-  }
+  @homesteads.grow_to(world.village.homes.size, Homestead(0.0))
+  for i, home in world.village.homes { @homesteads[i].grow(home, seconds) }
 }
 
-// All that the ground's picture depends on. It needn't be painted again while this stays the same.
-pub data Ground { shown: Viewport, edition: Int, people: Int, dryness: F64, growth: List<F64> }
+// All that the ground's picture depends on. `fade` rises while any color or cottage is appearing.
+data Ground { shown: Viewport, edition: Int, people: Int, fade: F64 }
 
-pub fn Scene.ground(self, world: World) -> Ground {
-  Ground {
-    shown: world.shown,
-    edition: world.edition,
-    people: world.scroll.people.size,
-    dryness: @actors.total_dryness(),
-    growth: @growth,
-  }
+fn Scene.ground(self, world: World) -> Ground {
+  fade = @actors.total_dryness() + @homesteads.sum(it => it.growth)
+  Ground { shown: world.shown, edition: world.edition, people: world.scroll.people.size, fade }
 }
 
-pub fn Scene.paint_ground(self, pen: Pen, world: World) {
+// The ground is slow to paint, so a fade alone doesn't get every frame.
+pub fn Scene.is_ground_stale(self, world: World) -> Bool {
+  painted = @painted else return true
+  wanted = @ground(world)
+  painted != wanted
+    and (@painted_seconds_ago > 0.08 or Ground { ..painted, fade: wanted.fade } != wanted)
+}
+
+pub fn Scene.paint_ground(edit self, pen: Pen, world: World) {
+  @painted = @ground(world)
+  @painted_seconds_ago = 0.0
   pen.draw_image(@backdrop, 0, 0, paper.width, paper.height)
   for number, villager in world.village.villagers {
     if not world.shown.shows(villager.origin.x) { continue }
@@ -74,7 +79,11 @@ pub fn Scene.paint_ground(self, pen: Pen, world: World) {
 
   homes = world.village.homes
   for i in List.filled_by(homes.size, it => it).sorted_by(it => homes[it].spot.y) {
-    if world.shown.shows(F64(homes[i].spot.x)) { homestead.paint(pen, homes[i], @growth[i]) }
+    if world.shown.shows(F64(homes[i].spot.x)) {
+      @homesteads[i].paint(pen, homes[i])
+    } else {
+      @homesteads[i].drop_picture()
+    }
   }
 }
 

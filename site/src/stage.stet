@@ -13,7 +13,6 @@ fn animate(life: HTMLCanvasElement) {
   ground = document.element("canvas#ground")
   studio.resize(F64(life.client_width), F64(life.client_height))
   var picture = Scene(studio.creation)
-  var painted: scene.Ground? = none
   var last_frame = await Window.next_frame()
   loop {
     now = await Window.next_frame()
@@ -24,11 +23,11 @@ fn animate(life: HTMLCanvasElement) {
     studio.resize(F64(life.client_width), F64(life.client_height))
     studio.advance(seconds)
     picture.advance(studio.creation, seconds)
-    subject = picture.ground(studio.creation)
-    if painted != subject { picture.paint_ground(wipe(ground), studio.creation) }
+    if picture.is_ground_stale(studio.creation) {
+      picture.paint_ground(wipe(ground), studio.creation)
+    }
 
     picture.paint_life(wipe(life), studio.creation, studio.introduced)
-    painted = subject
   }
 }
 

@@ -1,4 +1,6 @@
+import json
 import test_tabs { wait }
+import ./helpers
 import ./playing { census, make_people, mud_shown, open_hamlet, open_page, people_shown }
 
 with test_tabs
@@ -63,4 +65,14 @@ test "the saved picture spans everyone, and not just those in view" {
 
   // They stand from 308 to 4060, with a margin of 220 on each side, at 1.5 pixels a unit.
   expect png.name == "nuwa-scroll.png" and png.body.be32(16) == 6288 and png.body.be32(20) == 1200
+}
+
+test "a scroll of a thousand people takes its last flick, and then says that it's full" {
+  set_time_limit(180s)
+  tab = open_page(saved: json.encode(helpers.world_after(39).scroll.saved()))
+  tab.click("Flick for me")
+  wait(5s)
+  expect people_shown(tab) > 1000 and mud_shown(tab) == [0, 96_000, 96_000]
+  expect tab.is_visible("This scroll is full. Save a picture of it, or begin a new one.")
+  expect tab.attribute("Flick for me", "aria-disabled") == "true"
 }

@@ -1,4 +1,5 @@
 import ./advice
+import ./helpers
 import ./vector { xy }
 
 fn lead(edit world: World, x: F64, y: F64, seconds: F64) {
@@ -87,13 +88,7 @@ test "a flick of her own makes a crowd in view, on a phone or a wide screen" {
 
 test "flicking fills the scroll with every kind of person, until the river runs out" {
   set_time_limit(120s)
-  var world = World(1)
-  for flick in 0..40 {
-    world.show(world.shown.rolled_to(F64(flick % 5) * 850.0))
-    world.flick()
-    _ = world.advance(6.0)
-  }
-
+  world = helpers.world_after(40)
   expect world.scroll.on_page() == 96_000 and not world.can_flick()
   expect advice.advice(world).starts_with("This scroll is full.")
   figures = world.village.villagers.map(it => it.figure)

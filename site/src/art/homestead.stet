@@ -6,11 +6,36 @@ import ../vector { Vector, xy }
 import ../village { Home }
 import ./brush { Pen, between, ink, shell_white }
 
-// `growth` is a number of people. A fraction fades the next part in.
-pub fn paint(pen: Pen, home: Home, growth: F64) {
+// This box holds a whole homestead, measured from its cottage's doorstep.
+const left = -110.0
+const top = -112.0
+const width = 220.0
+const height = 136.0
+
+// Keeps a home's picture until it changes. `growth` creeps up to the number of people who live
+// there, and its fraction fades the next part in.
+pub type Homestead { pub readonly growth: F64, picture: HTMLCanvasElement? = none }
+
+pub fn Homestead.new(growth: F64) -> Homestead { Homestead { growth } }
+
+pub fn Homestead.grow(edit self, home: Home, seconds: F64) {
+  if @growth == F64(home.size) { return }
+  @growth = min(@growth + 1.5 * seconds, F64(home.size))
+  @drop_picture()
+}
+
+pub fn Homestead.drop_picture(edit self) { @picture = none }
+
+pub fn Homestead.paint(edit self, pen: Pen, home: Home) {
+  picture = @picture else picture_of(home, @growth)
+  pen.draw_image(picture, F64(home.spot.x) + left, F64(home.spot.y) + 24.0 + top, width, height)
+  @picture = picture
+}
+
+fn picture_of(home: Home, growth: F64) -> HTMLCanvasElement {
   var rng = random.new(home.clan.number)
-  pen.save()
-  pen.translate(home.spot.x, home.spot.y + 24)
+  pen = brush.new_sheet(width, height, 2.0)
+  pen.translate(-left, -top)
   if rng.chance(0.5) { pen.scale(-1, 1) }
   if fade_in(pen, growth, 4) { paint_tree(pen, home.clan.number, edit rng) }
   if fade_in(pen, growth, 3) {
@@ -19,7 +44,7 @@ pub fn paint(pen: Pen, home: Home, growth: F64) {
 
   if fade_in(pen, growth, 5) { paint_garden(pen) }
   if fade_in(pen, growth, 6) { paint_hens(pen) }
-  pen.restore()
+  pen.canvas
 }
 
 fn fade_in(pen: Pen, growth: F64, people: F64) -> Bool {
