@@ -21,6 +21,7 @@ pub type Scene {
   edition: Int? = none,
   actors: Crowd,
   homesteads: List<Homestead> = [],
+  veil: F64 = 0.0,
   painted: Ground? = none,
   painted_seconds_ago: F64 = 0.0,
   time: F64 = 0.0,
@@ -42,6 +43,7 @@ pub fn Scene.advance(edit self, world: World, seconds: F64) {
   // Fidgeting and rippling go by this clock, so it stops for those who want less motion.
   if not Window.matches_media("(prefers-reduced-motion: reduce)") { @time += seconds }
   @painted_seconds_ago += seconds
+  @veil = (@veil + (if world.is_wet() { seconds } else { -seconds })).clamp(0.0, 0.42)
   @actors.advance(world.village, seconds)
   @goddess.follow(world.hand.position, seconds, @time)
   @homesteads.grow_to(world.village.homes.size, Homestead(0.0))
@@ -91,6 +93,7 @@ pub fn Scene.paint_life(edit self, pen: Pen, world: World, introduced: Int?) {
   @goddess.paint_mist(pen)
   if introduced is some(number) { paint_ties(pen, world.village, number) }
   @actors.paint(pen, world, @time)
+  paint_veil(pen, @veil)
   for splash in world.scroll.spatter.splashes {
     if world.shown.shows(F64(splash.drops[0].spot.x)) {
       mud.paint_splash(pen, splash, brush.wet_mud)
@@ -102,6 +105,15 @@ pub fn Scene.paint_life(edit self, pen: Pen, world: World, introduced: Int?) {
   @goddess.paint_train(pen)
   mud.paint_rope(pen, world.hand.rope, world.scroll.loads, @time)
   @goddess.paint_body(pen)
+}
+
+// The village pales while there's wet mud, which would otherwise be lost in the crowd.
+fn paint_veil(pen: Pen, opacity: F64) {
+  if opacity == 0.0 { return }
+  pen.global_alpha = opacity
+  pen.fill_style = brush.silk
+  pen.fill_rect(0, 0, paper.width, paper.height)
+  pen.global_alpha = 1
 }
 
 // Rings someone's feet, and runs a red thread from there to each of their relatives.

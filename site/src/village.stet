@@ -114,7 +114,8 @@ fn find_room(wish: Vector, wanted: u8, taken: [Spot]) -> Spot {
   for step in 0..50 {
     point = wish + Vector.polar(F64(wanted) / 4.0 * F64(step).sqrt(), F64(step) * tau * 0.382)
     x = point.x.clamp(30.0, F64(paper.width) - 30.0)
-    spot = xy(x, point.y.clamp(paper.plain_top - 35.0, paper.plain_bottom - 10.0)).nearest_spot()
+    spot = xy(x, point.y.clamp(paper.plain_top - 35.0, paper.river_top - 12.0 - F64(wanted)))
+      .nearest_spot()
     room = crowd.map(other => other.squared_distance(spot)).min() else return spot
     if room >= Int(wanted) * wanted { return spot }
     if room > most_room {

@@ -14,7 +14,6 @@ pub const clay = "#d9a972"
 pub const straw = "#d2ab5c"
 pub const cinnabar = "#bf3b27"
 pub const malachite = "#3f8a6e"
-pub const azurite = "#2f6690"
 
 // Makes a canvas that isn't on the page, and returns its pen.
 pub fn new_sheet(width: F64, height: F64, scale: F64) -> Pen {
