@@ -107,3 +107,21 @@ test "the page and a card fit a phone" {
   expect card.x >= 0.0 and card.x + card.width <= 360.0
   expect not tab.overflows_horizontally(css("html")) and tab.bounding_box(stage).height > 450.0
 }
+
+test "leaving the tab in the middle of a drag lets go of the rope" {
+  tab = open_page()
+  dip(tab)
+  tab.hide()
+  tab.show()
+  swing(tab)
+  expect mud_shown(tab) == [2400, 0, 2400]
+}
+
+test "the mud still adds up after random use" {
+  set_time_limit(180s)
+  tab = playing.open_hamlet()
+  tab.set_frame_rate(2)
+  tab.run_random_steps(40)
+  mud = mud_shown(tab)
+  expect mud[0] + mud[1] == mud[2]
+}

@@ -1,4 +1,6 @@
+import json
 import test_tabs { BrowserTab, css, wait }
+import ./helpers { drop_at, scroll_of }
 import ./playing { color, open_hamlet }
 
 with test_tabs
@@ -65,4 +67,12 @@ test "the overview marks the couple down the scroll, and its slider rolls to the
   wait(300ms)
   right_edge = tab.bounding_box(playing.stage).width / playing.scale_of(tab)
   expect wears(tab, right_edge - 800.0, 500, "#37729e")
+}
+
+test "someone whose family is to their left holds their fan on that side" {
+  drops = [
+    drop_at(240, 500, 30), drop_at(300, 500, 100), drop_at(315, 500, 100), drop_at(300, 475, 4),
+  ]
+  tab = playing.open_page(saved: json.encode(scroll_of(drops).saved()))
+  expect paint_at(tab, 275, 450) != "none" and paint_at(tab, 341, 450) == "none"
 }

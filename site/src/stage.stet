@@ -71,6 +71,15 @@ fn lift(event: PointerEvent) {
   studio.let_go()
 }
 
+// A button that's let go in another window may never be reported.
+task let_go_on_leaving {
+  loop {
+    await Window.wait_for(["blur", "visibilitychange"])
+    @pointers = gestures.Pointers.new()
+    studio.let_go()
+  }
+}
+
 // With Ctrl, the wheel is left to zoom the browser.
 fn turn_wheel(event: PointerEvent) {
   if event.ctrl or event.meta { return }
