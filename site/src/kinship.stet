@@ -177,6 +177,10 @@ pub spec fn are_separate(families: [Family]) -> Bool {
 
 pub fn Kinship.families(self) -> List<Family> {
   claim are_separate(result)
+  claim every person in 0..@households.size {
+    is_alone(@households, person) or any family in result { family.members.has(person) }
+  }
+
   claim every family in result { 2 <= family.members.size <= largest_family }
 
   var families = List<Family>()
@@ -190,6 +194,12 @@ pub fn Kinship.families(self) -> List<Family> {
       every i in 0..j { families[i].household < families[j].household }
     }
 
+    invariant every person, theirs in @households {
+      theirs >= household
+        or is_alone(@households, person)
+        or any family in families { family.members.has(person) }
+    }
+
     members = @members(household)
     if members.size > 1 { families.push(Family { household, members }) }
   }
@@ -199,6 +209,10 @@ pub fn Kinship.families(self) -> List<Family> {
 
 pub fn Kinship.members(self, household: Int) -> List<Int> {
   claim result.size == size_of(@households, household)
+  claim every person, theirs in @households {
+    if theirs == household { result.has(person) }
+  }
+
   claim every person in result {
     0 <= person < @households.size and @households[person] == household
   }

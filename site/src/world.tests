@@ -78,11 +78,12 @@ test "after any gestures, every large splash stands up and the rope comes to res
 }
 
 test "a flick of her own makes a crowd in view, on a phone or a wide screen" {
-  var world = World(each(0..8))
+  var world = World(each(0..40))
   world.show(world.shown.resized(each(380.0, 1400.0, 3000.0), 800.0).rolled_to(1000.0))
   world.flick()
   _ = world.advance(6.0)
-  expect world.scroll.people.size >= 12 and world.scroll.on_rope() == 0
+  expect world.scroll.people.size >= 12
+  expect (world.scroll.on_rope(), world.scroll.dipped) == (0, 2400)
   expect world.village.villagers.all(it => 1000.0 < it.origin.x < 1000.0 + world.shown.width)
 }
 
