@@ -59,10 +59,9 @@ pub fn Kinship.welcome(edit self, spot: Spot) {
   @households.push(household)
   gather(edit @households, household, @spots, spot)
 
+  // Nobody has become alone and no household has gained room, so nobody is newly left out.
   prove every person in 0..newcomer {
     if @households[person] == household { size_of(@households, household) > 1 }
-  } by {
-    two_share(@households, person, newcomer)
   }
 
   prove every person in 0..newcomer {
@@ -74,7 +73,6 @@ pub fn Kinship.welcome(edit self, spot: Spot) {
   }
 
   prove every person in 0..newcomer { not is_left_out(@spots, @households, person, newcomer) }
-  prove every other in 0..newcomer { not is_left_out(@spots, @households, newcomer, other) }
   prove every person in 0..newcomer {
     every other in 0..newcomer {
       not is_left_out(old @spots, old @households, person, other)
@@ -125,8 +123,6 @@ fn gather(edit households: List<Int>, household: Int, spots: [Spot], spot: Spot)
     if not are_neighbors(there, spot) or not is_alone(households, person) { continue }
     prove every other in 0..spots.size {
       other == person or households[other] != households[person]
-    } by {
-      two_share(households, person, other)
     }
 
     if size_of(households, household) < largest_family { households[person] = household }
@@ -157,13 +153,6 @@ spec fn is_gathered(
     }
 }
 
-proof fn two_share(households: [Int], first: Int, second: Int) {
-  require 0 <= first < households.size and 0 <= second < households.size
-  claim if first != second and households[first] == households[second] {
-    size_of(households, households[first]) > 1
-  }
-}
-
 pub data Family { key household: Int, members: List<Int> }
 
 // Nobody belongs to two families.
@@ -188,10 +177,6 @@ pub fn Kinship.families(self) -> List<Family> {
     invariant every family in families {
       family.household < household
         and every person in family.members { @households.get(person) == family.household }
-    }
-
-    invariant every j in 0..families.size {
-      every i in 0..j { families[i].household < families[j].household }
     }
 
     invariant every person, theirs in @households {

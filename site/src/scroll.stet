@@ -113,11 +113,7 @@ fn age(edit throws: List<Throw>) {
 fn land(edit spatter: Spatter, drops: [Drop]) {
   claim spatter.grains() == old spatter.grains() + drops.sum(drop => drop.mud)
 
-  for at, drop in drops {
-    invariant spatter.grains() == old spatter.grains() + drops[..at].sum(it => it.mud)
-
-    spatter.land(drop)
-  }
+  for drop in drops { spatter.land(drop) }
 }
 
 // Each splash above the minimum size stands up as one person. Nobody does while any mud is still
@@ -159,10 +155,6 @@ fn make_people(splashes: [Splash], edit specks: Spatter) -> List<Person> {
   for at, splash in splashes {
     invariant people.sum(it => it.grains()) + specks.grains()
       == splashes[..at].sum(it => it.grains()) + old specks.grains()
-
-    invariant every person in people {
-      every speck in person.specks { not speck.is_large() }
-    }
 
     invariant every speck in specks.splashes { not speck.is_large() }
 

@@ -72,6 +72,8 @@ pub fn Spatter.land(edit self, drop: Drop) {
   claim @grains() == old @grains() + drop.mud
 
   merged = merge(@take_where(splash => splash.touches(drop)), drop)
+
+  // What's left touches neither the drop nor any splash that it joined.
   prove every other in @splashes { are_apart(other, merged) }
   @splashes.push(merged)
 }
@@ -100,11 +102,16 @@ pub fn Spatter.take_where(edit self, is_taken: pure fn(Splash) -> Bool) -> List<
 
   var kept = List<Splash>(), taken = List<Splash>()
   for at, splash in @splashes.take() {
+    // Between them, the two piles have all the splashes so far.
     invariant taken == all[..at].filter(it => is_taken(it))
     invariant kept == all[..at].filter(it => not is_taken(it))
     invariant kept.sum(it => it.grains()) + taken.sum(it => it.grains())
       == all[..at].sum(it => it.grains())
+
+    // Nothing in either pile touches anything else in them.
     invariant are_all_apart(kept) and are_all_apart(taken) and are_clear_of(kept, taken)
+
+    // Nor does it touch a splash that's still to come.
     invariant every i in at..all.size {
       every one in kept { are_apart(one, all[i]) }
     }
