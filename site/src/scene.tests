@@ -76,3 +76,14 @@ test "someone whose family is to their left holds their fan on that side" {
   tab = playing.open_page(saved: json.encode(scroll_of(drops).saved()))
   expect paint_at(tab, 275, 450) != "none" and paint_at(tab, 341, 450) == "none"
 }
+
+// The rope hangs at 68% of the stage's width, and the breeze moves it a little to either side.
+fn is_rope_muddy_at(tab: BrowserTab, y: F64) -> Bool {
+  x = 0.68 * tab.bounding_box(playing.stage).width / playing.scale_of(tab)
+  List.filled_by(13, i => x - 9.0 + 1.5 * F64(i)).any(it => paint_at(tab, it, y) == "#5b3a1e")
+}
+
+test "the rope is only painted muddy where it has mud" {
+  tab = open_hamlet()
+  expect is_rope_muddy_at(tab, 297) and not is_rope_muddy_at(tab, 240)
+}

@@ -1,6 +1,6 @@
 // The page's state, and all the ways to change it.
 import storage
-import ./scroll { Saved, Scroll }
+import ./scroll { Scroll }
 import ./sound
 import ./world { World }
 
