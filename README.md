@@ -4,7 +4,7 @@ In a Chinese creation story, the goddess Nuwa makes people by flicking mud from 
 you swing the rope. Each splash stands up as a tiny person, neighbors become families, and a few
 gestures fill a long painted scroll with village life.
 
-It's written in Stet, whose pages are experimental, and has only been tried in Chromium.
+It's written in Stet, whose pages are experimental, and has only been tried in headless Chromium.
 
     stet run --watch    # serves it at http://127.0.0.1:8080, with Node 22.15 or later
     stet test           # the page tests need Chromium

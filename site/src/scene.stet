@@ -18,6 +18,7 @@ const landscape_scale = 1.5
 pub type Scene {
   backdrop: HTMLCanvasElement,
   goddess: Nuwa,
+  // The edition of the scroll that the actors and the homesteads belong to.
   edition: Int? = none,
   actors: Crowd,
   homesteads: List<Homestead> = [],
