@@ -72,6 +72,7 @@ pub fn Scroll.on_page(self) -> Int {
 pub fn Scroll.dip(edit self, knot: Knot) {
   claim @loads[knot] == knot_capacity or @dipped == river_mud
   claim @dipped - old @dipped == @loads[knot] - old @loads[knot]
+  claim every other in 0..knot_count { other == knot or @loads[other] == old @loads[other] }
   claim @people == old @people and @spatter == old @spatter and @falling == old @falling
 
   soaked = min(knot_capacity - @loads[knot], river_mud - @dipped)
@@ -83,6 +84,8 @@ pub fn Scroll.dip(edit self, knot: Knot) {
 pub fn Scroll.fling(edit self, knot: Knot, take throw: Throw) -> Bool {
   claim result == (old throw.grains() <= old @loads[knot])
   claim if result { @falling == old @falling + [old throw] } else { identical(self, old self) }
+  claim if result { @loads[knot] == old @loads[knot] - old throw.grains() }
+  claim every other in 0..knot_count { other == knot or @loads[other] == old @loads[other] }
   claim @dipped == old @dipped and @people == old @people and @spatter == old @spatter
 
   if throw.mud() > @loads[knot] { return false }

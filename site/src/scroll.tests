@@ -46,6 +46,14 @@ test "a dry knot throws nothing, and a full one soaks up no more" {
   expect (scroll.on_rope(), scroll.on_page(), scroll.dipped) == (200, 0, 200)
 }
 
+test "a throw's mud comes off its own knot" {
+  var scroll = Scroll()
+  for knot in [2, 3, 4] { scroll.dip(knot) }
+
+  expect scroll.fling(3, Throw { from: Spot { x: 0, y: 0 }, drops: [drop_at(5, 5, 70)] })
+  expect scroll.loads == [0, 0, 200, 130, 200, 0, 0, 0, 0, 0, 0, 0]
+}
+
 test "the river runs out" {
   var scroll = scroll_of(List.filled_by(480, i => drop_at(i % 60 * 80, i / 60 * 80, 200)))
   scroll.dip(0)

@@ -9,6 +9,7 @@ import ./viewport { Viewport }
 
 pub fn spray(from: Vector, velocity: Vector, load: Load, shown: Viewport, edit rng: Rng) -> Throw {
   require load > 0
+  claim 1 <= result.grains() <= load
 
   force = min(velocity.length() / 3600.0, 1.0)
   heading = velocity.y.atan2(velocity.x) + 0.2 * rng.normal()
@@ -21,6 +22,8 @@ pub fn spray(from: Vector, velocity: Vector, load: Load, shown: Viewport, edit r
 
   var drops = List<Drop>()
   for _ in 0..(rng.float() * (3.0 + 3.0 * force)).to_int_clamped(0, 5) {
+    invariant mud >= 1 and drops.sum(drop => drop.mud) + mud <= load
+
     grains = rng.between(1, 3)
     if grains >= mud { break }
     offset = Vector.polar(17.0 + 15.0 * rng.float(), heading + 1.3 * rng.normal())
@@ -35,6 +38,9 @@ pub fn spray(from: Vector, velocity: Vector, load: Load, shown: Viewport, edit r
 
 // A fat drop, and then smaller and smaller ones. At a `smear` of 1 they would only just touch.
 fn string_of_drops(start: Vector, heading: F64, mud: Int, smear: F64, edit rng: Rng) -> List<Drop> {
+  proved require mud >= 0
+  claim result.sum(drop => drop.mud) == mud
+
   var drops = List<Drop>(), at = start, left = mud
   while left > 0 {
     grains = if left < 9 { left } else { left * rng.between(42, 58) / 100 }

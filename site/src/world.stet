@@ -105,6 +105,12 @@ fn World.soak(edit self) {
 }
 
 fn World.throw(edit self) {
+  // The knot that's whipped hardest always loses some mud, and no other knot does.
+  spec picked = old @hand.rope.hardest_whipped(@scroll.loads)
+  claim every knot, load in old @scroll.loads {
+    if picked == knot { @scroll.loads[knot] < load } else { @scroll.loads[knot] == load }
+  }
+
   knot = @hand.rope.hardest_whipped(@scroll.loads) else return
   point = @hand.rope.points[knot]
   throw = spray(point.position, point.velocity, @scroll.loads[knot], @shown, edit @rng)
