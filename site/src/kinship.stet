@@ -36,6 +36,23 @@ spec fn is_left_out(spots: [Spot], households: [Int], person: Int, other: Int) -
     and has_room(households, other)
 }
 
+spec fn Kinship.can_host(self, person: Int, spot: Spot) -> Bool {
+  0 <= person < @spots.size
+    and are_neighbors(@spots[person], spot)
+    and has_room(@households, person)
+}
+
+// Of the first `among` people, the nearest who can host a newcomer, or the oldest of those if it's
+// a tie.
+spec fn Kinship.is_best_host(self, host: Int, spot: Spot, among: Int) -> Bool {
+  @can_host(host, spot) and every other in 0..among {
+    if @can_host(other, spot) {
+      (near, far) = (@spots[host].squared_distance(spot), @spots[other].squared_distance(spot))
+      near < far or (near == far and host <= other)
+    }
+  }
+}
+
 // A newcomer joins the nearest neighbor whose household has room, and brings in any other
 // neighbors who were alone.
 pub fn Kinship.welcome(edit self, spot: Spot) {
@@ -48,7 +65,8 @@ pub fn Kinship.welcome(edit self, spot: Spot) {
 
   // Only neighbors are ever brought together.
   claim every person, household in old @households {
-    @households[person] == household or are_neighbors(@spots[person], spot)
+    @households[person] == household
+      or (are_neighbors(@spots[person], spot) and @are_kin(person, old @spots.size))
   }
 
   claim @households[old @spots.size] == old @household_for(spot)
@@ -85,21 +103,21 @@ pub fn Kinship.welcome(edit self, spot: Spot) {
 fn Kinship.household_for(self, spot: Spot) -> Int {
   claim 0 <= result <= @spots.size and size_of(@households, result) < largest_family
   claim if result == @spots.size {
-    every person, there in @spots {
-      not (are_neighbors(there, spot) and has_room(@households, person))
-    }
+    every person in 0..@spots.size { not @can_host(person, spot) }
   } else {
-    any person, there in @spots { are_neighbors(there, spot) and @households[person] == result }
+    any person, theirs in @households {
+      theirs == result and @is_best_host(person, spot, @spots.size)
+    }
   }
 
   var host: Int? = none, nearest = 0
   for person, there in @spots {
     invariant if host is some(found) {
-      0 <= found < person and are_neighbors(@spots[found], spot) and has_room(@households, found)
+      found < person
+        and @is_best_host(found, spot, person)
+        and nearest == @spots[found].squared_distance(spot)
     } else {
-      every other in 0..person {
-        not (are_neighbors(@spots[other], spot) and has_room(@households, other))
-      }
+      every other in 0..person { not @can_host(other, spot) }
     }
 
     if not (are_neighbors(there, spot) and has_room(@households, person)) { continue }
