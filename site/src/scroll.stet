@@ -97,6 +97,16 @@ pub fn Scroll.fling(edit self, knot: Knot, take throw: Throw) -> Bool {
 // Moves the falling mud on by a tick, and lands the oldest throw if its time is up. Returns how
 // much mud landed.
 pub fn Scroll.fall(edit self) -> Int {
+  spec is_due = old @falling.first() is some(oldest) and oldest.ticks_flown + 1 >= flight_ticks
+
+  // The drops that land are the very ones that were thrown, and the other throws fly on.
+  claim if is_due {
+    is_permutation(@spatter.drops(), old @spatter.drops() + old @falling[0].drops)
+      and have_flown_on(old @falling[1..], @falling)
+  } else {
+    @spatter == old @spatter and have_flown_on(old @falling, @falling)
+  }
+
   claim @spatter.grains() == old @spatter.grains() + result
   claim @dipped == old @dipped and @loads == old @loads and @people == old @people
 
@@ -107,7 +117,16 @@ pub fn Scroll.fall(edit self) -> Int {
   throw.mud()
 }
 
+spec fn have_flown_on(were: [Throw], now: [Throw]) -> Bool {
+  now.size == were.size and every i, was in were {
+    now[i].drops == was.drops
+      and now[i].from == was.from
+      and now[i].ticks_flown == min(was.ticks_flown + 1, flight_ticks)
+  }
+}
+
 fn age(edit throws: List<Throw>) {
+  claim have_flown_on(old throws, throws)
   claim throws.sum(throw => throw.grains()) == old throws.sum(throw => throw.grains())
 
   for edit throw in throws { throw.ticks_flown = min(throw.ticks_flown + 1, flight_ticks) }
@@ -115,6 +134,7 @@ fn age(edit throws: List<Throw>) {
 
 fn land(edit spatter: Spatter, drops: [Drop]) {
   claim spatter.grains() == old spatter.grains() + drops.sum(drop => drop.mud)
+  claim is_permutation(spatter.drops(), old spatter.drops() + drops)
 
   for drop in drops { spatter.land(drop) }
 }

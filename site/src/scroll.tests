@@ -38,6 +38,19 @@ test "nobody stands up while a drop is still falling" {
   expect (scroll.on_rope(), scroll.on_page(), scroll.dipped) == (100, 100, 200)
 }
 
+test "throws land in turn, each after its flight and just where it was aimed" {
+  var scroll = Scroll()
+  scroll.dip(0)
+  (first, second) = ([drop_at(100, 300, 50), drop_at(130, 340, 2)], [drop_at(700, 500, 30)])
+  expect scroll.fling(0, Throw { from: Spot { x: 9, y: 9 }, drops: first })
+  expect scroll.fling(0, Throw { from: Spot { x: 9, y: 9 }, drops: second })
+  for _ in 1..30 { expect scroll.fall() == 0 }
+
+  expect scroll.fall() == 52
+  expect scroll.fall() == 30
+  expect scroll.spatter.splashes.flat_map(splash => splash.drops) == first[..] + second
+}
+
 test "a dry knot throws nothing, and a full one soaks up no more" {
   var scroll = Scroll()
   scroll.dip(1)

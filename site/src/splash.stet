@@ -3,6 +3,8 @@
 import json { Json }
 import ./paper { Spot }
 
+part proofs/splash
+
 pub const largest_drop = 400
 
 // A splash needs more mud than this to make a person. Any other is a speck.
@@ -61,6 +63,8 @@ pub fn Spatter.new() -> Spatter { Spatter { splashes: [] } }
 
 pub spec fn Spatter.grains(self) -> Int { @splashes.sum(splash => splash.grains()) }
 
+pub spec fn Spatter.drops(self) -> [Drop] { @splashes.flat_map(splash => splash.drops) }
+
 pub fn Spatter.mud(self) -> Int { mud_in(@splashes) }
 
 // The drop and all the splashes that it touches become one splash, and the rest are left alone.
@@ -70,12 +74,18 @@ pub fn Spatter.land(edit self, drop: Drop) {
   claim @splashes.size == others.size + 1 and @splashes[..others.size] == others
   claim @splashes[others.size].drops == joined.flat_map(splash => splash.drops) + [drop]
   claim @grains() == old @grains() + drop.mud
+  claim is_permutation(@drops(), old @drops() + [drop])
 
   merged = merge(@take_where(splash => splash.touches(drop)), drop)
 
   // What's left touches neither the drop nor any splash that it joined.
   prove every other in @splashes { are_apart(other, merged) }
   @splashes.push(merged)
+
+  prove @drops() == others.flat_map(splash => splash.drops) + @splashes[others.size].drops
+  prove every one: Drop { @drops().count_of(one) == (old @drops() + [drop]).count_of(one) } by {
+    piles_share_drops(old @splashes, drop, one)
+  }
 }
 
 fn merge(splashes: [Splash], drop: Drop) -> Splash {
@@ -133,5 +143,3 @@ pub spec fn are_clear_of(these: [Splash], those: [Splash]) -> Bool {
     every b in those { are_apart(a, b) }
   }
 }
-
-proof fn apart_both_ways(a: Splash, b: Splash) { claim are_apart(a, b) == are_apart(b, a) }
