@@ -4,6 +4,8 @@ import json { Json }
 import ./paper { Spot }
 import ./splash { Drop, Spatter, Splash, are_all_apart, are_clear_of, mud_in }
 
+part proofs/scroll
+
 // The rope carries its mud in knots, which are counted from the tip.
 pub const knot_count = 12
 pub const knot_capacity = 200
@@ -152,6 +154,13 @@ pub fn Scroll.stand_up(edit self) {
       and (every splash in @spatter.splashes { not splash.is_large() })
   }
 
+  // Each newcomer has all the specks that are theirs, and those that are nobody's stay on the
+  // paper.
+  claim if old @falling.is_empty() {
+    (every i in 0..large.size { @people[elders + i].specks == picked_up(small, large, i) })
+      and @spatter.splashes == left_by(small, large)
+  }
+
   // Nobody is made of mud that touches any other splash or speck.
   claim if old @falling.is_empty() { are_all_apart(large) and are_clear_of(small, large) }
   claim @people.size >= elders and @people[..elders] == old @people
@@ -162,10 +171,23 @@ pub fn Scroll.stand_up(edit self) {
   @people.append(make_people(splashes, edit @spatter))
 }
 
+// The specks that lie near none of these splashes.
+spec fn left_by(specks: [Splash], splashes: [Splash]) -> [Splash] {
+  specks.filter(speck => every splash in splashes { not speck.is_stray_of(splash) })
+}
+
 // If a speck is near two splashes, the older one gets it.
+spec fn picked_up(specks: [Splash], splashes: [Splash], taker: Int) -> [Splash] {
+  require 0 <= taker < splashes.size
+
+  left_by(specks, splashes[..taker]).filter(speck => speck.is_stray_of(splashes[taker]))
+}
+
 fn make_people(splashes: [Splash], edit specks: Spatter) -> List<Person> {
   proved require every speck in specks.splashes { not speck.is_large() }
   claim result.size == splashes.size and every i, person in result { person.splash == splashes[i] }
+  claim every i, person in result { person.specks == picked_up(old specks.splashes, splashes, i) }
+  claim specks.splashes == left_by(old specks.splashes, splashes)
   claim every person in result {
     every speck in person.specks { not speck.is_large() }
   }
@@ -180,7 +202,11 @@ fn make_people(splashes: [Splash], edit specks: Spatter) -> List<Person> {
       == splashes[..at].sum(it => it.grains()) + old specks.grains()
 
     invariant every speck in specks.splashes { not speck.is_large() }
+    invariant specks.splashes == left_by(old specks.splashes, splashes[..at])
+    invariant people.size == at
+      and every i, person in people { person.specks == picked_up(old specks.splashes, splashes, i) }
 
+    proof left_by_one_more(old specks.splashes, splashes, at)
     people.push(Person { splash, specks: specks.take_where(speck => speck.is_stray_of(splash)) })
   }
 

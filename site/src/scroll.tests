@@ -29,6 +29,23 @@ test "a speck between two people goes to just one, and a far one to nobody" {
   expect scroll.spatter.mud() == 3
 }
 
+fn picks_up_speck_at(x: Int, y: Int) -> Bool {
+  scroll = scroll_of([drop_at(300, 400, 50), drop_at(300, 410, 50), drop_at(x, y, 2)])
+  scroll.people[0].specks == [Splash { drops: [drop_at(x, y, 2)] }]
+}
+
+// A speck is picked up within 36 units of any of the splash's drops, whichever way it lies.
+test picks_up_speck_at {
+  300, 364 => true
+  300, 363 => false
+  300, 446 => true
+  300, 447 => false
+  264, 400 => true
+  263, 400 => false
+  325, 435 => true
+  326, 436 => false
+}
+
 test "nobody stands up while a drop is still falling" {
   var scroll = Scroll()
   spatter_with(edit scroll, [drop_at(100, 300, 50)])
