@@ -40,6 +40,24 @@ pub fn mud_in(splashes: [Splash]) -> Int {
 
 pub fn Splash.touches(self, drop: Drop) -> Bool { @drops.any(own => own.touches(drop)) }
 
+// Whether some of a splash's drops could be lifted away, because they touch none of the rest.
+pub spec fn Splash.is_loose(self, lifted: [Drop]) -> Bool {
+  every a in @drops {
+    every b in @drops {
+      if a.touches(b) { lifted.has(a) == lifted.has(b) }
+    }
+  }
+}
+
+// A splash is one piece if all that can be lifted away is the whole of it, or none.
+pub spec fn Splash.is_one_piece(self) -> Bool {
+  every lifted: List<Drop> {
+    if @is_loose(lifted) {
+      every drop in @drops { lifted.has(drop) == lifted.has(@drops[0]) }
+    }
+  }
+}
+
 pub fn Splash.is_large(self) -> Bool { @mud() > minimum_splash }
 
 pub fn Splash.is_stray_of(self, other: Splash) -> Bool {
@@ -58,6 +76,8 @@ pub spec fn are_all_apart(splashes: [Splash]) -> Bool {
 pub type Spatter { pub readonly splashes: List<Splash> }
   // Two drops that touch are never in different splashes.
   claim are_all_apart(@splashes)
+  // Nor are two drops in the same splash, unless a chain of touching drops links them.
+  claim every splash in @splashes { splash.is_one_piece() }
 
 pub fn Spatter.new() -> Spatter { Spatter { splashes: [] } }
 
@@ -83,12 +103,16 @@ pub fn Spatter.land(edit self, drop: Drop) {
   @splashes.push(merged)
 
   prove @drops() == others.flat_map(splash => splash.drops) + @splashes[others.size].drops
-  prove every one: Drop { @drops().count_of(one) == (old @drops() + [drop]).count_of(one) } by {
+  prove every one: Drop {
+    @drops().count_of(one) == (old @drops() + [drop]).count_of(one)
+  } by {
     piles_share_drops(old @splashes, drop, one)
   }
 }
 
 fn merge(splashes: [Splash], drop: Drop) -> Splash {
+  proved require every splash in splashes { splash.is_one_piece() and splash.touches(drop) }
+  claim result.is_one_piece()
   claim result.drops == splashes.flat_map(splash => splash.drops) + [drop]
   claim result.grains() == splashes.sum(splash => splash.grains()) + drop.mud
   claim every own in result.drops {
@@ -99,7 +123,9 @@ fn merge(splashes: [Splash], drop: Drop) -> Splash {
   for splash in splashes { drops.extend(splash.drops) }
 
   drops.push(drop)
-  Splash { drops }
+  merged = Splash { drops }
+  proof joined_by_a_drop(splashes, drop, merged)
+  merged
 }
 
 // Lifts some of the splashes off the paper, and returns them.

@@ -29,6 +29,26 @@ test "drops touch just when their circles do" (a: Nearby, b: Nearby) {
   expect first.touches(second) == (gap < 1e-9)
 }
 
+// Grows a splash from one drop, a ring of neighbors at a time.
+fn linked_to(first: Drop, drops: [Drop]) -> List<Drop> {
+  var linked: List<Drop> = [first]
+  for _ in drops {
+    linked = drops.filter(drop => linked.any(it => it.touches(drop)))
+  }
+
+  linked
+}
+
+test "a splash is just the drops that a chain of touching drops links" (nearby: [Nearby; 10]) {
+  drops = nearby.map(it => drop_at(it.x, it.y, it.mud))
+  var spatter = Spatter()
+  for drop in drops { spatter.land(drop) }
+
+  for splash in spatter.splashes {
+    expect Set.of(splash.drops) == Set.of(linked_to(splash.drops[0], drops))
+  }
+}
+
 test "the order in which drops land makes no difference" (nearby: List<Nearby>) {
   drops = nearby.map(it => drop_at(it.x, it.y, it.mud))
   expect sizes_after(drops) == sizes_after(drops.reversed())

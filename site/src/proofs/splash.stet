@@ -9,5 +9,35 @@ proof fn piles_share_drops(splashes: [Splash], landing: Drop, drop: Drop) {
     == splashes.filter(it => it.touches(landing)).flat_map(it => it.drops).count_of(drop)
       + splashes.filter(it => not it.touches(landing)).flat_map(it => it.drops).count_of(drop)
 
-  if splashes.size > 0 { piles_share_drops(splashes[..splashes.size - 1], landing, drop) }
+  if splashes.size > 0 {
+    piles_share_drops(splashes[..splashes.size - 1], landing, drop)
+  }
+}
+
+// Whatever is lifted along with the drop takes each splash that the drop touches.
+proof fn joined_by_a_drop(splashes: [Splash], drop: Drop, merged: Splash) {
+  require every splash in splashes { splash.is_one_piece() and splash.touches(drop) }
+  require merged.drops.has(drop)
+  require every splash in splashes {
+    every own in splash.drops { merged.drops.has(own) }
+  }
+
+  require every own in merged.drops {
+    own == drop or any splash in splashes { splash.drops.has(own) }
+  }
+
+  claim merged.is_one_piece()
+
+  prove every lifted: List<Drop> {
+    if merged.is_loose(lifted) {
+      every own in merged.drops { lifted.has(own) == lifted.has(drop) }
+    }
+  } by {
+    prove every splash in splashes {
+      every own in splash.drops { lifted.has(own) == lifted.has(drop) }
+    } by {
+      prove splash.is_loose(lifted)
+      prove any met in splash.drops { lifted.has(met) == lifted.has(drop) }
+    }
+  }
 }
