@@ -2,7 +2,7 @@
 // splash into a person, and only the functions here can move it.
 import json { Json }
 import ./paper { Spot }
-import ./splash { Drop, Spatter, Splash, are_all_apart, are_clear_of, mud_in }
+import ./splash { Drop, Spatter, Splash, are_all_apart, are_apart, are_clear_of, mud_in }
 
 part proofs/scroll
 
@@ -34,6 +34,20 @@ pub spec fn Person.grains(self) -> Int { @splash.grains() + @specks.sum(speck =>
 
 pub fn Person.mud(self) -> Int { @splash.mud() + mud_in(@specks) }
 
+// A sound person is one large piece. Each of their specks is one small piece, which lies near that
+// and touches neither it nor another of their specks.
+pub spec fn Person.is_sound(self) -> Bool {
+  @splash.is_large()
+    and @splash.is_one_piece()
+    and are_all_apart(@specks)
+    and every speck in @specks {
+      not speck.is_large()
+        and speck.is_one_piece()
+        and speck.is_stray_of(@splash)
+        and are_apart(speck, @splash)
+    }
+}
+
 pub type Scroll {
   pub readonly dipped: Int where 0 <= it <= river_mud,
   pub readonly loads: List<Load> where it.size == knot_count,
@@ -43,10 +57,7 @@ pub type Scroll {
 }
   // The mud on the rope and on the page always adds up to what was dipped.
   claim @loads.sum(load => load) + page_grains(@falling, @spatter, @people) == @dipped
-  claim every person in @people { person.splash.is_large() }
-  claim every person in @people {
-    every speck in person.specks { not speck.is_large() }
-  }
+  claim every person in @people { person.is_sound() }
 
 pub spec fn page_grains(falling: [Throw], spatter: Spatter, people: [Person]) -> Int {
   falling.sum(throw => throw.grains()) + spatter.grains() + people.sum(person => person.grains())
@@ -115,7 +126,7 @@ pub fn Scroll.fall(edit self) -> Int {
   age(edit @falling)
   if @falling.is_empty() or @falling[0].ticks_flown < flight_ticks { return 0 }
   throw = @falling.remove(0)
-  land(edit @spatter, throw.drops)
+  @spatter.land_all(throw.drops)
   throw.mud()
 }
 
@@ -132,13 +143,6 @@ fn age(edit throws: List<Throw>) {
   claim throws.sum(throw => throw.grains()) == old throws.sum(throw => throw.grains())
 
   for edit throw in throws { throw.ticks_flown = min(throw.ticks_flown + 1, flight_ticks) }
-}
-
-fn land(edit spatter: Spatter, drops: [Drop]) {
-  claim spatter.grains() == old spatter.grains() + drops.sum(drop => drop.mud)
-  claim is_permutation(spatter.drops(), old spatter.drops() + drops)
-
-  for drop in drops { spatter.land(drop) }
 }
 
 // Each splash above the minimum size stands up as one person. Nobody does while any mud is still
@@ -184,14 +188,13 @@ spec fn picked_up(specks: [Splash], splashes: [Splash], taker: Int) -> [Splash] 
 }
 
 fn make_people(splashes: [Splash], edit specks: Spatter) -> List<Person> {
+  proved require every splash in splashes { splash.is_large() and splash.is_one_piece() }
   proved require every speck in specks.splashes { not speck.is_large() }
+  proved require are_clear_of(specks.splashes, splashes)
   claim result.size == splashes.size and every i, person in result { person.splash == splashes[i] }
   claim every i, person in result { person.specks == picked_up(old specks.splashes, splashes, i) }
   claim specks.splashes == left_by(old specks.splashes, splashes)
-  claim every person in result {
-    every speck in person.specks { not speck.is_large() }
-  }
-
+  claim every person in result { person.is_sound() }
   claim every speck in specks.splashes { not speck.is_large() }
   claim result.sum(it => it.grains()) + specks.grains()
     == splashes.sum(it => it.grains()) + old specks.grains()
@@ -232,13 +235,22 @@ pub fn Scroll.restore(saved: Saved) -> Scroll? {
     scroll.people == saved.people and scroll.loads == saved.loads
   }
 
-  for person in saved.people {
-    if not person.splash.is_large() or person.specks.any(speck => speck.is_large()) { return none }
-  }
-
+  if not saved.people.all(person => could_be_made(person)) { return none }
   var spatter = Spatter()
-  land(edit spatter, saved.loose)
+  spatter.land_all(saved.loose)
   dipped = saved.loads.sum(load => load) + spatter.mud() + saved.people.sum(person => person.mud())
   if not (0 <= dipped <= river_mud) { return none }
   Scroll { dipped, loads: saved.loads, falling: [], spatter, people: saved.people }
+}
+
+fn could_be_made(person: Person) -> Bool {
+  claim result == person.is_sound()
+
+  for at, speck in person.specks {
+    if speck.is_large() or not speck.holds_together() { return false }
+    if not (speck.is_stray_of(person.splash) and are_apart(speck, person.splash)) { return false }
+    if not person.specks[..at].all(earlier => are_apart(earlier, speck)) { return false }
+  }
+
+  person.splash.is_large() and person.splash.holds_together()
 }

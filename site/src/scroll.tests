@@ -101,3 +101,25 @@ test "a saved scroll is refused if someone is too small, or it has more mud than
   expect Scroll.restore(Saved { ..Scroll().saved(), loose: List.filled(241, drop_at(5, 5, 400)) })
     is none
 }
+
+fn opens(drops: [Drop], specks: [List<Drop>]) -> Bool {
+  person = Person { splash: Splash { drops }, specks: specks.map(it => Splash { drops: it }) }
+  Scroll.restore(Saved { ..Scroll().saved(), people: [person] }) is not none
+}
+
+test "a saved person has to be one piece, in whatever order their drops are listed" {
+  expect not opens([drop_at(100, 400, 15), drop_at(900, 400, 15)], [])
+  pairs = [100, 108, 124, 132].map(y => drop_at(100, y, 16))
+  expect not opens(pairs, [])
+  expect opens(pairs[..] + [drop_at(100, 116, 16)], [])
+}
+
+test "a saved person's specks have to be small, whole, near them and touching nothing" {
+  body = [drop_at(100, 400, 50)]
+  expect opens(body, [[drop_at(100, 380, 20)], [drop_at(120, 400, 4), drop_at(124, 400, 4)]])
+  expect not opens(body, [[drop_at(100, 380, 21)]])
+  expect not opens(body, [[drop_at(120, 400, 4), drop_at(125, 400, 4)]])
+  expect not opens(body, [[drop_at(100, 363, 4)]])
+  expect not opens(body, [[drop_at(100, 391, 4)]])
+  expect not opens(body, [[drop_at(120, 400, 4)], [drop_at(124, 400, 4)]])
+}

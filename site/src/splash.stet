@@ -110,6 +110,13 @@ pub fn Spatter.land(edit self, drop: Drop) {
   }
 }
 
+pub fn Spatter.land_all(edit self, drops: [Drop]) {
+  claim @grains() == old @grains() + drops.sum(drop => drop.mud)
+  claim is_permutation(@drops(), old @drops() + drops)
+
+  for drop in drops { @land(drop) }
+}
+
 fn merge(splashes: [Splash], drop: Drop) -> Splash {
   proved require every splash in splashes { splash.is_one_piece() and splash.touches(drop) }
   claim result.is_one_piece()
@@ -126,6 +133,16 @@ fn merge(splashes: [Splash], drop: Drop) -> Splash {
   merged = Splash { drops }
   proof joined_by_a_drop(splashes, drop, merged)
   merged
+}
+
+// Tests a splash that came from elsewhere, by letting its drops fall on clean paper.
+pub fn Splash.holds_together(self) -> Bool {
+  claim result == @is_one_piece()
+
+  var spatter = Spatter()
+  spatter.land_all(@drops)
+  proof one_piece_lands_as_one(self, spatter)
+  spatter.splashes.size == 1
 }
 
 // Lifts some of the splashes off the paper, and returns them.
