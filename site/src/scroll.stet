@@ -223,7 +223,19 @@ pub data Saved is Json {
   loose: List<Drop>,
 }
 
+pub spec fn Saved.grains(self) -> Int {
+  @loads.sum(load => load) + @people.sum(person => person.grains()) + @loose.sum(drop => drop.mud)
+}
+
+pub spec fn Scroll.loose_drops(self) -> [Drop] {
+  @spatter.drops() + @falling.flat_map(throw => throw.drops)
+}
+
 pub fn Scroll.saved(self) -> Saved {
+  claim result.loads == @loads and result.people == @people and result.loose == @loose_drops()
+  claim result.grains() == @dipped
+
+  proof drops_add_up(@spatter.splashes, @falling)
   loose =
     @spatter.splashes.flat_map(splash => splash.drops) + @falling.flat_map(throw => throw.drops)
   Saved { loads: @loads, people: @people, loose }
@@ -231,8 +243,14 @@ pub fn Scroll.saved(self) -> Saved {
 
 // This is none if what was saved breaks a scroll's rules, as it might after an edit by hand.
 pub fn Scroll.restore(saved: Saved) -> Scroll? {
+  claim (result is not none)
+    == (saved.grains() <= river_mud and every person in saved.people { person.is_sound() })
   claim if result is some(scroll) {
-    scroll.people == saved.people and scroll.loads == saved.loads
+    scroll.people == saved.people
+      and scroll.loads == saved.loads
+      and scroll.dipped == saved.grains()
+      and scroll.falling.is_empty()
+      and is_permutation(scroll.spatter.drops(), saved.loose)
   }
 
   if not saved.people.all(person => could_be_made(person)) { return none }
@@ -253,4 +271,14 @@ fn could_be_made(person: Person) -> Bool {
   }
 
   person.splash.is_large() and person.splash.holds_together()
+}
+
+// Whatever the page saves opens again, with the same people, rope and loose drops.
+pub proof fn a_save_loses_nothing(scroll: Scroll) {
+  claim json.try_decode<Saved>(json.encode(scroll.saved())) == scroll.saved()
+  claim Scroll.restore(scroll.saved()) is some(opened)
+    and opened.people == scroll.people
+    and opened.loads == scroll.loads
+    and opened.dipped == scroll.dipped
+    and is_permutation(opened.spatter.drops(), scroll.loose_drops())
 }

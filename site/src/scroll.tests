@@ -95,6 +95,14 @@ test "a saved scroll comes back as it was" {
   expect Scroll.restore(json.decode<Saved>(json.encode(scroll.saved()))) == scroll
 }
 
+test "mud that was saved in flight has landed when the scroll is opened" {
+  var scroll = scroll_of([drop_at(100, 300, 12)])
+  expect scroll.fling(0, Throw { from: Spot { x: 0, y: 0 }, drops: [drop_at(100, 304, 12)] })
+  opened = Scroll.restore(scroll.saved()) else panic("the save should open")
+  expect opened.spatter.splashes
+    == [Splash { drops: [drop_at(100, 300, 12), drop_at(100, 304, 12)] }]
+}
+
 test "a saved scroll is refused if someone is too small, or it has more mud than the river" {
   tiny = Person { splash: Splash { drops: [drop_at(5, 5, 20)] }, specks: [] }
   expect Scroll.restore(Saved { ..Scroll().saved(), people: [tiny] }) is none

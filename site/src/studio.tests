@@ -75,4 +75,9 @@ test "a scroll of a thousand people takes its last flick, and then says that it'
   expect people_shown(tab) > 1000 and mud_shown(tab) == [0, 96_000, 96_000]
   expect tab.is_visible("This scroll is full. Save a picture of it, or begin a new one.")
   expect tab.attribute("Flick for me", "aria-disabled") == "true"
+
+  // It has all the mud that a save may have, and still opens.
+  people = census(tab)
+  tab.reload()
+  expect census(tab) == people and mud_shown(tab) == [0, 96_000, 96_000]
 }

@@ -8,3 +8,8 @@ proof fn left_by_one_more(specks: [Splash], splashes: [Splash], at: Int) {
 
   if specks.size > 0 { left_by_one_more(specks[..specks.size - 1], splashes, at) }
 }
+
+proof fn drops_add_up(splashes: [Splash], throws: [Throw]) {
+  claim splashes.flat_map(it => it.drops).sum(drop => drop.mud) == splashes.sum(it => it.grains())
+  claim throws.flat_map(it => it.drops).sum(drop => drop.mud) == throws.sum(it => it.grains())
+}
