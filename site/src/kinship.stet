@@ -19,6 +19,8 @@ pub fn Kinship.new() -> Kinship { Kinship { spots: [], households: [] } }
 
 fn size_of(households: [Int], household: Int) -> Int { households.count(it => it == household) }
 
+pub fn Kinship.size(self, household: Int) -> Int { size_of(@households, household) }
+
 fn is_alone(households: [Int], person: Int) -> Bool { size_of(households, households[person]) == 1 }
 
 fn has_room(households: [Int], person: Int) -> Bool {

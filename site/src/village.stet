@@ -39,35 +39,56 @@ pub fn Village.catch_up(edit self, people: [Person]) {
   require @villagers.size <= people.size
   claim @villagers.size == people.size
 
-  for person in people[@villagers.size..] { @welcome(person) }
+  for person in people[@villagers.size..] {
+    newcomer = Villager.of_person(person, taken_spots(@kinship.spots, @homes))
+    @kinship.welcome(newcomer.spot)
+    @villagers.push(newcomer)
+
+    household = @kinship.households[@villagers.size - 1]
+    name_family(edit @clans, household, @kinship)
+    build_home(edit @homes, household, @kinship, @clans)
+  }
 
   @families = @kinship.families()
-  for edit home in @homes { home.size = @kinship.members(home.household).size }
+  count_residents(edit @homes, @kinship)
+  join_families(edit @villagers, @kinship, @clans)
+}
 
-  for number in 0..@villagers.size {
-    side = @kinship.side_to_face(number) else continue
-    @villagers[number].side = side
-    @villagers[number].clan = @clans.get(@kinship.households[number])
+fn Villager.of_person(person: Person, taken: [Spot]) -> Villager {
+  origin = figure.middle(person.splash.drops)
+  looks = Figure.of_person(person)
+  Villager {
+    figure: looks,
+    origin,
+    spot: find_room(origin, elbow_room, taken),
+    side: first_side(looks),
   }
 }
 
-fn Village.welcome(edit self, person: Person) {
-  claim @villagers.size == old @villagers.size + 1
+fn name_family(edit clans: Map<Int, Clan>, household: Int, kin: Kinship) {
+  if kin.size(household) < 2 or clans.has(household) { return }
+  clans[household] = Clan { number: clans.size }
+}
 
-  origin = figure.middle(person.splash.drops)
-  spot = find_room(origin, elbow_room, @taken_spots())
-  looks = Figure.of_person(person)
-  @kinship.welcome(spot)
-  @villagers.push(Villager { figure: looks, origin, spot, side: first_side(looks) })
+fn build_home(edit homes: List<Home>, household: Int, kin: Kinship, clans: Map<Int, Clan>) {
+  size = kin.size(household)
+  if size < builders or homes.any(home => home.household == household) { return }
+  eldest = Vector.at(kin.spots[kin.members(household)[0]])
+  site = find_room(eldest - xy(0.0, 60.0), home_room, taken_spots(kin.spots, homes))
+  homes.push(Home { household, clan: clans[household], spot: site, size })
+}
 
-  household = @kinship.households[@villagers.size - 1]
-  members = @kinship.members(household)
-  if members.size < 2 { return }
-  theirs = @clans.get(household) else Clan { number: @clans.size }
-  @clans[household] = theirs
-  if members.size < builders or @homes.any(home => home.household == household) { return }
-  site = find_room(@villagers[members[0]].feet() - xy(0.0, 60.0), home_room, @taken_spots())
-  @homes.push(Home { household, clan: theirs, spot: site, size: members.size })
+fn count_residents(edit homes: List<Home>, kin: Kinship) {
+  for edit home in homes { home.size = kin.size(home.household) }
+}
+
+// Whoever has a family turns to it, and takes its name and color.
+fn join_families(edit villagers: List<Villager>, kin: Kinship, clans: Map<Int, Clan>) {
+  for number in 0..villagers.size {
+    side = kin.side_to_face(number) else continue
+    villagers[number].side = side
+    villagers[number].clan = clans.get(kin.households[number])
+  }
 }
 
 // Until they have a family, people face the way that they lean.
@@ -76,9 +97,9 @@ pub fn first_side(looks: Figure) -> Side {
 }
 
 // A cottage is as much in the way as a person at each of its corners.
-fn Village.taken_spots(self) -> List<Spot> {
+fn taken_spots(people: [Spot], homes: [Home]) -> List<Spot> {
   corners = [xy(-22, -12), xy(22, -12), xy(-22, 12), xy(22, 12)]
-  @kinship.spots + @homes.flat_map(home => {
+  people + homes.flat_map(home => {
     corners.map(corner => (Vector.at(home.spot) + corner).nearest_spot())
   })
 }
