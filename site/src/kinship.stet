@@ -184,20 +184,30 @@ pub spec fn are_separate(families: [Family]) -> Bool {
   }
 }
 
+// A family lists each person in its household once, and nobody else.
+pub spec fn Kinship.is_family(self, family: Family) -> Bool {
+  2 <= family.members.size == @size(family.household)
+    and (every person in family.members { @households.get(person) == family.household })
+    and every person, theirs in @households {
+      if theirs == family.household { family.members.has(person) }
+    }
+}
+
+// These are all the families that there are.
+pub spec fn Kinship.has_families(self, families: [Family]) -> Bool {
+  (every family in families { @is_family(family) }) and every person in 0..@households.size {
+    is_alone(@households, person) or any family in families { family.members.has(person) }
+  }
+}
+
 pub fn Kinship.families(self) -> List<Family> {
   claim are_separate(result)
-  claim every person in 0..@households.size {
-    is_alone(@households, person) or any family in result { family.members.has(person) }
-  }
-
+  claim @has_families(result)
   claim every family in result { 2 <= family.members.size <= largest_family }
 
   var families = List<Family>()
   for household in 0..@households.size {
-    invariant every family in families {
-      family.household < household
-        and every person in family.members { @households.get(person) == family.household }
-    }
+    invariant every family in families { family.household < household and @is_family(family) }
 
     invariant every person, theirs in @households {
       theirs >= household
@@ -237,6 +247,9 @@ pub fn Kinship.side_to_face(self, person: Int) -> Side? {
   require 0 <= person < @spots.size
   claim (result is none) == every other in 0..@spots.size { not @are_kin(person, other) }
 
+  claim (result == :left)
+    == (@kin_on(:left, person, @spots.size) > @kin_on(:right, person, @spots.size))
+
   // Nobody turns their back on their whole family.
   claim if result is some(side) {
     any other in 0..@spots.size {
@@ -246,6 +259,9 @@ pub fn Kinship.side_to_face(self, person: Int) -> Side? {
 
   var on_left = 0, on_right = 0
   for other, there in @spots {
+    invariant on_left == @kin_on(:left, person, other)
+      and on_right == @kin_on(:right, person, other)
+
     if not @are_kin(person, other) { continue }
     if there.x < @spots[person].x { on_left += 1 } else { on_right += 1 }
   }
@@ -257,6 +273,14 @@ pub fn Kinship.are_kin(self, person: Int, other: Int) -> Bool {
   person != other and @households[person] == @households[other]
 }
 
-spec fn side_of(spot: Spot, from: Spot) -> Side {
+// How many relatives someone has on one side, of the first `among` people.
+spec fn Kinship.kin_on(self, side: Side, person: Int, among: Int) -> Int {
+  require 0 <= person < @spots.size and 0 <= among <= @spots.size
+
+  range_list(0, among)
+    .count(other => @are_kin(person, other) and side_of(@spots[other], @spots[person]) == side)
+}
+
+pub spec fn side_of(spot: Spot, from: Spot) -> Side {
   if spot.x < from.x { :left } else { :right }
 }

@@ -30,7 +30,13 @@ pub type Village {
   clans: Map<Int, Clan> = Map(),  // These are found by household.
 }
   claim @villagers.size == @kinship.spots.size
-  claim kinship.are_separate(@families)
+  claim every number, villager in @villagers { villager.spot == @kinship.spots[number] }
+  // The list of families is never out of date.
+  claim kinship.are_separate(@families) and @kinship.has_families(@families)
+  // Nor is the way that anyone faces.
+  claim every number, villager in @villagers {
+    villager.side == (@kinship.side_to_face(number) else first_side(villager.figure))
+  }
 
 pub fn Village.new() -> Village { Village { villagers: [], families: [], kinship: Kinship() } }
 
@@ -84,10 +90,20 @@ fn count_residents(edit homes: List<Home>, kin: Kinship) {
 
 // Whoever has a family turns to it, and takes its name and color.
 fn join_families(edit villagers: List<Villager>, kin: Kinship, clans: Map<Int, Clan>) {
+  proved require villagers.size == kin.spots.size
+  claim villagers.size == old villagers.size
+  claim every number, was in old villagers {
+    identical(villagers[number], Villager {
+      ..was,
+      side: kin.side_to_face(number) else first_side(was.figure),
+      clan: clans.get(kin.households[number]),
+    })
+  }
+
   for number in 0..villagers.size {
-    side = kin.side_to_face(number) else continue
-    villagers[number].side = side
-    villagers[number].clan = clans.get(kin.households[number])
+    edit villager = villagers[number]
+    villager.side = kin.side_to_face(number) else first_side(villager.figure)
+    villager.clan = clans.get(kin.households[number])
   }
 }
 

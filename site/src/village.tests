@@ -1,19 +1,27 @@
 import ./helpers { drop_at, scroll_of }
 
-fn people_along(xs: [Int]) -> List<Person> {
-  xs.map(x => scroll_of([drop_at(x, 300, 50)]).people[0])
+fn people_at(places: [(Int, Int)]) -> List<Person> {
+  places.map(((x, y)) => scroll_of([drop_at(x, y, 50)]).people[0])
 }
 
-fn village_along(xs: [Int]) -> Village {
+fn village_at(places: [(Int, Int)]) -> Village {
   var village = Village()
-  village.catch_up(people_along(xs))
+  village.catch_up(people_at(places))
   village
 }
+
+fn village_along(xs: [Int]) -> Village { village_at(xs.map(x => (x, 300))) }
 
 test "neighbors turn toward one another" {
   expect village_along([300, 250]).villagers.map(it => it.side) == [:left, :right]
   expect village_along([100, 140, 180, 220]).villagers.map(it => it.side)
     == [:right, :right, :left, :left]
+}
+
+test "relatives above and below count by their side, and one straight above as on the right" {
+  expect village_at([(300, 400), (290, 340), (295, 460), (360, 400)]).villagers.map(it => it.side)
+    == [:left, :right, :right, :left]
+  expect village_at([(300, 400), (300, 340)]).villagers.map(it => it.side) == [:right, :right]
 }
 
 test "only those with neighbors have a family" {
@@ -41,12 +49,21 @@ test "a family of three builds one cottage, clear of its people, and keeps it as
   expect four.homes == [Home { ..three.homes[0], size: 4 }]
 }
 
-type Along = Int where 0 <= it <= 600
+data Place { x: Int where 0 <= it <= 600, y: Int where 0 <= it <= 800 }
 
-test "a village is the same whether people came one by one or all at once" (places: List<Along>) {
-  people = people_along(places.map(x => Int(x)))
+test "a village is the same whether people came one by one or all at once" (drawn: List<Place>) {
+  is_level = each(true, false)
+  places = drawn.map(it => (Int(it.x), if is_level { 300 } else { Int(it.y) }))
+  people = people_at(places)
   var village = Village()
   for count in 0..=people.size { village.catch_up(people[..count]) }
 
-  expect village == village_along(places.map(x => Int(x)))
+  expect village == village_at(places)
+}
+
+test "wherever their splash fell, nobody stands on the mountains or in the river" (
+  drawn: List<Place>,
+) {
+  village = village_at(drawn.map(it => (Int(it.x), Int(it.y))))
+  expect village.villagers.all(it => 230 <= it.spot.y < 716 and it.spot.x >= 30)
 }

@@ -47,20 +47,37 @@ proof fn one_piece_lands_as_one(whole: Splash, spatter: Spatter) {
   claim whole.is_one_piece() == (spatter.splashes.size == 1)
 
   permutation_has_same_items(spatter.drops(), whole.drops)
-  prove every drop in whole.drops { any splash in spatter.splashes { splash.drops.has(drop) } }
-  prove every splash in spatter.splashes { every drop in splash.drops { whole.drops.has(drop) } }
+  prove every drop in whole.drops {
+    any splash in spatter.splashes { splash.drops.has(drop) }
+  }
+
+  prove every splash in spatter.splashes {
+    every drop in splash.drops { whole.drops.has(drop) }
+  }
+
   prove spatter.drops().size > 0
   prove spatter.splashes.size > 0
   first = spatter.splashes[0]
   if spatter.splashes.size == 1 {
     prove every drop in whole.drops { first.drops.has(drop) }
-    prove every lifted: List<Drop> { if whole.is_loose(lifted) { first.is_loose(lifted) } }
+    prove every lifted: List<Drop> {
+      if whole.is_loose(lifted) { first.is_loose(lifted) }
+    }
+
     prove whole.is_one_piece()
   } else {
     // The first splash can be lifted away, and leaves the second behind.
     left = spatter.splashes[1].drops[0]
-    prove every a in first.drops { every b in whole.drops { if a.touches(b) { first.drops.has(b) } } }
-    prove every a in whole.drops { every b in whole.drops { a.touches(b) == b.touches(a) } }
+    prove every a in first.drops {
+      every b in whole.drops {
+        if a.touches(b) { first.drops.has(b) }
+      }
+    }
+
+    prove every a in whole.drops {
+      every b in whole.drops { a.touches(b) == b.touches(a) }
+    }
+
     prove whole.is_loose(first.drops)
     prove left.touches(left) and are_apart(first, spatter.splashes[1])
     prove not first.drops.has(left) and whole.drops.has(left)
