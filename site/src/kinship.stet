@@ -71,7 +71,12 @@ pub fn Kinship.welcome(edit self, spot: Spot) {
       or (are_neighbors(@spots[person], spot) and @are_kin(person, old @spots.size))
   }
 
-  claim @households[old @spots.size] == old @household_for(spot)
+  spec joined = old @household_for(spot)
+  claim @households[old @spots.size] == joined
+
+  // No family but the newcomer's forms, grows or shrinks.
+  claim @size(joined) > (old self).size(joined)
+  claim is_only_family_changed(joined, old @households, @households)
 
   household = @household_for(spot)
   spec newcomer = @spots.size
@@ -132,13 +137,23 @@ fn Kinship.household_for(self, spot: Spot) -> Int {
   if host is some(person) { @households[person] } else { @households.size }
 }
 
+pub spec fn is_only_family_changed(household: Int, was: [Int], now: [Int]) -> Bool {
+  every other: Int {
+    other == household
+      or size_of(now, other) == size_of(was, other)
+      or size_of(now, other) < size_of(was, other) == 1
+  }
+}
+
 // Moves the lone people near a spot into a household, for as long as it has room.
 fn gather(edit households: List<Int>, household: Int, spots: [Spot], spot: Spot) {
   proved require spots.size == households.size and size_of(households, household) <= largest_family
   claim is_gathered(old households, households, household, spots, spot, spots.size)
+  claim is_only_family_changed(household, old households, households)
 
   for person, there in spots {
     invariant is_gathered(old households, households, household, spots, spot, person)
+    invariant is_only_family_changed(household, old households, households)
 
     if not are_neighbors(there, spot) or not is_alone(households, person) { continue }
     prove every other in 0..spots.size {
@@ -281,6 +296,6 @@ spec fn Kinship.kin_on(self, side: Side, person: Int, among: Int) -> Int {
     .count(other => @are_kin(person, other) and side_of(@spots[other], @spots[person]) == side)
 }
 
-pub spec fn side_of(spot: Spot, from: Spot) -> Side {
+spec fn side_of(spot: Spot, from: Spot) -> Side {
   if spot.x < from.x { :left } else { :right }
 }

@@ -37,6 +37,24 @@ pub type Village {
   claim every number, villager in @villagers {
     villager.side == (@kinship.side_to_face(number) else first_side(villager.figure))
   }
+  // Everyone has their family's clan, which gives them its surname and color.
+  claim are_named(@kinship, @clans)
+  claim every number, villager in @villagers {
+    villager.clan == @clans.get(@kinship.households[number])
+  }
+
+// Each family has a clan of its own, and no other household has one.
+spec fn are_named(kin: Kinship, clans: Map<Int, Clan>) -> Bool {
+  are_numbered(clans)
+    and every household: Int { clans.has(household) == (kin.size(household) >= 2) }
+}
+
+spec fn are_numbered(clans: Map<Int, Clan>) -> Bool {
+  every household, theirs in clans {
+    theirs.number < clans.size
+      and every other, others in clans { other == household or others != theirs }
+  }
+}
 
 pub fn Village.new() -> Village { Village { villagers: [], families: [], kinship: Kinship() } }
 
@@ -45,7 +63,18 @@ pub fn Village.catch_up(edit self, people: [Person]) {
   require @villagers.size <= people.size
   claim @villagers.size == people.size
 
+  // Nobody who's here already moves, or loses their surname.
+  claim every number, was in old @villagers {
+    @villagers[number].spot == was.spot
+      and (was.clan is none or @villagers[number].clan == was.clan)
+  }
+
   for person in people[@villagers.size..] {
+    invariant are_named(@kinship, @clans)
+    invariant every number, was in old @villagers {
+      was.clan is none or @clans.get(@kinship.households[number]) == was.clan
+    }
+
     newcomer = Villager.of_person(person, taken_spots(@kinship.spots, @homes))
     @kinship.welcome(newcomer.spot)
     @villagers.push(newcomer)
@@ -72,6 +101,9 @@ fn Villager.of_person(person: Person, taken: [Spot]) -> Villager {
 }
 
 fn name_family(edit clans: Map<Int, Clan>, household: Int, kin: Kinship) {
+  proved require are_numbered(clans)
+  claim are_numbered(clans)
+
   if kin.size(household) < 2 or clans.has(household) { return }
   clans[household] = Clan { number: clans.size }
 }
@@ -121,6 +153,11 @@ fn taken_spots(people: [Spot], homes: [Home]) -> List<Spot> {
 }
 
 pub fn Village.family_of(self, number: Int) -> Family? {
+  claim if result is some(family) { @families.has(family) and family.members.has(number) }
+  claim every family in @families {
+    if family.members.has(number) { result == family }
+  }
+
   @families.first_where(family => family.members.has(number))
 }
 
@@ -140,6 +177,10 @@ pub fn Village.person_at(self, point: Vector) -> Int? {
 }
 
 pub fn Village.clan_of(self, family: Family) -> Clan {
+  claim if @families.has(family) {
+    every number, villager in @villagers { (villager.clan == result) == family.members.has(number) }
+  }
+
   @clans.get(family.household) else panic("every family is given a clan when it forms")
 }
 
@@ -162,4 +203,40 @@ fn find_room(wish: Vector, wanted: u8, taken: [Spot]) -> Spot {
   }
 
   best
+}
+
+// The lemmas below give the rules as a player sees them, by the villagers and their families alone.
+
+pub proof fn just_relatives_share_a_clan(village: Village, number: Int, other: Int) {
+  require 0 <= number < village.villagers.size and 0 <= other < village.villagers.size
+
+  spec theirs = village.villagers[number].clan
+  claim (theirs is none) == (village.family_of(number) is none)
+  claim if village.family_of(number) is some(family) {
+    family.members.has(other) == (village.villagers[other].clan == theirs)
+  }
+}
+
+pub proof fn nobody_turns_their_back_on_their_family(village: Village, number: Int) {
+  require 0 <= number < village.villagers.size
+
+  spec villager = village.villagers[number]
+  claim if village.family_of(number) is some(family) {
+    any other, relative in village.villagers {
+      other != number
+        and family.members.has(other)
+        and (relative.spot.x < villager.spot.x) == (villager.side == :left)
+    }
+  }
+}
+
+pub proof fn only_full_families_leave_a_neighbor_alone(village: Village, alone: Int, other: Int) {
+  require 0 <= alone < village.villagers.size and 0 <= other < village.villagers.size
+  require alone != other and village.family_of(alone) is none
+
+  spec across = village.villagers[alone].spot.x - village.villagers[other].spot.x
+  spec down = village.villagers[alone].spot.y - village.villagers[other].spot.y
+  claim if across * across + down * down <= 80 * 80 {
+    village.family_of(other) is some(family) and family.members.size == 7
+  }
 }
