@@ -22,6 +22,11 @@ pub data Villager { figure: Figure, origin: Vector, spot: Spot, side: Side, clan
 
 pub fn Villager.feet(self) -> Vector { Vector.at(@spot) }
 
+pub spec fn Villager.is_made_of(self, person: Person) -> Bool {
+  identical(@figure, Figure.of_person(person))
+    and identical(@origin, figure.middle(person.splash.drops))
+}
+
 pub type Village {
   pub readonly villagers: List<Villager>,
   pub readonly families: List<Family>,
@@ -62,10 +67,13 @@ pub fn Village.new() -> Village { Village { villagers: [], families: [], kinship
 pub fn Village.catch_up(edit self, people: [Person]) {
   require @villagers.size <= people.size
   claim @villagers.size == people.size
+  claim every number in old @villagers.size..people.size {
+    @villagers[number].is_made_of(people[number])
+  }
 
-  // Nobody who's here already moves, or loses their surname.
+  // Nobody who's here already moves, changes shape or loses their surname.
   claim every number, was in old @villagers {
-    @villagers[number].spot == was.spot
+    identical(Villager { ..@villagers[number], side: was.side, clan: was.clan }, was)
       and (was.clan is none or @villagers[number].clan == was.clan)
   }
 
@@ -90,6 +98,8 @@ pub fn Village.catch_up(edit self, people: [Person]) {
 }
 
 fn Villager.of_person(person: Person, taken: [Spot]) -> Villager {
+  claim result.is_made_of(person)
+
   origin = figure.middle(person.splash.drops)
   looks = Figure.of_person(person)
   Villager {

@@ -31,7 +31,14 @@ pub type World {
   rng: Rng,
   history: undo.History<Scroll> = undo.History<Scroll>.new(max_steps: 20),
 }
+  // The village shows this scroll's people, and never those of one that was undone or replaced.
   claim @village.villagers.size == @scroll.people.size
+  claim every number, person in @scroll.people { @village.villagers[number].is_made_of(person) }
+  // Once the mud has dried, none is left in the air, and no large splash is left lying.
+  claim if @still_ticks is none {
+    @scroll.falling.is_empty()
+      and every splash in @scroll.spatter.splashes { not splash.is_large() }
+  }
 
 // Nuwa begins a little to the right of the middle.
 pub fn World.new(seed: Int) -> World {
@@ -74,8 +81,8 @@ fn World.switch_to(edit self, take scroll: Scroll) {
   scroll.stand_up()
   @village = Village()
   @village.catch_up(scroll.people)
+  @still_ticks = if scroll.falling.is_empty() { none } else { 0 }
   @scroll = scroll
-  @still_ticks = none
   @edition += 1
 }
 

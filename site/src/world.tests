@@ -53,6 +53,15 @@ test "undoing in the middle of a swing puts the mud back on the rope, where it s
   expect world.scroll == dipped_world().scroll and not world.can_undo()
 }
 
+test "a scroll that's opened with mud in the air lets it land and stand up" {
+  var thrown = Scroll(), world = World(1)
+  drop = helpers.drop_at(300, 400, 50)
+  thrown.dip(0)
+  expect thrown.fling(0, scroll.Throw { from: drop.spot, drops: [drop] })
+  world.open(thrown)
+  expect world.advance(1.0) == [Event.landed(50), :stood_up(1)]
+}
+
 type Move = grab(x: u8, y: u8) | lead(x: u8, y: u8) | release | undo
 
 test "after any gestures, every large splash stands up and the rope comes to rest" (
