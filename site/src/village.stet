@@ -47,6 +47,9 @@ pub type Village {
   claim every number, villager in @villagers {
     villager.clan == @clans.get(@kinship.households[number])
   }
+  // Each family of three or more has one cottage, in its color and of its size.
+  claim are_housed(@kinship, @clans, @homes)
+  claim every home in @homes { home.size == @kinship.size(home.household) }
 
 // Each family has a clan of its own, and no other household has one.
 spec fn are_named(kin: Kinship, clans: Map<Int, Clan>) -> Bool {
@@ -59,6 +62,16 @@ spec fn are_numbered(clans: Map<Int, Clan>) -> Bool {
     theirs.number < clans.size
       and every other, others in clans { other == household or others != theirs }
   }
+}
+
+spec fn are_housed(kin: Kinship, clans: Map<Int, Clan>, homes: [Home]) -> Bool {
+  (every home in homes { clans.get(home.household) == home.clan }) and every household: Int {
+    homes_of(homes, household) == Int(kin.size(household) >= builders)
+  }
+}
+
+spec fn homes_of(homes: [Home], household: Int) -> Int {
+  homes.count(home => home.household == household)
 }
 
 pub fn Village.new() -> Village { Village { villagers: [], families: [], kinship: Kinship() } }
@@ -79,6 +92,7 @@ pub fn Village.catch_up(edit self, people: [Person]) {
 
   for person in people[@villagers.size..] {
     invariant are_named(@kinship, @clans)
+    invariant are_housed(@kinship, @clans, @homes)
     invariant every number, was in old @villagers {
       was.clan is none or @clans.get(@kinship.households[number]) == was.clan
     }
@@ -88,6 +102,13 @@ pub fn Village.catch_up(edit self, people: [Person]) {
     @villagers.push(newcomer)
 
     household = @kinship.households[@villagers.size - 1]
+
+    // Only the newcomer's family can be short of a home.
+    prove every other: Int {
+      other == household or homes_of(@homes, other) == Int(@kinship.size(other) >= builders)
+    }
+
+    prove homes_of(@homes, household) <= Int(@kinship.size(household) >= builders)
     name_family(edit @clans, household, @kinship)
     build_home(edit @homes, household, @kinship, @clans)
   }
@@ -119,6 +140,15 @@ fn name_family(edit clans: Map<Int, Clan>, household: Int, kin: Kinship) {
 }
 
 fn build_home(edit homes: List<Home>, household: Int, kin: Kinship, clans: Map<Int, Clan>) {
+  spec is_needed = kin.size(household) >= builders and homes_of(old homes, household) == 0
+  claim every other: Int {
+    homes_of(homes, other) == homes_of(old homes, other) + Int(is_needed and other == household)
+  }
+
+  claim every home in homes {
+    (old homes).has(home) or clans.get(home.household) == home.clan
+  }
+
   size = kin.size(household)
   if size < builders or homes.any(home => home.household == household) { return }
   eldest = Vector.at(kin.spots[kin.members(household)[0]])
@@ -127,6 +157,8 @@ fn build_home(edit homes: List<Home>, household: Int, kin: Kinship, clans: Map<I
 }
 
 fn count_residents(edit homes: List<Home>, kin: Kinship) {
+  claim homes == old homes.map(home => Home { ..home, size: kin.size(home.household) })
+
   for edit home in homes { home.size = kin.size(home.household) }
 }
 
