@@ -1,0 +1,44 @@
+import json
+import test_tabs { BrowserTab }
+import ./helpers { drop_at, scroll_of }
+import ./playing { open_hamlet, open_page }
+import ./png_reader { Picture }
+
+with test_tabs
+
+fn saved_picture(tab: BrowserTab) -> Picture {
+  tab.click("Save picture")
+  expect test_tabs.becomes_true(10s, () => tab.downloads().size == 1)
+  Picture.read(tab.downloads()[0].body)
+}
+
+// Positions are in the paper's units, from the picture's left edge.
+fn paint_at(picture: Picture, x: Int, y: Int) -> Text { picture.color_at(x * 3 / 2, y * 3 / 2) }
+
+// Looks for a color along the lap or the hem of whoever is at a spot.
+fn wears(picture: Picture, x: Int, y: Int, dye: Str) -> Bool {
+  [-8, -4, 0, 4, 8].any(dx => paint_at(picture, x + dx, y - 5) == dye)
+}
+
+test "the saved picture has everyone in their colors, with their cottage and the loose mud" {
+  set_time_limit(180s)
+  (picture, left) = (saved_picture(open_hamlet()), 88)
+  for x in [308, 370, 430] { expect wears(picture, x - left, 500, "#c4452f") }
+
+  for x in [4000, 4060] { expect wears(picture, x - left, 500, "#37729e") }
+
+  expect wears(picture, 800 - left, 600, "#b3a68f")
+    and not wears(picture, 900 - left, 600, "#b3a68f")
+  expect paint_at(picture, 1100 - left, 600) == "#5b3a1e"
+
+  // The cottage's thatch has less blue in it than the bare plain.
+  expect paint_at(picture, 310 - left, 424)[5..] < "a0" < paint_at(picture, 610 - left, 424)[5..]
+}
+
+test "a picture of people who are all out of view has them in its middle" {
+  set_time_limit(180s)
+  couple = scroll_of([drop_at(3000, 350, 150), drop_at(3060, 390, 150)])
+  picture = saved_picture(open_page(saved: json.encode(couple.saved())))
+  expect picture.width == 2100
+  expect wears(picture, 670, 350, "#c4452f") and wears(picture, 730, 390, "#c4452f")
+}
