@@ -1,7 +1,10 @@
 import json
 import test_tabs { BrowserTab, css, wait }
+import ./clan
 import ./helpers { drop_at, scroll_of }
 import ./playing { color, open_hamlet }
+import ./scroll { Saved }
+import ./village { Village }
 
 with test_tabs
 
@@ -21,6 +24,26 @@ test "a family wears its color, someone alone wears hemp, and a speck stays mud"
   expect wears(tab, 308, 500, "#c4452f") and wears(tab, 370, 500, "#c4452f")
   expect wears(tab, 800, 600, "#b3a68f")
   expect paint_at(tab, 1100, 600) == "#5b3a1e" and paint_at(tab, 1100, 585) == "none"
+}
+
+fn saved_village(tab: BrowserTab) -> Village {
+  text = tab.stored(:local, "scroll") else panic("the scroll should have been saved")
+  var village = Village()
+  village.catch_up(json.decode<Saved>(text).people)
+  village
+}
+
+// The page keeps a picture of each person, which has to be painted again when their color changes.
+test "people who were alone change their clothes when a flick gives them a family" {
+  set_time_limit(120s)
+  loners = scroll_of(List.filled_by(10, i => drop_at(250 + 100 * i, 600, 150)))
+  tab = playing.open_page(saved: json.encode(loners.saved()))
+  expect wears(tab, 650, 600, "#b3a68f")
+  tab.click("Flick for me")
+  wait(9s)
+  joiners = saved_village(tab).villagers[..10].filter(it => it.clan is not none)
+  expect not joiners.is_empty()
+  for it in joiners { expect wears(tab, it.feet().x, 600, clan.dye_of(it.clan)) }
 }
 
 test "a new scroll wipes away the people, their stains and their cottage" {

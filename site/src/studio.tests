@@ -57,6 +57,27 @@ test "Undo takes back the last flick for good, and leaves the rest" {
   expect census(tab) == "6 people, 2 families" and mud_shown(tab) == [2400, 730, 3130]
 }
 
+test "Undo can't reach back past a new scroll, from this tab or another" {
+  set_time_limit(120s)
+  (first, second) = (open_hamlet(), open_page())
+  make_people(first)
+  expect first.is_enabled("Undo") and census(second) == census(first)
+  washer = if each(true, false) { first } else { second }
+  washer.click("New scroll")
+  washer.click("Wash it away")
+  wait(300ms)
+  expect first.is_disabled("Undo")
+}
+
+test "a reload forgets wet mud and its dip, and keeps the rest" {
+  tab = open_hamlet()
+  playing.dip(tab)
+  playing.swing(tab)
+  expect mud_shown(tab)[1] > 730
+  tab.reload()
+  expect people_shown(tab) == 6 and mud_shown(tab) == [184, 730, 914]
+}
+
 test "the saved picture spans everyone, and not just those in view" {
   tab = open_hamlet()
   tab.click("Save picture")

@@ -53,6 +53,17 @@ test "undoing in the middle of a swing puts the mud back on the rope, where it s
   expect world.scroll == dipped_world().scroll and not world.can_undo()
 }
 
+test "Undo goes back through the last twenty flicks, and no further" {
+  set_time_limit(120s)
+  var world = helpers.world_after(22)
+  for flicks in reverse 2..22 {
+    world.undo()
+    expect (world.scroll.on_rope(), world.scroll.on_page()) == (2400, 2400 * flicks)
+  }
+
+  expect not world.can_undo() and world.village == helpers.world_after(2).village
+}
+
 test "a scroll that's opened with mud in the air lets it land and stand up" {
   var thrown = Scroll(), world = World(1)
   drop = helpers.drop_at(300, 400, 50)
