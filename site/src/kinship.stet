@@ -84,20 +84,16 @@ pub fn Kinship.welcome(edit self, spot: Spot) {
   @households.push(household)
   gather(edit @households, household, @spots, spot)
 
-  // Nobody has become alone and no household has gained room, so nobody is newly left out.
+  // Nobody has become alone,
   prove every person in 0..newcomer {
     if @households[person] == household { size_of(@households, household) > 1 }
   }
 
-  prove every person in 0..newcomer {
-    if is_alone(@households, person) { is_alone(old @households, person) }
-  }
-
+  // and no household has gained room, so nobody is newly left out.
   prove every person in 0..newcomer {
     if has_room(@households, person) { has_room(old @households, person) }
   }
 
-  prove every person in 0..newcomer { not is_left_out(@spots, @households, person, newcomer) }
   prove every person in 0..newcomer {
     every other in 0..newcomer {
       not is_left_out(old @spots, old @households, person, other)
@@ -153,7 +149,6 @@ fn gather(edit households: List<Int>, household: Int, spots: [Spot], spot: Spot)
 
   for person, there in spots {
     invariant is_gathered(old households, households, household, spots, spot, person)
-    invariant is_only_family_changed(household, old households, households)
 
     if not are_neighbors(there, spot) or not is_alone(households, person) { continue }
     prove every other in 0..spots.size {
@@ -261,7 +256,7 @@ pub type Side = left | right
 pub fn Kinship.side_to_face(self, person: Int) -> Side? {
   require 0 <= person < @spots.size
   claim (result is none) == every other in 0..@spots.size { not @are_kin(person, other) }
-
+  claim (result is none) == is_alone(@households, person)
   claim (result == :left)
     == (@kin_on(:left, person, @spots.size) > @kin_on(:right, person, @spots.size))
 

@@ -157,18 +157,19 @@ pub fn Spatter.take_where(edit self, is_taken: pure fn(Splash) -> Bool) -> List<
   for at, splash in @splashes.take() {
     // Between them, the two piles have all the splashes so far.
     invariant taken == all[..at].filter(it => is_taken(it))
-    invariant kept == all[..at].filter(it => not is_taken(it))
+      and kept == all[..at].filter(it => not is_taken(it))
     invariant kept.sum(it => it.grains()) + taken.sum(it => it.grains())
       == all[..at].sum(it => it.grains())
 
     // Nothing in either pile touches anything else in them.
     invariant are_all_apart(kept) and are_all_apart(taken) and are_clear_of(kept, taken)
 
-    // Nor does it touch a splash that's still to come.
+    // No splash that's still to come touches one that was kept,
     invariant every i in at..all.size {
       every one in kept { are_apart(one, all[i]) }
     }
 
+    // or one that was taken.
     invariant every i in at..all.size {
       every one in taken { are_apart(one, all[i]) }
     }

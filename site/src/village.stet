@@ -270,6 +270,12 @@ pub proof fn nobody_turns_their_back_on_their_family(village: Village, number: I
         and (relative.spot.x < villager.spot.x) == (villager.side == :left)
     }
   }
+
+  // A family has a second member, so there's a side to face.
+  if village.family_of(number) is some(family) {
+    prove village.kinship.is_family(family)
+    prove village.kinship.side_to_face(number) == villager.side
+  }
 }
 
 pub proof fn only_full_families_leave_a_neighbor_alone(village: Village, alone: Int, other: Int) {

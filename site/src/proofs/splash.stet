@@ -46,7 +46,6 @@ proof fn one_piece_lands_as_one(whole: Splash, spatter: Spatter) {
   require is_permutation(spatter.drops(), whole.drops)
   claim whole.is_one_piece() == (spatter.splashes.size == 1)
 
-  permutation_has_same_items(spatter.drops(), whole.drops)
   prove every drop in whole.drops {
     any splash in spatter.splashes { splash.drops.has(drop) }
   }
@@ -55,16 +54,11 @@ proof fn one_piece_lands_as_one(whole: Splash, spatter: Spatter) {
     every drop in splash.drops { whole.drops.has(drop) }
   }
 
-  prove spatter.drops().size > 0
-  prove spatter.splashes.size > 0
   first = spatter.splashes[0]
   if spatter.splashes.size == 1 {
-    prove every drop in whole.drops { first.drops.has(drop) }
     prove every lifted: List<Drop> {
       if whole.is_loose(lifted) { first.is_loose(lifted) }
     }
-
-    prove whole.is_one_piece()
   } else {
     // The first splash can be lifted away, and leaves the second behind.
     left = spatter.splashes[1].drops[0]
@@ -79,9 +73,7 @@ proof fn one_piece_lands_as_one(whole: Splash, spatter: Spatter) {
     }
 
     prove whole.is_loose(first.drops)
-    prove left.touches(left) and are_apart(first, spatter.splashes[1])
     prove not first.drops.has(left) and whole.drops.has(left)
     prove first.drops.has(first.drops[0]) and whole.drops.has(first.drops[0])
-    prove not whole.is_one_piece()
   }
 }
