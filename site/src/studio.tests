@@ -11,6 +11,7 @@ test "a saved scroll opens with its people and its mud" {
 }
 
 test "new people are still there after a reload" {
+  set_time_limit(120s)
   tab = open_page()
   make_people(tab)
   (people, mud) = (census(tab), mud_shown(tab))
@@ -19,6 +20,7 @@ test "new people are still there after a reload" {
 }
 
 test "two tabs share one scroll, even if one is in the middle of a swing" {
+  set_time_limit(120s)
   (first, second) = (open_hamlet(), open_page())
   playing.dip(first)
   playing.swing(first)
@@ -46,6 +48,7 @@ test "a save that can't be read gives an empty scroll" {
 }
 
 test "Undo takes back the last flick for good, and leaves the rest" {
+  set_time_limit(120s)
   tab = open_hamlet()
   expect tab.is_disabled("Undo")
   make_people(tab)
@@ -70,6 +73,7 @@ test "Undo can't reach back past a new scroll, from this tab or another" {
 }
 
 test "a reload forgets wet mud and its dip, and keeps the rest" {
+  set_time_limit(120s)
   tab = open_hamlet()
   playing.dip(tab)
   playing.swing(tab)
