@@ -22,31 +22,56 @@ It's written in Stet, whose pages are experimental, and has only been tried in h
 
 ## The rules
 
-These are proved, for every way that the mud could fall.
+### Proved
 
-- **The mud on the rope and on the page adds up to what was dipped,** to the grain (scroll.stet).
+These hold for every way that the mud could fall. Like any proof in Stet, they say nothing of a call
+that panics or never returns.
+
+- **The mud on the rope and on the page adds up to what was dipped,** to the grain. Of the muddy
+  knots that are whipped hard enough to throw, the one that's whipped hardest loses just what's
+  thrown, and the others keep theirs. The drops that land are the ones that were thrown, each with
+  the same spot and size (scroll.stet, rope.stet, world.stet).
 - **Touching drops merge before anyone is made.** A drop that lands joins all the splashes that it
-  touches, and no others. No two splashes that are lying on the page touch, and nobody stands up
-  while any mud is still falling (splash.stet, scroll.stet).
+  touches, and no others. Each splash is one connected piece, no two that are lying on the page
+  touch, and nobody stands up while any mud is still falling (splash.stet, scroll.stet).
 - **Each splash above the minimum size makes exactly one person** when the mud stands up, and no
-  smaller one makes anybody (scroll.stet).
-- **Nobody belongs to two families.** A family has two to seven people, and nobody leaves one when a
-  newcomer arrives. Nobody is left alone beside a neighbor who is alone too, or whose family has room
-  (kinship.stet).
-- The side that's picked for someone to face has at least one of their relatives on it. A relative
-  straight above or below counts as on the right (kinship.stet).
-- Of the muddy knots that are whipped hard enough to throw, the one that's picked is whipped hardest
-  (rope.stet).
+  smaller one makes anybody. Once the mud has dried, none is in the air and no large splash is left
+  lying (scroll.stet, world.stet).
+- A new person picks up every speck that lies near their splash, unless an older splash gets it
+  first. The other specks stay as they were (scroll.stet).
+- **Nobody belongs to two families.** A family has two to seven people. A newcomer joins the nearest
+  neighbor who is alone or whose family has room, or the oldest of those if it's a tie, and nobody
+  leaves a family when that happens. Nobody is left alone beside such a neighbor (kinship.stet).
+- The village that the page is drawn from is up to date. It has the figure of each person on this
+  scroll, even after Undo, and lists every family with all its people. Relatives share a clan, which
+  gives them their surname and color, and nobody else has that clan. Each family of three or more
+  has one cottage, of the same clan (village.stet, world.stet).
+- Everyone who has a family faces the side where more of it stands, so nobody turns their back on all
+  of it. A tie goes to the right, and a relative straight above or below counts as on the right
+  (kinship.stet, village.stet).
+- Any scroll's save opens again, with the same people, the same mud on each knot and every loose
+  drop. Mud that was in the air has landed (scroll.stet).
 
-These are only tested.
+### Checked each time that a save is opened
+
+A save could have been edited by hand. It's refused if it has more mud than the river, or a person
+who is too small or in several pieces. So is one in which someone's speck is too large, is in pieces,
+lies far from them, or touches them or another of their specks. It's proved that, of the saves that
+can be read, just these are refused.
+
+### Only tested
 
 - The measures that the proofs take as given: that "touching" means that two drops' circles meet,
-  that the minimum is 20 grains, that neighbors are within 80 units, and what's hard enough to throw.
-- How the rope moves, where mud lands, and that it stands up after a pause.
-- Which build, pose and belongings a splash gives, and the names, standing places and cottages.
-- Saving, Undo, the controls, and what the page shows. The tests read back the totals, the cards and
-  the list of families, and sample pixels of the drawing. The rest of the artwork was checked by eye.
-  For the saved picture they check only its size, and for sound only that the page runs with it on.
+  that the minimum is 20 grains, that a speck is near within 36 units and a neighbor within 80, how
+  hard a knot is whipped, and what's hard enough to throw.
+- How the rope moves, where a throw is aimed, and that the mud dries after a pause.
+- Which build, pose and belongings a splash gives, which surname and color a clan gives, and where
+  people and cottages stand.
+- When the page saves, and that the browser keeps the save and shares it between tabs.
+- Undo, the controls, and what the page shows, since the proofs stop at the values that it's drawn
+  from. The tests read back the totals, the cards and the list of families, and sample pixels of the
+  drawing and of the saved picture. The rest of the artwork was checked by eye. For sound they check
+  only that the page runs with it on.
 
 ## Where the brief was silent
 
@@ -55,12 +80,14 @@ These are only tested.
 - A person picks up the specks that lie near their splash. Other specks stay where they are, and can
   merge with later mud. Mud that lands on a person doesn't merge with them, and whoever it makes
   steps aside if there's room.
-- A newcomer joins the nearest neighbor whose family has room. Two families never merge.
+- A newcomer joins the nearest neighbor whose family has room. Two families never merge. There are
+  nine colors and eighty surnames, so on a busy scroll several families have the same one.
 - The river has 96,000 grains for each scroll. That's forty full dips, or about 1,100 people.
 - Undo goes back up to twenty flicks, until a reload, a new scroll or a change in another tab. A flick
   is all the mud that was wet at once.
 - The scroll is saved whenever the mud stands up, so a reload forgets any dip or wet mud since then.
-  Tabs share one scroll, and the last to save wins. A save that can't be read gives an empty scroll.
+  Tabs share one scroll, and the last to save wins. A save that can't be read, or is refused, gives
+  an empty scroll.
 
 ## The code
 
@@ -69,6 +96,7 @@ It's all in site/src.
 | Files | Job |
 |-|-|
 | paper, splash, scroll, figure, kinship, clan, village | The rules |
+| proofs/ | Lemmas for splash and scroll |
 | rope, spray, hand, flourish, viewport, world | The motion, with no page in it |
 | studio, sound | The page's state |
 | scene, crowd, keepsake, art/ | The painting |
