@@ -3,8 +3,12 @@ import widgets/toasts
 import widgets/tooltips
 import ./overview { Overview }
 import ./stage { Stage }
+import ./studio
 import ./tally { Tally }
 import ./toolbar { Toolbar }
+
+// No control can wash the scroll away without asking.
+claim before studio.start_over() { dialog.confirm returned true }
 
 view Page() {
   <main class="dark" on.keydown={toolbar.press(event)}>

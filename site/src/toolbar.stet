@@ -10,7 +10,8 @@ import ./studio
 
 type Action = flick | undo | roll_left | roll_right | help
 
-const commands = [
+// As a constant, this would keep the claims in app.stet from being proved.
+live commands = [
   Command { id: Action.flick, label: "Flick for me", keys: "f" },
   Command { id: Action.undo, label: "Undo", keys: "mod+z" },
   Command { id: Action.roll_left, label: "Roll left", keys: "left" },
@@ -23,7 +24,7 @@ var shows_help = false
 
 pub fn press(event: KeyEvent) {
   if event.key == "Escape" { studio.choose(none) }
-  chosen = @listener.press(event, commands) else return
+  chosen = @listener.press(event, @commands) else return
   match chosen {
     :flick => studio.flick()
     :undo => studio.undo()
@@ -97,6 +98,6 @@ pub view Toolbar() {
     </button>
   </div>
   if @shows_help {
-    <Help on.close={@shows_help = false}><shortcuts.Sheet commands={commands}/></Help>
+    <Help on.close={@shows_help = false}><shortcuts.Sheet commands={@commands}/></Help>
   }
 }
