@@ -26,3 +26,40 @@ test "a flick in a tab that has missed a save doesn't erase the people in that s
   tab.reload()
   expect people_shown(tab) > 50
 }
+
+type Change = flick | undo | start_over
+
+fn make(tab: BrowserTab, change: Change) {
+  match change {
+    :flick => make_people(tab)
+    :undo => tab.click("Undo")
+    :start_over => {
+      tab.click("New scroll")
+      tab.click("Wash it away")
+    }
+  }
+
+  wait(300ms)
+}
+
+test "whatever a tab does, it never saves over a scroll that it hasn't shown, and says so" {
+  set_time_limit(180s)
+  (change, was_full) = (Change.all[each(0..3)], each(false, true))
+  tab = open_hamlet()
+
+  // A tab whose own save has failed keeps its scroll, though it hears of a newer one.
+  tab.set_storage_full(was_full)
+  make_people(tab)
+  tab.set_storage_full(false)
+  (own, newer) = (people_shown(tab), json.encode(fifty_people().saved()))
+  tab.store(:local, "scroll", newer, is_heard: was_full)
+  expect people_shown(tab) == own
+
+  make(tab, change)
+  expect tab.stored(:local, "scroll") == newer
+  if was_full {
+    expect tab.screen().contains("couldn't be saved")
+  } else {
+    expect tab.screen().contains("Another tab had changed the scroll") and people_shown(tab) == 50
+  }
+}
