@@ -87,8 +87,9 @@ can be read, just these are refused.
 - Undo goes back up to twenty flicks, until a reload, a new scroll or a change in another tab. A flick
   is all the mud that was wet at once.
 - The scroll is saved whenever the mud stands up, so a reload forgets any dip or wet mud since then.
-  Tabs share one scroll, and the last to save wins. A save that can't be read, or is refused, gives
-  an empty scroll.
+- Tabs share one scroll. When one saves, the others show that, in place of any mud that's wet in
+  them. A tab never saves over a scroll that it hasn't shown, and says so if that costs it a change.
+- A save that can't be read, or is refused, gives an empty scroll.
 
 ## The code
 

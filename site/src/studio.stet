@@ -1,5 +1,6 @@
 // The page's state, and all the ways to change it.
 import storage
+import widgets/toasts
 import ./scroll { Scroll }
 import ./sound
 import ./world { World }
@@ -35,7 +36,31 @@ fn open_saved() {
   @creation.open(Scroll.restore(@kept.value) else Scroll())
 }
 
-fn save() { @kept.set(@creation.scroll.saved()) }
+// A tab that's in the background may be frozen, and miss what another one saves.
+task follow_visibility {
+  loop {
+    await Window.wait_for(["visibilitychange"])
+    @kept.read_again()
+  }
+}
+
+// A save only replaces the scroll that this tab was working on. If there's a newer one, that's
+// opened instead.
+fn save() {
+  (known, wanted) = (@kept.value, @creation.scroll.saved())
+  was_current = @kept.change(newest => {
+    if newest != known { return false }
+    newest = wanted
+    true
+  })
+
+  if was_current { return }
+  open_saved()
+  toasts.show(
+    "Another tab had changed the scroll, so your last change wasn't kept.",
+    kind: :warning,
+  )
+}
 
 pub fn start_over() {
   choose(none)
