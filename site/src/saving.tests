@@ -63,3 +63,15 @@ test "whatever a tab does, it never saves over a scroll that it hasn't shown, an
     expect tab.screen().contains("Another tab had changed the scroll") and people_shown(tab) == 50
   }
 }
+
+// Fifty people, of whom the last has been made too small.
+fn refused_save() -> Text {
+  json.encode(fifty_people().saved()).replace(`4510,"y":400},"mud":200`, `4510,"y":400},"mud":20`)
+}
+
+test "a save that's refused for one person isn't destroyed by the next flick" {
+  set_time_limit(120s)
+  tab = playing.open_page(saved: refused_save())
+  make_people(tab)
+  expect tab.stored(:local, "scroll.unread") == refused_save()
+}
