@@ -75,3 +75,20 @@ test "a save that's refused for one person isn't destroyed by the next flick" {
   make_people(tab)
   expect tab.stored(:local, "scroll.unread") == refused_save()
 }
+
+test "any save that won't open is reported and kept, and costs an open tab nobody" {
+  set_time_limit(180s)
+  bad = each(refused_save(), Text(refused_save().first_bytes(500)))
+  was_open = each(false, true)
+  tab = if was_open { open_hamlet() } else { playing.open_page(saved: bad) }
+  if was_open { tab.store(:local, "scroll", bad) }
+  wait(300ms)
+  elders = if was_open { 6 } else { 0 }
+  expect tab.screen().contains("couldn't be opened") and people_shown(tab) == elders
+
+  make_people(tab)
+  made = people_shown(tab)
+  tab.reload()
+  expect people_shown(tab) == made > elders and not tab.screen().contains("couldn't be opened")
+  expect tab.stored(:local, "scroll.unread") == bad
+}

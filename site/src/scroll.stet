@@ -261,6 +261,13 @@ pub fn Scroll.restore(saved: Saved) -> Scroll? {
   Scroll { dipped, loads: saved.loads, falling: [], spatter, people: saved.people }
 }
 
+pub fn read_save(text: Str) -> Saved? {
+  // Whatever is read can be opened.
+  claim if result is some(saved) { Scroll.restore(saved) is not none }
+
+  json.try_decode<Saved>(text)
+}
+
 fn could_be_made(person: Person) -> Bool {
   claim result == person.is_sound()
 
@@ -275,7 +282,7 @@ fn could_be_made(person: Person) -> Bool {
 
 // Whatever the page saves opens again, with the same people, rope and loose drops.
 pub proof fn a_save_loses_nothing(scroll: Scroll) {
-  claim json.try_decode<Saved>(json.encode(scroll.saved())) == scroll.saved()
+  claim read_save(json.encode(scroll.saved())) == scroll.saved()
   claim Scroll.restore(scroll.saved()) is some(opened)
     and opened.people == scroll.people
     and opened.loads == scroll.loads

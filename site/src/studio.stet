@@ -1,11 +1,11 @@
 // The page's state, and all the ways to change it.
 import storage
 import widgets/toasts
-import ./scroll { Scroll }
+import ./scroll { Scroll, read_save }
 import ./sound
 import ./world { World }
 
-live kept = storage.slot("scroll", Scroll().saved(), on.outside_change: open_saved())
+live kept = storage.slot("scroll", Scroll().saved(), from_text: read_save, on.outside_change: open_saved())
 
 pub var creation = World(Random.below(1_000_000_000))
 pub live shown = @creation.shown
