@@ -89,7 +89,8 @@ can be read, just these are refused.
 - The scroll is saved whenever the mud stands up, so a reload forgets any dip or wet mud since then.
 - Tabs share one scroll. When one saves, the others show that, in place of any mud that's wet in
   them. A tab never saves over a scroll that it hasn't shown, and says so if that costs it a change.
-- A save that can't be read, or is refused, gives an empty scroll.
+- If a save can't be read, or is refused, the page says so. A tab that's open keeps its scroll, and a
+  new one starts empty. The next save first copies the old text to `scroll.unread` in local storage.
 
 ## The code
 

@@ -262,10 +262,11 @@ pub fn Scroll.restore(saved: Saved) -> Scroll? {
 }
 
 pub fn read_save(text: Str) -> Saved? {
-  // Whatever is read can be opened.
+  // Whatever is read can be opened. That matters because only an unread save gets a spare copy.
   claim if result is some(saved) { Scroll.restore(saved) is not none }
 
-  json.try_decode<Saved>(text)
+  decoded = try json.try_decode<Saved>(text)
+  if Scroll.restore(decoded) is none { none } else { decoded }
 }
 
 fn could_be_made(person: Person) -> Bool {

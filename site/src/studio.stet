@@ -5,7 +5,8 @@ import ./scroll { Scroll, read_save }
 import ./sound
 import ./world { World }
 
-live kept = storage.slot("scroll", Scroll().saved(), from_text: read_save, on.outside_change: open_saved())
+live kept =
+  storage.slot("scroll", Scroll().saved(), from_text: read_save, on.outside_change: open_saved())
 
 pub var creation = World(Random.below(1_000_000_000))
 pub live shown = @creation.shown
@@ -33,7 +34,17 @@ task resume { open_saved() }
 
 fn open_saved() {
   choose(none)
-  @creation.open(Scroll.restore(@kept.value) else Scroll())
+  @creation.open(Scroll.restore(@kept.value) else panic("a save is only read if it can be opened"))
+}
+
+task report_unreadable_save {
+  run while @kept.is_unreadable
+
+  toasts.show(
+    "The saved scroll couldn't be opened. This browser will keep a copy of it.",
+    kind: :error,
+    duration: 0s,
+  )
 }
 
 // A tab that's in the background may be frozen, and miss what another one saves.
