@@ -72,14 +72,15 @@ test "Undo can't reach back past a new scroll, from this tab or another" {
   expect first.is_disabled("Undo")
 }
 
-test "a reload forgets wet mud and its dip, and keeps the rest" {
+test "mud that's wet at a reload stands up afterward" {
   set_time_limit(120s)
   tab = open_hamlet()
   playing.dip(tab)
   playing.swing(tab)
-  expect mud_shown(tab)[1] > 730
+  mud = mud_shown(tab)
+  expect people_shown(tab) == 6 and mud[1] > 730
   tab.reload()
-  expect people_shown(tab) == 6 and mud_shown(tab) == [184, 730, 914]
+  expect people_shown(tab) > 6 and mud_shown(tab) == mud
 }
 
 test "the saved picture spans everyone, and not just those in view" {
