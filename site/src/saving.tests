@@ -92,3 +92,24 @@ test "any save that won't open is reported and kept, and costs an open tab nobod
   expect people_shown(tab) == made > elders and not tab.screen().contains("couldn't be opened")
   expect tab.stored(:local, "scroll.unread") == bad
 }
+
+type Exit = reload | close | hide
+
+test "whenever and however a player leaves, they come back to all the mud that they threw" {
+  set_time_limit(180s)
+  tab = open_hamlet()
+  tab.press("f")
+
+  // By then the first drops have been thrown, or most of them, or they've all stood up.
+  wait(each(1500ms, 3s, 5s))
+  mud = mud_shown(tab)
+  expect mud[1] > 730
+  match Exit.all[each(0..3)] {
+    :reload => tab.reload()
+    :close => tab.close()
+    :hide => tab.hide()  // A phone may end a hidden tab with no warning.
+  }
+
+  later = playing.open_page()
+  expect mud_shown(later) == mud and people_shown(later) > 6
+}
