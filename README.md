@@ -86,7 +86,8 @@ can be read, just these are refused.
 - The river has 96,000 grains for each scroll. That's forty full dips, or about 1,100 people.
 - Undo goes back up to twenty flicks, until a reload, a new scroll or a change in another tab. A flick
   is all the mud that was wet at once.
-- The scroll is saved whenever the mud stands up, so a reload forgets any dip or wet mud since then.
+- The scroll is saved whenever the mud stands up, or if you leave while it's wet. A reload only
+  forgets a dip from which nothing has been thrown.
 - Tabs share one scroll. When one saves, the others show that, in place of any mud that's wet in
   them. A tab never saves over a scroll that it hasn't shown, and says so if that costs it a change.
 - If a save can't be read, or is refused, the page says so. A tab that's open keeps its scroll, and a

@@ -113,3 +113,30 @@ test "whenever and however a player leaves, they come back to all the mud that t
   later = playing.open_page()
   expect mud_shown(later) == mud and people_shown(later) > 6
 }
+
+test "a flick carries on after a look at another tab, and is still one step to undo" {
+  set_time_limit(120s)
+  (first, second) = (open_hamlet(), playing.open_page())
+  first.press("f")
+  wait(1500ms)
+  first.hide()
+  wait(300ms)
+  second.hide()
+  first.show()
+  wait(4s)
+  expect mud_shown(first) == [0, 3130, 3130] and people_shown(first) == people_shown(second)
+  first.click("Undo")
+  expect people_shown(first) == 6
+}
+
+test "a tab that was left with wet mud doesn't save it again over a newer scroll" {
+  tab = open_hamlet()
+  tab.press("f")
+  wait(1500ms)
+  tab.hide()
+  miss_a_save(tab)
+  tab.show()
+  wait(2s)
+  tab.reload()
+  expect people_shown(tab) == 50
+}

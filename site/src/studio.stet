@@ -47,11 +47,12 @@ task report_unreadable_save {
   )
 }
 
-// A tab that's in the background may be frozen, and miss what another one saves.
+// A hidden tab may miss what another one saves. It also gets no frames, so its mud may never dry.
 task follow_visibility {
   loop {
-    await Window.wait_for(["visibilitychange"])
+    await Window.wait_for(["visibilitychange", "pagehide"])
     @kept.read_again()
+    if @creation.is_wet() { save() }
   }
 }
 
