@@ -140,3 +140,31 @@ test "a tab that was left with wet mud doesn't save it again over a newer scroll
   tab.reload()
   expect people_shown(tab) == 50
 }
+
+fn after_two_flicks() -> BrowserTab {
+  tab = playing.open_page()
+  for _ in 0..2 {
+    tab.press("f")
+    wait(5s)
+  }
+
+  expect mud_shown(tab)[1] == 4800
+  tab
+}
+
+// Holds a shortcut until its key has repeated twice.
+fn hold(tab: BrowserTab, shortcut: Str) {
+  keys = shortcut.split('+').list()
+  for key in keys { tab.key_down(key) }
+
+  for _ in 0..2 { tab.key_repeat(keys[keys.size - 1]) }
+
+  for key in reverse keys { tab.key_up(key) }
+}
+
+test "holding Ctrl+Z takes back just one flick" {
+  set_time_limit(120s)
+  tab = after_two_flicks()
+  hold(tab, "ctrl+z")
+  expect mud_shown(tab)[1] == 2400
+}
