@@ -141,17 +141,6 @@ test "a tab that was left with wet mud doesn't save it again over a newer scroll
   expect people_shown(tab) == 50
 }
 
-fn after_two_flicks() -> BrowserTab {
-  tab = playing.open_page()
-  for _ in 0..2 {
-    tab.press("f")
-    wait(5s)
-  }
-
-  expect mud_shown(tab)[1] == 4800
-  tab
-}
-
 // Holds a shortcut until its key has repeated twice.
 fn hold(tab: BrowserTab, shortcut: Str) {
   keys = shortcut.split('+').list()
@@ -162,9 +151,32 @@ fn hold(tab: BrowserTab, shortcut: Str) {
   for key in reverse keys { tab.key_up(key) }
 }
 
-test "holding Ctrl+Z takes back just one flick" {
-  set_time_limit(120s)
-  tab = after_two_flicks()
-  hold(tab, "ctrl+z")
-  expect mud_shown(tab)[1] == 2400
+test "however long a key is held, it takes one flick off the page if it's Undo's, and else none" {
+  set_time_limit(180s)
+  tab = playing.open_page()
+  var flicks = 4
+  for _ in 0..flicks {
+    tab.press("f")
+    wait(5s)
+  }
+
+  tab.focus("Undo")
+  for shortcut in ["left", "right", "?", "escape", "ctrl+shift+z", "f"] {
+    hold(tab, shortcut)
+    expect mud_shown(tab)[1] == 2400 * flicks
+  }
+
+  for shortcut in ["enter", "space", "ctrl+z"] {
+    hold(tab, shortcut)
+    flicks -= 1
+    expect mud_shown(tab)[1] == 2400 * flicks
+  }
+}
+
+test "an arrow key that's held goes on rolling" {
+  tab = playing.open_page()
+  hold(tab, "right")
+  for _ in 0..2 { tab.press("left") }
+
+  expect tab.value("Roll the scroll") != "0"
 }
