@@ -85,7 +85,7 @@ can be read, just these are refused.
   nine colors and eighty surnames, so on a busy scroll several families have the same one.
 - The river has 96,000 grains for each scroll. That's forty full dips, or about 1,100 people.
 - Undo goes back up to twenty flicks, until a reload, a new scroll or a change in another tab. A flick
-  is all the mud that was wet at once.
+  is all the mud that was wet at once. Each takes its own press, and there's no Redo.
 - The scroll is saved whenever the mud stands up, or if you leave while it's wet. A reload only
   forgets a dip from which nothing has been thrown.
 - Tabs share one scroll. When one saves, the others show that, in place of any mud that's wet in

@@ -27,7 +27,8 @@ pub fn press(event: KeyEvent) {
   chosen = @listener.press(event, @commands) else return
   match chosen {
     :flick => studio.flick()
-    :undo => studio.undo()
+    // There's no Redo, so a key that's held mustn't go on erasing.
+    :undo => if not event.repeat { studio.undo() }
     :roll_left => studio.roll_by(-80.0)
     :roll_right => studio.roll_by(80.0)
     :help => @shows_help = true
