@@ -110,3 +110,10 @@ test "the rope is only painted muddy where it has mud" {
   tab = open_hamlet()
   expect is_rope_muddy_at(tab, 297) and not is_rope_muddy_at(tab, 240)
 }
+
+test "the landscape is painted again when the window moves to a sharper screen" {
+  tab = open_hamlet()
+  tab.resize(1280, 800, pixel_ratio: 2.0)
+  wait(300ms)
+  expect tab.attribute(css("#ground"), "width") == tab.attribute(playing.stage, "width")
+}
