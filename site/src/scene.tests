@@ -111,9 +111,20 @@ test "the rope is only painted muddy where it has mud" {
   expect is_rope_muddy_at(tab, 297) and not is_rope_muddy_at(tab, 240)
 }
 
-test "the landscape is painted again when the window moves to a sharper screen" {
+// The size of each canvas, and the ground's colors along a line through the mountains.
+fn sample_of(tab: BrowserTab) -> (List<Text?>, List<test_tabs.TestColor>) {
+  sizes =
+    ["#ground", "#life"].flat_map(id => ["width", "height"].map(it => tab.attribute(css(id), it)))
+  (sizes, List.filled_by(12, i => color(tab, "#ground", 40.0 + 30.0 * F64(i), 150)))
+}
+
+test "after any change to the window, the picture is the same as if the page had just opened" {
+  set_time_limit(120s)
   tab = open_hamlet()
-  tab.resize(1280, 800, pixel_ratio: 2.0)
+  tab.resize(each(1280, 700), each(800, 500), pixel_ratio: each(0.75, 3.0))
   wait(300ms)
-  expect tab.attribute(css("#ground"), "width") == tab.attribute(playing.stage, "width")
+  changed = sample_of(tab)
+  tab.reload()
+  wait(300ms)
+  expect changed == sample_of(tab)
 }
