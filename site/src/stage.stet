@@ -11,7 +11,7 @@ var pointers = gestures.Pointers.new()
 
 fn animate(life: HTMLCanvasElement) {
   ground = document.element("canvas#ground")
-  studio.resize(F64(life.client_width), F64(life.client_height))
+  measure(life)
   var picture = Scene(studio.creation)
   var last_frame = await Window.next_frame()
   loop {
@@ -20,7 +20,7 @@ fn animate(life: HTMLCanvasElement) {
     // A hidden tab gets no frames, so a long gap counts as a short one.
     seconds = min(now - last_frame, 100.0) / 1000.0
     last_frame = now
-    studio.resize(F64(life.client_width), F64(life.client_height))
+    measure(life)
     studio.advance(seconds)
     picture.advance(studio.creation, seconds)
     if picture.is_ground_stale(studio.creation) {
@@ -31,9 +31,14 @@ fn animate(life: HTMLCanvasElement) {
   }
 }
 
+fn measure(canvas: HTMLCanvasElement) {
+  sharpness = min(window.device_pixel_ratio, 2.0)
+  studio.resize(F64(canvas.client_width), F64(canvas.client_height), sharpness)
+}
+
 // Clears a canvas, and returns a pen that works in the paper's units.
 fn wipe(canvas: HTMLCanvasElement) -> Pen {
-  sharpness = min(window.device_pixel_ratio, 2.0)
+  sharpness = studio.shown.sharpness
   width = (F64(canvas.client_width) * sharpness).round()
   height = (F64(canvas.client_height) * sharpness).round()
   if F64(canvas.width) != width { canvas.width = width }

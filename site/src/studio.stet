@@ -3,6 +3,7 @@ import storage
 import widgets/toasts
 import ./scroll { Scroll, read_save }
 import ./sound
+import ./viewport { Viewport }
 import ./world { World }
 
 live kept =
@@ -102,8 +103,8 @@ pub fn advance(seconds: F64) {
   }
 }
 
-pub fn resize(pixels_across: F64, pixels_down: F64) {
-  @creation.show(@creation.shown.resized(pixels_across, pixels_down))
+pub fn resize(pixels_across: F64, pixels_down: F64, sharpness: F64) {
+  @creation.show(Viewport { ..@creation.shown.resized(pixels_across, pixels_down), sharpness })
 }
 
 pub fn roll_to(left: F64) {

@@ -2,12 +2,13 @@
 import ./paper
 import ./vector { Vector, xy }
 
-// The paper's full height always shows. `scale` is how many screen pixels one of its units takes.
-pub data Viewport { left: F64 = 0.0, width: F64 = 1400.0, scale: F64 = 1.0 }
+// The paper's full height always shows. `scale` is how many screen pixels one of its units takes,
+// and `sharpness` is how many of a canvas's pixels there are across each of those.
+pub data Viewport { left: F64 = 0.0, width: F64 = 1400.0, scale: F64 = 1.0, sharpness: F64 = 1.0 }
 
 pub fn Viewport.resized(self, pixels_across: F64, pixels_down: F64) -> Viewport {
   scale = max(pixels_down, 1.0) / F64(paper.height)
-  Viewport { width: max(pixels_across, 1.0) / scale, scale }.rolled_to(@left)
+  Viewport { ..self, width: max(pixels_across, 1.0) / scale, scale }.rolled_to(@left)
 }
 
 pub fn Viewport.furthest_left(self) -> F64 { max(F64(paper.width) - @width, 0.0) }
