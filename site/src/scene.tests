@@ -128,3 +128,16 @@ test "after any change to the window, the picture is the same as if the page had
   wait(300ms)
   expect changed == sample_of(tab)
 }
+
+// Steady swinging runs many throws together, into a splash as long as this one.
+fn open_long_splash() -> BrowserTab {
+  streak = List.filled_by(41, i => drop_at(1600 + 20 * i, 600, 200))
+  playing.open_page(saved: json.encode(scroll_of(streak).saved()))
+}
+
+test "the end of a long stain shows, though its middle is far out of view" {
+  tab = open_long_splash()
+  tab.scroll_by(playing.stage, 0, 2250.0 * playing.scale_of(tab))
+  wait(300ms)
+  expect color(tab, "#ground", 100, 600).b < 160
+}
