@@ -1,9 +1,10 @@
 import json
-import test_tabs { BrowserTab, css, wait }
+import test_tabs { BrowserTab, TestColor, css, wait }
 import ./clan
 import ./helpers { drop_at, scroll_of }
 import ./playing { color, open_hamlet }
-import ./scroll { Saved }
+import ./scroll { Saved, Scroll }
+import ./splash { Splash }
 import ./village { Village }
 
 with test_tabs
@@ -26,10 +27,13 @@ test "a family wears its color, someone alone wears hemp, and a speck stays mud"
   expect paint_at(tab, 1100, 600) == "#5b3a1e" and paint_at(tab, 1100, 585) == "none"
 }
 
+fn last_save(tab: BrowserTab) -> Saved {
+  json.decode<Saved>(tab.stored(:local, "scroll") else panic("the scroll should have been saved"))
+}
+
 fn saved_village(tab: BrowserTab) -> Village {
-  text = tab.stored(:local, "scroll") else panic("the scroll should have been saved")
   var village = Village()
-  village.catch_up(json.decode<Saved>(text).people)
+  village.catch_up(last_save(tab).people)
   village
 }
 
@@ -112,7 +116,7 @@ test "the rope is only painted muddy where it has mud" {
 }
 
 // The size of each canvas, and the ground's colors along a line through the mountains.
-fn sample_of(tab: BrowserTab) -> (List<Text?>, List<test_tabs.TestColor>) {
+fn sample_of(tab: BrowserTab) -> (List<Text?>, List<TestColor>) {
   sizes =
     ["#ground", "#life"].flat_map(id => ["width", "height"].map(it => tab.attribute(css(id), it)))
   (sizes, List.filled_by(12, i => color(tab, "#ground", 40.0 + 30.0 * F64(i), 150)))
@@ -129,15 +133,50 @@ test "after any change to the window, the picture is the same as if the page had
   expect changed == sample_of(tab)
 }
 
-// Steady swinging runs many throws together, into a splash as long as this one.
-fn open_long_splash() -> BrowserTab {
-  streak = List.filled_by(41, i => drop_at(1600 + 20 * i, 600, 200))
-  playing.open_page(saved: json.encode(scroll_of(streak).saved()))
+fn roll_by(tab: BrowserTab, distance: F64) {
+  tab.scroll_by(playing.stage, 0, distance * playing.scale_of(tab))
+  wait(100ms)
 }
 
-test "the end of a long stain shows, though its middle is far out of view" {
-  tab = open_long_splash()
-  tab.scroll_by(playing.stage, 0, 2250.0 * playing.scale_of(tab))
-  wait(300ms)
-  expect color(tab, "#ground", 100, 600).b < 160
+// Rolls on from `left` until just one end of a splash is in view, and then just the other.
+fn colors_at_ends(tab: BrowserTab, canvas: Str, splash: Splash, left: F64) -> List<TestColor> {
+  spots = splash.drops.filter(it => it.mud >= 20).map(it => it.spot).sorted_by(it => it.x)
+  (first, last) = (spots[0], spots[spots.size - 1])
+  expect last.x - first.x > 450
+  right = tab.bounding_box(playing.stage).width / playing.scale_of(tab) - 10.0
+  var rolled = left, colors = List<TestColor>()
+  for (spot, x) in [(first, right), (last, 10.0)] {
+    roll_by(tab, F64(spot.x) - x - rolled)
+    rolled = F64(spot.x) - x
+    colors.push(color(tab, canvas, x, F64(spot.y)))
+  }
+
+  colors
+}
+
+test "a long stain shows for as long as either end of it is in view" {
+  scroll = scroll_of(List.filled_by(41, i => drop_at(1600 + 20 * i, 600, 200)))
+  tab = playing.open_page(saved: json.encode(scroll.saved()))
+  expect colors_at_ends(tab, "#ground", scroll.people[0].splash, 0.0).all(it => it.b < 160)
+}
+
+test "a long, wet splash shows for as long as either end of it is in view" {
+  set_time_limit(300s)
+  tab = playing.open_page()
+  roll_by(tab, 1500.0)
+
+  // She trails the rope through the river as she swings, so it never runs dry.
+  for swing in 0..160 {
+    playing.point(tab, if swing % 2 == 0 { 500.0 } else { 900.0 }, 686.0 - F64(swing % 3) * 60.0)
+    if swing == 0 { tab.pointer_down() }
+    wait(200ms)
+  }
+
+  tab.pointer_up()
+  tab.hide()
+  tab.show()
+  wet = Scroll.restore(last_save(tab)) else panic("the save should open")
+  puddle = wet.spatter.splashes.max_by(it => it.mud()) else panic("there should be mud")
+  expect colors_at_ends(tab, "#life", puddle, 1500.0).map(it => it.r) == [0x5b, 0x5b]
+  expect playing.people_shown(tab) == 0
 }
