@@ -73,7 +73,7 @@ pub fn Crowd.paint(edit self, pen: Pen, world: World, time: F64) {
   sharpness = (pen.get_transform().a * 2.0 + 0.6).ceil() / 2.0
   var cast = List<Int>()
   for number, villager in villagers {
-    if not world.shown.shows(villager.origin.x) {
+    if not world.shown.shows_splash(world.scroll.people[number].splash) {
       // A whole scroll's sprites would take too much of a phone's memory.
       @actors[number].costume = none
       continue

@@ -72,7 +72,7 @@ pub fn Scene.paint_ground(edit self, pen: Pen, world: World) {
   @painted_seconds_ago = 0.0
   pen.draw_image(@backdrop, 0, 0, paper.width, paper.height)
   for number, villager in world.village.villagers {
-    if not world.shown.shows(villager.origin.x) { continue }
+    if not world.shown.shows_splash(world.scroll.people[number].splash) { continue }
     if villager.clan is some(clan) {
       brush.wash(pen, villager.feet(), 58, 30, clan.dye(), 0.14 * @actors.dryness(number))
     }
@@ -96,9 +96,7 @@ pub fn Scene.paint_life(edit self, pen: Pen, world: World, introduced: Int?) {
   @actors.paint(pen, world, @time)
   paint_veil(pen, @veil)
   for splash in world.scroll.spatter.splashes {
-    if world.shown.shows(F64(splash.drops[0].spot.x)) {
-      mud.paint_splash(pen, splash, brush.wet_mud)
-    }
+    if world.shown.shows_splash(splash) { mud.paint_splash(pen, splash, brush.wet_mud) }
   }
 
   for throw in world.scroll.falling { mud.paint_throw(pen, throw) }
