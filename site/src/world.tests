@@ -130,3 +130,11 @@ test "a crowded view suggests rolling on" {
   world.show(world.shown.rolled_to(1000.0))
   expect advice.advice(world).starts_with("Point at anyone")
 }
+
+test "on a phone, a flick of her own leaves her rope in view" {
+  var world = World(each(0..20))
+  world.show(world.shown.resized(360.0, 690.0))
+  world.flick()
+  _ = world.advance(8.0)
+  expect 0.0 < world.hand.rope.points[0].position.x < world.shown.width
+}
