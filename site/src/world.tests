@@ -131,10 +131,20 @@ test "a crowded view suggests rolling on" {
   expect advice.advice(world).starts_with("Point at anyone")
 }
 
-test "on a phone, a flick of her own leaves her rope in view" {
-  var world = World(each(0..20))
-  world.show(world.shown.resized(360.0, 690.0))
+type Width = Int where 1 <= it <= 4800
+
+test "she stays in view all through a flick of her own, however much is unrolled" (
+  width: Width,
+  left: Width,
+  seed: u8,
+) {
+  var world = World(seed)
+  world.show(world.shown.resized(F64(width), 800.0).rolled_to(F64(left)))
   world.flick()
-  _ = world.advance(8.0)
-  expect 0.0 < world.hand.rope.points[0].position.x < world.shown.width
+  for _ in 0..40 {
+    _ = world.advance(0.1)
+    expect 0.0 < world.hand.position.x - world.shown.left < world.shown.width
+  }
+
+  expect world.scroll.on_page() > 0
 }
