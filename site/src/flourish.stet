@@ -13,11 +13,15 @@ const dipping_height = 570.0
 pub data Flourish { middle: Vector, reach: F64, phase: F64, seconds: F64 = 0.0 }
 
 pub fn Flourish.new(shown: Viewport, edit rng: Rng) -> Flourish {
-  x = shown.left + shown.width * (0.28 + 0.44 * rng.float())
+  // On a narrow screen she keeps nearer the middle, so that her loops stay in view.
+  room = shown.width * 0.47
+  reach = min((shown.width * 0.2).clamp(170.0, 320.0), room)
+  leeway = min(shown.width * 0.22, room - reach)
+  x = shown.left + shown.width / 2.0 + leeway * (2.0 * rng.float() - 1.0)
   y = 260.0 + 140.0 * rng.float()
   Flourish {
     middle: xy(x, y),
-    reach: (shown.width * 0.2).clamp(170.0, 320.0),
+    reach,
     phase: tau * rng.float(),
   }
 }
