@@ -125,3 +125,11 @@ test "the mud still adds up after random use" {
   mud = mud_shown(tab)
   expect mud[0] + mud[1] == mud[2]
 }
+
+test "in a wide, low window, the river runs under Nuwa" {
+  tab = open_page()
+  tab.resize(2560, 330)
+  wait(300ms)
+  box = tab.bounding_box(stage)
+  expect tab.color_at(css("#ground"), 0.68 * box.width, 0.98 * box.height).a == 255
+}
