@@ -126,10 +126,19 @@ test "the mud still adds up after random use" {
   expect mud[0] + mud[1] == mud[2]
 }
 
-test "in a wide, low window, the river runs under Nuwa" {
+test "in any window, the river runs from one end of the stage to the other" {
+  set_time_limit(120s)
   tab = open_page()
-  tab.resize(2560, 330)
-  wait(300ms)
-  box = tab.bounding_box(stage)
-  expect tab.color_at(css("#ground"), 0.68 * box.width, 0.98 * box.height).a == 255
+  for width in [360, 1280, 1920, 2560] {
+    for height in [200, 330, 520, 900] {
+      tab.resize(width, height)
+      wait(200ms)
+      box = tab.bounding_box(stage)
+      expect box.height > 200.0 and box.width > min(F64(width) - 70.0, 5.9 * box.height)
+      for x in [1.0, box.width - 2.0] {
+        water = tab.color_at(css("#ground"), x, 0.98 * box.height)
+        expect water.a == 255 and water.b < 110
+      }
+    }
+  }
 }
