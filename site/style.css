@@ -47,6 +47,7 @@ h1 {
 .mount {
   position: relative;
   display: grid;
+  container-type: size;
   padding: 10px 18px;
   background: repeating-linear-gradient(45deg, #ffffff12 0 1px, transparent 1px 6px),
     repeating-linear-gradient(-45deg, #ffffff12 0 1px, transparent 1px 6px), #3c5a55;
@@ -66,7 +67,15 @@ h1 {
 .mount::before { left: 0 }
 .mount::after { right: 0 }
 
-.stage { position: relative; overflow: hidden; background: var(--silk) }
+/* The stage is never longer than the whole paper, whose proportions are --paper-ratio. */
+.stage {
+  position: relative;
+  justify-self: center;
+  width: min(100%, var(--paper-ratio) * 100cqh);
+  overflow: hidden;
+  background: var(--silk);
+}
+
 .stage > canvas { position: absolute; inset: 0; width: 100%; height: 100% }
 #life { cursor: grab; touch-action: none; user-select: none }
 #life:active { cursor: grabbing }

@@ -4,6 +4,7 @@ import extra/gestures
 import ./advice { advice }
 import ./art/brush { Pen }
 import ./card { Card }
+import ./paper
 import ./scene { Scene }
 import ./studio
 
@@ -94,7 +95,7 @@ fn turn_wheel(event: PointerEvent) {
 }
 
 pub view Stage() {
-  <div class="stage">
+  <div class="stage" style.--paper-ratio="{F64(paper.width) / F64(paper.height)}">
     <canvas id="ground" aria-hidden="true"></canvas>
     <canvas
       id="life"
