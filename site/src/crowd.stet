@@ -72,8 +72,8 @@ pub fn Crowd.paint(edit self, pen: Pen, world: World, time: F64) {
   // Rounding this up keeps sprites crisp, and saves repainting them at each step of a resize.
   sharpness = (pen.get_transform().a * 2.0 + 0.6).ceil() / 2.0
   var cast = List<Int>()
-  for number, villager in villagers {
-    if not world.shown.shows_splash(world.scroll.people[number].splash) {
+  for number, person in world.scroll.people {
+    if not world.shown.shows_splash(person.splash) {
       // A whole scroll's sprites would take too much of a phone's memory.
       @actors[number].costume = none
       continue
@@ -82,7 +82,7 @@ pub fn Crowd.paint(edit self, pen: Pen, world: World, time: F64) {
     if @actors[number].age > 0.0 { cast.push(number) }
     if @actors[number].age >= rising_seconds { continue }
     pen.global_alpha = min(1.0 - @actors[number].age / rising_seconds, 1.0)
-    mud.paint_origin(pen, world.scroll.people[number], wet_mud)
+    mud.paint_origin(pen, person, wet_mud)
     pen.global_alpha = 1
   }
 

@@ -72,12 +72,13 @@ pub fn Scene.paint_ground(edit self, pen: Pen, world: World) {
   @painted_seconds_ago = 0.0
   pen.draw_image(@backdrop, 0, 0, paper.width, paper.height)
   for number, villager in world.village.villagers {
-    if not world.shown.shows_splash(world.scroll.people[number].splash) { continue }
+    person = world.scroll.people[number]
+    if not world.shown.shows_splash(person.splash) { continue }
     if villager.clan is some(clan) {
       brush.wash(pen, villager.feet(), 58, 30, clan.dye(), 0.14 * @actors.dryness(number))
     }
 
-    mud.paint_origin(pen, world.scroll.people[number], "{brush.wet_mud}58")
+    mud.paint_origin(pen, person, "{brush.wet_mud}58")
   }
 
   homes = world.village.homes
