@@ -51,7 +51,8 @@ that panics or never returns.
   (kinship.stet, village.stet).
 - Any scroll's save opens again, with the same people, the same mud on each knot and every loose
   drop. Mud that was in the air has landed (scroll.stet).
-- *New scroll* only goes ahead after a yes in a dialog (app.stet).
+- Swinging, waiting and rolling never remove anyone, or leave the page with less mud (world.stet).
+  *New scroll* only goes ahead after a yes in a dialog (app.stet).
 
 ### Checked each time that a save is opened
 

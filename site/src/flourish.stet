@@ -19,11 +19,7 @@ pub fn Flourish.new(shown: Viewport, edit rng: Rng) -> Flourish {
   leeway = min(shown.width * 0.22, room - reach)
   x = shown.left + shown.width / 2.0 + leeway * (2.0 * rng.float() - 1.0)
   y = 260.0 + 140.0 * rng.float()
-  Flourish {
-    middle: xy(x, y),
-    reach,
-    phase: tau * rng.float(),
-  }
+  Flourish { middle: xy(x, y), reach, phase: tau * rng.float() }
 }
 
 pub fn Flourish.is_over(self) -> Bool {

@@ -264,6 +264,9 @@ pub fn Scroll.restore(saved: Saved) -> Scroll? {
 pub fn read_save(text: Str) -> Saved? {
   // Whatever is read can be opened. That matters because only an unread save gets a spare copy.
   claim if result is some(saved) { Scroll.restore(saved) is not none }
+  claim if json.try_decode<Saved>(text) is some(saved) and Scroll.restore(saved) is not none {
+    result == saved
+  }
 
   decoded = try json.try_decode<Saved>(text)
   if Scroll.restore(decoded) is none { none } else { decoded }

@@ -4,7 +4,7 @@ import extra/undo
 import ./flourish { Flourish }
 import ./hand { Hand }
 import ./rope { ticks_a_second }
-import ./scroll { Scroll, knot_capacity, river_mud }
+import ./scroll { Scroll, knot_capacity, page_grains, river_mud }
 import ./spray { spray }
 import ./viewport { Viewport }
 import ./village { Village }
@@ -40,6 +40,14 @@ pub type World {
       and every splash in @scroll.spatter.splashes { not splash.is_large() }
   }
 
+// Everyone is still there as they were, and the page has no less mud.
+spec fn loses_nothing(was: Scroll, now: Scroll) -> Bool {
+  now.people.size >= was.people.size
+    and (every number, person in was.people { now.people[number] == person })
+    and page_grains(now.falling, now.spatter, now.people)
+      >= page_grains(was.falling, was.spatter, was.people)
+}
+
 // Nuwa begins a little to the right of the middle.
 pub fn World.new(seed: Int) -> World {
   shown = Viewport {}
@@ -48,6 +56,8 @@ pub fn World.new(seed: Int) -> World {
 
 // Nuwa stays as far across the screen as she was.
 pub fn World.show(edit self, shown: Viewport) {
+  claim @scroll == old @scroll
+
   if shown == @shown { return }
   share = (@hand.position.x - @shown.left) / @shown.width
   @hand.carry(shown.left + shown.width * share - @hand.position.x)
@@ -55,6 +65,8 @@ pub fn World.show(edit self, shown: Viewport) {
 }
 
 pub fn World.open(edit self, take scroll: Scroll) {
+  claim loses_nothing(old scroll, @scroll)
+
   @history.clear()
   @switch_to(scroll)
 }
@@ -64,6 +76,8 @@ pub fn World.can_flick(self) -> Bool {
 }
 
 pub fn World.flick(edit self) {
+  claim @scroll == old @scroll
+
   if @can_flick() { @hand.perform(Flourish(@shown, edit @rng)) }
 }
 
@@ -90,6 +104,8 @@ pub fn World.is_wet(self) -> Bool { @still_ticks is not none }
 
 // Ticks all have one length, so the rope behaves the same at any frame rate.
 pub fn World.advance(edit self, seconds: F64) -> List<Event> {
+  claim loses_nothing(old @scroll, @scroll)
+
   var events = List<Event>()
   @spare_ticks += seconds * ticks_a_second
   while @spare_ticks >= 1.0 {
