@@ -3,7 +3,7 @@ import json
 import test_tabs { BrowserTab, wait }
 import ./helpers { drop_at, scroll_of }
 import ./playing { make_people, mud_shown, open_hamlet, people_shown }
-import ./scroll { Scroll }
+import ./scroll { Saved, Scroll }
 
 with test_tabs
 
@@ -179,4 +179,17 @@ test "an arrow key that's held goes on rolling" {
   for _ in 0..2 { tab.press("left") }
 
   expect tab.value("Roll the scroll") != "0"
+}
+
+test "two tabs that flick at once end with the same scroll, which has everyone who was there" {
+  set_time_limit(120s)
+  tabs = [open_hamlet(), playing.open_page()]
+  for tab in tabs { tab.press("f") }
+
+  wait(6s)
+  saved = json.decode<Saved>(tabs[0].stored(:local, "scroll") else "")
+  expect saved.people.size > 6 and saved.people[..6].sum(person => person.mud()) == 714
+  for tab in tabs {
+    expect people_shown(tab) == saved.people.size and mud_shown(tab) == [0, 3130, 3130]
+  }
 }
