@@ -10,6 +10,18 @@ It's written in Stet, whose pages are experimental, and has only been tried in h
     stet test           # the page tests need Chromium
     stet prove
 
+## Questions for the owner
+
+- **Should the keyboard be able to aim?** It can roll to a stretch of the scroll and ask for a whole
+  flick there. Only a pointer can choose the spot, the force or how much to throw.
+- **Should there be a Redo?** Undo is saved at once, so a press by mistake loses that flick.
+- **Should neighboring families always differ in color, and relatives in name?** On one full scroll,
+  103 of 181 families had a neighbor in their color, and 38 had two people of one name. Choosing
+  around them would change the colors and names on scrolls that are already saved.
+- **Is the save safe enough?** A browser that's killed can lose its last minute, which Stet's
+  `:unsent` storage would prevent if saves were moved there. If two windows flick at once, only one
+  flick is kept. And the page has no way to open the copy of a save that it refused.
+
 ## How to play
 
 - **Drag** to lead Nuwa. Dip her rope in the river, swing it hard, and pause to let the mud stand up.
@@ -69,7 +81,8 @@ can be read, just these are refused.
 - How the rope moves, where a throw is aimed, and that the mud dries after a pause.
 - Which build, pose and belongings a splash gives, which surname and color a clan gives, and where
   people and cottages stand.
-- When the page saves, and that the browser keeps the save and shares it between tabs.
+- When the page saves, that the browser keeps the save and shares it between tabs, that no tab saves
+  over a newer scroll, and that a refused save is reported and copied.
 - Undo, the controls, and what the page shows, since the proofs stop at the values that it's drawn
   from. The tests read back the totals, the cards and the list of families, and sample pixels of the
   drawing and of the saved picture. The rest of the artwork was checked by eye. For sound they check
@@ -90,7 +103,7 @@ can be read, just these are refused.
 - The scroll is saved whenever the mud stands up, or if you leave while it's wet. A reload only
   forgets a dip from which nothing has been thrown.
 - Tabs share one scroll. When one saves, the others show that, in place of any mud that's wet in
-  them. A tab never saves over a scroll that it hasn't shown, and says so if that costs it a change.
+  them. A tab won't save over a newer scroll than its own, and says so if that costs it a change.
 - If a save can't be read, or is refused, the page says so. A tab that's open keeps its scroll, and a
   new one starts empty. The next save first copies the old text to `scroll.unread` in local storage.
 
