@@ -7,7 +7,7 @@ import ./studio
 import ./tally { Tally }
 import ./toolbar { Toolbar }
 
-// No control can wash the scroll away without asking.
+// Any control that starts over has to ask first.
 claim before studio.start_over() { dialog.confirm returned true }
 
 view Page() {
