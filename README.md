@@ -10,18 +10,6 @@ It's written in Stet, whose pages are experimental, and has only been tried in h
     stet test           # the page tests need Chromium
     stet prove
 
-## Questions for the owner
-
-- **Should the keyboard be able to aim?** It can roll to a stretch of the scroll and ask for a whole
-  flick there. Only a pointer can choose the spot, the force or how much to throw.
-- **Should there be a Redo?** Undo is saved at once, so a press by mistake loses that flick.
-- **Should neighboring families always differ in color, and relatives in name?** On one full scroll,
-  103 of 181 families had a neighbor in their color, and 38 had two people of one name. Choosing
-  around them would change the colors and names on scrolls that are already saved.
-- **Is the save safe enough?** A browser that's killed can lose its last minute, which Stet's
-  `:unsent` storage would prevent if saves were moved there. If two windows flick at once, only one
-  flick is kept. And the page has no way to open the copy of a save that it refused.
-
 ## How to play
 
 - **Drag** to lead Nuwa. Dip her rope in the river, swing it hard, and pause to let the mud stand up.
@@ -106,6 +94,13 @@ can be read, just these are refused.
   them. A tab won't save over a newer scroll than its own, and says so if that costs it a change.
 - If a save can't be read, or is refused, the page says so. A tab that's open keeps its scroll, and a
   new one starts empty. The next save first copies the old text to `scroll.unread` in local storage.
+
+## Limits
+
+- The keyboard can't aim. It can roll to a stretch of the scroll and ask for a whole flick there, but
+  only a pointer can choose the spot, the force or how much to throw.
+- A browser that's killed may lose its last minute of saves.
+- The page can't open the copy of a save that it refused.
 
 ## The code
 
