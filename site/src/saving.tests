@@ -193,3 +193,23 @@ test "two tabs that flick at once end with the same scroll, which has everyone w
     expect people_shown(tab) == saved.people.size and mud_shown(tab) == [0, 3130, 3130]
   }
 }
+
+fn notices(tab: BrowserTab) -> List<Text> {
+  tab.screen().lines().filter(line => line.contains("wasn't kept")).map(line => Text(line))
+}
+
+test "a window says so when another's flick replaces its own, and the others say nothing" {
+  set_time_limit(180s)
+  tabs = [playing.open_page(), playing.open_page(), playing.open_page()]
+  tabs[0].press("f")
+  wait(1500ms)
+  tabs[1].press("f")
+  wait(5s)
+  for tab in tabs {
+    expect people_shown(tab) == people_shown(tabs[0]) > 0 and mud_shown(tab) == [0, 2400, 2400]
+  }
+
+  expect tabs.map(tab => tab.is_enabled("Undo")) == [true, false, false]
+  expect tabs.map(tab => tab.screen().contains("your flick wasn't kept")) == [false, true, false]
+  expect tabs.map(tab => notices(tab).size) == [0, 1, 0]
+}
