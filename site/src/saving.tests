@@ -213,3 +213,42 @@ test "a window says so when another's flick replaces its own, and the others say
   expect tabs.map(tab => tab.screen().contains("your flick wasn't kept")) == [false, true, false]
   expect tabs.map(tab => notices(tab).size) == [0, 1, 0]
 }
+
+// When a tab learns that another has saved.
+type News = in_view | while_hidden | on_leaving | on_returning
+
+test "however a tab learns of a newer scroll, the player finds one notice just if mud was wet" {
+  set_time_limit(400s)
+  tab = playing.open_page()
+  tab.press("f")
+
+  // By then she's still dipping, or has begun to throw, or most has landed, or it has stood up.
+  (time, is_wet) = each((500ms, false), (1500ms, true), (2900ms, true), (5s, false))
+  wait(time)
+  expect (mud_shown(tab)[1] > 0 and people_shown(tab) == 0) == is_wet
+
+  news = News.all[each(0..4)]
+  if news is :while_hidden | :on_returning { tab.hide() }
+  newer = json.encode(fifty_people().saved())
+  tab.store(:local, "scroll", newer, is_heard: news is :in_view | :while_hidden)
+  if news is :in_view | :on_leaving { tab.hide() }
+
+  // The player has been busy in the other tab.
+  wait(1m)
+  tab.show()
+  expect people_shown(tab) == 50 and notices(tab).size == Int(is_wet)
+}
+
+test "a tab says nothing if the newer scroll kept the wet mud that it saved on leaving" {
+  set_time_limit(120s)
+  (first, second) = (playing.open_page(), playing.open_page())
+  first.press("f")
+  wait(2s)
+  first.hide()
+  wait(300ms)
+  kept = people_shown(second)
+  second.press("f")
+  wait(5s)
+  first.show()
+  expect people_shown(first) == people_shown(second) > kept > 0 and notices(first).is_empty()
+}
