@@ -70,7 +70,7 @@ can be read, just these are refused.
 - Which build, pose and belongings a splash gives, which surname and color a clan gives, and where
   people and cottages stand.
 - When the page saves, that the browser keeps the save and shares it between tabs, that no tab saves
-  over a newer scroll, and that a refused save is reported and copied.
+  over a newer scroll, that a lost flick is reported, and that a refused save is reported and copied.
 - Undo, the controls, and what the page shows, since the proofs stop at the values that it's drawn
   from. The tests read back the totals, the cards and the list of families, and sample pixels of the
   drawing and of the saved picture. The rest of the artwork was checked by eye. For sound they check
@@ -90,8 +90,10 @@ can be read, just these are refused.
   is all the mud that was wet at once. Each takes its own press, and there's no Redo.
 - The scroll is saved whenever the mud stands up, or if you leave while it's wet. A reload only
   forgets a dip from which nothing has been thrown.
-- Tabs share one scroll. When one saves, the others show that, in place of any mud that's wet in
-  them. A tab won't save over a newer scroll than its own, and says so if that costs it a change.
+- Tabs share one scroll. When one saves, the others show that. A tab that loses wet mud that way says
+  that its flick wasn't kept, until you dismiss the notice. It says nothing if the newer scroll has
+  that mud, as it may once you've left the tab. A tab won't save over a newer scroll than its own,
+  and says so if that costs it a change.
 - If a save can't be read, or is refused, the page says so. A tab that's open keeps its scroll, and a
   new one starts empty. The next save first copies the old text to `scroll.unread` in local storage.
 

@@ -227,6 +227,13 @@ pub spec fn Saved.grains(self) -> Int {
   @loads.sum(load => load) + @people.sum(person => person.grains()) + @loose.sum(drop => drop.mud)
 }
 
+// Whether each of these drops is in the save, either loose or as part of someone.
+pub fn Saved.has_all(self, drops: [Drop]) -> Bool {
+  splashes = @people.map(person => person.splash) + @people.flat_map(person => person.specks)
+  own = Set.of(@loose + splashes.flat_map(splash => splash.drops))
+  drops.all(drop => own.has(drop))
+}
+
 pub spec fn Scroll.loose_drops(self) -> [Drop] {
   @spatter.drops() + @falling.flat_map(throw => throw.drops)
 }

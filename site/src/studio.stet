@@ -34,6 +34,16 @@ pub fn person_at(x: F64, y: F64) -> Int? { @creation.village.person_at(@shown.po
 task resume { open_saved() }
 
 fn open_saved() {
+  // Wet mud is saved on leaving, so another tab may have kept it. If not, the notice stays until
+  // it's dismissed, since the player is likely to be looking at that other tab.
+  if @creation.is_wet() and not @kept.value.has_all(@creation.scroll.saved().loose) {
+    toasts.show(
+      "Another tab had changed the scroll, so your flick wasn't kept.",
+      kind: :warning,
+      duration: 0s,
+    )
+  }
+
   choose(none)
   @creation.open(Scroll.restore(@kept.value) else panic("a save is only read if it can be opened"))
 }
@@ -68,11 +78,16 @@ fn save() {
   })
 
   if was_current { return }
+
+  // Wet mud has a notice of its own.
+  if not @creation.is_wet() {
+    toasts.show(
+      "Another tab had changed the scroll, so your last change wasn't kept.",
+      kind: :warning,
+    )
+  }
+
   open_saved()
-  toasts.show(
-    "Another tab had changed the scroll, so your last change wasn't kept.",
-    kind: :warning,
-  )
 }
 
 pub fn start_over() {
