@@ -23,6 +23,11 @@ pub fn scroll_of(drops: [Drop]) -> Scroll {
   scroll
 }
 
+// The scroll on which a round drop of 100 grains has landed at each place, and stood up.
+pub fn scroll_at(places: [(Int, Int)]) -> Scroll {
+  scroll_of(places.map(((x, y)) => drop_at(x, y, 100)))
+}
+
 // Nuwa flicks her way along the scroll, again and again.
 pub fn world_after(flicks: Int) -> World {
   var world = World(1)

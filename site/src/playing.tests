@@ -15,6 +15,10 @@ pub fn open_page(saved: Text? = none) -> BrowserTab {
   tab
 }
 
+pub fn open_with_people(places: [(Int, Int)]) -> BrowserTab {
+  open_page(saved: json.encode(helpers.scroll_at(places).saved()))
+}
+
 // A family of three, someone who's alone, a couple far down the scroll, and two specks. One speck
 // lies above the first person, and the other is near nobody.
 pub fn open_hamlet() -> BrowserTab {

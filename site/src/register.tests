@@ -1,4 +1,6 @@
-import test_tabs { css, role, wait }
+import json
+import test_tabs { BrowserTab, css, role, wait }
+import ./helpers
 import ./playing { open_hamlet, open_page }
 
 with test_tabs
@@ -34,4 +36,35 @@ test "an empty register says what to do" {
   tab = open_page()
   tab.click("0 people, 0 families")
   expect tab.is_visible("Nobody lives here yet. Dip the rope and swing it.")
+}
+
+// The names that the register gives a family's people, each of which has to be on their card too.
+fn names_in(tab: BrowserTab, title: Str, places: [(Int, Int)]) -> List<Text> {
+  tab.click(css("#census"))
+  tab.click(css("[role=treeitem]", showing: title))
+  names = tab.texts(role(:treeitem))
+    .filter_map(row => row.strip_suffix(" A sturdy villager, sitting").map(name => Text(name)))
+  tab.click("Close")
+  for i, (x, y) in places {
+    playing.point(tab, F64(x), F64(y - 18))
+    expect tab.texts(css("aside h2")) == [names[i]]
+  }
+
+  names
+}
+
+test "relatives who would share a name take the next ones, the oldest first, and keep them" {
+  set_time_limit(120s)
+  places = List.filled_by(41, i => (100 + 100 * i, 400)) + [(100, 460)]
+  tab = playing.open_with_people(places)
+  expect playing.census(tab) == "42 people, 1 family"
+  expect names_in(tab, "Feng family", [(100, 400), (100, 460)]) == ["Feng An", "Feng Bao"]
+  playing.point(tab, 200, 382)
+  expect tab.texts(css("aside h2")) == ["Bao"]
+
+  tab.store(:local, "scroll", json.encode(helpers.scroll_at(places + [(150, 430)]).saved()))
+  if each(false, true) { tab.reload() }
+  wait(300ms)
+  expect names_in(tab, "Feng family", [(100, 400), (200, 400), (100, 460), (150, 430)])
+    == ["Feng An", "Feng Chun", "Feng Bao", "Feng Dan"]
 }
