@@ -1,14 +1,18 @@
+import random
 import ./helpers { drop_at, scroll_of }
+import ./introduction { introduce }
 
 fn people_at(places: [(Int, Int)]) -> List<Person> {
   places.map(((x, y)) => scroll_of([drop_at(x, y, 50)]).people[0])
 }
 
-fn village_at(places: [(Int, Int)]) -> Village {
+fn village_of(people: [Person]) -> Village {
   var village = Village()
-  village.catch_up(people_at(places))
+  village.catch_up(people)
   village
 }
+
+fn village_at(places: [(Int, Int)]) -> Village { village_of(people_at(places)) }
 
 fn village_along(xs: [Int]) -> Village { village_at(xs.map(x => (x, 300))) }
 
@@ -77,4 +81,55 @@ test "wherever their splash fell, nobody stands on the mountains or in the river
 ) {
   village = village_at(drawn.map(it => (Int(it.x), Int(it.y))))
   expect village.villagers.all(it => 230 <= it.spot.y < 716 and it.spot.x >= 30)
+}
+
+// Enough people to go through the names three times. They're on a grid, so that there are ties.
+fn scattered(seed: u8) -> List<Person> {
+  var rng = random.new(seed)
+  people_at(List.filled_by(130, _ => (40 + 40 * rng.below(30), 280 + 40 * rng.below(10))))
+}
+
+// What each person's card calls them.
+fn names_of(village: Village, people: [Person]) -> List<Text> {
+  List.filled_by(village.villagers.size, number => introduce(village, number, people[number]).name)
+}
+
+const name_list = """
+  An Bao Chun Dan En Fei Guang Hua Jing Kang Lan Mei Ning Ping Qing Rong Shan Ting Wen Xin Yun Zhen
+  Bo Cong Dai Fen Hai Jun Kai Lian Ming Nian Pei Quan Rui Shu Tong Xiu Ying Zhi Hong
+  """
+
+test "wherever people stand, they're named as in a plain model, and no relatives share a name" (
+  seed: u8,
+) {
+  set_time_limit(120s)
+  (people, list) = (scattered(seed), name_list.words().list())
+  var village = Village(), modeled = List<Text>()
+  for newcomer in 0..people.size {
+    village.catch_up(people[..newcomer + 1])
+    modeled.push(list[newcomer % 41])
+    if village.family_of(newcomer) is some(family) {
+      surname = village.clan_of(family).surname()
+      for joiner in family.members.sorted().filter(it => not modeled[it].has(' ')) {
+        var at = joiner
+        while family.members.any(it => modeled[it] == "{surname} {list[at % 41]}") { at += 1 }
+
+        modeled[joiner] = "{surname} {list[at % 41]}"
+      }
+    }
+  }
+
+  names = names_of(village, people)
+  for family in village.families {
+    expect Set.of(family.members.map(it => names[it])).size == family.members.size
+  }
+
+  expect names == modeled and names_of(village_of(people), people) == names
+}
+
+test "after the last name in the list comes the first" {
+  strangers = List.filled_by(80, i => (300 + 100 * (i / 2), 400 + 200 * (i % 2)))
+  people = people_at(strangers[..40] + [(100, 400)] + strangers[40..] + [(100, 460)])
+  names = names_of(village_of(people), people)
+  expect names[40] == "Feng Hong" and names[81] == "Feng An"
 }
