@@ -85,6 +85,9 @@ can be read, just these are refused.
   steps aside if there's room.
 - A newcomer joins the nearest neighbor whose family has room. Two families never merge. There are
   nine colors and eighty surnames, so on a busy scroll several families have the same one.
+- People are given 41 names in turn. Someone who joins a family that already has their name takes the
+  next that it doesn't have, going round from the last to the first. If several join at once, the
+  oldest chooses first.
 - The river has 96,000 grains for each scroll. That's forty full dips, or about 1,100 people.
 - Undo goes back up to twenty flicks, until a reload, a new scroll or a change in another tab. A flick
   is all the mud that was wet at once. Each takes its own press, and there's no Redo.

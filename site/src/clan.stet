@@ -1,4 +1,5 @@
-// What tells one family from another: its name, and the color that it wears.
+// What tells one family from another, which is its name and the color that it wears, and what tells
+// its people apart.
 
 // Feng comes first, since it's said to have been Nuwa's own surname.
 const surnames: List<Text> = words_of("""
@@ -31,16 +32,25 @@ pub fn Clan.title(self) -> Text {
 
 pub fn Clan.dye(self) -> Text { dyes[@number % dyes.size] }
 
+// People are given the names in turn. If theirs is taken, they have the next one that isn't.
+pub fn given_name(person: Int, taken: [Text]) -> Text {
+  for step in 0..given_names.size {
+    name = given_names[(person + step) % given_names.size]
+    if not taken.has(name) { return name }
+  }
+
+  panic("a family has fewer people than there are names")
+}
+
 // Someone who's alone has no surname yet.
-pub fn name_of(person: Int, clan: Clan?) -> Text {
-  given = given_names[person % given_names.size]
+pub fn name_of(given: Str, clan: Clan?) -> Text {
   if clan is some(theirs) { "{theirs.surname()} {given}" } else { given }
 }
 
 // Someone who's alone wears undyed hemp.
 pub fn dye_of(clan: Clan?) -> Text { clan?.dye() else "#b3a68f" }
 
-expect name_of(1, none) == "Bao" and name_of(1, Clan { number: 4 }) == "Li Bao"
+expect name_of("Bao", none) == "Bao" and name_of("Bao", Clan { number: 4 }) == "Li Bao"
 
 test "no two families have the same title" {
   expect Set.of(List.filled_by(2500, number => Clan { number }.title())).size == 2500

@@ -1,5 +1,4 @@
 // The words that introduce a person, and explain what their splash made of them.
-import ./clan
 import ./scroll { Person }
 import ./village { Village }
 
@@ -22,7 +21,7 @@ pub fn introduce(village: Village, number: Int, person: Person) -> Introduction 
   }
 
   Introduction {
-    name: clan.name_of(number, villager.clan),
+    name: villager.name(),
     family,
     traits: [
       Trait { cause: "{person.splash.mud().with_commas()} grains", effect: looks.build.noun },

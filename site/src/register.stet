@@ -2,7 +2,6 @@
 import icons { Icon }
 import extra/tree_view { Item }
 import widgets/dialog
-import ./clan
 import ./studio
 import ./village { Village }
 
@@ -22,7 +21,7 @@ fn branch(village: Village, title: Str, members: [Int]) -> Item {
     villager = village.villagers[number]
     Item {
       id: "{number}",
-      label: clan.name_of(number, villager.clan),
+      label: villager.name(),
       detail: "{villager.figure.build.noun}, {villager.figure.pose.name}",
     }
   })

@@ -18,7 +18,16 @@ const builders = 3
 pub data Home { household: Int, clan: Clan, spot: Spot, size: Int }
 
 // `origin` is the middle of their splash, and `clan` is none while they're alone.
-pub data Villager { figure: Figure, origin: Vector, spot: Spot, side: Side, clan: Clan? = none }
+pub data Villager {
+  figure: Figure,
+  origin: Vector,
+  spot: Spot,
+  side: Side,
+  given_name: Text,
+  clan: Clan? = none,
+}
+
+pub fn Villager.name(self) -> Text { clan.name_of(@given_name, @clan) }
 
 pub fn Villager.feet(self) -> Vector { Vector.at(@spot) }
 
@@ -32,7 +41,8 @@ pub type Village {
   pub readonly families: List<Family>,
   pub readonly homes: List<Home> = [],
   kinship: Kinship,
-  clans: Map<Int, Clan> = Map(),  // These are found by household.
+  clans: Map<Int, Clan> = Map(),        // These are found by household.
+  given_names: Map<Int, Text> = Map(),  // What each person chose on joining a family.
 }
   claim @villagers.size == @kinship.spots.size
   claim every number, villager in @villagers { villager.spot == @kinship.spots[number] }
@@ -86,8 +96,9 @@ pub fn Village.catch_up(edit self, people: [Person]) {
 
   // Nobody who's here already moves, changes shape or loses their surname.
   claim every number, was in old @villagers {
-    identical(Villager { ..@villagers[number], side: was.side, clan: was.clan }, was)
-      and (was.clan is none or @villagers[number].clan == was.clan)
+    now = @villagers[number]
+    identical(Villager { ..now, side: was.side, given_name: was.given_name, clan: was.clan }, was)
+      and (was.clan is none or now.clan == was.clan)
   }
 
   for person in people[@villagers.size..] {
@@ -97,7 +108,7 @@ pub fn Village.catch_up(edit self, people: [Person]) {
       was.clan is none or @clans.get(@kinship.households[number]) == was.clan
     }
 
-    newcomer = Villager.of_person(person, taken_spots(@kinship.spots, @homes))
+    newcomer = Villager.of_person(person, @villagers.size, taken_spots(@kinship.spots, @homes))
     @kinship.welcome(newcomer.spot)
     @villagers.push(newcomer)
 
@@ -110,15 +121,16 @@ pub fn Village.catch_up(edit self, people: [Person]) {
 
     prove homes_of(@homes, household) <= Int(@kinship.size(household) >= builders)
     name_family(edit @clans, household, @kinship)
+    name_joiners(edit @given_names, household, @kinship)
     build_home(edit @homes, household, @kinship, @clans)
   }
 
   @families = @kinship.families()
   count_residents(edit @homes, @kinship)
-  join_families(edit @villagers, @kinship, @clans)
+  join_families(edit @villagers, @kinship, @clans, @given_names)
 }
 
-fn Villager.of_person(person: Person, taken: [Spot]) -> Villager {
+fn Villager.of_person(person: Person, number: Int, taken: [Spot]) -> Villager {
   claim result.is_made_of(person)
 
   origin = figure.middle(person.splash.drops)
@@ -128,6 +140,7 @@ fn Villager.of_person(person: Person, taken: [Spot]) -> Villager {
     origin,
     spot: find_room(origin, elbow_room, taken),
     side: first_side(looks),
+    given_name: clan.given_name(number, []),
   }
 }
 
@@ -137,6 +150,16 @@ fn name_family(edit clans: Map<Int, Clan>, household: Int, kin: Kinship) {
 
   if kin.size(household) < 2 or clans.has(household) { return }
   clans[household] = Clan { number: clans.size }
+}
+
+// Those who are new to a family choose names that it doesn't have, the oldest first.
+fn name_joiners(edit names: Map<Int, Text>, household: Int, kin: Kinship) {
+  members = kin.members(household)
+  if members.size < 2 { return }
+  for member in members {
+    if names.has(member) { continue }
+    names[member] = clan.given_name(member, members.filter_map(other => names.get(other)))
+  }
 }
 
 fn build_home(edit homes: List<Home>, household: Int, kin: Kinship, clans: Map<Int, Clan>) {
@@ -163,13 +186,19 @@ fn count_residents(edit homes: List<Home>, kin: Kinship) {
 }
 
 // Whoever has a family turns to it, and takes its name and color.
-fn join_families(edit villagers: List<Villager>, kin: Kinship, clans: Map<Int, Clan>) {
+fn join_families(
+  edit villagers: List<Villager>,
+  kin: Kinship,
+  clans: Map<Int, Clan>,
+  names: Map<Int, Text>,
+) {
   proved require villagers.size == kin.spots.size
   claim villagers.size == old villagers.size
   claim every number, was in old villagers {
     identical(villagers[number], Villager {
       ..was,
       side: kin.side_to_face(number) else first_side(was.figure),
+      given_name: names.get(number) else was.given_name,
       clan: clans.get(kin.households[number]),
     })
   }
@@ -177,6 +206,7 @@ fn join_families(edit villagers: List<Villager>, kin: Kinship, clans: Map<Int, C
   for number in 0..villagers.size {
     edit villager = villagers[number]
     villager.side = kin.side_to_face(number) else first_side(villager.figure)
+    if names.get(number) is some(name) { villager.given_name = name }
     villager.clan = clans.get(kin.households[number])
   }
 }

@@ -44,9 +44,9 @@ test "someone who was alone takes the name and color of the family that brings t
   people = people_at([(300, 300), (300, 440), (300, 480), (900, 300), (900, 350), (290, 375)])
   var village = Village()
   village.catch_up(people[..5])
-  expect clan.name_of(0, village.villagers[0].clan) == "An"
+  expect village.villagers[0].name() == "An"
   village.catch_up(people)
-  expect clan.name_of(0, village.villagers[0].clan) == "Feng An"
+  expect village.villagers[0].name() == "Feng An"
   expect village.villagers.map(it => clan.dye_of(it.clan))
     == ["#c4452f", "#c4452f", "#c4452f", "#37729e", "#37729e", "#c4452f"]
 }
