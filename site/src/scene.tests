@@ -27,6 +27,20 @@ test "a family wears its color, someone alone wears hemp, and a speck stays mud"
   expect paint_at(tab, 1100, 600) == "#5b3a1e" and paint_at(tab, 1100, 585) == "none"
 }
 
+test "a tenth family wears the color that's farthest off, and not its neighbors'" {
+  couples = List.filled_by(18, i => (300 + 400 * (i / 2), 400 + 50 * (i % 2)))
+  tab = playing.open_with_people(couples + [(300, 570), (300, 520)])
+  expect wears(tab, 300, 450, "#c4452f")
+  expect wears(tab, 300, 520, "#7f913f") and wears(tab, 300, 570, "#7f913f")
+
+  village = saved_village(tab)
+  expect village.families.map(it => "{village.clan_of(it).surname()} {village.clan_of(it).dye()}")
+    == [
+      "Feng #c4452f", "Jiang #37729e", "Yao #dba336", "Ji #3f8f72", "Li #8c4f80",
+      "Wang #dd7f3e", "Zhang #6fa9b0", "Liu #d98088", "Chen #7f913f", "Yang #7f913f",
+    ]
+}
+
 fn last_save(tab: BrowserTab) -> Saved {
   json.decode<Saved>(tab.stored(:local, "scroll") else panic("the scroll should have been saved"))
 }
