@@ -133,3 +133,41 @@ test "after the last name in the list comes the first" {
   names = names_of(village_of(people), people)
   expect names[40] == "Feng Hong" and names[81] == "Feng An"
 }
+
+const dye_list = "#c4452f #37729e #dba336 #3f8f72 #8c4f80 #dd7f3e #6fa9b0 #d98088 #7f913f"
+
+test "wherever a family forms, it takes the color that's worn farthest off, and keeps it" (
+  seed: u8,
+) {
+  set_time_limit(120s)
+  people = scattered(seed)
+  var village = Village()
+  for newcomer in 0..people.size {
+    elders = copy village.villagers
+    village.catch_up(people[..newcomer + 1])
+    for number, was in elders {
+      expect was.clan is none or village.villagers[number].clan == was.clan
+    }
+
+    family = village.family_of(newcomer) else continue
+    if family.members.any(it => it < newcomer and elders[it].clan is not none) { continue }
+
+    // Walk outward from the newcomer, and cross off each color that's met, until none would be
+    // left.
+    spot = village.villagers[newcomer].spot
+    var left = dye_list.words().map(word => Text(word))
+    for reach in elders.map(it => it.spot.squared_distance(spot)).sorted() {
+      met = elders
+        .filter(it => it.spot.squared_distance(spot) == reach)
+        .map(it => clan.dye_of(it.clan))
+      if left.all(dye => met.has(dye)) { break }
+      left.retain(dye => not met.has(dye))
+    }
+
+    for member in family.members {
+      expect clan.dye_of(village.villagers[member].clan) == left[0]
+    }
+  }
+
+  expect village.families.size > 9 and village == village_of(people)
+}
