@@ -85,6 +85,9 @@ can be read, just these are refused.
   steps aside if there's room.
 - A newcomer joins the nearest neighbor whose family has room. Two families never merge. There are
   nine colors and eighty surnames, so on a busy scroll several families have the same one.
+- A new family takes the color whose nearest wearer stands farthest from the newcomer who forms it.
+  A color that nobody wears comes first, and a tie goes to the earliest of the nine. Families can
+  still grow until they meet their own color.
 - People are given 41 names in turn. Someone who joins a family that already has their name takes the
   next that it doesn't have, going round from the last to the first. If several join at once, the
   oldest chooses first.

@@ -1,5 +1,6 @@
 // What tells one family from another, which is its name and the color that it wears, and what tells
 // its people apart.
+import ./paper { Spot }
 
 // Feng comes first, since it's said to have been Nuwa's own surname.
 const surnames: List<Text> = words_of("""
@@ -14,13 +15,22 @@ const given_names: List<Text> = words_of("""
   Bo Cong Dai Fen Hai Jun Kai Lian Ming Nian Pei Quan Rui Shu Tong Xiu Ying Zhi Hong
   """)
 
-const dyes: List<Text> =
-  words_of("#c4452f #37729e #dba336 #3f8f72 #8c4f80 #dd7f3e #6fa9b0 #d98088 #7f913f")
+pub table Dye | color: Str {
+  red | "#c4452f"
+  blue | "#37729e"
+  gold | "#dba336"
+  jade | "#3f8f72"
+  plum | "#8c4f80"
+  orange | "#dd7f3e"
+  sky | "#6fa9b0"
+  rose | "#d98088"
+  olive | "#7f913f"
+}
 
 fn words_of(text: Str) -> List<Text> { text.words().map(word => Text(word)) }
 
 // Families are numbered in the order that they formed.
-pub data Clan { number: Size }
+pub data Clan { number: Size, wears: Dye }
 
 pub fn Clan.surname(self) -> Text { surnames[@number % surnames.size] }
 
@@ -30,7 +40,24 @@ pub fn Clan.title(self) -> Text {
   if round == 1 { "{@surname()} family" } else { "{@surname()} family no. {round}" }
 }
 
-pub fn Clan.dye(self) -> Text { dyes[@number % dyes.size] }
+pub fn Clan.dye(self) -> Text { @wears.color }
+
+pub data Wearer { dye: Dye, spot: Spot }
+
+// The color whose nearest wearer is farthest from a spot, or the first of those if it's a tie.
+pub fn farthest_dye(spot: Spot, wearers: [Wearer]) -> Dye {
+  Dye.all.max_by(dye => room_for(dye, spot, wearers)) else panic("there are nine colors")
+}
+
+// The squared distance to a color's nearest wearer. One that nobody wears has more room than any.
+fn room_for(dye: Dye, spot: Spot, wearers: [Wearer]) -> Int {
+  var room = Int.max_value()
+  for wearer in wearers {
+    if wearer.dye == dye { room = min(room, wearer.spot.squared_distance(spot)) }
+  }
+
+  room
+}
 
 // People are given the names in turn. If theirs is taken, they have the next one that isn't.
 pub fn given_name(person: Int, taken: [Text]) -> Text {
@@ -50,8 +77,8 @@ pub fn name_of(given: Str, clan: Clan?) -> Text {
 // Someone who's alone wears undyed hemp.
 pub fn dye_of(clan: Clan?) -> Text { clan?.dye() else "#b3a68f" }
 
-expect name_of("Bao", none) == "Bao" and name_of("Bao", Clan { number: 4 }) == "Li Bao"
+expect name_of("Bao", none) == "Bao" and name_of("Bao", Clan { number: 4, wears: :red }) == "Li Bao"
 
 test "no two families have the same title" {
-  expect Set.of(List.filled_by(2500, number => Clan { number }.title())).size == 2500
+  expect Set.of(List.filled_by(2500, number => Clan { number, wears: :red }.title())).size == 2500
 }

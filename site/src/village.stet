@@ -1,7 +1,7 @@
 // How the people of a scroll live: where they stand, whom they face and where their homes are. It
 // all follows from the people and their order, so it never has to be saved.
 import math { tau }
-import ./clan { Clan }
+import ./clan { Clan, Wearer }
 import ./figure { Figure }
 import ./kinship { Family, Kinship, Side }
 import ./paper { Spot }
@@ -70,7 +70,7 @@ spec fn are_named(kin: Kinship, clans: Map<Int, Clan>) -> Bool {
 spec fn are_numbered(clans: Map<Int, Clan>) -> Bool {
   every household, theirs in clans {
     theirs.number < clans.size
-      and every other, others in clans { other == household or others != theirs }
+      and every other, others in clans { other == household or others.number != theirs.number }
   }
 }
 
@@ -120,7 +120,7 @@ pub fn Village.catch_up(edit self, people: [Person]) {
     }
 
     prove homes_of(@homes, household) <= Int(@kinship.size(household) >= builders)
-    name_family(edit @clans, household, @kinship)
+    name_family(edit @clans, household, @kinship, newcomer.spot)
     name_joiners(edit @given_names, household, @kinship)
     build_home(edit @homes, household, @kinship, @clans)
   }
@@ -144,12 +144,27 @@ fn Villager.of_person(person: Person, number: Int, taken: [Spot]) -> Villager {
   }
 }
 
-fn name_family(edit clans: Map<Int, Clan>, household: Int, kin: Kinship) {
+// A family that has just formed takes the next surname, and the color farthest from its founder.
+fn name_family(edit clans: Map<Int, Clan>, household: Int, kin: Kinship, founder: Spot) {
   proved require are_numbered(clans)
   claim are_numbered(clans)
 
   if kin.size(household) < 2 or clans.has(household) { return }
-  clans[household] = Clan { number: clans.size }
+  clans[household] = Clan {
+    number: clans.size,
+    wears: clan.farthest_dye(founder, wearers(kin, clans)),
+  }
+}
+
+fn wearers(kin: Kinship, clans: Map<Int, Clan>) -> List<Wearer> {
+  var found = List<Wearer>()
+  for person, spot in kin.spots {
+    if clans.get(kin.households[person]) is some(theirs) {
+      found.push(Wearer { dye: theirs.wears, spot })
+    }
+  }
+
+  found
 }
 
 // Those who are new to a family choose names that it doesn't have, the oldest first.
