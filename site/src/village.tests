@@ -171,3 +171,26 @@ test "wherever a family forms, it takes the color that's worn farthest off, and 
 
   expect village.families.size > 9 and village == village_of(people)
 }
+
+// A save has only splashes, so a change to these answers would rearrange the scrolls that are
+// saved.
+test "the same splashes always give the same places, families and surnames" {
+  village = village_at(List.filled_by(50, i => (100 + i * 373 % 700, 300 + i * i * 59 % 350)))
+  listed = village.families.map(family => {
+    spots = family.members.map(it => village.villagers[it].spot).map(it => "{it.x},{it.y}")
+    "{village.clan_of(family).surname()}: {spots.join(" ")}"
+  })
+
+  expect listed == [
+    "Li: 473,359 422,314 464,319",
+    "Feng: 146,536 192,544 135,572 187,599 111,526 163,631 220,582",
+    "Wang: 519,481 507,522 560,450 482,485 564,487 451,462",
+    "Jiang: 565,375 611,391 652,334",
+    "Liu: 238,324 233,419 279,361 228,464 274,446",
+    "Yao: 284,576 330,600 371,611 417,569 329,562 458,544",
+    "Zhang: 657,529 606,506 601,571",
+    "Ji: 703,439 749,471 647,439 682,408 807,463",
+    "Chen: 376,396 325,425 375,438 412,424",
+    "Yang: 795,625 790,550 761,579",
+  ]
+}
