@@ -16,15 +16,15 @@ const given_names: List<Text> = words_of("""
   """)
 
 pub table Dye | color: Str {
-  red | "#c4452f"
-  blue | "#37729e"
-  gold | "#dba336"
-  jade | "#3f8f72"
-  plum | "#8c4f80"
-  orange | "#dd7f3e"
-  sky | "#6fa9b0"
-  rose | "#d98088"
-  olive | "#7f913f"
+  red         | "#c4452f"
+  blue        | "#37729e"
+  gold        | "#dba336"
+  jade        | "#3f8f72"
+  plum        | "#8c4f80"
+  orange      | "#dd7f3e"
+  sky         | "#6fa9b0"
+  rose        | "#d98088"
+  olive       | "#7f913f"
 }
 
 fn words_of(text: Str) -> List<Text> { text.words().map(word => Text(word)) }
