@@ -7,9 +7,10 @@ import ./png_reader { Picture }
 with test_tabs
 
 fn saved_picture(tab: BrowserTab) -> Picture {
+  earlier = tab.downloads().size
   tab.click("Save picture")
-  expect test_tabs.becomes_true(10s, () => tab.downloads().size == 1)
-  Picture.read(tab.downloads()[0].body)
+  expect test_tabs.becomes_true(10s, () => tab.downloads().size == earlier + 1)
+  Picture.read(tab.downloads()[earlier].body)
 }
 
 // Positions are in the paper's units, from the picture's left edge.
@@ -41,4 +42,15 @@ test "a picture of people who are all out of view has them in its middle" {
   picture = saved_picture(open_page(saved: json.encode(couple.saved())))
   expect picture.width == 2100
   expect wears(picture, 670, 350, "#c4452f") and wears(picture, 730, 390, "#c4452f")
+}
+
+test "in the saved picture, a tree covers someone behind it, and a cottage nobody in front" {
+  set_time_limit(180s)
+  robes = [false, true].map(has_tree => {
+    picture = saved_picture(playing.open_lane(has_tree))
+    expect paint_at(picture, 600, 523) == "#d2ab5c"
+    playing.points_on(540, 455).count(((x, y)) => paint_at(picture, x, y) == "#37729e")
+  })
+
+  expect robes[0] > 10 and robes[1] < robes[0] / 2
 }

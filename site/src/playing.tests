@@ -30,6 +30,18 @@ pub fn open_hamlet() -> BrowserTab {
   open_page(saved: json.encode(scroll_of(trio[..] + others + specks).saved()))
 }
 
+// Three Jiangs, in blue, who live behind the Fengs' cottage. With a fourth Feng, that has a tree,
+// whose blossom is in front of the Jiang at (540, 455).
+pub fn open_lane(has_tree: Bool) -> BrowserTab {
+  fourth = if has_tree { (600, 610) } else { (200, 610) }
+  open_with_people([(600, 560), (650, 570), (550, 570), fourth, (660, 455), (540, 455), (600, 440)])
+}
+
+// Points all over someone of 100 grains who sits at a spot.
+pub fn points_on(x: Int, y: Int) -> List<(Int, Int)> {
+  List.filled_by(70, i => (x - 9 + 3 * (i % 7), y - 2 - 4 * (i / 7)))
+}
+
 pub fn scale_of(tab: BrowserTab) -> F64 { tab.bounding_box(stage).height / 800.0 }
 
 pub fn point(tab: BrowserTab, x: F64, y: F64) {

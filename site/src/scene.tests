@@ -194,3 +194,35 @@ test "a long, wet splash shows for as long as either end of it is in view" {
   expect colors_at_ends(tab, "#life", puddle, 1500.0).map(it => it.r) == [0x5b, 0x5b]
   expect playing.people_shown(tab) == 0
 }
+
+// How much shows of the robe of the Jiang who's behind the tree, and of the hat of the Feng who's
+// in front of the cottage.
+fn robe_and_hat(tab: BrowserTab) -> (Int, Int) {
+  wait(200ms)
+  (
+    playing.points_on(540, 455).count(((x, y)) => paint_at(tab, F64(x), F64(y)) == "#37729e"),
+    [599.0, 600.0, 601.0].count(x => paint_at(tab, x, 523) == "#d2ab5c"),
+  )
+}
+
+// Nobody fidgets in this one.
+fn still_lane(has_tree: Bool) -> BrowserTab {
+  tab = playing.open_lane(has_tree)
+  tab.set_reduced_motion(true)
+  tab.resize(1280, 800, pixel_ratio: 2.0)
+  tab.reload()
+  tab
+}
+
+test "a tree covers someone who's behind it, except while their card shows" {
+  set_time_limit(180s)
+  (robe, hat) = robe_and_hat(still_lane(false))
+  expect robe > 10 and hat > 0
+  tab = still_lane(true)
+  covered = robe_and_hat(tab)
+  expect covered.0 < robe / 2 and covered.1 == hat
+  playing.point(tab, 540, 437)
+  expect tab.texts(css("aside h2")) == ["Jiang Fei"] and robe_and_hat(tab) == (robe, hat)
+  playing.point(tab, 900, 600)
+  expect robe_and_hat(tab) == covered
+}
