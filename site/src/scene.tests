@@ -1,4 +1,5 @@
 import json
+import random
 import test_tabs { BrowserTab, TestColor, css, wait }
 import ./clan
 import ./helpers { drop_at, scroll_of }
@@ -225,4 +226,46 @@ test "a tree covers someone who's behind it, except while their card shows" {
   expect tab.texts(css("aside h2")) == ["Jiang Fei"] and robe_and_hat(tab) == (robe, hat)
   playing.point(tab, 900, 600)
   expect robe_and_hat(tab) == covered
+}
+
+// So many people that some have no room to step clear of the cottages.
+fn open_throng(seed: Int) -> BrowserTab {
+  var rng = random.new(seed)
+  people = List.filled_by(400, _ => {
+    helpers.scroll_at([(200 + rng.below(700), 300 + rng.below(380))]).people[0]
+  })
+
+  playing.open_page(saved: json.encode(Saved { ..Scroll().saved(), people }))
+}
+
+test "in any throng, a cottage hides those behind it, and no home hides anyone in front" {
+  set_time_limit(180s)
+  tab = open_throng(each(0..4))
+  village = saved_village(tab)
+  var hidden = 0, seen = 0
+  for villager in village.villagers {
+    (spot, feet) = (villager.spot, villager.feet())
+    dye = clan.dye_of(villager.clan)
+    shows = wears(tab, feet.x, feet.y, dye)
+
+    // A nearer person could hide their lap too, or be taken for them.
+    others = village.villagers.filter(it => {
+      it != villager and 0 <= it.spot.y - spot.y < 42 and (it.spot.x - spot.x).abs() < 28
+    })
+
+    // A cottage's foot is 24 below its middle.
+    nearer = village.homes.map(it => it.spot).filter(it => it.y + 24 > spot.y)
+    if nearer.first_where(it => (it.x - spot.x).abs() < 20 and it.y - spot.y < 24)
+        is some(cottage) {
+      if others.any(it => it.spot.y >= cottage.y + 24 and clan.dye_of(it.clan) == dye) { continue }
+      expect not shows
+      hidden += 1
+    } else if others.is_empty()
+        and nearer.all(it => (it.x - spot.x).abs() > 110 or it.y - spot.y > 90) {
+      expect shows
+      seen += 1
+    }
+  }
+
+  expect hidden > 0 and seen > 0
 }
