@@ -91,6 +91,9 @@ can be read, just these are refused.
 - People are given 41 names in turn. Someone who joins a family that already has their name takes the
   next that it doesn't have, going round from the last to the first. If several join at once, the
   oldest chooses first.
+- Someone whose feet are farther up the paper than a cottage's doorstep is behind it and its tree,
+  and anyone else is in front. They can be pointed at even if they're covered, and come to the very
+  front while their card shows. Wet mud shows over the whole village.
 - The river has 96,000 grains for each scroll. That's forty full dips, or about 1,100 people.
 - Undo goes back up to twenty flicks, until a reload, a new scroll or a change in another tab. A flick
   is all the mud that was wet at once. Each takes its own press, and there's no Redo.

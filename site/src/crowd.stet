@@ -66,31 +66,42 @@ pub fn Crowd.total_dryness(self) -> F64 { @actors.sum(actor => actor.dryness()) 
 
 fn Actor.dryness(self) -> F64 { ((@age - rising_seconds) / dyeing_seconds).clamp(0.0, 1.0) }
 
-pub fn Crowd.paint(edit self, pen: Pen, world: World, time: F64) {
-  villagers = world.village.villagers
-
-  // Rounding this up keeps sprites crisp, and saves repainting them at each step of a resize.
-  sharpness = (pen.get_transform().a * 2.0 + 0.6).ceil() / 2.0
+// Returns those who are in view and have begun to rise, and lets go of the sprites that are out of
+// view, since a whole scroll's would take too much of a phone's memory.
+pub fn Crowd.cast(edit self, world: World) -> List<Int> {
   var cast = List<Int>()
   for number, person in world.scroll.people {
     if not world.shown.shows_splash(person.splash) {
-      // A whole scroll's sprites would take too much of a phone's memory.
       @actors[number].costume = none
-      continue
+    } else if @actors[number].age > 0.0 {
+      cast.push(number)
     }
+  }
 
-    if @actors[number].age > 0.0 { cast.push(number) }
-    if @actors[number].age >= rising_seconds { continue }
-    pen.global_alpha = min(1.0 - @actors[number].age / rising_seconds, 1.0)
+  cast
+}
+
+// A splash fades as its person rises.
+pub fn Crowd.paint_splashes(self, pen: Pen, world: World) {
+  for number, person in world.scroll.people {
+    age = @actors[number].age
+    if age >= rising_seconds or not world.shown.shows_splash(person.splash) { continue }
+    pen.global_alpha = min(1.0 - age / rising_seconds, 1.0)
     mud.paint_origin(pen, person, wet_mud)
     pen.global_alpha = 1
   }
+}
 
-  cast.sort_by(number => villagers[number].spot.y)
-  for number in cast {
-    @actors[number].dress(villagers[number], sharpness)
-    @actors[number].paint(pen, villagers[number], time + F64(number) * 1.7)
-  }
+pub fn Crowd.paint_person(
+  edit self,
+  pen: Pen,
+  village: Village,
+  number: Int,
+  sharpness: F64,
+  time: F64,
+) {
+  @actors[number].dress(village.villagers[number], sharpness)
+  @actors[number].paint(pen, village.villagers[number], time + F64(number) * 1.7)
 }
 
 fn Actor.dress(edit self, villager: Villager, sharpness: F64) {

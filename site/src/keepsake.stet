@@ -1,6 +1,6 @@
 // Makes a picture of the scroll to keep.
 import browser
-import ./art/brush
+import ./art/brush { Pen }
 import ./paper
 import ./scene { Scene }
 import ./scroll { Scroll }
@@ -25,11 +25,18 @@ fn paint(scroll: Scroll) -> HTMLCanvasElement {
 
   var picture = Scene(still)
   picture.advance(still, 0.0)
-  pen = brush.new_sheet(still.shown.width, F64(paper.height), scale)
-  pen.translate(-still.shown.left, 0)
-  picture.paint_ground(pen, still)
-  picture.paint_life(pen, still, none)
-  pen.canvas
+  (ground, life) = (new_layer(still.shown), new_layer(still.shown))
+  picture.paint_ground(ground, still)
+  picture.paint_life(life, still, none)
+  ground.reset_transform()
+  ground.draw_image(life.canvas, 0, 0)
+  ground.canvas
+}
+
+fn new_layer(shown: Viewport) -> Pen {
+  pen = brush.new_sheet(shown.width, F64(paper.height), scale)
+  pen.translate(-shown.left, 0)
+  pen
 }
 
 // The picture leaves out any empty stretch at either end of the scroll.

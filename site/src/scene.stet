@@ -7,10 +7,11 @@ import ./art/landscape
 import ./art/mud
 import ./art/nuwa { Nuwa }
 import ./crowd { Crowd }
+import ./depth { Piece, back_to_front }
 import ./paper
 import ./vector { xy }
 import ./viewport { Viewport }
-import ./village { Village }
+import ./village { Village, Villager }
 import ./world { World }
 
 const landscape_scale = 1.5
@@ -91,10 +92,22 @@ pub fn Scene.paint_ground(edit self, pen: Pen, world: World) {
   }
 }
 
+// This needs a clear sheet of its own, to lie over the ground.
 pub fn Scene.paint_life(edit self, pen: Pen, world: World, introduced: Int?) {
+  @paint_people(pen, world, introduced)
+
+  // These go under the people, each below the last. They come afterward so that no home rubs them
+  // out.
+  pen.global_composite_operation = :destination_over
+  @actors.paint_splashes(pen, world)
+  if introduced is some(number) {
+    paint_ties(pen, world.village, number)
+    paint_halo(pen, world.village.villagers[number])
+  }
+
   @goddess.paint_mist(pen)
-  if introduced is some(number) { paint_ties(pen, world.village, number) }
-  @actors.paint(pen, world, @time)
+  pen.global_composite_operation = :source_over
+
   paint_veil(pen, @veil)
   for splash in world.scroll.spatter.splashes {
     if world.shown.shows_splash(splash) { mud.paint_splash(pen, splash, brush.wet_mud) }
@@ -107,6 +120,24 @@ pub fn Scene.paint_life(edit self, pen: Pen, world: World, introduced: Int?) {
   @goddess.paint_body(pen)
 }
 
+// The homes are on the ground's layer, so each is uncovered once those behind it have been painted.
+fn Scene.paint_people(edit self, pen: Pen, world: World, introduced: Int?) {
+  village = world.village
+  var pieces = @actors.cast(world).map(number => Piece.person(number))
+  for number, home in village.homes {
+    if world.shown.shows(F64(home.spot.x)) { pieces.push(:home(number)) }
+  }
+
+  // Rounding this up keeps sprites crisp, and saves repainting them at each step of a resize.
+  sharpness = (pen.get_transform().a * 2.0 + 0.6).ceil() / 2.0
+  for piece in back_to_front(pieces, village, introduced) {
+    match piece {
+      :person(number) => @actors.paint_person(pen, village, number, sharpness, @time)
+      :home(number) => @homesteads[number].uncover(pen, village.homes[number])
+    }
+  }
+}
+
 // The village pales while there's wet mud, which would otherwise be lost in the crowd.
 fn paint_veil(pen: Pen, opacity: F64) {
   if opacity == 0.0 { return }
@@ -116,10 +147,13 @@ fn paint_veil(pen: Pen, opacity: F64) {
   pen.global_alpha = 1
 }
 
+fn paint_halo(pen: Pen, villager: Villager) {
+  brush.wash(pen, villager.feet() - xy(0, 24), 52, 62, brush.shell_white, 0.95)
+}
+
 // Rings someone's feet, and runs a red thread from there to each of their relatives.
 fn paint_ties(pen: Pen, village: Village, number: Int) {
   feet = village.villagers[number].feet()
-  brush.wash(pen, feet - xy(0, 24), 52, 62, brush.shell_white, 0.95)
   brush.oval(pen, feet, 21, 7, "{brush.cinnabar}aa")
   family = village.family_of(number) else return
   for member in family.members {

@@ -246,7 +246,6 @@ test "in any throng, a cottage hides those behind it, and no home hides anyone i
   for villager in village.villagers {
     (spot, feet) = (villager.spot, villager.feet())
     dye = clan.dye_of(villager.clan)
-    shows = wears(tab, feet.x, feet.y, dye)
 
     // A nearer person could hide their lap too, or be taken for them.
     others = village.villagers.filter(it => {
@@ -258,14 +257,25 @@ test "in any throng, a cottage hides those behind it, and no home hides anyone i
     if nearer.first_where(it => (it.x - spot.x).abs() < 20 and it.y - spot.y < 24)
         is some(cottage) {
       if others.any(it => it.spot.y >= cottage.y + 24 and clan.dye_of(it.clan) == dye) { continue }
-      expect not shows
+      expect not wears(tab, feet.x, feet.y, dye)
       hidden += 1
     } else if others.is_empty()
         and nearer.all(it => (it.x - spot.x).abs() > 110 or it.y - spot.y > 90) {
-      expect shows
+      expect wears(tab, feet.x, feet.y, dye)
       seen += 1
     }
   }
 
   expect hidden > 0 and seen > 0
+}
+
+test "loose mud and the red thread show over a cottage" {
+  trio = [drop_at(600, 560, 100), drop_at(670, 530, 100), drop_at(670, 460, 100)]
+  scroll = scroll_of(trio[..] + [drop_at(610, 430, 100), drop_at(580, 485, 16)])
+  tab = playing.open_page(saved: json.encode(scroll.saved()))
+  expect saved_village(tab).homes.map(it => (it.spot.x, it.spot.y)) == [(600, 500)]
+  playing.point(tab, 600, 542)
+  wait(200ms)
+  expect paint_at(tab, 580, 485) == "#5b3a1e"
+  expect [604.0, 605.0, 606.0].map(x => color(tab, "#life", x, 490)).any(it => it.r > 2 * it.g)
 }

@@ -17,6 +17,9 @@ const builders = 3
 // `spot` is the middle of the cottage, and `size` is how many people live in it.
 pub data Home { household: Int, clan: Clan, spot: Spot, size: Int }
 
+// The cottage and its tree both stand on this line.
+pub fn Home.doorstep_y(self) -> Int { @spot.y + 24 }
+
 // `origin` is the middle of their splash, and `clan` is none while they're alone.
 pub data Villager {
   figure: Figure,

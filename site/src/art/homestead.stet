@@ -13,8 +13,12 @@ const width = 220.0
 const height = 136.0
 
 // Keeps a home's picture until it changes. `growth` creeps up to the number of people who live
-// there, and its fraction fades the next part in.
-pub type Homestead { pub readonly growth: F64, picture: HTMLCanvasElement? = none }
+// there, and its fraction fades the next part in. `scale` is the picture's pixels for each unit.
+pub type Homestead {
+  pub readonly growth: F64,
+  picture: HTMLCanvasElement? = none,
+  scale: F64 = 0.0,
+}
 
 pub fn Homestead.new(growth: F64) -> Homestead { Homestead { growth } }
 
@@ -26,15 +30,31 @@ pub fn Homestead.grow(edit self, home: Home, seconds: F64) {
 
 pub fn Homestead.drop_picture(edit self) { @picture = none }
 
+// The picture is copied pixel for pixel, since stretching it is too slow to do on every frame.
 pub fn Homestead.paint(edit self, pen: Pen, home: Home) {
-  picture = @picture else picture_of(home, @growth)
-  pen.draw_image(picture, F64(home.spot.x) + left, F64(home.spot.y) + 24.0 + top, width, height)
+  to_pixels = pen.get_transform()
+  if @scale != to_pixels.a { @drop_picture() }
+  @scale = to_pixels.a
+  picture = @picture else picture_of(home, @growth, @scale)
+  corner = xy(F64(home.spot.x) + left, F64(home.doorstep_y()) + top) * @scale
+
+  pen.save()
+  pen.reset_transform()
+  pen.draw_image(picture, (corner.x + to_pixels.e).round(), (corner.y + to_pixels.f).round())
+  pen.restore()
   @picture = picture
 }
 
-fn picture_of(home: Home, growth: F64) -> HTMLCanvasElement {
+// Rubs out whatever a layer has over this home, so that it shows through from the one below.
+pub fn Homestead.uncover(edit self, pen: Pen, home: Home) {
+  pen.global_composite_operation = :destination_out
+  @paint(pen, home)
+  pen.global_composite_operation = :source_over
+}
+
+fn picture_of(home: Home, growth: F64, scale: F64) -> HTMLCanvasElement {
   var rng = random.new(home.clan.number)
-  pen = brush.new_sheet(width, height, 2.0)
+  pen = brush.new_sheet(width, height, scale)
   pen.translate(-left, -top)
   if rng.chance(0.5) { pen.scale(-1, 1) }
   if fade_in(pen, growth, 4) { paint_tree(pen, home.clan.number, edit rng) }
