@@ -96,7 +96,11 @@ can be read, just these are refused.
   front while their card shows. Wet mud shows over the whole village.
 - The river has 96,000 grains for each scroll. That's forty full dips, or about 1,100 people.
 - Undo goes back up to twenty flicks, until a reload, a new scroll or a change in another tab. A flick
-  is all the mud that was wet at once. Each takes its own press, and there's no Redo.
+  is all the mud that was wet at once. Each takes its own press.
+- Each press of Redo reverses one Undo, the latest first, and brings back the scroll as it was then.
+  Mud that was wet lands and stands up. There's nothing to redo once more mud is dipped or thrown, or
+  after a reload, a new scroll or a change in another tab.
+- After Undo or Redo, a rope that's left hanging in the river takes no mud until it's used again.
 - The scroll is saved whenever the mud stands up, or if you leave while it's wet. A reload only
   forgets a dip from which nothing has been thrown.
 - Tabs share one scroll. When one saves, the others show that. A tab that loses wet mud that way says
