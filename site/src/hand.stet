@@ -19,6 +19,8 @@ pub type Hand {
   pub readonly position: Vector,
   pub readonly rope: Rope,
   pub readonly guide: Guide = :nobody(0),
+  // While she rests, the rope soaks up no mud. That lasts until she's next called.
+  pub readonly is_resting: Bool = false,
   target: Vector,
   gap: Vector = Vector {},
 }
@@ -30,6 +32,7 @@ pub fn Hand.new(x: F64) -> Hand {
 
 pub fn Hand.grab(edit self, point: Vector) {
   @guide = :player
+  @is_resting = false
   @lead(point)
   @gap = @target - @position
 }
@@ -49,6 +52,8 @@ pub fn Hand.release(edit self) { @guide = :nobody(0) }
 pub fn Hand.stop(edit self) {
   self = Hand { position: @position, rope: Rope(@position), target: @position }
 }
+
+pub fn Hand.rest(edit self) { @is_resting = true }
 
 // Moves her along the scroll without disturbing the rope.
 pub fn Hand.carry(edit self, distance: F64) {

@@ -30,6 +30,8 @@ pub type World {
   spare_ticks: F64 = 0.0,
   rng: Rng,
   history: undo.History<Scroll> = undo.History<Scroll>.new(max_steps: 20),
+  // How many Undos can be reversed. The history may hold more, since it isn't told of a dip.
+  redo_steps: Int = 0,
 }
   // The village shows this scroll's people, and never those of one that was undone or replaced.
   claim @village.villagers.size == @scroll.people.size
@@ -68,6 +70,7 @@ pub fn World.open(edit self, take scroll: Scroll) {
   claim loses_nothing(old scroll, @scroll)
 
   @history.clear()
+  @redo_steps = 0
   @switch_to(scroll)
 }
 
@@ -86,7 +89,25 @@ pub fn World.can_undo(self) -> Bool { @history.can_undo() }
 // Goes back to just before the last flick, which is all the mud that was wet at the same time.
 pub fn World.undo(edit self) {
   var scroll = copy @scroll
-  if @history.undo(edit scroll) { @switch_to(scroll) }
+  if not @history.undo(edit scroll) { return }
+  @redo_steps += 1
+  @return_to(scroll)
+}
+
+pub fn World.can_redo(self) -> Bool { @redo_steps > 0 }
+
+// Brings back the scroll as it was at the last Undo.
+pub fn World.redo(edit self) {
+  var scroll = copy @scroll
+  if not (@can_redo() and @history.redo(edit scroll)) { return }
+  @redo_steps -= 1
+  @return_to(scroll)
+}
+
+// Nuwa rests, or a rope that was left in the river would dip by itself, and leave nothing to redo.
+fn World.return_to(edit self, take scroll: Scroll) {
+  @switch_to(scroll)
+  @hand.rest()
 }
 
 // The rope is stilled, or it might spatter the scroll that has just been put under it.
@@ -122,9 +143,10 @@ pub fn World.advance(edit self, seconds: F64) -> List<Event> {
 
 // While its tip is in the river, mud creeps up the rope.
 fn World.soak(edit self) {
-  if not @hand.rope.is_in_river() { return }
+  if @hand.is_resting or not @hand.rope.is_in_river() or @scroll.dipped == river_mud { return }
   knot = @scroll.loads.find_where(load => load < knot_capacity) else return
   @scroll.dip(knot)
+  @redo_steps = 0
 }
 
 fn World.throw(edit self) {
@@ -139,6 +161,7 @@ fn World.throw(edit self) {
   throw = spray(point.position, point.velocity, @scroll.loads[knot], @shown, edit @rng)
   if not @is_wet() { @history.record(@scroll) }
   if @scroll.fling(knot, throw) { @still_ticks = 0 }
+  @redo_steps = 0
 }
 
 fn World.settle(edit self) -> Event? {

@@ -64,6 +64,82 @@ test "Undo goes back through the last twenty flicks, and no further" {
   expect not world.can_undo() and world.village == helpers.world_after(2).village
 }
 
+test "Redo comes forward again through all twenty" {
+  set_time_limit(120s)
+  latest = helpers.world_after(22)
+  var world = copy latest
+  for _ in 0..22 { world.undo() }
+
+  for _ in 0..20 { world.redo() }
+
+  expect world.scroll == latest.scroll and world.village == latest.village and not world.can_redo()
+}
+
+test "a rope that's left in the river doesn't cost the Redo, but a dip does" {
+  var world = dipped_world()
+  for x in [300.0, 600.0] { lead(edit world, x, 300.0, 3.0) }
+
+  world.hand.grab(xy(600.0, 600.0))
+  while not world.hand.rope.is_in_river() { _ = world.advance(0.01) }
+
+  before = copy world.scroll
+  world.undo()
+  _ = world.advance(3.0)
+  expect world.scroll.on_rope() < 2400 and world.can_redo()
+
+  if each(false, true) {
+    world.hand.grab(xy(600.0, 600.0))
+    _ = world.advance(1.0)
+    expect world.scroll.on_rope() == 2400 and not world.is_wet() and not world.can_redo()
+  } else {
+    world.redo()
+    expect world.scroll == before
+  }
+}
+
+type Play = dip | swing(x: u8) | pause | undo | redo
+
+// Mud that has all landed stands up as soon as its scroll comes back.
+fn stood_up(take scroll: Scroll) -> Scroll {
+  scroll.stand_up()
+  scroll
+}
+
+test "in any play, Redo reverses the latest Undo, unless mud has been dipped or thrown since" (
+  plays: [Play; 20],
+) {
+  set_time_limit(120s)
+  var world = dipped_world(), undone = List<Scroll>()
+  for x in [300.0, 600.0] { lead(edit world, x, 300.0, 2.0) }
+
+  for play in plays {
+    before = copy world.scroll
+    match play {
+      :undo => {
+        if world.can_undo() { undone.push(before) }
+        world.undo()
+      }
+      :redo => {
+        world.redo()
+        expect world.scroll == (undone.pop().map(it => stood_up(it)) else before)
+      }
+      :dip => {
+        world.hand.grab(xy(600.0, 600.0))
+        _ = world.advance(0.3)
+      }
+      :swing(x) => {
+        world.hand.grab(world.hand.position)
+        lead(edit world, F64(x) * 5.0, 300.0, 0.2)
+      }
+      :pause => _ = world.advance(0.6)
+    }
+
+    has_moved = world.scroll.loads != before.loads or world.scroll.dipped != before.dipped
+    if has_moved and play != :undo and play != :redo { undone.clear() }
+    expect world.can_redo() == not undone.is_empty()
+  }
+}
+
 test "a scroll that's opened with mud in the air lets it land and stand up" {
   var thrown = Scroll(), world = World(1)
   drop = helpers.drop_at(300, 400, 50)
@@ -73,7 +149,7 @@ test "a scroll that's opened with mud in the air lets it land and stand up" {
   expect world.advance(1.0) == [Event.landed(50), :stood_up(1)]
 }
 
-type Move = grab(x: u8, y: u8) | lead(x: u8, y: u8) | release | undo
+type Move = grab(x: u8, y: u8) | lead(x: u8, y: u8) | release | undo | redo
 
 test "after any gestures, every large splash stands up and the rope comes to rest" (
   moves: [Move; 6],
@@ -85,6 +161,7 @@ test "after any gestures, every large splash stands up and the rope comes to res
       :lead(x, y) => world.hand.lead(xy(F64(x) * 20.0 - 100.0, F64(y) * 4.0 - 100.0))
       :release => world.hand.release()
       :undo => world.undo()
+      :redo => world.redo()
     }
 
     _ = world.advance(0.2)
