@@ -17,8 +17,8 @@ It's written in Stet, whose pages are experimental, and has only been tried in h
 - **Point at or tap anyone** to see them beside their splash. Its size decides their build, its
   stretch their pose, and its stray specks their belongings.
 - **Roll** along the scroll with the wheel, two fingers, the arrow keys or the strip below it.
-- The count of people opens a list of the families. You can also undo a flick, save a picture and
-  turn on sound. The scroll is kept in your browser.
+- The count of people opens a list of the families. You can also undo or redo a flick, save a
+  picture and turn on sound. The scroll is kept in your browser.
 
 ## The rules
 

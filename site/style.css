@@ -158,6 +158,12 @@ dialog.help h2 { margin-bottom: 0.9rem; outline: none }
   .stage:has(aside) #advice { opacity: 0 }
 }
 
+/* On a phone, the icons share whatever the first button leaves of the row. */
+@media (max-width: 28rem) {
+  .tools { width: 100%; gap: 0 }
+  .tools .ghost { flex: 1; min-width: 0; padding-inline: 0 }
+}
+
 @media (min-width: 46rem) and (max-height: 32rem) {
   main > footer { grid-template: "mud overview census" / 21rem 1fr 11.8rem }
 }

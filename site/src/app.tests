@@ -92,6 +92,8 @@ test "each shortcut that the story lists does what it says" {
   expect mud_shown(tab)[1] > 0
   tab.press("ctrl+z")
   expect mud_shown(tab) == [2400, 0, 2400]
+  tab.press("ctrl+shift+z")
+  expect mud_shown(tab)[1] > 0
   tab.press("right")
   expect tab.value("Roll the scroll") != "0"
   tab.press("left")
@@ -106,6 +108,22 @@ test "the page and a card fit a phone" {
   card = tab.bounding_box(css("aside"))
   expect card.x >= 0.0 and card.x + card.width <= 360.0
   expect not tab.overflows_horizontally(css("html")) and tab.bounding_box(stage).height > 450.0
+}
+
+test "on any screen, the buttons fit in one row, with Redo beside Undo" {
+  set_time_limit(120s)
+  tab = test_tabs.open_blank_tab()
+  if each(false, true) { tab.add_touch_screen() }
+  tab.visit("/")
+  for width in [320, 360, 390, 740, 1000, 1280] {
+    tab.resize(width, 700)
+    (undo, redo) = (tab.bounding_box("Undo"), tab.bounding_box("Redo"))
+    expect 0.0 <= redo.x - (undo.x + undo.width) < 8.0
+    for box in tab.bounding_boxes(css(".tools button")) {
+      expect box.x >= 0.0 and box.x + box.width <= F64(width) and box.width >= 30.0
+      expect box.y == undo.y and box.height == undo.height
+    }
+  }
 }
 
 test "leaving the tab in the middle of a drag lets go of the rope" {

@@ -171,6 +171,14 @@ test "however long a key is held, it takes one flick off the page if it's Undo's
     flicks -= 1
     expect mud_shown(tab)[1] == 2400 * flicks
   }
+
+  // Redo's keys each put one back.
+  tab.focus("Redo")
+  for shortcut in ["enter", "space", "ctrl+shift+z"] {
+    hold(tab, shortcut)
+    flicks += 1
+    expect mud_shown(tab)[1] == 2400 * flicks
+  }
 }
 
 test "an arrow key that's held goes on rolling" {
@@ -251,4 +259,15 @@ test "a tab says nothing if the newer scroll kept the wet mud that it saved on l
   wait(5s)
   first.show()
   expect people_shown(first) == people_shown(second) > kept > 0 and notices(first).is_empty()
+}
+
+test "Redo doesn't save over a scroll that its tab has missed, and says so once" {
+  set_time_limit(120s)
+  tab = playing.open_page()
+  tab.press("f")
+  wait(each(1700ms, 5s))
+  tab.click("Undo")
+  miss_a_save(tab)
+  tab.click("Redo")
+  expect people_shown(tab) == 50 and notices(tab).size == 1 and tab.is_disabled("Redo")
 }

@@ -71,6 +71,7 @@ task follow_visibility {
 // opened instead.
 fn save() {
   (known, wanted) = (@kept.value, @creation.scroll.saved())
+  was_wet = @creation.is_wet()
   was_current = @kept.change(newest => {
     if newest != known { return false }
     newest = wanted
@@ -78,16 +79,14 @@ fn save() {
   })
 
   if was_current { return }
+  open_saved()
 
   // Wet mud has a notice of its own.
-  if not @creation.is_wet() {
-    toasts.show(
-      "Another tab had changed the scroll, so your last change wasn't kept.",
-      kind: :warning,
-    )
-  }
-
-  open_saved()
+  if was_wet { return }
+  toasts.show(
+    "Another tab had changed the scroll, so your last change wasn't kept.",
+    kind: :warning,
+  )
 }
 
 pub fn start_over() {
@@ -102,6 +101,13 @@ pub fn undo() {
   if not @creation.can_undo() { return }
   choose(none)
   @creation.undo()
+  save()
+}
+
+pub fn redo() {
+  if not @creation.can_redo() { return }
+  choose(none)
+  @creation.redo()
   save()
 }
 

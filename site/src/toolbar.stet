@@ -8,12 +8,13 @@ import ./keepsake
 import ./sound
 import ./studio
 
-type Action = flick | undo | roll_left | roll_right | help
+type Action = flick | undo | redo | roll_left | roll_right | help
 
 // As a constant, this would keep the claims in app.stet from being proved.
 live commands = [
   Command { id: Action.flick, label: "Flick for me", keys: "f" },
   Command { id: Action.undo, label: "Undo", keys: "mod+z" },
+  Command { id: Action.redo, label: "Redo", keys: "mod+shift+z" },
   Command { id: Action.roll_left, label: "Roll left", keys: "left" },
   Command { id: Action.roll_right, label: "Roll right", keys: "right" },
   Command { id: Action.help, label: "The story", keys: "?" },
@@ -27,8 +28,9 @@ pub fn press(event: KeyEvent) {
   chosen = @listener.press(event, @commands) else return
   match chosen {
     :flick => studio.flick()
-    // There's no Redo, so a key that's held mustn't go on erasing.
+    // A key that's held mustn't run through twenty flicks.
     :undo => if not event.repeat { studio.undo() }
+    :redo => if not event.repeat { studio.redo() }
     :roll_left => studio.roll_by(-80.0)
     :roll_right => studio.roll_by(80.0)
     :help => @shows_help = true
@@ -69,6 +71,9 @@ pub view Toolbar() {
     </button>
     <button class="ghost" disabled={not studio.creation.can_undo()} on.click={studio.undo()}>
       <Icon name={icons.undo_2}/><span>"Undo"</span>
+    </button>
+    <button class="ghost" disabled={not studio.creation.can_redo()} on.click={studio.redo()}>
+      <Icon name={icons.redo_2}/><span>"Redo"</span>
     </button>
     <button class="ghost" on.click={save_picture()}>
       <Icon name={icons.image_down}/><span>"Save picture"</span>
