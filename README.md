@@ -46,6 +46,13 @@ that panics or never returns.
   scroll, even after Undo, and lists every family with all its people. Relatives share a clan, which
   gives them their surname and color, and nobody else has that clan. Each family of three or more
   has one cottage, of the same clan (village.stet, world.stet).
+- **No two people in one family have the same name,** and no newcomer changes the name or color of
+  anyone who has a family (village.stet).
+- A new family's color is one that nobody wears, or else every other color is worn at least as near
+  (clan.stet). Finding who wears what, and where to measure from, is only tested.
+- In the order of painting, someone comes before a home just if their feet are farther up the paper
+  than its doorstep, except that whoever's card shows comes last (depth.stet). Painting in that order
+  is only tested.
 - Everyone who has a family faces the side where more of it stands, so nobody turns their back on all
   of it. A tie goes to the right, and a relative straight above or below counts as on the right
   (kinship.stet, village.stet).
@@ -53,6 +60,9 @@ that panics or never returns.
   drop. Mud that was in the air has landed (scroll.stet).
 - Swinging, waiting and rolling never remove anyone, or leave the page with less mud (world.stet).
   *New scroll* only goes ahead after a yes in a dialog (app.stet).
+- **Undo and then Redo loses nobody, and not a grain of mud** from the page or from any knot. As time
+  passes, Redo lasts until mud is dipped or thrown, and no longer. Opening another scroll ends it too
+  (world.stet). What comes back after a wait, or after several Undos, is only tested.
 
 ### Checked each time that a save is opened
 
@@ -69,10 +79,14 @@ can be read, just these are refused.
 - How the rope moves, where a throw is aimed, and that the mud dries after a pause.
 - Which build, pose and belongings a splash gives, which surname and color a clan gives, and where
   people and cottages stand.
+- Which name someone takes, how a tie between colors goes, and that a reload gives the same names,
+  colors, places and families.
 - When the page saves, that the browser keeps the save and shares it between tabs, that no tab saves
-  over a newer scroll, that a lost flick is reported, and that a refused save is reported and copied.
-- Undo, the controls, and what the page shows, since the proofs stop at the values that it's drawn
-  from. The tests read back the totals, the cards and the list of families, and sample pixels of the
+  over a newer scroll, that a lost flick is reported, and that a refused save is reported and
+  copied.
+- Which scroll Undo brings back.
+- The controls, and what the page shows, since the proofs stop at the values that it's drawn from.
+  The tests read back the totals, the cards and the list of families, and sample pixels of the
   drawing and of the saved picture. The rest of the artwork was checked by eye. For sound they check
   only that the page runs with it on.
 
@@ -127,7 +141,7 @@ It's all in site/src.
 | proofs/ | Lemmas for splash and scroll |
 | rope, spray, hand, flourish, viewport, world | The motion, with no page in it |
 | studio, sound | The page's state |
-| scene, crowd, keepsake, art/ | The painting |
+| scene, depth, crowd, keepsake, art/ | The painting |
 | app, stage, toolbar, tally, overview, card, register, help | The views |
 | advice, introduction | Words for the views |
 

@@ -46,11 +46,28 @@ pub data Wearer { dye: Dye, spot: Spot }
 
 // The color whose nearest wearer is farthest from a spot, or the first of those if it's a tie.
 pub fn farthest_dye(spot: Spot, wearers: [Wearer]) -> Dye {
+  // Wherever this color is worn, every other is worn at least as near.
+  claim every wearer in wearers {
+    wearer.dye != result or every dye: Dye {
+      any other in wearers {
+        other.dye == dye and other.spot.squared_distance(spot) <= wearer.spot.squared_distance(spot)
+      }
+    }
+  }
+
   Dye.all.max_by(dye => room_for(dye, spot, wearers)) else panic("there are nine colors")
 }
 
 // The squared distance to a color's nearest wearer. One that nobody wears has more room than any.
 fn room_for(dye: Dye, spot: Spot, wearers: [Wearer]) -> Int {
+  claim every wearer in wearers {
+    wearer.dye != dye or result <= wearer.spot.squared_distance(spot)
+  }
+
+  claim result == Int.max_value() or any wearer in wearers {
+    wearer.dye == dye and result == wearer.spot.squared_distance(spot)
+  }
+
   var room = Int.max_value()
   for wearer in wearers {
     if wearer.dye == dye { room = min(room, wearer.spot.squared_distance(spot)) }
@@ -61,6 +78,8 @@ fn room_for(dye: Dye, spot: Spot, wearers: [Wearer]) -> Int {
 
 // People are given the names in turn. If theirs is taken, they have the next one that isn't.
 pub fn given_name(person: Int, taken: [Text]) -> Text {
+  claim not taken.has(result)
+
   for step in 0..given_names.size {
     name = given_names[(person + step) % given_names.size]
     if not taken.has(name) { return name }

@@ -60,6 +60,11 @@ pub type Village {
   claim every number, villager in @villagers {
     villager.clan == @clans.get(@kinship.households[number])
   }
+  // Everyone who has a family goes by the name that they chose, which no relative has.
+  claim have_chosen_names(@kinship, @given_names)
+  claim every number, villager in @villagers {
+    if @given_names.get(number) is some(name) { villager.given_name == name }
+  }
   // Each family of three or more has one cottage, in its color and of its size.
   claim are_housed(@kinship, @clans, @homes)
   claim every home in @homes { home.size == @kinship.size(home.household) }
@@ -74,6 +79,20 @@ spec fn are_numbered(clans: Map<Int, Clan>) -> Bool {
   every household, theirs in clans {
     theirs.number < clans.size
       and every other, others in clans { other == household or others.number != theirs.number }
+  }
+}
+
+spec fn have_chosen_names(kin: Kinship, names: Map<Int, Text>) -> Bool {
+  are_told_apart(kin.households, names) and every person, household in kin.households {
+    names.has(person) == (kin.size(household) >= 2)
+  }
+}
+
+spec fn are_told_apart(households: [Int], names: Map<Int, Text>) -> Bool {
+  (every person, _ in names { 0 <= person < households.size }) and every person, name in names {
+    every other, others in names {
+      other == person or households[other] != households[person] or others != name
+    }
   }
 }
 
@@ -97,16 +116,19 @@ pub fn Village.catch_up(edit self, people: [Person]) {
     @villagers[number].is_made_of(people[number])
   }
 
-  // Nobody who's here already moves, changes shape or loses their surname.
+  // Nobody who's here already moves or changes shape, and nobody who has a family changes their
+  // name or color.
   claim every number, was in old @villagers {
     now = @villagers[number]
     identical(Villager { ..now, side: was.side, given_name: was.given_name, clan: was.clan }, was)
-      and (was.clan is none or now.clan == was.clan)
+      and (was.clan is none or (now.clan == was.clan and now.given_name == was.given_name))
   }
 
   for person in people[@villagers.size..] {
     invariant are_named(@kinship, @clans)
     invariant are_housed(@kinship, @clans, @homes)
+    invariant have_chosen_names(@kinship, @given_names)
+    invariant every number, name in old @given_names { @given_names.get(number) == name }
     invariant every number, was in old @villagers {
       was.clan is none or @clans.get(@kinship.households[number]) == was.clan
     }
@@ -172,6 +194,14 @@ fn wearers(kin: Kinship, clans: Map<Int, Clan>) -> List<Wearer> {
 
 // Those who are new to a family choose names that it doesn't have, the oldest first.
 fn name_joiners(edit names: Map<Int, Text>, household: Int, kin: Kinship) {
+  proved require are_told_apart(kin.households, names)
+  claim are_told_apart(kin.households, names)
+  claim every person, name in old names { names.get(person) == name }
+  claim every person, theirs in kin.households {
+    names.has(person)
+      == ((old names).has(person) or (theirs == household and kin.size(household) >= 2))
+  }
+
   members = kin.members(household)
   if members.size < 2 { return }
   for member in members {
@@ -304,6 +334,16 @@ pub proof fn just_relatives_share_a_clan(village: Village, number: Int, other: I
   claim (theirs is none) == (village.family_of(number) is none)
   claim if village.family_of(number) is some(family) {
     family.members.has(other) == (village.villagers[other].clan == theirs)
+  }
+}
+
+pub proof fn no_relatives_share_a_name(village: Village, number: Int, other: Int) {
+  require 0 <= number < village.villagers.size and 0 <= other < village.villagers.size
+
+  claim if number != other
+      and village.family_of(number) is some(family)
+      and family.members.has(other) {
+    village.villagers[number].name() != village.villagers[other].name()
   }
 }
 

@@ -31,7 +31,7 @@ pub type World {
   rng: Rng,
   history: undo.History<Scroll> = undo.History<Scroll>.new(max_steps: 20),
   // How many Undos can be reversed. The history may hold more, since it isn't told of a dip.
-  redo_steps: Int = 0,
+  redo_steps: Size = 0,
 }
   // The village shows this scroll's people, and never those of one that was undone or replaced.
   claim @village.villagers.size == @scroll.people.size
@@ -48,6 +48,13 @@ spec fn loses_nothing(was: Scroll, now: Scroll) -> Bool {
     and (every number, person in was.people { now.people[number] == person })
     and page_grains(now.falling, now.spatter, now.people)
       >= page_grains(was.falling, was.spatter, was.people)
+}
+
+// As much mud has been dipped, and as much of it is on the page.
+spec fn has_same_totals(was: Scroll, now: Scroll) -> Bool {
+  now.dipped == was.dipped
+    and page_grains(now.falling, now.spatter, now.people)
+      == page_grains(was.falling, was.spatter, was.people)
 }
 
 // Nuwa begins a little to the right of the middle.
@@ -68,6 +75,7 @@ pub fn World.show(edit self, shown: Viewport) {
 
 pub fn World.open(edit self, take scroll: Scroll) {
   claim loses_nothing(old scroll, @scroll)
+  claim not @can_redo()
 
   @history.clear()
   @redo_steps = 0
@@ -112,6 +120,10 @@ fn World.return_to(edit self, take scroll: Scroll) {
 
 // The rope is stilled, or it might spatter the scroll that has just been put under it.
 fn World.switch_to(edit self, take scroll: Scroll) {
+  claim loses_nothing(old scroll, @scroll)
+  claim @scroll.loads == old scroll.loads and @scroll.dipped == old scroll.dipped
+  claim identical(@history, old @history) and @redo_steps == old @redo_steps
+
   @hand.stop()
   scroll.stand_up()
   @village = Village()
@@ -127,9 +139,15 @@ pub fn World.is_wet(self) -> Bool { @still_ticks is not none }
 pub fn World.advance(edit self, seconds: F64) -> List<Event> {
   claim loses_nothing(old @scroll, @scroll)
 
+  // Redo lasts until mud is dipped or thrown, and no longer.
+  claim @can_redo() == (old @can_redo() and has_same_totals(old @scroll, @scroll))
+
   var events = List<Event>()
   @spare_ticks += seconds * ticks_a_second
   while @spare_ticks >= 1.0 {
+    invariant @scroll.dipped >= old @scroll.dipped and loses_nothing(old @scroll, @scroll)
+    invariant @can_redo() == (old @can_redo() and has_same_totals(old @scroll, @scroll))
+
     @spare_ticks -= 1.0
     @ticks += 1
     @hand.tick()
@@ -181,4 +199,16 @@ fn World.settle(edit self) -> Event? {
   @scroll.stand_up()
   @village.catch_up(@scroll.people)
   :stood_up(@scroll.people.size - elders)
+}
+
+// Undo and then Redo loses nobody, and not a grain of mud. This is only here for its claims, since
+// a lemma can't call a function that edits.
+pub fn undo_and_redo_lose_nothing(edit world: World) {
+  require world.can_undo()
+  claim loses_nothing(old world.scroll, world.scroll)
+  claim has_same_totals(old world.scroll, world.scroll)
+    and world.scroll.loads == old world.scroll.loads
+
+  world.undo()
+  world.redo()
 }
