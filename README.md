@@ -130,6 +130,8 @@ can be read, just these are refused.
   only a pointer can choose the spot, the force or how much to throw.
 - A browser that's killed may lose its last minute of saves.
 - The page can't open the copy of a save that it refused.
+- Browsers have no lock on this storage, so if two tabs save within a few milliseconds of each other,
+  one save may be lost with no notice.
 
 ## The code
 
