@@ -16,9 +16,11 @@ It's written in Stet, whose pages are experimental, and has only been tried in h
   *Flick for me*, or F, does all that for you.
 - **Point at or tap anyone** to see them beside their splash. Its size decides their build, its
   stretch their pose, and its stray specks their belongings.
+- **Move someone** with the button on their card, and then click the paper or lift a finger from it.
+  A faint copy shows where they'd stand, and the line on the river says what family they'd have.
 - **Roll** along the scroll with the wheel, two fingers, the arrow keys or the strip below it.
-- The count of people opens a list of the families. You can also undo or redo a flick, save a
-  picture and turn on sound. The scroll is kept in your browser.
+- The count of people opens a list of the families. You can also undo or redo a flick or a move,
+  save a picture and turn on sound. The scroll is kept in your browser.
 
 ## The rules
 
@@ -90,10 +92,36 @@ can be read, just these are refused.
   drawing and of the saved picture. The rest of the artwork was checked by eye. For sound they check
   only that the page runs with it on.
 
+## Moving someone
+
+- *Move* is disabled while mud is wet or Nuwa is flicking by herself. Escape or *Cancel* calls a move
+  off, and so do *Flick for me*, thrown mud, Undo, Redo, a new scroll and a change in another tab. A
+  command that's disabled does nothing, so it leaves the move on.
+- Meanwhile no card shows, and dragging doesn't call Nuwa. Picking someone from the list of families
+  just rolls to them. Nobody is set down by a release off the paper, by either of two fingers, or by
+  the second half of a double click on *Move*.
+- They stand where a newcomer would whose splash was centered there, and their own old place counts
+  as free. They step aside even if you point high in the sky or deep in the river, where no splash
+  can lie. Their figure, splash, age and stain stay as they were.
+- Then, in this order:
+  1. They stay in their family if they're within 80 units of a relative, and otherwise leave it.
+     Those who remain stay one family, however far apart.
+  2. A family that's left with one person ends. Anyone without a family has no surname, and wears
+     hemp.
+  3. Everyone who's alone looks for a family as a newcomer would, the moved person first and then
+     from the oldest. Each search settles its names, color and cottage before the next begins.
+- People carry the given name that they have now, and a new family takes the next surname as if none
+  had ended. A family that falls below three loses its cottage, and no other cottage moves.
+- A move is saved at once, is one step of Undo, and ends Redo, even if it leaves them where they
+  were. There's no limit on moves, since a save has the village as the last one left it, and not a
+  list of them.
+
 ## Where the brief was silent
 
 - A drop counts as on the page once it leaves the rope, since its spot is fixed then. Mud that's
   thrown at the mountains, at the river or out of view bounces back onto the plain.
+- Over a full scroll, *Flick for me* puts no more than 45% of its splashes in the top, middle or
+  bottom third of the plain.
 - A person picks up the specks that lie near their splash. Other specks stay where they are, and can
   merge with later mud. Mud that lands on a person doesn't merge with them, and whoever it makes
   steps aside if there's room.
@@ -109,11 +137,11 @@ can be read, just these are refused.
   and anyone else is in front. They can be pointed at even if they're covered, and come to the very
   front while their card shows. Wet mud shows over the whole village.
 - The river has 96,000 grains for each scroll. That's forty full dips, or about 1,100 people.
-- Undo goes back up to twenty flicks, until a reload, a new scroll or a change in another tab. A flick
-  is all the mud that was wet at once. Each takes its own press.
+- Undo goes back up to twenty flicks and moves, until a reload, a new scroll or a change in another
+  tab. A flick is all the mud that was wet at once. Each takes its own press.
 - Each press of Redo reverses one Undo, the latest first, and brings back the scroll as it was then.
   Mud that was wet lands and stands up. There's nothing to redo once more mud is dipped or thrown, or
-  after a reload, a new scroll or a change in another tab.
+  after a move, a reload, a new scroll or a change in another tab.
 - After Undo or Redo, a rope that's left hanging in the river takes no mud until it's used again.
 - The scroll is saved whenever the mud stands up, or if you leave while it's wet. A reload only
   forgets a dip from which nothing has been thrown.
