@@ -18,7 +18,9 @@ pub fn Flourish.new(shown: Viewport, edit rng: Rng) -> Flourish {
   reach = min((shown.width * 0.2).clamp(170.0, 320.0), room)
   leeway = min(shown.width * 0.22, room - reach)
   x = shown.left + shown.width / 2.0 + leeway * (2.0 * rng.float() - 1.0)
-  y = 260.0 + 140.0 * rng.float()
+
+  // Any higher heaps people under the mountains, and any lower dips the rope again.
+  y = 410.0 + 30.0 * rng.float()
   Flourish { middle: xy(x, y), reach, phase: tau * rng.float() }
 }
 
@@ -30,6 +32,9 @@ pub fn Flourish.is_over(self) -> Bool {
 pub fn Flourish.point(self) -> Vector {
   lifted = ((@seconds - dipping_seconds) / (2.0 * lifting_seconds)).clamp(0.0, 1.0)
   swung = max(@seconds - dipping_seconds - lifting_seconds, 0.0)
-  loops = xy(@reach * (swung * 7.0).sin(), 80.0 * (swung * 11.0 + @phase).sin())
+
+  // Flat loops spread the mud evenly, but short ones have to be taller to empty the rope.
+  rise = 88.0 - @reach / 7.0
+  loops = xy(@reach * (swung * 7.0).sin(), rise * (swung * 11.0 + @phase).sin())
   xy(@middle.x, dipping_height).toward(@middle, lifted) + loops * min(swung * 3.0, 1.0)
 }

@@ -225,3 +225,27 @@ test "she stays in view all through a flick of her own, however much is unrolled
 
   expect world.scroll.on_page() > 0
 }
+
+// How many of a full scroll's splashes lie in the top, middle and bottom thirds of the plain.
+fn thirds_after_flicking(seed: Int, width: F64) -> List<Int> {
+  var world = World(seed), thirds = List.filled(3, 0)
+  world.show(world.shown.resized(width, 800.0))
+  for flick in 0..40 {
+    world.show(world.shown.rolled_to(world.shown.furthest_left() * F64(flick % 10) / 9.0))
+    world.flick()
+    _ = world.advance(6.0)
+  }
+
+  expect world.scroll.on_page() == 96_000
+  for it in world.village.villagers {
+    thirds[((it.origin.y - 265.0) * 3.0 / 415.0).floor().to_int_clamped(0, 2)] += 1
+  }
+
+  thirds
+}
+
+test "her own flicks put no more than 45% of a full scroll in any third of the plain" {
+  set_time_limit(300s)
+  thirds = thirds_after_flicking(each(1..4), each(380.0, 1400.0, 4800.0))
+  expect thirds.all(count => 100 * count <= 45 * thirds.sum())
+}
