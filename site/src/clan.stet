@@ -76,12 +76,17 @@ fn room_for(dye: Dye, spot: Spot, wearers: [Wearer]) -> Int {
   room
 }
 
-// People are given the names in turn. If theirs is taken, they have the next one that isn't.
-pub fn given_name(person: Int, taken: [Text]) -> Text {
-  claim not taken.has(result)
+// People are given the names in turn.
+pub fn first_name(person: Int) -> Text { given_names[person % given_names.size] }
 
+// Someone keeps their own name if they can, and otherwise has the next one that isn't taken.
+pub fn free_name(own: Text, taken: [Text]) -> Text {
+  claim not taken.has(result)
+  claim taken.has(own) or result == own
+
+  start = given_names.find(own) else panic("everyone's name is from the list")
   for step in 0..given_names.size {
-    name = given_names[(person + step) % given_names.size]
+    name = given_names[(start + step) % given_names.size]
     if not taken.has(name) { return name }
   }
 

@@ -10,10 +10,6 @@ pub type Kinship { pub readonly spots: List<Spot>, pub readonly households: List
   claim @spots.size == @households.size
   claim every household in @households { 0 <= household < @households.size }
   claim every household in @households { size_of(@households, household) <= largest_family }
-  // Nobody is left alone beside someone whose household has room.
-  claim every person in 0..@spots.size {
-    every other in 0..@spots.size { not is_left_out(@spots, @households, person, other) }
-  }
 
 pub fn Kinship.new() -> Kinship { Kinship { spots: [], households: [] } }
 
@@ -38,27 +34,60 @@ spec fn is_left_out(spots: [Spot], households: [Int], person: Int, other: Int) -
     and has_room(households, other)
 }
 
-spec fn Kinship.can_host(self, person: Int, spot: Spot) -> Bool {
+// Nobody is left alone beside someone whose household has room.
+pub spec fn Kinship.leaves_nobody_out(self) -> Bool {
+  every person in 0..@spots.size {
+    every other in 0..@spots.size { not is_left_out(@spots, @households, person, other) }
+  }
+}
+
+// Nobody is newly left out. Nor is the seeker still, or anyone who could join them.
+pub spec fn has_settled(seeker: Int, was: Kinship, now: Kinship) -> Bool {
+  now.spots == was.spots and every person in 0..now.spots.size {
+    every other in 0..now.spots.size {
+      if is_left_out(now.spots, now.households, person, other) {
+        is_left_out(was.spots, was.households, person, other)
+          and person != seeker
+          and other != seeker
+      }
+    }
+  }
+}
+
+spec fn Kinship.can_host(self, person: Int, seeker: Int) -> Bool {
   0 <= person < @spots.size
-    and are_neighbors(@spots[person], spot)
+    and 0 <= seeker < @spots.size
+    and person != seeker
+    and are_neighbors(@spots[person], @spots[seeker])
     and has_room(@households, person)
 }
 
-// Of the first `among` people, the nearest who can host a newcomer, or the oldest of those if it's
+// Of the first `among` people, the nearest who can host a seeker, or the oldest of those if it's
 // a tie.
-spec fn Kinship.is_best_host(self, host: Int, spot: Spot, among: Int) -> Bool {
-  @can_host(host, spot) and every other in 0..among {
-    if @can_host(other, spot) {
+spec fn Kinship.is_best_host(self, host: Int, seeker: Int, among: Int) -> Bool {
+  @can_host(host, seeker) and every other in 0..among {
+    if @can_host(other, seeker) {
+      spot = @spots[seeker]
       (near, far) = (@spots[host].squared_distance(spot), @spots[other].squared_distance(spot))
       near < far or (near == far and host <= other)
     }
   }
 }
 
-// A newcomer joins the nearest neighbor whose household has room, and brings in any other
+// A newcomer is alone until they've looked for a family.
+pub fn Kinship.add(edit self, spot: Spot) {
+  claim @spots == old @spots + [spot] and @households == old @households + [old @spots.size]
+  claim @size(old @spots.size) == 1
+
+  @households.push(@spots.size)
+  @spots.push(spot)
+}
+
+// Someone who's alone joins the nearest neighbor whose household has room, and brings in any other
 // neighbors who were alone.
-pub fn Kinship.welcome(edit self, spot: Spot) {
-  claim @spots == old @spots + [spot]
+pub fn Kinship.look_for_family(edit self, seeker: Int) {
+  require 0 <= seeker < @spots.size and @size(@households[seeker]) == 1
+  claim has_settled(seeker, old self, self)
 
   // Whoever has a family stays in it.
   claim every person, household in old @households {
@@ -66,63 +95,47 @@ pub fn Kinship.welcome(edit self, spot: Spot) {
   }
 
   // Only neighbors are ever brought together.
+  spec joined = old @household_for(seeker)
+  claim @households[seeker] == joined
   claim every person, household in old @households {
     @households[person] == household
-      or (are_neighbors(@spots[person], spot) and @are_kin(person, old @spots.size))
+      or (are_neighbors(@spots[person], @spots[seeker]) and @households[person] == joined)
   }
 
-  spec joined = old @household_for(spot)
-  claim @households[old @spots.size] == joined
-
-  // No family but the newcomer's forms, grows or shrinks.
-  claim @size(joined) > (old self).size(joined)
+  // No family but the seeker's forms, grows or shrinks.
+  claim @size(joined) > (old self).size(joined) or identical(self, old self)
   claim is_only_family_changed(joined, old @households, @households)
 
-  household = @household_for(spot)
-  spec newcomer = @spots.size
-  @spots.push(spot)
-  @households.push(household)
-  gather(edit @households, household, @spots, spot)
-
-  // Nobody has become alone,
-  prove every person in 0..newcomer {
-    if @households[person] == household { size_of(@households, household) > 1 }
-  }
-
-  // and no household has gained room, so nobody is newly left out.
-  prove every person in 0..newcomer {
-    if has_room(@households, person) { has_room(old @households, person) }
-  }
-
-  prove every person in 0..newcomer {
-    every other in 0..newcomer {
-      not is_left_out(old @spots, old @households, person, other)
-        and not is_left_out(@spots, @households, person, other)
-    }
-  }
+  household = @household_for(seeker)
+  if household == @households[seeker] { return }
+  @households[seeker] = household
+  gather(edit @households, household, @spots, @spots[seeker])
 }
 
-// If no neighbor has room, this is the number of a new household.
-fn Kinship.household_for(self, spot: Spot) -> Int {
-  claim 0 <= result <= @spots.size and size_of(@households, result) < largest_family
-  claim if result == @spots.size {
-    every person in 0..@spots.size { not @can_host(person, spot) }
+// If no neighbor has room, this is the seeker's own household.
+fn Kinship.household_for(self, seeker: Int) -> Int {
+  proved require 0 <= seeker < @spots.size and is_alone(@households, seeker)
+  claim 0 <= result < @spots.size and size_of(@households, result) < largest_family
+  claim if result == @households[seeker] {
+    every person in 0..@spots.size { not @can_host(person, seeker) }
   } else {
     any person, theirs in @households {
-      theirs == result and @is_best_host(person, spot, @spots.size)
+      theirs == result and @is_best_host(person, seeker, @spots.size)
     }
   }
 
+  spot = @spots[seeker]
   var host: Int? = none, nearest = 0
   for person, there in @spots {
     invariant if host is some(found) {
       found < person
-        and @is_best_host(found, spot, person)
+        and @is_best_host(found, seeker, person)
         and nearest == @spots[found].squared_distance(spot)
     } else {
-      every other in 0..person { not @can_host(other, spot) }
+      every other in 0..person { not @can_host(other, seeker) }
     }
 
+    if person == seeker { continue }
     if not (are_neighbors(there, spot) and has_room(@households, person)) { continue }
     if host is none or there.squared_distance(spot) < nearest {
       host = person
@@ -130,7 +143,7 @@ fn Kinship.household_for(self, spot: Spot) -> Int {
     }
   }
 
-  if host is some(person) { @households[person] } else { @households.size }
+  @households[host else seeker]
 }
 
 pub spec fn is_only_family_changed(household: Int, was: [Int], now: [Int]) -> Bool {

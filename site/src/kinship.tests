@@ -1,6 +1,9 @@
 fn families_at(places: [(Int, Int)]) -> List<List<Int>> {
   var kinship = Kinship()
-  for (x, y) in places { kinship.welcome(Spot { x, y }) }
+  for newcomer, (x, y) in places {
+    kinship.add(Spot { x, y })
+    kinship.look_for_family(newcomer)
+  }
 
   kinship.families().map(family => family.members)
 }

@@ -5,6 +5,7 @@ import ./flourish { Flourish }
 import ./hand { Hand }
 import ./rope { ticks_a_second }
 import ./scroll { Scroll, knot_capacity, page_grains, river_mud }
+import ./settlement { Settlement }
 import ./spray { spray }
 import ./viewport { Viewport }
 import ./village { Village }
@@ -126,8 +127,7 @@ fn World.switch_to(edit self, take scroll: Scroll) {
 
   @hand.stop()
   scroll.stand_up()
-  @village = Village()
-  @village.catch_up(scroll.people)
+  @village = Village.of_people(scroll.people, Settlement())
   @still_ticks = if scroll.falling.is_empty() { none } else { 0 }
   @scroll = scroll
   @edition += 1

@@ -1,0 +1,152 @@
+// Where people stand, what they're called, and their families and cottages. It knows nothing of how
+// they look.
+import math { tau }
+import ./clan { Clan, Wearer }
+import ./kinship { Kinship }
+import ./paper { Spot }
+import ./vector { Vector, xy }
+
+const elbow_room = 36
+const home_room = 58
+
+// A family builds a cottage once it has this many people.
+pub const builders = 3
+
+// Clans and cottages are found by household.
+pub type Settlement {
+  pub readonly kinship: Kinship,
+  pub readonly given_names: List<Text> = [],
+  pub readonly clans: Map<Int, Clan> = Map(),
+  pub readonly cottages: Map<Int, Spot> = Map(),
+  pub readonly clans_formed: Size = 0,
+}
+  claim @given_names.size == @kinship.spots.size
+  // Each family has a clan of its own, and no other household has one.
+  claim every household: Int { @clans.has(household) == (@kinship.size(household) >= 2) }
+  claim are_numbered(@clans, @clans_formed)
+  // Nobody has the same name as a relative.
+  claim are_told_apart(@kinship.households, @given_names)
+  // Just the families of three or more have a cottage.
+  claim every household: Int {
+    @cottages.has(household) == (@kinship.size(household) >= builders)
+  }
+
+spec fn are_numbered(clans: Map<Int, Clan>, formed: Int) -> Bool {
+  every household, theirs in clans {
+    theirs.number < formed
+      and every other, others in clans { other == household or others.number != theirs.number }
+  }
+}
+
+spec fn are_told_apart(households: [Int], names: [Text]) -> Bool {
+  households.size == names.size and every person, name in names {
+    every other, others in names {
+      other == person or households[other] != households[person] or others != name
+    }
+  }
+}
+
+pub fn Settlement.new() -> Settlement { Settlement { kinship: Kinship() } }
+
+pub fn Settlement.size(self) -> Int { @kinship.spots.size }
+
+// It's none for someone who's alone.
+pub fn Settlement.clan_of(self, person: Int) -> Clan? { @clans.get(@kinship.households[person]) }
+
+// If someone had a family, they still have it, with the same name and color.
+pub spec fn keeps_family(person: Int, was: Settlement, now: Settlement) -> Bool {
+  require 0 <= person < was.size() <= now.size()
+
+  was.clan_of(person) is none
+    or (now.clan_of(person) == was.clan_of(person)
+      and now.given_names[person] == was.given_names[person])
+}
+
+// Takes in a newcomer, whose splash is centered on `origin`.
+pub fn Settlement.welcome(edit self, origin: Vector) {
+  claim @size() == old @size() + 1 and @kinship.spots[..old @size()] == old @kinship.spots
+  claim every person in 0..old @size() { keeps_family(person, old self, self) }
+  claim if old @kinship.leaves_nobody_out() { @kinship.leaves_nobody_out() }
+
+  newcomer = @size()
+  @kinship.add(find_room(origin, elbow_room, taken_spots(@kinship.spots, @cottages)))
+  @given_names.push(clan.first_name(newcomer))
+  @look_for_family(newcomer)
+}
+
+// Whoever gains a family takes its clan, and a name that it doesn't have.
+fn Settlement.look_for_family(edit self, seeker: Int) {
+  proved require 0 <= seeker < @size() and @clan_of(seeker) is none
+  claim @kinship.spots == old @kinship.spots
+  claim every person in 0..@size() { keeps_family(person, old self, self) }
+  claim kinship.has_settled(seeker, old @kinship, @kinship)
+
+  former_households = copy @kinship.households
+  @kinship.look_for_family(seeker)
+  household = @kinship.households[seeker]
+  members = @kinship.members(household)
+  if members.size < 2 { return }
+  named = members.filter(member => @clans.has(former_households[member]))
+  name_joiners(edit @given_names, members, named)
+
+  // A new family takes the next surname, and the color that's farthest from its founder.
+  if not @clans.has(household) {
+    wears = clan.farthest_dye(@kinship.spots[seeker], wearers(@kinship, @clans))
+    @clans[household] = Clan { number: @clans_formed, wears }
+    @clans_formed += 1
+  }
+
+  if members.size >= builders and not @cottages.has(household) {
+    wish = Vector.at(@kinship.spots[members[0]]) - xy(0.0, 60.0)
+    @cottages[household] = find_room(wish, home_room, taken_spots(@kinship.spots, @cottages))
+  }
+}
+
+// Those who are new to a family choose names that it doesn't have, the oldest first.
+fn name_joiners(edit names: List<Text>, members: [Int], take named: List<Int>) {
+  for member in members {
+    if named.has(member) { continue }
+    names[member] = clan.free_name(names[member], named.map(other => names[other]))
+    named.push(member)
+  }
+}
+
+fn wearers(kin: Kinship, clans: Map<Int, Clan>) -> List<Wearer> {
+  var found = List<Wearer>()
+  for person, spot in kin.spots {
+    if clans.get(kin.households[person]) is some(theirs) {
+      found.push(Wearer { dye: theirs.wears, spot })
+    }
+  }
+
+  found
+}
+
+// A cottage is as much in the way as a person at each of its corners.
+fn taken_spots(people: [Spot], cottages: Map<Int, Spot>) -> List<Spot> {
+  corners = [xy(-22, -12), xy(22, -12), xy(-22, 12), xy(22, 12)]
+  people + cottages.values().flat_map(site => {
+    corners.map(corner => (Vector.at(site) + corner).nearest_spot())
+  })
+}
+
+// Looks along a spiral from `wish` for a spot that's `wanted` away from everything, and settles for
+// the roomiest if there's none.
+fn find_room(wish: Vector, wanted: u8, taken: [Spot]) -> Spot {
+  var best = wish.nearest_spot(), most_room = -1
+  crowd = taken.filter(spot => spot.is_within(4 * u16(wanted), best))
+  for step in 0..50 {
+    point = wish + Vector.polar(F64(wanted) / 4.0 * F64(step).sqrt(), F64(step) * tau * 0.382)
+    x = point.x.clamp(30.0, F64(paper.width) - 30.0)
+    spot = xy(x, point.y.clamp(paper.plain_top - 35.0, paper.river_top - 12.0 - F64(wanted)))
+      .nearest_spot()
+    room = crowd.map(other => other.squared_distance(spot)).min() else return spot
+    if room >= Int(wanted) * wanted { return spot }
+    if room > most_room {
+      best = spot
+      most_room = room
+    }
+  }
+
+  best
+}
