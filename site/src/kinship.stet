@@ -4,8 +4,8 @@ import ./paper { Spot }
 pub const neighbor_range = 80
 pub const largest_family = 7
 
-// Each person has one household, which is numbered after whoever began it. A household of two or
-// more is a family.
+// Each person has one household, which at first has their own number. A household of two or more is
+// a family.
 pub type Kinship { pub readonly spots: List<Spot>, pub readonly households: List<Int> }
   claim @spots.size == @households.size
   claim every household in @households { 0 <= household < @households.size }
@@ -81,6 +81,46 @@ pub fn Kinship.add(edit self, spot: Spot) {
 
   @households.push(@spots.size)
   @spots.push(spot)
+}
+
+pub fn Kinship.has_kin_near(self, person: Int, spot: Spot) -> Bool {
+  require 0 <= person < @spots.size
+  claim result == any other, there in @spots {
+    @are_kin(person, other) and there.squared_distance(spot) <= 80 * 80
+  }
+
+  @members(@households[person]).any(it => it != person and are_neighbors(@spots[it], spot))
+}
+
+// Someone who's moved stays in their family if they're near any of it, and otherwise is alone.
+pub fn Kinship.move(edit self, mover: Int, spot: Spot) {
+  require 0 <= mover < @spots.size
+  claim @spots.size == old @spots.size and @spots[mover] == spot
+  claim every person, was in old @spots {
+    person == mover or (@spots[person] == was and @households[person] == old @households[person])
+  }
+
+  claim if old @has_kin_near(mover, spot) {
+    @households == old @households
+  } else {
+    is_alone(@households, mover)
+  }
+
+  if not (is_alone(@households, mover) or @has_kin_near(mover, spot)) {
+    @households[mover] = @empty_household()
+  }
+
+  @spots[mover] = spot
+}
+
+fn Kinship.empty_household(self) -> Int {
+  claim 0 <= result < @households.size and @size(result) == 0
+
+  for household in 0..@households.size {
+    if not @households.has(household) { return household }
+  }
+
+  panic("while there's a family, there are more people than households")
 }
 
 // Someone who's alone joins the nearest neighbor whose household has room, and brings in any other

@@ -74,6 +74,39 @@ pub fn Settlement.welcome(edit self, origin: Vector) {
   @look_for_family(newcomer)
 }
 
+// Where someone would stand if they were set down at `wish`.
+pub fn Settlement.spot_for(self, mover: Int, wish: Vector) -> Spot {
+  var others = copy @kinship.spots
+  _ = others.remove(mover)
+
+  // From any farther off the plain, `find_room` would try the same spots, but not see who's there.
+  y = wish.y.clamp(paper.plain_top - 100.0, paper.river_top + 20.0)
+  find_room(xy(wish.x, y), elbow_room, taken_spots(others, @cottages))
+}
+
+// Sets someone down. Then everyone who's alone looks for a family, beginning with them.
+pub fn Settlement.move(edit self, mover: Int, spot: Spot) {
+  require 0 <= mover < @size()
+  claim @size() == old @size() and @kinship.spots[mover] == spot
+  claim every person, was in old @kinship.spots { person == mover or @kinship.spots[person] == was }
+  claim @kinship.leaves_nobody_out()
+
+  @uproot(mover, spot)
+  if @clan_of(mover) is none { @look_for_family(mover) }
+  for person in 0..@size() {
+    if @clan_of(person) is none { @look_for_family(person) }
+  }
+}
+
+// The family that someone leaves may lose its cottage, or end.
+fn Settlement.uproot(edit self, mover: Int, spot: Spot) {
+  former = @kinship.households[mover]
+  @kinship.move(mover, spot)
+  remaining = @kinship.size(former)
+  if remaining < builders { @cottages.retain((household, _) => household != former) }
+  if remaining < 2 { @clans.retain((household, _) => household != former) }
+}
+
 // Whoever gains a family takes its clan, and a name that it doesn't have.
 fn Settlement.look_for_family(edit self, seeker: Int) {
   proved require 0 <= seeker < @size() and @clan_of(seeker) is none
