@@ -1,5 +1,6 @@
 // What tells one family from another, which is its name and the color that it wears, and what tells
 // its people apart.
+import json { Json }
 import ./paper { Spot }
 
 // Feng comes first, since it's said to have been Nuwa's own surname.
@@ -27,10 +28,12 @@ pub table Dye | color: Str {
   olive       | "#7f913f"
 }
 
+pub Dye is Json
+
 fn words_of(text: Str) -> List<Text> { text.words().map(word => Text(word)) }
 
 // Families are numbered in the order that they formed.
-pub data Clan { number: Size, wears: Dye }
+pub data Clan is Json { number: Size, wears: Dye }
 
 pub fn Clan.surname(self) -> Text { surnames[@number % surnames.size] }
 
@@ -76,12 +79,18 @@ fn room_for(dye: Dye, spot: Spot, wearers: [Wearer]) -> Int {
   room
 }
 
+pub fn is_given_name(name: Text) -> Bool { given_names.has(name) }
+
 // People are given the names in turn.
-pub fn first_name(person: Int) -> Text { given_names[person % given_names.size] }
+pub fn first_name(person: Int) -> Text {
+  claim is_given_name(result)
+
+  given_names[person % given_names.size]
+}
 
 // Someone keeps their own name if they can, and otherwise has the next one that isn't taken.
 pub fn free_name(own: Text, taken: [Text]) -> Text {
-  claim not taken.has(result)
+  claim is_given_name(result) and not taken.has(result)
   claim taken.has(own) or result == own
 
   start = given_names.find(own) else panic("everyone's name is from the list")

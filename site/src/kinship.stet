@@ -13,7 +13,7 @@ pub type Kinship { pub readonly spots: List<Spot>, pub readonly households: List
 
 pub fn Kinship.new() -> Kinship { Kinship { spots: [], households: [] } }
 
-fn size_of(households: [Int], household: Int) -> Int { households.count(it => it == household) }
+pub fn size_of(households: [Int], household: Int) -> Int { households.count(it => it == household) }
 
 pub fn Kinship.size(self, household: Int) -> Int { size_of(@households, household) }
 
@@ -35,10 +35,43 @@ spec fn is_left_out(spots: [Spot], households: [Int], person: Int, other: Int) -
 }
 
 // Nobody is left alone beside someone whose household has room.
-pub spec fn Kinship.leaves_nobody_out(self) -> Bool {
-  every person in 0..@spots.size {
-    every other in 0..@spots.size { not is_left_out(@spots, @households, person, other) }
+pub spec fn Kinship.leaves_nobody_out(self) -> Bool { has_nobody_left_out(@spots, @households) }
+
+spec fn has_nobody_left_out(spots: [Spot], households: [Int]) -> Bool {
+  spots.size == households.size and every person in 0..spots.size {
+    every other in 0..spots.size { not is_left_out(spots, households, person, other) }
   }
+}
+
+pub spec fn is_sound(spots: [Spot], households: [Int]) -> Bool {
+  has_nobody_left_out(spots, households) and every household in households {
+    0 <= household < households.size and size_of(households, household) <= largest_family
+  }
+}
+
+// This is none if what was saved breaks the rules of families.
+pub fn Kinship.restore(spots: [Spot], households: [Int]) -> Kinship? {
+  claim (result is not none) == is_sound(spots, households)
+  claim if result is some(kin) { kin.spots == spots and kin.households == households }
+
+  if spots.size != households.size { return none }
+  for person, household in households {
+    size = size_of(households, household)
+    if not (0 <= household < households.size) or size > largest_family { return none }
+    if size == 1 and has_host(spots, households, person) { return none }
+  }
+
+  Kinship { spots, households }
+}
+
+fn has_host(spots: [Spot], households: [Int], person: Int) -> Bool {
+  for other, there in spots {
+    if other != person and are_neighbors(spots[person], there) and has_room(households, other) {
+      return true
+    }
+  }
+
+  false
 }
 
 // Nobody is newly left out. Nor is the seeker still, or anyone who could join them.

@@ -2,6 +2,7 @@
 // splash into a person, and only the functions here can move it.
 import json { Json }
 import ./paper { Spot }
+import ./settlement { Settlement }
 import ./splash { Drop, Spatter, Splash, are_all_apart, are_apart, are_clear_of, mud_in }
 
 part proofs/scroll
@@ -54,10 +55,15 @@ pub type Scroll {
   pub readonly falling: List<Throw>,
   pub readonly spatter: Spatter,
   pub readonly people: List<Person>,
+  // The village as the last move left it. Anyone made since then joins it as a newcomer.
+  pub readonly last_move: Settlement? = none,
 }
   // The mud on the rope and on the page always adds up to what was dipped.
   claim @loads.sum(load => load) + page_grains(@falling, @spatter, @people) == @dipped
   claim every person in @people { person.is_sound() }
+  claim if @last_move is some(settled) {
+    settled.size() <= @people.size and settled.kinship.leaves_nobody_out()
+  }
 
 pub spec fn page_grains(falling: [Throw], spatter: Spatter, people: [Person]) -> Int {
   falling.sum(throw => throw.grains()) + spatter.grains() + people.sum(person => person.grains())
@@ -175,6 +181,13 @@ pub fn Scroll.stand_up(edit self) {
   @people.append(make_people(splashes, edit @spatter))
 }
 
+pub fn Scroll.keep_move(edit self, take settled: Settlement) {
+  proved require settled.size() == @people.size and settled.kinship.leaves_nobody_out()
+  claim identical(self, Scroll { ..old self, last_move: old settled })
+
+  @last_move = settled
+}
+
 // The specks that lie near none of these splashes.
 spec fn left_by(specks: [Splash], splashes: [Splash]) -> [Splash] {
   specks.filter(speck => every splash in splashes { not speck.is_stray_of(splash) })
@@ -221,6 +234,12 @@ pub data Saved is Json {
   loads: List<Load> where it.size == knot_count,
   people: List<Person>,
   loose: List<Drop>,
+  last_move: settlement.Saved? = none,
+}
+
+// The last move kept the rules of families, and has nobody who isn't on the scroll.
+pub spec fn Saved.is_well_settled(self) -> Bool {
+  if @last_move is some(kept) { kept.is_sound() and kept.spots.size <= @people.size } else { true }
 }
 
 pub spec fn Saved.grains(self) -> Int {
@@ -240,32 +259,41 @@ pub spec fn Scroll.loose_drops(self) -> [Drop] {
 
 pub fn Scroll.saved(self) -> Saved {
   claim result.loads == @loads and result.people == @people and result.loose == @loose_drops()
-  claim result.grains() == @dipped
+  claim result.grains() == @dipped and result.is_well_settled()
 
   proof drops_add_up(@spatter.splashes, @falling)
   loose =
     @spatter.splashes.flat_map(splash => splash.drops) + @falling.flat_map(throw => throw.drops)
-  Saved { loads: @loads, people: @people, loose }
+  Saved { loads: @loads, people: @people, loose, last_move: @last_move.map(it => it.saved()) }
 }
 
 // This is none if what was saved breaks a scroll's rules, as it might after an edit by hand.
 pub fn Scroll.restore(saved: Saved) -> Scroll? {
   claim (result is not none)
-    == (saved.grains() <= river_mud and every person in saved.people { person.is_sound() })
+    == (saved.grains() <= river_mud
+      and saved.is_well_settled()
+      and every person in saved.people { person.is_sound() })
   claim if result is some(scroll) {
     scroll.people == saved.people
       and scroll.loads == saved.loads
       and scroll.dipped == saved.grains()
+      and scroll.last_move.map(it => it.saved()) == saved.last_move
       and scroll.falling.is_empty()
       and is_permutation(scroll.spatter.drops(), saved.loose)
   }
 
   if not saved.people.all(person => could_be_made(person)) { return none }
+  var last_move: Settlement? = none
+  if saved.last_move is some(kept) {
+    if kept.spots.size > saved.people.size { return none }
+    last_move = try Settlement.restore(kept)
+  }
+
   var spatter = Spatter()
   spatter.land_all(saved.loose)
   dipped = saved.loads.sum(load => load) + spatter.mud() + saved.people.sum(person => person.mud())
   if not (0 <= dipped <= river_mud) { return none }
-  Scroll { dipped, loads: saved.loads, falling: [], spatter, people: saved.people }
+  Scroll { dipped, loads: saved.loads, falling: [], spatter, people: saved.people, last_move }
 }
 
 pub fn read_save(text: Str) -> Saved? {
@@ -291,11 +319,12 @@ fn could_be_made(person: Person) -> Bool {
   person.splash.is_large() and person.splash.holds_together()
 }
 
-// Whatever the page saves opens again, with the same people, rope and loose drops.
+// Whatever the page saves opens again, with the same people, moves, rope and loose drops.
 pub proof fn a_save_loses_nothing(scroll: Scroll) {
   claim read_save(json.encode(scroll.saved())) == scroll.saved()
   claim Scroll.restore(scroll.saved()) is some(opened)
     and opened.people == scroll.people
+    and opened.last_move == scroll.last_move
     and opened.loads == scroll.loads
     and opened.dipped == scroll.dipped
     and is_permutation(opened.spatter.drops(), scroll.loose_drops())

@@ -1,4 +1,6 @@
 import ./helpers { drop_at, scroll_of, spatter_with }
+import ./vector
+import ./world
 
 fn sizes(scroll: Scroll) -> List<Int> { scroll.people.map(person => person.splash.mud()) }
 
@@ -130,4 +132,44 @@ test "a saved person's specks have to be small, whole, near them and touching no
   expect not opens(body, [[drop_at(100, 363, 4)]])
   expect not opens(body, [[drop_at(100, 391, 4)]])
   expect not opens(body, [[drop_at(120, 400, 4)], [drop_at(124, 400, 4)]])
+}
+
+test "a scroll on which nobody has been moved is saved and read as it was before there were moves" {
+  text = `{"loads":[100,0,0,0,0,0,0,0,0,0,0,0],"people":[{"splash":{"drops":`
+    + `[{"spot":{"x":300,"y":400},"mud":100}]},"specks":[]}],"loose":[]}`
+  saved = helpers.scroll_at([(300, 400)]).saved()
+  expect json.encode(saved) == text and read_save(text) == saved
+}
+
+// Three Fengs with a cottage, two Jiangs, and Fei, who has been moved off alone.
+fn moved_save() -> Saved {
+  var moved = world.World(1)
+  moved.open(helpers.scroll_at([
+    (300, 400), (350, 400), (400, 400), (900, 400), (950, 400), (1500, 400),
+  ]))
+  moved.move(5, vector.xy(2000.0, 500.0))
+  moved.scroll.saved()
+}
+
+test "a save is refused if its last move breaks a rule, or has someone who isn't on the scroll" {
+  saved = moved_save()
+  text = json.encode(saved)
+  expect read_save(text) == saved
+  expect Scroll.restore(Saved { ..saved, people: saved.people[..5] }) is none
+
+  for (sound, broken) in [
+    (`[0,0,0,3,3,5]`, `[0,0,0,3,3]`),
+    (`[0,0,0,3,3,5]`, `[0,0,0,3,3,6]`),
+    (`[0,0,0,3,3,5]`, `[0,0,0,3,4,5]`),
+    (`[0,0,0,3,3,5]`, `[0,0,0,3,3,3]`),
+    (`{"x":2000,"y":500}`, `{"x":1000,"y":400}`),
+    (`"Bao"`, `"An"`),
+    (`"Bao"`, `"Bob"`),
+    (`,"Fei"`, ""),
+    (`"number":1`, `"number":0`),
+    (`"clans_formed":2`, `"clans_formed":1`),
+    (`"cottages":[[0,`, `"cottages":[[3,`),
+  ] {
+    expect text.contains(sound) and read_save(text.replace(sound, broken)) is none
+  }
 }

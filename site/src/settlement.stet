@@ -1,8 +1,9 @@
 // Where people stand, what they're called, and their families and cottages. It knows nothing of how
 // they look.
+import json { Json }
 import math { tau }
 import ./clan { Clan, Wearer }
-import ./kinship { Kinship }
+import ./kinship { Kinship, size_of }
 import ./paper { Spot }
 import ./vector { Vector, xy }
 
@@ -24,7 +25,8 @@ pub type Settlement {
   // Each family has a clan of its own, and no other household has one.
   claim every household: Int { @clans.has(household) == (@kinship.size(household) >= 2) }
   claim are_numbered(@clans, @clans_formed)
-  // Nobody has the same name as a relative.
+  // Everyone has a name from the list, which none of their relatives has.
+  claim every name in @given_names { clan.is_given_name(name) }
   claim are_told_apart(@kinship.households, @given_names)
   // Just the families of three or more have a cottage.
   claim every household: Int {
@@ -153,6 +155,91 @@ fn wearers(kin: Kinship, clans: Map<Int, Clan>) -> List<Wearer> {
   }
 
   found
+}
+
+// What's kept of a settlement between visits.
+pub data Saved is Json {
+  spots: List<Spot>,
+  households: List<Int>,
+  given_names: List<Text>,
+  clans: Map<Int, Clan>,
+  cottages: Map<Int, Spot>,
+  clans_formed: Size,
+}
+
+pub spec fn Saved.is_sound(self) -> Bool {
+  kinship.is_sound(@spots, @households)
+    and (every household: Int {
+      @clans.has(household) == (size_of(@households, household) >= 2)
+    })
+    and are_numbered(@clans, @clans_formed)
+    and (every name in @given_names { clan.is_given_name(name) })
+    and are_told_apart(@households, @given_names)
+    and every household: Int {
+      @cottages.has(household) == (size_of(@households, household) >= builders)
+    }
+}
+
+pub fn Settlement.saved(self) -> Saved {
+  Saved {
+    spots: @kinship.spots,
+    households: @kinship.households,
+    given_names: @given_names,
+    clans: @clans,
+    cottages: @cottages,
+    clans_formed: @clans_formed,
+  }
+}
+
+// This is none if what was saved breaks a settlement's rules, as it might after an edit by hand.
+pub fn Settlement.restore(saved: Saved) -> Settlement? {
+  claim (result is not none) == saved.is_sound()
+  claim if result is some(settled) {
+    settled.saved() == saved and settled.kinship.leaves_nobody_out()
+  }
+
+  kin = try Kinship.restore(saved.spots, saved.households)
+  if not is_for_families_of(2, saved.clans, kin) { return none }
+  if not is_for_families_of(builders, saved.cottages, kin) { return none }
+  if not has_own_numbers(saved.clans, saved.clans_formed) { return none }
+  if not has_own_names(saved.households, saved.given_names) { return none }
+  Settlement {
+    kinship: kin,
+    given_names: saved.given_names,
+    clans: saved.clans,
+    cottages: saved.cottages,
+    clans_formed: saved.clans_formed,
+  }
+}
+
+// Whether just the households of at least this size have one of these things.
+fn is_for_families_of<T>(least: Int, things: Map<Int, T>, kin: Kinship) -> Bool {
+  things.all((household, _) => kin.size(household) >= least)
+    and kin.households.all(household => things.has(household) or kin.size(household) < least)
+}
+
+fn has_own_numbers(clans: Map<Int, Clan>, formed: Int) -> Bool {
+  claim result == are_numbered(clans, formed)
+
+  clans.all((household, theirs) => {
+    theirs.number < formed
+      and clans.all((other, others) => other == household or others.number != theirs.number)
+  })
+}
+
+fn has_own_names(households: [Int], names: [Text]) -> Bool {
+  claim result
+    == (are_told_apart(households, names) and every name in names { clan.is_given_name(name) })
+
+  if households.size != names.size { return false }
+  for person, name in names {
+    if not clan.is_given_name(name) { return false }
+    for elder in 0..person {
+      if households[elder] == households[person] and names[elder] == name { return false }
+    }
+  }
+
+  true
 }
 
 // A cottage is as much in the way as a person at each of its corners.

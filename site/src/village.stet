@@ -4,7 +4,7 @@ import ./clan { Clan }
 import ./figure { Figure }
 import ./kinship { Family, Side }
 import ./paper { Spot }
-import ./scroll { Person }
+import ./scroll { Person, Scroll }
 import ./settlement { Settlement, builders }
 import ./vector { Vector, xy }
 
@@ -71,8 +71,12 @@ pub fn Village.new() -> Village {
   Village { settlement: Settlement(), villagers: [], families: [], homes: [] }
 }
 
+pub fn Village.of_scroll(scroll: Scroll) -> Village {
+  Village.of_people(scroll.people, scroll.last_move else Settlement())
+}
+
 // `settled` has the oldest of the people, and the rest join it as newcomers.
-pub fn Village.of_people(people: [Person], take settled: Settlement) -> Village {
+fn Village.of_people(people: [Person], take settled: Settlement) -> Village {
   proved require settled.kinship.leaves_nobody_out()
   require settled.size() <= people.size
   claim result.villagers.size == people.size

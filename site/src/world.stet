@@ -5,8 +5,8 @@ import ./flourish { Flourish }
 import ./hand { Hand }
 import ./rope { ticks_a_second }
 import ./scroll { Scroll, knot_capacity, page_grains, river_mud }
-import ./settlement { Settlement }
 import ./spray { spray }
+import ./vector { Vector }
 import ./viewport { Viewport }
 import ./village { Village }
 
@@ -23,7 +23,7 @@ pub type World {
   pub readonly shown: Viewport,
   pub readonly scroll: Scroll = Scroll(),
   pub readonly village: Village = Village(),
-  // This changes whenever the scroll is replaced by another.
+  // This changes whenever someone is moved, or the scroll is replaced by another.
   pub readonly edition: Int = 0,
   // How long the mud has been still, or none if it has all dried.
   still_ticks: Int? = none,
@@ -43,10 +43,11 @@ pub type World {
       and every splash in @scroll.spatter.splashes { not splash.is_large() }
   }
 
-// Everyone is still there as they were, and the page has no less mud.
+// Everyone is still there as they were, no move is lost, and the page has no less mud.
 spec fn loses_nothing(was: Scroll, now: Scroll) -> Bool {
   now.people.size >= was.people.size
     and (every number, person in was.people { now.people[number] == person })
+    and now.last_move == was.last_move
     and page_grains(now.falling, now.spatter, now.people)
       >= page_grains(was.falling, was.spatter, was.people)
 }
@@ -93,9 +94,26 @@ pub fn World.flick(edit self) {
   if @can_flick() { @hand.perform(Flourish(@shown, edit @rng)) }
 }
 
+pub fn World.can_move(self) -> Bool { not @is_wet() and @hand.guide is not :herself(_) }
+
+// Sets someone down as near to `wish` as they can stand.
+pub fn World.move(edit self, mover: Int, wish: Vector) {
+  require 0 <= mover < @scroll.people.size and @can_move()
+  claim @can_undo() and not @can_redo()
+
+  var settled = copy @village.settlement
+  settled.move(mover, settled.spot_for(mover, wish))
+  @history.record(@scroll)
+  @redo_steps = 0
+  @scroll.keep_move(settled)
+  @village = Village.of_scroll(@scroll)
+  @edition += 1
+}
+
 pub fn World.can_undo(self) -> Bool { @history.can_undo() }
 
-// Goes back to just before the last flick, which is all the mud that was wet at the same time.
+// Goes back to just before the last move or flick. A flick is all the mud that was wet at the same
+// time.
 pub fn World.undo(edit self) {
   var scroll = copy @scroll
   if not @history.undo(edit scroll) { return }
@@ -127,7 +145,7 @@ fn World.switch_to(edit self, take scroll: Scroll) {
 
   @hand.stop()
   scroll.stand_up()
-  @village = Village.of_people(scroll.people, Settlement())
+  @village = Village.of_scroll(scroll)
   @still_ticks = if scroll.falling.is_empty() { none } else { 0 }
   @scroll = scroll
   @edition += 1

@@ -1,3 +1,4 @@
+import json
 import ./advice
 import ./helpers
 import ./vector { xy }
@@ -248,4 +249,90 @@ test "her own flicks put no more than 45% of a full scroll in any third of the p
   set_time_limit(300s)
   thirds = thirds_after_flicking(each(1..4), each(380.0, 1400.0, 4800.0))
   expect thirds.all(count => 100 * count <= 45 * thirds.sum())
+}
+
+fn reloaded(world: World) -> World {
+  saved = scroll.read_save(json.encode(world.scroll.saved())) else panic("the save should be read")
+  var later = World(2)
+  later.open(Scroll.restore(saved) else panic("the save should open"))
+  later
+}
+
+type Turn = move(mover: u8, x: u8, y: u8) | flick | undo | redo
+
+test "after any moves and flicks, a reload or Undo and then Redo gives the very same village" (
+  turns: [Turn; 12],
+) {
+  set_time_limit(120s)
+  var world = helpers.world_after(2)
+  for turn in turns {
+    before = copy world
+    match turn {
+      :move(mover, x, y) => {
+        if world.scroll.people.is_empty() { continue }
+        world.move(Int(mover) % world.scroll.people.size, xy(F64(x) * 8.0, F64(y) * 3.0))
+        expect world.scroll.people == before.scroll.people and not world.can_redo()
+        expect world.scroll.loads == before.scroll.loads
+      }
+      :flick => {
+        world.flick()
+        _ = world.advance(6.0)
+      }
+      :undo => world.undo()
+      :redo => world.redo()
+    }
+
+    expect reloaded(world).village == world.village
+    if turn == :undo or not world.can_undo() { continue }
+    var other = copy world
+    other.undo()
+    expect turn == :redo or other.village == before.village
+    other.redo()
+    expect other.village == world.village
+  }
+}
+
+test "moves share Undo's twenty steps with flicks" {
+  var world = helpers.world_after(1)
+  flicked = copy world.village
+  for step in 0..20 { world.move(step % 3, xy(2000.0 + 50.0 * F64(step), 500.0)) }
+
+  for _ in 0..20 { world.undo() }
+
+  expect world.village == flicked and not world.can_undo()
+}
+
+test "a save doesn't grow with the number of moves" {
+  var world = helpers.world_after(1), sizes = List<Int>()
+  for step in 0..2000 {
+    world.move(0, xy(2000.0 + F64(step % 2), 500.0))
+    sizes.push(json.encode(world.scroll.saved()).size)
+  }
+
+  expect sizes.all(size => size == sizes[0])
+}
+
+test "later mud meets people where they now stand" {
+  var world = World(1)
+  world.open(helpers.scroll_at([(300, 400)]))
+  world.move(0, xy(900.0, 500.0))
+  var later = copy world.scroll
+  helpers.spatter_with(edit later, [helpers.drop_at(300, 400, 100), helpers.drop_at(900, 500, 100)])
+  world.open(later)
+  [an, bao, chun] = world.village.villagers else panic("there should be three")
+  expect [an.name(), bao.name(), chun.name()] == ["Feng An", "Bao", "Feng Chun"]
+  expect bao.feet() == xy(300.0, 400.0) and not chun.spot.is_within(35, an.spot)
+}
+
+test "nobody can be moved from when Nuwa begins a flick until its mud has stood up" {
+  var world = helpers.world_after(1)
+  elders = world.scroll.people.size
+  expect world.can_move()
+  world.flick()
+  while world.scroll.people.size == elders {
+    expect not world.can_move()
+    _ = world.advance(0.05)
+  }
+
+  expect world.can_move()
 }
