@@ -70,8 +70,8 @@ fn Actor.dryness(self) -> F64 { ((@age - rising_seconds) / dyeing_seconds).clamp
 // view, since a whole scroll's would take too much of a phone's memory.
 pub fn Crowd.cast(edit self, world: World) -> List<Int> {
   var cast = List<Int>()
-  for number, person in world.scroll.people {
-    if not world.shown.shows_splash(person.splash) {
+  for number, villager in world.village.villagers {
+    if not world.shown.shows(villager.feet().x) {
       @actors[number].costume = none
     } else if @actors[number].age > 0.0 {
       cast.push(number)

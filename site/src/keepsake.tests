@@ -54,3 +54,11 @@ test "in the saved picture, a tree covers someone behind it, and a cottage nobod
 
   expect robes[0] > 10 and robes[1] < robes[0] / 2
 }
+
+test "the saved picture has someone where they've been moved to" {
+  set_time_limit(180s)
+  (picture, left) = (saved_picture(playing.open_after_long_move()), 130)
+  expect picture.width == (3000 + 220 - left) * 3 / 2
+  expect wears(picture, 3000 - left, 500, "#b3a68f") and wears(picture, 650 - left, 500, "#c4452f")
+  expect not ["#b3a68f", "#c4452f"].any(dye => wears(picture, 300 - left, 500, dye))
+}

@@ -3,6 +3,8 @@
 import json
 import test_tabs { BrowserTab, TestColor, css, open_blank_tab, wait }
 import ./helpers { drop_at, scroll_of }
+import ./vector { xy }
+import ./world { World }
 
 pub const stage: Text = css("#life")
 
@@ -17,6 +19,14 @@ pub fn open_page(saved: Text? = none) -> BrowserTab {
 
 pub fn open_with_people(places: [(Int, Int)]) -> BrowserTab {
   open_page(saved: json.encode(helpers.scroll_at(places).saved()))
+}
+
+// Seven Fengs in a row with Hua beside them, after the eldest has been moved far down the scroll.
+pub fn open_after_long_move() -> BrowserTab {
+  var world = World(1)
+  world.open(helpers.scroll_at(List.filled_by(8, i => (300 + 50 * i, 500))))
+  world.move(0, xy(3000.0, 500.0))
+  open_page(saved: json.encode(world.scroll.saved()))
 }
 
 // A family of three, someone who's alone, a couple far down the scroll, and two specks. One speck

@@ -74,12 +74,13 @@ pub fn Scene.paint_ground(edit self, pen: Pen, world: World) {
   pen.draw_image(@backdrop, 0, 0, paper.width, paper.height)
   for number, villager in world.village.villagers {
     person = world.scroll.people[number]
-    if not world.shown.shows_splash(person.splash) { continue }
-    if villager.clan is some(clan) {
+    if world.shown.shows(villager.feet().x) and villager.clan is some(clan) {
       brush.wash(pen, villager.feet(), 58, 30, clan.dye(), 0.14 * @actors.dryness(number))
     }
 
-    mud.paint_origin(pen, person, "{brush.wet_mud}58")
+    if world.shown.shows_splash(person.splash) {
+      mud.paint_origin(pen, person, "{brush.wet_mud}58")
+    }
   }
 
   homes = world.village.homes

@@ -6,7 +6,9 @@ import ./helpers { drop_at, scroll_of }
 import ./playing { color, open_hamlet }
 import ./scroll { Saved, Scroll }
 import ./splash { Splash }
+import ./vector
 import ./village { Village }
+import ./world
 
 with test_tabs
 
@@ -278,4 +280,26 @@ test "loose mud and the red thread show over a cottage" {
   wait(200ms)
   expect paint_at(tab, 580, 485) == "#5b3a1e"
   expect [604.0, 605.0, 606.0].map(x => color(tab, "#life", x, 490)).any(it => it.r > 2 * it.g)
+}
+
+test "someone who has been moved far from their splash shows where they stand, and their stain stays" {
+  tab = playing.open_after_long_move()
+  expect paint_at(tab, 300, 495) == "none" and color(tab, "#ground", 300, 500).b < 160
+  expect wears(tab, 650, 500, "#c4452f")
+  roll_by(tab, 2500.0)
+  expect wears(tab, 500, 500, "#b3a68f") and color(tab, "#ground", 500, 500).b > 160
+  playing.point(tab, 500, 482)
+  expect tab.texts(css("aside h2")) == ["An"]
+}
+
+test "the ground takes a family's color where they stand, far from their splashes" {
+  var moved = world.World(1)
+  moved.open(helpers.scroll_at([(3000, 500), (3050, 500)]))
+  for mover in 0..2 {
+    moved.move(mover, vector.xy(500.0 + 50.0 * F64(mover), 500.0))
+  }
+
+  bare = color(playing.open_page(), "#ground", 525, 500)
+  tab = playing.open_page(saved: json.encode(moved.scroll.saved()))
+  expect color(tab, "#ground", 525, 500).g < bare.g - 10
 }

@@ -23,7 +23,7 @@ pub fn Viewport.point_under(self, x: F64, y: F64) -> Vector { xy(@left + x / @sc
 // Whether something at `x` may reach into view.
 pub fn Viewport.shows(self, x: F64) -> Bool { @left - 200.0 < x < @left + @width + 200.0 }
 
-// Whether a splash, its specks or whoever it made may reach into view. It can be any length.
+// Whether a splash or its specks may reach into view. It can be any length.
 pub fn Viewport.shows_splash(self, splash: Splash) -> Bool {
   splash.drops.any(drop => @shows(F64(drop.spot.x)))
 }
