@@ -1,5 +1,7 @@
 // The line on the river that says what to do next.
+import ./paper { Spot }
 import ./scroll { river_mud }
+import ./village { Village }
 import ./world { World }
 
 // The view counts as crowded when each person has less of its width than this.
@@ -26,6 +28,24 @@ pub fn advice(world: World) -> Str {
   }
 
   "Point at anyone to meet them, or dip the rope again."
+}
+
+// What the line says while someone is being moved. `spot` is where they'd stand.
+pub fn forecast(village: Village, mover: Int, spot: Spot?) -> Text {
+  name = village.villagers[mover].name()
+  there = spot else return "Click or touch the paper to set {name} down."
+  match village.settlement.prospect(mover, there) {
+    :stay(clan) => "{name} would stay in the {clan.title()}."
+    :join(clan) => "{name} would join the {clan.title()}."
+    :start(partners) =>
+      "{name} would start a family with {listed(partners.map(it => village.villagers[it].name()))}."
+    :alone => "{name} would be alone."
+  }
+}
+
+fn listed(names: [Text]) -> Text {
+  last = names.size - 1
+  if last == 0 { names[0] } else { "{names[..last].join(", ")} and {names[last]}" }
 }
 
 fn is_crowded(world: World) -> Bool {

@@ -86,6 +86,23 @@ pub fn Settlement.spot_for(self, mover: Int, wish: Vector) -> Spot {
   find_room(xy(wish.x, y), elbow_room, taken_spots(others, @cottages))
 }
 
+// The family that a move would leave someone with. `start` has the others who'd be in it.
+pub type Prospect = stay(Clan) | join(Clan) | start(List<Int>) | alone
+
+// Only the mover's own search is tried, since no later one can give them another family.
+pub fn Settlement.prospect(self, mover: Int, spot: Spot) -> Prospect {
+  require 0 <= mover < @size()
+
+  var kin = copy @kinship
+  kin.move(mover, spot)
+  if kin.size(kin.households[mover]) > 1 { return :stay(@clans[kin.households[mover]]) }
+  kin.look_for_family(mover)
+  household = kin.households[mover]
+  partners = kin.members(household).filter(member => member != mover)
+  if partners.is_empty() { return :alone }
+  if @clans.get(household) is some(theirs) { :join(theirs) } else { :start(partners) }
+}
+
 // Sets someone down. Then everyone who's alone looks for a family, beginning with them.
 pub fn Settlement.move(edit self, mover: Int, spot: Spot) {
   require 0 <= mover < @size()

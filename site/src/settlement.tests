@@ -187,7 +187,9 @@ fn expect_as_modeled(settled: Settlement, model: Model) {
 }
 
 // The grid makes ties. On a narrow one families fill up, and on a wide one they often end.
-test "after any mix of moves and newcomers, the families are those of a plain model" (seed: u8) {
+test "after any mix of moves and newcomers, the families are a plain model's, and as foretold" (
+  seed: u8,
+) {
   set_time_limit(120s)
   columns = [8, 20, 50][seed % 3]
   var rng = random.new(seed), settled = Settlement(), model = Model {}
@@ -201,6 +203,12 @@ test "after any mix of moves and newcomers, the families are those of a plain mo
       mover = rng.below(settled.size())
       set_down(edit settled, mover, x, y)
       model.move(mover, place_of(settled, mover))
+      expect was.prospect(mover, settled.kinship.spots[mover]) == match settled.clan_of(mover) {
+        none => Prospect.alone
+        some(theirs) if was.clan_of(mover) == theirs => :stay(theirs)
+        some(theirs) if theirs.number < was.clans_formed => :join(theirs)
+        else => :start(model.relatives(mover))
+      }
     }
 
     expect_as_modeled(settled, model)
