@@ -79,6 +79,10 @@ h1 {
 .stage > canvas { position: absolute; inset: 0; width: 100%; height: 100% }
 #life { cursor: grab; touch-action: none; user-select: none }
 #life:active { cursor: grabbing }
+#life.aiming { cursor: crosshair }
+
+/* Cancel is up in the sky, where it covers no place that anyone could stand. */
+.stage > button { position: absolute; top: 0.5rem; right: 0.5rem }
 
 main > footer {
   display: grid;

@@ -25,7 +25,9 @@ dl { display: block; margin: 0 }
 dl > div { display: flex; justify-content: space-between; border-top: 1px solid #2a211b1c }
 dt { color: #6f5c44; font-size: inherit; font-weight: 400 }
 dd { margin: 0 }
-button { position: absolute; top: 0.5rem; right: 0.5rem; color: inherit; pointer-events: auto }
+button { position: absolute; top: 0.5rem; right: 0.5rem; pointer-events: auto }
+.ghost { color: inherit }
+.move { right: 2.7rem }
 
 @media (max-width: 46rem) {
   aside { --width: 15rem; top: auto; bottom: 0.4rem; left: calc(50% - 7.5rem); font-size: 0.85rem }

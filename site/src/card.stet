@@ -73,6 +73,13 @@ pub view Card(number: Int) {
       }
     </dl>
     if studio.chosen is not none {
+      <button
+        class="primary small move"
+        disabled={not studio.creation.can_move()}
+        on.click={studio.begin_move(number)}
+      >
+        "Move"
+      </button>
       <button class="ghost icon small" aria-label="Close the card" on.click={studio.choose(none)}>
         <Icon name={icons.x}/>
       </button>

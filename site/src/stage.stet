@@ -1,14 +1,18 @@
 // The canvases that show the scroll, with their frame loop and their pointer.
 import browser
 import extra/gestures
-import ./advice { advice }
+import ./advice { advice, forecast }
 import ./art/brush { Pen }
 import ./card { Card }
 import ./paper
 import ./scene { Scene }
 import ./studio
+import ./vector { xy }
 
 var pointers = gestures.Pointers.new()
+
+// Whether lifting the pointer that's down would set down whoever is being moved.
+var is_placing = false
 
 fn animate(life: HTMLCanvasElement) {
   ground = document.element("canvas#ground")
@@ -55,26 +59,57 @@ fn wipe(canvas: HTMLCanvasElement) -> Pen {
 fn press(event: PointerEvent) {
   if event.button != 0 { return }
   @pointers.press(event)
-  if @pointers.count() > 1 { return studio.let_go() }
+  @is_placing = studio.mover is not none and @pointers.count() == 1
+  if @is_placing { return aim(event) }
+  if @pointers.count() > 1 {
+    studio.aim_at(none)
+    return studio.let_go()
+  }
 
   // A press on someone only calls Nuwa if it turns into a drag.
   studio.choose(studio.person_at(event.x, event.y))
   if studio.chosen is none { studio.lead(event.x, event.y) }
 }
 
+// A drag can go on past the edge of the paper.
+fn aim(event: PointerEvent) {
+  is_on_paper = 0.0 <= event.x <= event.width and 0.0 <= event.y <= event.height
+  studio.aim_at(if is_on_paper { xy(event.x, event.y) } else { none })
+}
+
+fn hover(event: PointerEvent) {
+  if studio.mover is none { studio.point_at(studio.person_at(event.x, event.y)) } else { aim(event) }
+}
+
 fn move(event: PointerEvent) {
-  if @pointers.count() == 0 { return studio.point_at(studio.person_at(event.x, event.y)) }
+  if @pointers.count() == 0 { return hover(event) }
+  if @is_placing { aim(event) }
   motion = @pointers.move(event) else return
-  if motion.pointer_count == 1 {
-    studio.lead(motion.x, motion.y)
-  } else {
+  if motion.pointer_count > 1 {
     studio.roll_by(-motion.dx)
+  } else if studio.mover is none and not @is_placing {
+    studio.lead(motion.x, motion.y)
   }
 }
 
 fn lift(event: PointerEvent) {
+  if @is_placing {
+    aim(event)
+    studio.set_down()
+  }
+
+  end_press(event)
+}
+
+fn end_press(event: PointerEvent) {
+  @is_placing = false
   @pointers.cancel(event)
   studio.let_go()
+}
+
+fn leave() {
+  studio.point_at(none)
+  studio.aim_at(none)
 }
 
 // A button that's let go in another window may never be reported.
@@ -82,6 +117,7 @@ task let_go_on_leaving {
   loop {
     await Window.wait_for(["blur", "visibilitychange"])
     @pointers = gestures.Pointers.new()
+    @is_placing = false
     studio.let_go()
   }
 }
@@ -99,19 +135,31 @@ pub view Stage() {
     <canvas id="ground" aria-hidden="true"></canvas>
     <canvas
       id="life"
+      class.aiming={studio.mover is not none}
       role="img"
       aria-label="Nuwa and her rope, above a plain and a muddy river"
       on.mount={await animate(element)}
       on.pointerdown={press(event)}
       on.pointermove={move(event)}
       on.pointerup={lift(event)}
-      on.pointercancel={lift(event)}
-      on.pointerleave={studio.point_at(none)}
+      on.pointercancel={end_press(event)}
+      on.pointerleave={leave()}
       on.wheel={turn_wheel(event)}
     ></canvas>
-    <p id="advice" role="status">{advice(studio.creation)}</p>
+    <p id="advice" role="status">
+      if studio.mover is some(mover) {
+        {forecast(studio.creation.village, mover, studio.destination)}
+      } else {
+        {advice(studio.creation)}
+      }
+    </p>
+    if studio.mover is not none {
+      <button class="primary" autofocus on.click={studio.cancel_move()}>"Cancel"</button>
+    }
     <div aria-live="polite">
-      if studio.introduced is some(number) { <Card number={number} key={number}/> }
+      if studio.mover is none and studio.introduced is some(number) {
+        <Card number={number} key={number}/>
+      }
     </div>
   </div>
 }

@@ -1,8 +1,10 @@
 // The page's state, and all the ways to change it.
 import storage
 import widgets/toasts
+import ./paper { Spot }
 import ./scroll { Scroll, read_save }
 import ./sound
+import ./vector { Vector }
 import ./viewport { Viewport }
 import ./world { World }
 
@@ -24,12 +26,45 @@ pub fn choose(person: Int?) {
 
 pub fn visit(person: Int) {
   roll_to(@creation.village.villagers[person].feet().x - @shown.width / 2.0)
-  choose(person)
+  if @mover is none { choose(person) }
 }
 
 pub fn point_at(person: Int?) { @pointed_at = person }
 
 pub fn person_at(x: F64, y: F64) -> Int? { @creation.village.person_at(@shown.point_under(x, y)) }
+
+// Whoever is being moved, and the pixel of the stage that they're being held over.
+pub var mover: Int? = none
+var aim: Vector? = none
+live wish = @aim.map(pixel => @shown.point_under(pixel.x, pixel.y))
+pub live destination = spot_for_mover()
+
+fn spot_for_mover() -> Spot? { @creation.village.settlement.spot_for(try @mover, try @wish) }
+
+pub fn begin_move(person: Int) {
+  if not @creation.can_move() { return }
+  @mover = person
+  @aim = none
+}
+
+pub fn aim_at(pixel: Vector?) { @aim = pixel }
+
+pub fn cancel_move() { @mover = none }
+
+pub fn set_down() {
+  person = @mover else return
+  point = @wish else return
+  cancel_move()
+  @creation.move(person, point)
+  choose(person)
+  save()
+}
+
+// People's numbers may mean someone else on the scroll that's coming, or nobody.
+fn forget_people() {
+  cancel_move()
+  choose(none)
+}
 
 task resume { open_saved() }
 
@@ -44,7 +79,7 @@ fn open_saved() {
     )
   }
 
-  choose(none)
+  forget_people()
   @creation.open(Scroll.restore(@kept.value) else panic("a save is only read if it can be opened"))
 }
 
@@ -90,23 +125,27 @@ fn save() {
 }
 
 pub fn start_over() {
-  choose(none)
+  forget_people()
   @creation.open(Scroll())
   save()
 }
 
-pub fn flick() { @creation.flick() }
+pub fn flick() {
+  if not @creation.can_flick() { return }
+  cancel_move()
+  @creation.flick()
+}
 
 pub fn undo() {
   if not @creation.can_undo() { return }
-  choose(none)
+  forget_people()
   @creation.undo()
   save()
 }
 
 pub fn redo() {
   if not @creation.can_redo() { return }
-  choose(none)
+  forget_people()
   @creation.redo()
   save()
 }
@@ -122,6 +161,8 @@ pub fn advance(seconds: F64) {
       }
     }
   }
+
+  if @creation.is_wet() { cancel_move() }
 }
 
 pub fn resize(pixels_across: F64, pixels_down: F64, sharpness: F64) {

@@ -24,7 +24,10 @@ var listener = shortcuts.Listener()
 var shows_help = false
 
 pub fn press(event: KeyEvent) {
-  if event.key == "Escape" { studio.choose(none) }
+  if event.key == "Escape" {
+    if studio.mover is none { studio.choose(none) } else { studio.cancel_move() }
+  }
+
   chosen = @listener.press(event, @commands) else return
   match chosen {
     :flick => studio.flick()

@@ -1,0 +1,260 @@
+// Moving someone, as a player meets it.
+import json
+import test_tabs { BrowserTab, css, role, wait }
+import ./helpers { drop_at, spatter_with }
+import ./playing { census, color, mud_shown, open_page, open_with_people, point, scale_of, stage }
+import ./scroll { Scroll, read_save }
+
+with test_tabs
+
+const red = "#c4452f"
+const blue = "#37729e"
+const hemp = "#b3a68f"
+
+fn open_couples() -> BrowserTab {
+  open_with_people([(300, 400), (350, 400), (900, 400), (950, 400)])
+}
+
+fn click_at(tab: BrowserTab, x: F64, y: F64) {
+  point(tab, x, y)
+  tab.pointer_down()
+  tab.pointer_up()
+}
+
+// Presses Move for whoever stands at a spot.
+fn pick_up(tab: BrowserTab, x: F64, y: F64) {
+  click_at(tab, x, y - 18.0)
+  tab.click("Move")
+}
+
+fn line(tab: BrowserTab) -> Text { tab.texts(css("#advice"))[0] }
+
+fn card(tab: BrowserTab) -> List<Text> { tab.texts(css("aside h2")) }
+
+// The name and the color of whoever stands at a spot.
+fn met_at(tab: BrowserTab, x: F64, y: F64) -> Text {
+  tab.press("escape")
+  point(tab, x, y - 18.0)
+  wait(1s)
+  name = card(tab).first() else return "nobody"
+  lap = [-8.0, -4.0, 0.0, 4.0, 8.0].map(dx => {
+    it = color(tab, "#life", x + dx, y - 5.0)
+    "#{it.r.hex(2)}{it.g.hex(2)}{it.b.hex(2)}"
+  })
+
+  (_, dye) = [(red, "red"), (blue, "blue"), (hemp, "hemp")].first_where(it => lap.has(it.0))
+    else ("", "another color")
+  "{name} in {dye}"
+}
+
+// A cottage's thatch has less blue in it than the bare plain. It's built above the eldest.
+fn has_cottage_above(tab: BrowserTab, x: F64, y: F64) -> Bool {
+  wait(1s)
+  color(tab, "#ground", x + 2.0, y - 76.0).b < 160
+}
+
+fn expect_bao_with_the_jiangs(tab: BrowserTab) {
+  expect census(tab) == "4 people, 1 family" and mud_shown(tab) == [100, 400, 500]
+  expect met_at(tab, 1000, 400) == "Jiang Bao in blue" and met_at(tab, 300, 400) == "An in hemp"
+  expect met_at(tab, 350, 400) == "nobody" and has_cottage_above(tab, 1000, 400)
+}
+
+test "Bao is moved to the Jiangs, which can be undone and redone, and a second window follows" {
+  set_time_limit(180s)
+  (tab, second) = (open_couples(), open_page())
+  pick_up(tab, 350, 400)
+  point(tab, 1000, 400)
+  expect line(tab) == "Feng Bao would join the Jiang family." and card(tab).is_empty()
+  click_at(tab, 1000, 400)
+  expect card(tab) == ["Jiang Bao"] and not tab.is_visible("Cancel")
+  for it in [tab, second] { expect_bao_with_the_jiangs(it) }
+
+  tab.click("Undo")
+  for it in [tab, second] {
+    expect met_at(it, 350, 400) == "Feng Bao in red" and met_at(it, 1000, 400) == "nobody"
+    expect census(it) == "4 people, 2 families" and not has_cottage_above(it, 1000, 400)
+  }
+
+  tab.click("Redo")
+  for it in [tab, second] { expect_bao_with_the_jiangs(it) }
+}
+
+test "after a move and a newcomer, a reload has the same families, places and colors" {
+  set_time_limit(120s)
+  tab = open_couples()
+  pick_up(tab, 350, 400)
+  click_at(tab, 1000, 400)
+  saved = read_save(tab.stored(:local, "scroll") else "") else panic("the move should be saved")
+  var later = Scroll.restore(saved) else panic("the save should open")
+  spatter_with(edit later, [drop_at(300, 460, 100)])
+  tab.store(:local, "scroll", json.encode(later.saved()))
+  tab.reload()
+
+  expect met_at(tab, 300, 400) == "Yao An in red" and met_at(tab, 300, 460) == "Yao En in red"
+  expect met_at(tab, 1000, 400) == "Jiang Bao in blue"
+  tab.click(css("#census"))
+  for title in ["Yao family", "Jiang family"] { tab.click(css("[role=treeitem]", showing: title)) }
+
+  expect tab.texts(role(:treeitem)).map(row => row.replace(" A sturdy villager, sitting", "")) == [
+    "Jiang family 3 people", "Jiang Bao", "Jiang Chun", "Jiang Dan",
+    "Yao family 2 people", "Yao An", "Yao En",
+  ]
+}
+
+test "the scroll rolls in all the usual ways during a move, and the strip follows it" {
+  set_time_limit(180s)
+  tab = open_with_people(List.filled_by(8, i => (300 + 50 * i, 500)))
+  pick_up(tab, 300, 500)
+  for _ in 0..2 { tab.press("right") }
+
+  expect tab.value("Roll the scroll") != "0"
+  tab.type("Roll the scroll", "0")
+  point(tab, 500, 560)
+  expect line(tab) == "Feng An would stay in the Feng family."
+  tab.scroll_by(stage, 0, 2500.0 * scale_of(tab))
+  wait(200ms)
+  expect line(tab) == "Feng An would be alone."
+  click_at(tab, 500, 500)
+  expect met_at(tab, 500, 500) == "An in hemp" and census(tab) == "8 people, 1 family"
+
+  strip = tab.bounding_box(css("#overview"))
+  marks = [300.0, 3000.0].map(x => {
+    tab.color_at(css("#overview"), strip.width * x / 4800.0, strip.height * 500.0 / 800.0)
+  })
+
+  expect marks[0].a == 0 and marks[1].r == 0xb3
+}
+
+test "the line names a new partner, and a name that was taken is still theirs after a reload" {
+  set_time_limit(120s)
+  tab = open_with_people(List.filled_by(41, i => (100 + 100 * i, 400)) + [(100, 460)])
+  pick_up(tab, 100, 460)
+  point(tab, 200, 460)
+  expect line(tab) == "Feng Bao would start a family with Bao."
+  click_at(tab, 200, 460)
+  expect met_at(tab, 200, 400) == "Jiang Bao in red"
+    and met_at(tab, 200, 460) == "Jiang Chun in red"
+
+  pick_up(tab, 200, 460)
+  click_at(tab, 1000, 600)
+  tab.reload()
+  expect met_at(tab, 1000, 600) == "Chun in hemp" and census(tab) == "42 people, 0 families"
+}
+
+test "someone can be set down in the river, under the line, or on someone else" {
+  set_time_limit(120s)
+  tab = open_with_people([(600, 560), (650, 570), (550, 570)])
+  pick_up(tab, 550, 570)
+  click_at(tab, 1000, 780)
+  expect met_at(tab, 1000, 668) == "Chun in hemp" and not has_cottage_above(tab, 600, 560)
+  pick_up(tab, 1000, 668)
+  click_at(tab, 600, 560)
+  expect card(tab) == ["Feng Chun"] and met_at(tab, 600, 560) == "Feng An in red"
+  expect has_cottage_above(tab, 600, 560) and mud_shown(tab) == [100, 300, 400]
+}
+
+test "a drag doesn't call Nuwa during a move, and one that ends off the paper sets nobody down" {
+  tab = open_couples()
+  pick_up(tab, 350, 400)
+  point(tab, 700, 500)
+  tab.pointer_down()
+  point(tab, 700, 690)
+  wait(1s)
+  point(tab, 700, 830)
+  tab.pointer_up()
+  expect mud_shown(tab) == [100, 400, 500] and tab.is_disabled("Undo")
+  expect line(tab) == "Click or touch the paper to set Feng Bao down."
+}
+
+test "Escape or Cancel calls a move off with nothing changed, and brings back the card" {
+  tab = open_couples()
+  save = tab.stored(:local, "scroll")
+  pick_up(tab, 350, 400)
+  point(tab, 1000, 400)
+  if each(true, false) { tab.press("escape") } else { tab.click("Cancel") }
+  expect card(tab) == ["Feng Bao"] and not tab.is_visible("Cancel")
+  click_at(tab, 600, 300)
+  expect tab.stored(:local, "scroll") == save and tab.is_disabled("Undo")
+}
+
+type Interruption = flick | undo | redo | new_scroll | other_tab
+
+test "a flick, Undo, Redo, a new scroll or a move in another window calls a move off" {
+  set_time_limit(300s)
+  tab = open_couples()
+  for y in [500.0, 600.0] {
+    pick_up(tab, 300, y - 100.0)
+    click_at(tab, 300, y)
+  }
+
+  tab.click("Undo")
+  pick_up(tab, 350, 400)
+  expect tab.is_visible("Cancel")
+  match Interruption.all[each(0..5)] {
+    :flick => tab.press("f")
+    :undo => tab.click("Undo")
+    :redo => tab.click("Redo")
+    :new_scroll => {
+      tab.click("New scroll")
+      tab.click("Wash it away")
+    }
+    :other_tab => {
+      second = open_page()
+      pick_up(second, 950, 400)
+      click_at(second, 900, 600)
+      wait(200ms)
+      expect not tab.is_visible("Cancel") and met_at(tab, 900, 600) == "Dan in hemp"
+    }
+  }
+
+  expect not tab.is_visible("Cancel")
+  save = tab.stored(:local, "scroll")
+  click_at(tab, 600, 300)
+  expect tab.stored(:local, "scroll") == save and card(tab).is_empty()
+}
+
+test "mud that leaves a rope that's still swinging calls a move off" {
+  tab = open_couples()
+  playing.dip(tab)
+  point(tab, 100, 200)
+  tab.pointer_up()
+  pick_up(tab, 350, 400)
+  expect tab.is_visible("Cancel") and mud_shown(tab)[1] == 400
+  wait(500ms)
+  expect not tab.is_visible("Cancel") and mud_shown(tab)[1] > 400
+}
+
+test "Move is disabled while Nuwa flicks, and until the mud has stood up" {
+  set_time_limit(120s)
+  tab = open_couples()
+  tab.press("f")
+  click_at(tab, 350, 382)
+  for _ in 0..4 {
+    expect tab.is_disabled("Move") and playing.people_shown(tab) == 4
+    wait(800ms)
+  }
+
+  wait(2s)
+  expect tab.is_enabled("Move") and playing.people_shown(tab) > 4
+}
+
+test "a move ends Redo" {
+  tab = open_couples()
+  pick_up(tab, 350, 400)
+  click_at(tab, 1000, 400)
+  tab.click("Undo")
+  pick_up(tab, 350, 400)
+  expect tab.is_enabled("Redo")
+  click_at(tab, 600, 600)
+  expect tab.is_disabled("Redo")
+}
+
+test "a move doesn't save over a scroll that its tab has missed, and says so" {
+  tab = open_couples()
+  pick_up(tab, 950, 400)
+  newer = json.encode(helpers.scroll_at([(300, 400)]).saved())
+  tab.store(:local, "scroll", newer, is_heard: false)
+  click_at(tab, 600, 600)
+  expect tab.stored(:local, "scroll") == newer and census(tab) == "1 person, 0 families"
+  expect tab.screen().contains("your last change wasn't kept") and card(tab).is_empty()
+}
