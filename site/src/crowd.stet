@@ -7,6 +7,7 @@ import ./art/sprite { Sprite }
 import ./clan
 import ./figure { Pose }
 import ./kinship { Side }
+import ./vector { Vector }
 import ./village { Village, Villager, first_side }
 import ./world { World }
 
@@ -67,11 +68,12 @@ pub fn Crowd.total_dryness(self) -> F64 { @actors.sum(actor => actor.dryness()) 
 fn Actor.dryness(self) -> F64 { ((@age - rising_seconds) / dyeing_seconds).clamp(0.0, 1.0) }
 
 // Returns those who are in view and have begun to rise, and lets go of the sprites that are out of
-// view, since a whole scroll's would take too much of a phone's memory.
-pub fn Crowd.cast(edit self, world: World) -> List<Int> {
+// view, since a whole scroll's would take too much of a phone's memory. Whoever is `introduced`
+// keeps theirs, for their copy to wear.
+pub fn Crowd.cast(edit self, world: World, introduced: Int?) -> List<Int> {
   var cast = List<Int>()
   for number, villager in world.village.villagers {
-    if not world.shown.shows(villager.feet().x) {
+    if not world.shown.shows(villager.feet().x) and introduced != number {
       @actors[number].costume = none
     } else if @actors[number].age > 0.0 {
       cast.push(number)
@@ -102,6 +104,19 @@ pub fn Crowd.paint_person(
 ) {
   @actors[number].dress(village.villagers[number], sharpness)
   @actors[number].paint(pen, village.villagers[number], time + F64(number) * 1.7)
+}
+
+// A faint copy of someone, standing still at `feet`.
+pub fn Crowd.paint_copy(self, pen: Pen, village: Village, number: Int, feet: Vector) {
+  worn = @actors[number].costume else return
+  villager = village.villagers[number]
+  size = villager.figure.height / 100.0
+  slant = villager.figure.lean * 0.14
+
+  pen.save()
+  pen.transform(size * turn_of(villager.side), 0, -size * slant, size, feet.x, feet.y)
+  worn.stamp(pen, 0.55)
+  pen.restore()
 }
 
 fn Actor.dress(edit self, villager: Villager, sharpness: F64) {

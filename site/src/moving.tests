@@ -258,3 +258,27 @@ test "a move doesn't save over a scroll that its tab has missed, and says so" {
   expect tab.stored(:local, "scroll") == newer and census(tab) == "1 person, 0 families"
   expect tab.screen().contains("your last change wasn't kept") and card(tab).is_empty()
 }
+
+// Whether a faint red robe shows at a spot.
+fn has_copy_at(tab: BrowserTab, x: F64, y: F64) -> Bool {
+  wait(200ms)
+  playing.points_on(0, -10).any(((dx, dy)) => {
+    it = color(tab, "#life", x + F64(dx), y + F64(dy))
+    100 < it.a < 200 and it.r > 2 * it.g
+  })
+}
+
+test "a faint copy shows where they'd stand, even once they're out of view" {
+  set_time_limit(120s)
+  tab = open_couples()
+  pick_up(tab, 350, 400)
+  point(tab, 600, 600)
+  expect has_copy_at(tab, 600, 600)
+  point(tab, 500, 780)
+  expect has_copy_at(tab, 500, 668) and not has_copy_at(tab, 600, 600)
+  tab.scroll_by(stage, 0, 2000.0 * scale_of(tab))
+  point(tab, 500, 780)
+  expect has_copy_at(tab, 500, 668)
+  tab.press("escape")
+  expect not has_copy_at(tab, 500, 668)
+}

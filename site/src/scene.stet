@@ -8,8 +8,8 @@ import ./art/mud
 import ./art/nuwa { Nuwa }
 import ./crowd { Crowd }
 import ./depth { Piece, back_to_front }
-import ./paper
-import ./vector { xy }
+import ./paper { Spot }
+import ./vector { Vector, xy }
 import ./viewport { Viewport }
 import ./village { Village, Villager }
 import ./world { World }
@@ -121,10 +121,17 @@ pub fn Scene.paint_life(edit self, pen: Pen, world: World, introduced: Int?) {
   @goddess.paint_body(pen)
 }
 
+// Shows where someone who's being moved would stand. It goes over everything, even in a crowd.
+pub fn Scene.paint_destination(self, pen: Pen, village: Village, mover: Int, spot: Spot) {
+  feet = Vector.at(spot)
+  brush.oval(pen, feet, 21, 7, "{brush.cinnabar}66")
+  @actors.paint_copy(pen, village, mover, feet)
+}
+
 // The homes are on the ground's layer, so each is uncovered once those behind it have been painted.
 fn Scene.paint_people(edit self, pen: Pen, world: World, introduced: Int?) {
   village = world.village
-  var pieces = @actors.cast(world).map(number => Piece.person(number))
+  var pieces = @actors.cast(world, introduced).map(number => Piece.person(number))
   for number, home in village.homes {
     if world.shown.shows(F64(home.spot.x)) { pieces.push(:home(number)) }
   }

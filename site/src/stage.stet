@@ -32,7 +32,11 @@ fn animate(life: HTMLCanvasElement) {
       picture.paint_ground(wipe(ground), studio.creation)
     }
 
-    picture.paint_life(wipe(life), studio.creation, studio.introduced)
+    pen = wipe(life)
+    picture.paint_life(pen, studio.creation, studio.introduced)
+    if studio.mover is some(mover) and studio.destination is some(spot) {
+      picture.paint_destination(pen, studio.creation.village, mover, spot)
+    }
   }
 }
 
@@ -143,6 +147,7 @@ pub view Stage() {
       on.pointermove={move(event)}
       on.pointerup={lift(event)}
       on.pointercancel={end_press(event)}
+      on.pointerenter={if studio.mover is not none and not event.touch { aim(event) }}
       on.pointerleave={leave()}
       on.wheel={turn_wheel(event)}
     ></canvas>

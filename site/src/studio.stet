@@ -14,10 +14,11 @@ live kept =
 pub var creation = World(Random.below(1_000_000_000))
 pub live shown = @creation.shown
 
-// The card shows whoever was chosen by a click or a tap, or else whoever is under the pointer.
+// The page introduces whoever is being moved, or else was chosen by a click or a tap, or else is
+// under the pointer.
 pub var chosen: Int? = none
 var pointed_at: Int? = none
-pub live introduced = if @chosen is none { @pointed_at } else { @chosen }
+pub live introduced = [@mover, @chosen, @pointed_at].filter_map(it => it).first()
 
 pub fn choose(person: Int?) {
   @chosen = person
