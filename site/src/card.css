@@ -18,16 +18,16 @@ aside {
 
 .on-left { --left: calc(var(--x) - 5rem - var(--width)) }
 
-h2 { margin: 0; font-size: 1.35rem; font-weight: 400 }
+header { display: flex; align-items: center; gap: 0.15rem; margin-right: -0.5rem }
+h2 { flex: 1; margin: 0; font-size: 1.35rem; font-weight: 400 }
 p { margin: 0; color: #9c2f1e; font-style: italic }
 canvas { display: block; width: 100% }
 dl { display: block; margin: 0 }
 dl > div { display: flex; justify-content: space-between; border-top: 1px solid #2a211b1c }
 dt { color: #6f5c44; font-size: inherit; font-weight: 400 }
 dd { margin: 0 }
-button { position: absolute; top: 0.5rem; right: 0.5rem; pointer-events: auto }
+button { flex: none; pointer-events: auto }
 .ghost { color: inherit }
-.move { right: 2.7rem }
 
 @media (max-width: 46rem) {
   aside { --width: 15rem; top: auto; bottom: 0.4rem; left: calc(50% - 7.5rem); font-size: 0.85rem }

@@ -58,7 +58,21 @@ pub view Card(number: Int) {
     style.--x="{100.0 * @across}%"
     style.--y="{@feet.y * studio.shown.scale}px"
   >
-    <h2>{@about.name}</h2>
+    <header>
+      <h2>{@about.name}</h2>
+      if studio.chosen is not none {
+        <button
+          class="primary small"
+          disabled={not studio.creation.can_move()}
+          on.click={studio.begin_move(number)}
+        >
+          "Move"
+        </button>
+        <button class="ghost icon small" aria-label="Close the card" on.click={studio.choose(none)}>
+          <Icon name={icons.x}/>
+        </button>
+      }
+    </header>
     <p>{@about.family}</p>
     <canvas
       key={@about.name}  // They change their clothes when they take a family's name.
@@ -72,17 +86,5 @@ pub view Card(number: Int) {
         <div><dt>{it.cause}</dt><dd>{it.effect}</dd></div>
       }
     </dl>
-    if studio.chosen is not none {
-      <button
-        class="primary small move"
-        disabled={not studio.creation.can_move()}
-        on.click={studio.begin_move(number)}
-      >
-        "Move"
-      </button>
-      <button class="ghost icon small" aria-label="Close the card" on.click={studio.choose(none)}>
-        <Icon name={icons.x}/>
-      </button>
-    }
   </aside>
 }

@@ -282,3 +282,79 @@ test "a faint copy shows where they'd stand, even once they're out of view" {
   tab.press("escape")
   expect not has_copy_at(tab, 500, 668)
 }
+
+test "picking someone from the list of families rolls to them, and the move goes on" {
+  tab = playing.open_hamlet()
+  pick_up(tab, 800, 600)
+  tab.click(css("#census"))
+  for row in ["Jiang family", "Jiang Fei"] { tab.click(css("[role=treeitem]", showing: row)) }
+
+  middle = tab.bounding_box(stage).width / scale_of(tab) / 2.0
+  click_at(tab, middle + 50.0, 500)
+  expect card(tab) == ["Jiang Dan"]
+}
+
+test "a double click on Move sets nobody down" {
+  tab = open_couples()
+  click_at(tab, 350, 382)
+  tab.double_click("Move")
+  expect tab.is_visible("Cancel") and tab.is_disabled("Undo")
+}
+
+fn open_phone(height: Int, places: [(Int, Int)]) -> BrowserTab {
+  tab = test_tabs.open_blank_tab()
+  tab.store(:local, "scroll", json.encode(helpers.scroll_at(places).saved()))
+  tab.add_touch_screen()
+  tab.resize(360, height)
+  tab.set_frame_rate(10)
+  tab.visit("/")
+  wait(300ms)
+  tab
+}
+
+fn touch(tab: BrowserTab, x: F64, y: F64, finger: Int = 1) {
+  tab.finger_down(stage, x * scale_of(tab), y * scale_of(tab), finger: finger)
+}
+
+fn slide(tab: BrowserTab, x: F64, y: F64, finger: Int = 1) {
+  tab.finger_move(stage, x * scale_of(tab), y * scale_of(tab), finger: finger)
+}
+
+test "on a phone, two fingers roll during a move, and one aims and sets them down" {
+  set_time_limit(120s)
+  tab = open_phone(700, [(100, 400), (150, 400), (500, 400), (550, 400)])
+  touch(tab, 150, 382)
+  tab.finger_up(finger: 1)
+  tab.tap("Move")
+
+  for finger in [1, 2] { touch(tab, 400, 200.0 * F64(finger), finger: finger) }
+
+  for finger in [1, 2] { slide(tab, 100, 200.0 * F64(finger), finger: finger) }
+
+  for finger in [1, 2] { tab.finger_up(finger: finger) }
+
+  touch(tab, 100, 690)
+  tab.cancel_touch()
+  expect tab.is_visible("Cancel") and tab.is_disabled("Undo")
+
+  touch(tab, 100, 690)
+  expect has_copy_at(tab, 100, 668) and tab.is_visible("Feng Bao would be alone.")
+  slide(tab, 300, 400)
+  expect has_copy_at(tab, 300, 400) and tab.is_visible("Feng Bao would join the Jiang family.")
+  tab.finger_up(finger: 1)
+  expect card(tab) == ["Jiang Bao"] and mud_shown(tab) == [100, 400, 500]
+}
+
+test "on a small phone, a tap doesn't go on to press the button that appears under it" {
+  tab = open_phone(520, [(100, 400)])
+  touch(tab, 100, 382)
+  tab.finger_up(finger: 1)
+  (button, paper) = (tab.bounding_box("Move"), tab.bounding_box(stage))
+  tab.tap("Move")
+  (x, y) = (button.x + button.width / 2.0 - paper.x, button.y + button.height / 2.0 - paper.y)
+  expect y / scale_of(tab) < 440.0  // So their card is at the bottom again.
+  tab.finger_down(stage, x, y)
+  tab.finger_up()
+  wait(500ms)
+  expect card(tab) == ["An"] and tab.is_enabled("Undo")
+}

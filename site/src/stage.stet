@@ -144,6 +144,8 @@ pub view Stage() {
       aria-label="Nuwa and her rope, above a plain and a muddy river"
       on.mount={await animate(element)}
       on.pointerdown={press(event)}
+      // The second half of a double click on Move lands here, since the card has gone.
+      on.mousedown={if event.click_count > 1 { @is_placing = false }}
       on.pointermove={move(event)}
       on.pointerup={lift(event)}
       on.pointercancel={end_press(event)}
