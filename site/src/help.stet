@@ -23,6 +23,12 @@ pub view Help(children: view(), on.close) {
         " Neighbors become a family and wear one color, and three can build a cottage."
       </li>
       <li>
+        <b>"Make matches."</b>
+        " Choose someone, press Move, and click or lift your finger where they should stand. Near a "
+        "relative they keep their family, and elsewhere they look for another. The line on the river "
+        "tells you first, and Escape or Cancel calls it off."
+      </li>
+      <li>
         <b>"Roll on"</b>" for more room, with the wheel, two fingers or the strip below the scroll."
       </li>
     </ul>

@@ -358,3 +358,9 @@ test "on a small phone, a tap doesn't go on to press the button that appears und
   wait(500ms)
   expect card(tab) == ["An"] and tab.is_enabled("Undo")
 }
+
+test "the story explains moving" {
+  tab = open_page()
+  tab.click("The story")
+  expect tab.has_text(css("dialog"), "Choose someone, press Move, and click or lift your finger")
+}
