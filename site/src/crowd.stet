@@ -33,6 +33,17 @@ pub fn Crowd.new(village: Village) -> Crowd {
   }
 }
 
+// Starts again with another village. Sprites are slow to paint, so any that still fit are kept.
+pub fn Crowd.recast(edit self, village: Village) {
+  former = replace(edit self, Crowd(village))
+  for number, villager in village.villagers {
+    worn = former.actors.get(number)?.costume else continue
+    if worn.figure == villager.figure and worn.dye == clan.dye_of(villager.clan) {
+      @actors[number].costume = worn
+    }
+  }
+}
+
 fn turn_of(side: Side) -> F64 {
   if side == :left { -1.0 } else { 1.0 }
 }

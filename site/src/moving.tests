@@ -264,7 +264,9 @@ fn has_copy_at(tab: BrowserTab, x: F64, y: F64) -> Bool {
   wait(200ms)
   playing.points_on(0, -10).any(((dx, dy)) => {
     it = color(tab, "#life", x + F64(dx), y + F64(dy))
-    100 < it.a < 200 and it.r > 2 * it.g
+
+    // Faint red over the halo is halfway to white.
+    it.a > 200 and it.r > 200 and 130 < it.g < 165 and 110 < it.b < 150
   })
 }
 
@@ -363,4 +365,49 @@ test "the story explains moving" {
   tab = open_page()
   tab.click("The story")
   expect tab.has_text(css("dialog"), "Choose someone, press Move, and click or lift your finger")
+}
+
+// Colors all over the left of the plain, on both layers.
+fn picture_of(tab: BrowserTab) -> List<test_tabs.TestColor> {
+  tab.press("escape")
+  point(tab, 1200, 300)
+  wait(300ms)
+  ["#ground", "#life"].flat_map(canvas => {
+    List.filled_by(90, i => color(tab, canvas, F64(230 + 9 * i), F64([330, 385, 415, 485][i % 4])))
+  })
+}
+
+test "the pictures that are kept across a move or another tab's scroll are those of a reload" {
+  set_time_limit(180s)
+  trios = [(300, 400), (350, 400), (400, 400), (800, 500), (850, 500), (900, 500)]
+  tab = open_with_people(trios)
+  tab.set_reduced_motion(true)
+  tab.reload()
+  before = picture_of(tab)
+  if each(true, false) {
+    pick_up(tab, 400, 400)
+    click_at(tab, 950, 500)
+  } else {
+    stouter = helpers.scroll_of(trios.reversed().map(((x, y)) => drop_at(x, y, 200)))
+    tab.store(:local, "scroll", json.encode(stouter.saved()))
+  }
+
+  after = picture_of(tab)
+  tab.reload()
+  expect after != before and after == picture_of(tab)
+}
+
+test "someone on a full scroll can be moved, and is still there after a reload" {
+  set_time_limit(180s)
+  full = helpers.world_after(40)
+  tab = open_page(saved: json.encode(full.scroll.saved()))
+  feet = full.village.villagers[0].feet()
+  pick_up(tab, feet.x, feet.y)
+  click_at(tab, 200, 100)
+  (name, people) = (card(tab), census(tab))
+  tab.reload()
+  wait(300ms)
+  point(tab, 200, 215)
+  expect name.size == 1 and card(tab) == name and census(tab) == people
+  expect mud_shown(tab) == [0, 96_000, 96_000]
 }

@@ -11,7 +11,7 @@ import ./depth { Piece, back_to_front }
 import ./paper { Spot }
 import ./vector { Vector, xy }
 import ./viewport { Viewport }
-import ./village { Village, Villager }
+import ./village { Village }
 import ./world { World }
 
 const landscape_scale = 1.5
@@ -38,8 +38,10 @@ pub fn Scene.new(world: World) -> Scene {
 pub fn Scene.advance(edit self, world: World, seconds: F64) {
   if @edition != world.edition {
     @edition = world.edition
-    @actors = Crowd(world.village)
-    @homesteads = world.village.homes.map(home => Homestead(F64(home.size)))
+    @actors.recast(world.village)
+    @homesteads = world.village.homes.map(home => {
+      @homesteads.first_where(it => it.depicts(home)) else Homestead(F64(home.size))
+    })
   }
 
   // Fidgeting and rippling go by this clock, so it stops for those who want less motion.
@@ -103,7 +105,7 @@ pub fn Scene.paint_life(edit self, pen: Pen, world: World, introduced: Int?) {
   @actors.paint_splashes(pen, world)
   if introduced is some(number) {
     paint_ties(pen, world.village, number)
-    paint_halo(pen, world.village.villagers[number])
+    paint_halo(pen, world.village.villagers[number].feet())
   }
 
   @goddess.paint_mist(pen)
@@ -121,9 +123,12 @@ pub fn Scene.paint_life(edit self, pen: Pen, world: World, introduced: Int?) {
   @goddess.paint_body(pen)
 }
 
-// Shows where someone who's being moved would stand. It goes over everything, even in a crowd.
+// Shows where someone who's being moved would stand. A thick halo keeps them from being lost in a
+// crowd.
 pub fn Scene.paint_destination(self, pen: Pen, village: Village, mover: Int, spot: Spot) {
   feet = Vector.at(spot)
+  for _ in 0..2 { paint_halo(pen, feet) }
+
   brush.oval(pen, feet, 21, 7, "{brush.cinnabar}66")
   @actors.paint_copy(pen, village, mover, feet)
 }
@@ -155,8 +160,8 @@ fn paint_veil(pen: Pen, opacity: F64) {
   pen.global_alpha = 1
 }
 
-fn paint_halo(pen: Pen, villager: Villager) {
-  brush.wash(pen, villager.feet() - xy(0, 24), 52, 62, brush.shell_white, 0.95)
+fn paint_halo(pen: Pen, feet: Vector) {
+  brush.wash(pen, feet - xy(0, 24), 52, 62, brush.shell_white, 0.95)
 }
 
 // Rings someone's feet, and runs a red thread from there to each of their relatives.

@@ -82,7 +82,11 @@ fn aim(event: PointerEvent) {
 }
 
 fn hover(event: PointerEvent) {
-  if studio.mover is none { studio.point_at(studio.person_at(event.x, event.y)) } else { aim(event) }
+  if studio.mover is none {
+    studio.point_at(studio.person_at(event.x, event.y))
+  } else {
+    aim(event)
+  }
 }
 
 fn move(event: PointerEvent) {

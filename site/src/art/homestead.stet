@@ -2,6 +2,7 @@
 // a sixth keeps hens.
 import browser
 import random { Rng }
+import ../clan { Clan }
 import ../vector { Vector, xy }
 import ../village { Home }
 import ./brush { Pen, between, ink, shell_white }
@@ -18,9 +19,15 @@ pub type Homestead {
   pub readonly growth: F64,
   picture: HTMLCanvasElement? = none,
   scale: F64 = 0.0,
+  painted_for: Clan? = none,
 }
 
 pub fn Homestead.new(growth: F64) -> Homestead { Homestead { growth } }
+
+// Whether this already has the picture that a home needs.
+pub fn Homestead.depicts(self, home: Home) -> Bool {
+  @painted_for == home.clan and @growth == F64(home.size)
+}
 
 pub fn Homestead.grow(edit self, home: Home, seconds: F64) {
   if @growth == F64(home.size) { return }
@@ -43,6 +50,7 @@ pub fn Homestead.paint(edit self, pen: Pen, home: Home) {
   pen.draw_image(picture, (corner.x + to_pixels.e).round(), (corner.y + to_pixels.f).round())
   pen.restore()
   @picture = picture
+  @painted_for = home.clan
 }
 
 // Rubs out whatever a layer has over this home, so that it shows through from the one below.

@@ -11,7 +11,12 @@ const width = 148.0
 const height = 196.0
 
 // `sharpness` is how many pixels it has for each of the paper's units.
-pub type Sprite { canvas: HTMLCanvasElement, pub readonly dye: Text, pub readonly sharpness: F64 }
+pub type Sprite {
+  canvas: HTMLCanvasElement,
+  pub readonly figure: Figure,
+  pub readonly dye: Text,
+  pub readonly sharpness: F64,
+}
 
 // A figure that's dyed with wet mud is muddy all over.
 pub fn Sprite.new(figure: Figure, dye: Str, sharpness: F64) -> Sprite {
@@ -24,7 +29,7 @@ pub fn Sprite.new(figure: Figure, dye: Str, sharpness: F64) -> Sprite {
     pen.fill_rect(left, top, width, height)
   }
 
-  Sprite { canvas: pen.canvas, dye, sharpness }
+  Sprite { canvas: pen.canvas, figure, dye, sharpness }
 }
 
 pub fn Sprite.stamp(self, pen: Pen, opacity: F64) {
