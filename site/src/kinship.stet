@@ -43,6 +43,12 @@ spec fn has_nobody_left_out(spots: [Spot], households: [Int]) -> Bool {
   }
 }
 
+pub spec fn Kinship.leaves_none_out_among(self, oldest: Int) -> Bool {
+  every person in 0..min(oldest, @spots.size) {
+    every other in 0..@spots.size { not is_left_out(@spots, @households, person, other) }
+  }
+}
+
 pub spec fn is_sound(spots: [Spot], households: [Int]) -> Bool {
   has_nobody_left_out(spots, households) and every household in households {
     0 <= household < households.size and size_of(households, household) <= largest_family
@@ -111,6 +117,12 @@ spec fn Kinship.is_best_host(self, host: Int, seeker: Int, among: Int) -> Bool {
 pub fn Kinship.add(edit self, spot: Spot) {
   claim @spots == old @spots + [spot] and @households == old @households + [old @spots.size]
   claim @size(old @spots.size) == 1
+  claim every person in 0..old @spots.size {
+    every other in 0..old @spots.size {
+      is_left_out(@spots, @households, person, other)
+        == is_left_out(old @spots, old @households, person, other)
+    }
+  }
 
   @households.push(@spots.size)
   @spots.push(spot)

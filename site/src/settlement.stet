@@ -64,10 +64,18 @@ pub spec fn keeps_family(person: Int, was: Settlement, now: Settlement) -> Bool 
       and now.given_names[person] == was.given_names[person])
 }
 
+// Everyone who was there stands where they did and keeps their family, and so does each cottage.
+pub spec fn has_only_grown(was: Settlement, now: Settlement) -> Bool {
+  was.size() <= now.size()
+    and (every person, spot in was.kinship.spots {
+      now.kinship.spots[person] == spot and keeps_family(person, was, now)
+    })
+    and every household, site in was.cottages { now.cottages.get(household) == site }
+}
+
 // Takes in a newcomer, whose splash is centered on `origin`.
 pub fn Settlement.welcome(edit self, origin: Vector) {
-  claim @size() == old @size() + 1 and @kinship.spots[..old @size()] == old @kinship.spots
-  claim every person in 0..old @size() { keeps_family(person, old self, self) }
+  claim @size() == old @size() + 1 and has_only_grown(old self, self)
   claim if old @kinship.leaves_nobody_out() { @kinship.leaves_nobody_out() }
 
   newcomer = @size()
@@ -103,22 +111,47 @@ pub fn Settlement.prospect(self, mover: Int, spot: Spot) -> Prospect {
   if @clans.get(household) is some(theirs) { :join(theirs) } else { :start(partners) }
 }
 
+// Nobody else shifts. Someone who's near a relative changes no family, and someone who isn't
+// changes just their own, which may lose its cottage or leave a partner behind.
+pub spec fn is_moved(mover: Int, spot: Spot, was: Settlement, now: Settlement) -> Bool {
+  require 0 <= mover < was.size()
+
+  stays = was.kinship.has_kin_near(mover, spot)
+  former = was.kinship.households[mover]
+  now.size() == was.size()
+    and (every person, there in was.kinship.spots {
+      is_left_behind = was.kinship.households[person] == former and was.kinship.size(former) == 2
+      now.kinship.spots[person] == (if person == mover { spot } else { there })
+        and (keeps_family(person, was, now) or (not stays and (person == mover or is_left_behind)))
+    })
+    and every household, site in was.cottages {
+      now.cottages.get(household) == site
+        or (not stays and household == former and was.kinship.size(former) == builders)
+    }
+}
+
 // Sets someone down. Then everyone who's alone looks for a family, beginning with them.
 pub fn Settlement.move(edit self, mover: Int, spot: Spot) {
   require 0 <= mover < @size()
-  claim @size() == old @size() and @kinship.spots[mover] == spot
-  claim every person, was in old @kinship.spots { person == mover or @kinship.spots[person] == was }
-  claim @kinship.leaves_nobody_out()
+  claim is_moved(mover, spot, old self, self) and @kinship.leaves_nobody_out()
 
   @uproot(mover, spot)
+  spec uprooted = self
   if @clan_of(mover) is none { @look_for_family(mover) }
   for person in 0..@size() {
+    invariant @size() == uprooted.size() and has_only_grown(uprooted, self)
+    invariant @kinship.leaves_none_out_among(person)
+
     if @clan_of(person) is none { @look_for_family(person) }
   }
 }
 
 // The family that someone leaves may lose its cottage, or end.
 fn Settlement.uproot(edit self, mover: Int, spot: Spot) {
+  proved require 0 <= mover < @size()
+  claim is_moved(mover, spot, old self, self)
+  claim (@clan_of(mover) is none) == not old @kinship.has_kin_near(mover, spot)
+
   former = @kinship.households[mover]
   @kinship.move(mover, spot)
   remaining = @kinship.size(former)
@@ -129,8 +162,7 @@ fn Settlement.uproot(edit self, mover: Int, spot: Spot) {
 // Whoever gains a family takes its clan, and a name that it doesn't have.
 fn Settlement.look_for_family(edit self, seeker: Int) {
   proved require 0 <= seeker < @size() and @clan_of(seeker) is none
-  claim @kinship.spots == old @kinship.spots
-  claim every person in 0..@size() { keeps_family(person, old self, self) }
+  claim has_only_grown(old self, self)
   claim kinship.has_settled(seeker, old @kinship, @kinship)
 
   former_households = copy @kinship.households
@@ -156,10 +188,29 @@ fn Settlement.look_for_family(edit self, seeker: Int) {
 
 // Those who are new to a family choose names that it doesn't have, the oldest first.
 fn name_joiners(edit names: List<Text>, members: [Int], take named: List<Int>) {
-  for member in members {
+  proved require every member in members { 0 <= member < names.size }
+  proved require every one in named { 0 <= one < names.size }
+  proved require every name in names { clan.is_given_name(name) }
+  proved require have_own_names(named, names)
+  claim names.size == old names.size and every name in names { clan.is_given_name(name) }
+  claim have_own_names(members, names)
+  claim every person, name in old names {
+    names[person] == name or (members.has(person) and not (old named).has(person))
+  }
+
+  for at, member in members {
+    invariant have_own_names(named, names) and every one in named { 0 <= one < names.size }
+    invariant every one in members[..at] { named.has(one) }
+
     if named.has(member) { continue }
     names[member] = clan.free_name(names[member], named.map(other => names[other]))
     named.push(member)
+  }
+}
+
+spec fn have_own_names(people: [Int], names: [Text]) -> Bool {
+  every one in people {
+    every other in people { one == other or names.get(one) != names.get(other) }
   }
 }
 

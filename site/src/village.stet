@@ -81,10 +81,8 @@ fn Village.of_people(people: [Person], take settled: Settlement) -> Village {
   require settled.size() <= people.size
   claim result.villagers.size == people.size
   claim every number, person in people { result.villagers[number].is_made_of(person) }
-  claim result.settlement.kinship.spots[..old settled.size()] == old settled.kinship.spots
-  claim every number in 0..old settled.size() {
-    settlement.keeps_family(number, old settled, result.settlement)
-  }
+  claim settlement.has_only_grown(old settled, result.settlement)
+  claim if old settled.size() == people.size { result.settlement == old settled }
 
   for person in people[settled.size()..] { settled.welcome(figure.middle(person.splash.drops)) }
 

@@ -5,6 +5,7 @@ import ./flourish { Flourish }
 import ./hand { Hand }
 import ./rope { ticks_a_second }
 import ./scroll { Scroll, knot_capacity, page_grains, river_mud }
+import ./settlement
 import ./spray { spray }
 import ./vector { Vector }
 import ./viewport { Viewport }
@@ -37,6 +38,7 @@ pub type World {
   // The village shows this scroll's people, and never those of one that was undone or replaced.
   claim @village.villagers.size == @scroll.people.size
   claim every number, person in @scroll.people { @village.villagers[number].is_made_of(person) }
+  claim @history.max_steps == 20
   // Once the mud has dried, none is left in the air, and no large splash is left lying.
   claim if @still_ticks is none {
     @scroll.falling.is_empty()
@@ -100,6 +102,13 @@ pub fn World.can_move(self) -> Bool { not @is_wet() and @hand.guide is not :hers
 pub fn World.move(edit self, mover: Int, wish: Vector) {
   require 0 <= mover < @scroll.people.size and @can_move()
   claim @can_undo() and not @can_redo()
+
+  // Nobody is made or lost and no mud shifts. What's saved is the very village that shows.
+  claim @scroll.people == old @scroll.people and @scroll.spatter == old @scroll.spatter
+  claim @scroll.loads == old @scroll.loads and has_same_totals(old @scroll, @scroll)
+  claim @scroll.last_move == @village.settlement
+  spec was = old @village.settlement
+  claim settlement.is_moved(mover, was.spot_for(mover, wish), was, @village.settlement)
 
   var settled = copy @village.settlement
   settled.move(mover, settled.spot_for(mover, wish))
