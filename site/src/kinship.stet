@@ -43,10 +43,10 @@ spec fn has_nobody_left_out(spots: [Spot], households: [Int]) -> Bool {
   }
 }
 
-pub spec fn Kinship.leaves_none_out_among(self, oldest: Int) -> Bool {
-  every person in 0..min(oldest, @spots.size) {
-    every other in 0..@spots.size { not is_left_out(@spots, @households, person, other) }
-  }
+pub spec fn Kinship.leaves_out(self, person: Int) -> Bool {
+  require 0 <= person < @spots.size
+
+  any other in 0..@spots.size { is_left_out(@spots, @households, person, other) }
 }
 
 pub spec fn is_sound(spots: [Spot], households: [Int]) -> Bool {
@@ -185,6 +185,18 @@ pub fn Kinship.look_for_family(edit self, seeker: Int) {
   claim every person, household in old @households {
     @households[person] == household
       or (are_neighbors(@spots[person], @spots[seeker]) and @households[person] == joined)
+  }
+
+  // Whoever gains a family had been left out.
+  claim every person, household in old @households {
+    (@households[person] == household
+        and is_alone(@households, person) == is_alone(old @households, person))
+      or (is_alone(old @households, person)
+        and if person == seeker {
+          old @leaves_out(seeker)
+        } else {
+          is_left_out(@spots, old @households, person, seeker)
+        })
   }
 
   // No family but the seeker's forms, grows or shrinks.

@@ -324,7 +324,7 @@ pub proof fn a_save_loses_nothing(scroll: Scroll) {
   claim read_save(json.encode(scroll.saved())) == scroll.saved()
   claim Scroll.restore(scroll.saved()) is some(opened)
     and opened.people == scroll.people
-    and opened.last_move == scroll.last_move
+    and identical(opened.last_move, scroll.last_move)
     and opened.loads == scroll.loads
     and opened.dipped == scroll.dipped
     and is_permutation(opened.spatter.drops(), scroll.loose_drops())

@@ -135,12 +135,21 @@ pub fn Settlement.move(edit self, mover: Int, spot: Spot) {
   require 0 <= mover < @size()
   claim is_moved(mover, spot, old self, self) and @kinship.leaves_nobody_out()
 
+  // They keep their family just if they're near a relative.
+  claim (@clan_of(mover) is not none and @clan_of(mover) == old @clan_of(mover))
+    == old @kinship.has_kin_near(mover, spot)
+
   @uproot(mover, spot)
   spec uprooted = self
   if @clan_of(mover) is none { @look_for_family(mover) }
+  spec found = @clan_of(mover)
+  prove uprooted.clan_of(mover) is not none or found is none or found != old @clan_of(mover)
   for person in 0..@size() {
     invariant @size() == uprooted.size() and has_only_grown(uprooted, self)
-    invariant @kinship.leaves_none_out_among(person)
+    invariant every elder in 0..person { not @kinship.leaves_out(elder) }
+
+    // No later search changes the mover's family.
+    invariant @clan_of(mover) == found and not @kinship.leaves_out(mover)
 
     if @clan_of(person) is none { @look_for_family(person) }
   }
@@ -163,7 +172,24 @@ fn Settlement.uproot(edit self, mover: Int, spot: Spot) {
 fn Settlement.look_for_family(edit self, seeker: Int) {
   proved require 0 <= seeker < @size() and @clan_of(seeker) is none
   claim has_only_grown(old self, self)
+
+  // A family that forms has the next number, which no family has ever had.
+  claim @clans_formed >= old @clans_formed and every household, theirs in @clans {
+    (old @clans).get(household) == theirs or theirs.number == old @clans_formed
+  }
+
   claim kinship.has_settled(seeker, old @kinship, @kinship)
+
+  // The seeker only joins a neighbor, and only brings in those who were left out.
+  claim @clan_of(seeker) is none or any host in 0..@size() {
+    @kinship.are_kin(seeker, host)
+      and @kinship.spots[host].is_within(80, @kinship.spots[seeker])
+      and @kinship.households[host] == old @kinship.households[host]
+  }
+
+  claim every person in 0..@size() {
+    @clan_of(person) == old @clan_of(person) or old @kinship.leaves_out(person)
+  }
 
   former_households = copy @kinship.households
   @kinship.look_for_family(seeker)

@@ -75,6 +75,18 @@ pub fn Village.of_scroll(scroll: Scroll) -> Village {
   Village.of_people(scroll.people, scroll.last_move else Settlement())
 }
 
+// What a settlement becomes once it has taken in everyone who's younger than its own people.
+pub spec fn grown(settled: Settlement, people: [Person]) -> Settlement {
+  if people.size <= settled.size() { return settled }
+  last = people.size - 1
+  with_newcomer(grown(settled, people[..last]), people[last])
+}
+
+fn with_newcomer(take settled: Settlement, person: Person) -> Settlement {
+  settled.welcome(figure.middle(person.splash.drops))
+  settled
+}
+
 // `settled` has the oldest of the people, and the rest join it as newcomers.
 fn Village.of_people(people: [Person], take settled: Settlement) -> Village {
   proved require settled.kinship.leaves_nobody_out()
@@ -82,9 +94,13 @@ fn Village.of_people(people: [Person], take settled: Settlement) -> Village {
   claim result.villagers.size == people.size
   claim every number, person in people { result.villagers[number].is_made_of(person) }
   claim settlement.has_only_grown(old settled, result.settlement)
-  claim if old settled.size() == people.size { result.settlement == old settled }
+  claim identical(result.settlement, grown(old settled, people))
 
-  for person in people[settled.size()..] { settled.welcome(figure.middle(person.splash.drops)) }
+  for number in settled.size()..people.size {
+    invariant identical(settled, grown(old settled, people[..number])) and settled.size() == number
+
+    settled = with_newcomer(settled, people[number])
+  }
 
   Village {
     villagers: List.filled_by(people.size, it => Villager.of_person(people[it], it, settled)),
@@ -106,6 +122,8 @@ pub fn Village.catch_up(edit self, people: [Person]) {
     now.spot == was.spot
       and (was.clan is none or (now.clan == was.clan and now.given_name == was.given_name))
   }
+
+  claim identical(@settlement, grown(old @settlement, people))
 
   self = Village.of_people(people, @settlement)
 }
@@ -168,6 +186,18 @@ pub fn Village.clan_of(self, family: Family) -> Clan {
   }
 
   @settlement.clans.get(family.household) else panic("every family is given a clan when it forms")
+}
+
+// It makes no difference whether people are taken in all at once, or a few at a time.
+pub proof fn grows_alike_in_steps(settled: Settlement, people: [Person], elders: Int) {
+  require settled.size() <= elders <= people.size
+  require grown(settled, people[..elders]).size() == elders
+  claim identical(grown(grown(settled, people[..elders]), people), grown(settled, people))
+
+  if elders < people.size {
+    prove people[..people.size - 1][..elders] == people[..elders]
+    grows_alike_in_steps(settled, people[..people.size - 1], elders)
+  }
 }
 
 // The lemmas below give the rules as a player sees them, by the villagers and their families alone.

@@ -5,7 +5,7 @@ import ./flourish { Flourish }
 import ./hand { Hand }
 import ./rope { ticks_a_second }
 import ./scroll { Scroll, knot_capacity, page_grains, river_mud }
-import ./settlement
+import ./settlement { Settlement }
 import ./spray { spray }
 import ./vector { Vector }
 import ./viewport { Viewport }
@@ -38,6 +38,11 @@ pub type World {
   // The village shows this scroll's people, and never those of one that was undone or replaced.
   claim @village.villagers.size == @scroll.people.size
   claim every number, person in @scroll.people { @village.villagers[number].is_made_of(person) }
+  // Its places, families, names, colors and cottages follow from what the scroll saves.
+  claim identical(
+    @village.settlement,
+    village.grown(@scroll.last_move else Settlement(), @scroll.people),
+  )
   claim @history.max_steps == 20
   // Once the mud has dried, none is left in the air, and no large splash is left lying.
   claim if @still_ticks is none {
@@ -49,7 +54,7 @@ pub type World {
 spec fn loses_nothing(was: Scroll, now: Scroll) -> Bool {
   now.people.size >= was.people.size
     and (every number, person in was.people { now.people[number] == person })
-    and now.last_move == was.last_move
+    and identical(now.last_move, was.last_move)
     and page_grains(now.falling, now.spatter, now.people)
       >= page_grains(was.falling, was.spatter, was.people)
 }
@@ -150,6 +155,10 @@ fn World.return_to(edit self, take scroll: Scroll) {
 fn World.switch_to(edit self, take scroll: Scroll) {
   claim loses_nothing(old scroll, @scroll)
   claim @scroll.loads == old scroll.loads and @scroll.dipped == old scroll.dipped
+  claim if (every splash in old scroll.spatter.splashes { not splash.is_large() }) {
+    @scroll.people == old scroll.people
+  }
+
   claim identical(@history, old @history) and @redo_steps == old @redo_steps
 
   @hand.stop()
@@ -224,17 +233,19 @@ fn World.settle(edit self) -> Event? {
   elders = @scroll.people.size
   @still_ticks = none
   @scroll.stand_up()
+  proof village.grows_alike_in_steps(@scroll.last_move else Settlement(), @scroll.people, elders)
   @village.catch_up(@scroll.people)
   :stood_up(@scroll.people.size - elders)
 }
 
-// Undo and then Redo loses nobody, and not a grain of mud. This is only here for its claims, since
-// a lemma can't call a function that edits.
+// Undo and then Redo loses nobody and no mud, and gives the same village. This is only here for its
+// claims, since a lemma can't call a function that edits.
 pub fn undo_and_redo_lose_nothing(edit world: World) {
   require world.can_undo()
   claim loses_nothing(old world.scroll, world.scroll)
   claim has_same_totals(old world.scroll, world.scroll)
     and world.scroll.loads == old world.scroll.loads
+  claim old world.is_wet() or identical(world.village.settlement, old world.village.settlement)
 
   world.undo()
   world.redo()
