@@ -43,13 +43,21 @@ that panics or never returns.
   first. The other specks stay as they were (scroll.stet).
 - **Nobody belongs to two families.** A family has two to seven people. A newcomer joins the nearest
   neighbor who is alone or whose family has room, or the oldest of those if it's a tie, and nobody
-  leaves a family when that happens. Nobody is left alone beside such a neighbor (kinship.stet).
+  leaves a family when that happens. After any mix of moves and newcomers, nobody is left alone beside
+  such a neighbor (kinship.stet, village.stet).
+- **A move makes and loses nobody, and shifts nobody else and no mud.** The moved person keeps their
+  family just if they end up within 80 units of a relative. Apart from them and a partner who's left
+  behind, everyone who had a family keeps it, with their name and color. No cottage moves, apart from
+  that of a family of three that they leave. A move can be undone, and ends Redo (settlement.stet,
+  world.stet).
+- Places, families, names, colors and cottages follow from nothing but the scroll's people and its
+  last move, whether people came one at a time or all at once (village.stet, world.stet).
 - The village that the page is drawn from is up to date. It has the figure of each person on this
   scroll, even after Undo, and lists every family with all its people. Relatives share a clan, which
   gives them their surname and color, and nobody else has that clan. Each family of three or more
   has one cottage, of the same clan (village.stet, world.stet).
 - **No two people in one family have the same name,** and no newcomer changes the name or color of
-  anyone who has a family (village.stet).
+  anyone who has a family (settlement.stet).
 - A new family's color is one that nobody wears, or else every other color is worn at least as near
   (clan.stet). Finding who wears what, and where to measure from, is only tested.
 - In the order of painting, someone comes before a home just if their feet are farther up the paper
@@ -58,20 +66,22 @@ that panics or never returns.
 - Everyone who has a family faces the side where more of it stands, so nobody turns their back on all
   of it. A tie goes to the right, and a relative straight above or below counts as on the right
   (kinship.stet, village.stet).
-- Any scroll's save opens again, with the same people, the same mud on each knot and every loose
-  drop. Mud that was in the air has landed (scroll.stet).
-- Swinging, waiting and rolling never remove anyone, or leave the page with less mud (world.stet).
-  *New scroll* only goes ahead after a yes in a dialog (app.stet).
-- **Undo and then Redo loses nobody, and not a grain of mud** from the page or from any knot. As time
-  passes, Redo lasts until mud is dipped or thrown, and no longer. Opening another scroll ends it too
-  (world.stet). What comes back after a wait, or after several Undos, is only tested.
+- Any scroll's save opens again, with the same people and last move, the same mud on each knot and
+  every loose drop. Mud that was in the air has landed (scroll.stet).
+- Swinging, waiting and rolling never remove anyone, lose a move or leave the page with less mud
+  (world.stet). *New scroll* only goes ahead after a yes in a dialog (app.stet).
+- **Undo and then Redo loses nobody, and not a grain of mud** from the page or from any knot. If no
+  mud was wet, it gives the same places, families, names, colors and cottages. As time passes, Redo
+  lasts until mud is dipped or thrown, and no longer. Opening another scroll ends it too (world.stet).
+  What comes back after a wait, or after several Undos, is only tested.
 
 ### Checked each time that a save is opened
 
 A save could have been edited by hand. It's refused if it has more mud than the river, or a person
 who is too small or in several pieces. So is one in which someone's speck is too large, is in pieces,
-lies far from them, or touches them or another of their specks. It's proved that, of the saves that
-can be read, just these are refused.
+lies far from them, or touches them or another of their specks. So is one whose last move has more
+people than the scroll, or breaks a rule of families, names or cottages. It's proved that, of the
+saves that can be read, just these are refused.
 
 ### Only tested
 
@@ -81,8 +91,12 @@ can be read, just these are refused.
 - How the rope moves, where a throw is aimed, and that the mud dries after a pause.
 - Which build, pose and belongings a splash gives, which surname and color a clan gives, and where
   people and cottages stand.
-- Which name someone takes, how a tie between colors goes, and that a reload gives the same names,
-  colors, places and families.
+- Which name and surname someone takes, how a tie between colors goes, and that a whole reload gives
+  the same village.
+- The order in which people look for families after a move, that the line on the river foretells the
+  result, and what calls a move off. The first two are compared with a plain model.
+- How evenly *Flick for me* spreads its mud. That's by chance, and in 300 full scrolls no third got
+  more than 40%.
 - When the page saves, that the browser keeps the save and shares it between tabs, that no tab saves
   over a newer scroll, that a lost flick is reported, and that a refused save is reported and
   copied.
@@ -97,9 +111,10 @@ can be read, just these are refused.
 - *Move* is disabled while mud is wet or Nuwa is flicking by herself. Escape or *Cancel* calls a move
   off, and so do *Flick for me*, thrown mud, Undo, Redo, a new scroll and a change in another tab. A
   command that's disabled does nothing, so it leaves the move on.
-- Meanwhile no card shows, and dragging doesn't call Nuwa. Picking someone from the list of families
-  just rolls to them. Nobody is set down by a release off the paper, by either of two fingers, or by
-  the second half of a double click on *Move*.
+- Meanwhile no card shows, and dragging doesn't call Nuwa. A drag sets them down where it ends, unless
+  that's off the paper. Nobody is set down by either of two fingers, or by the second half of a double
+  click on *Move*. Picking someone from the list of families just rolls to them. After Escape or
+  *Cancel* the card comes back, unless you've rolled.
 - They stand where a newcomer would whose splash was centered there, and their own old place counts
   as free. They step aside even if you point high in the sky or deep in the river, where no splash
   can lie. Their figure, splash, age and stain stay as they were.
@@ -143,8 +158,8 @@ can be read, just these are refused.
   Mud that was wet lands and stands up. There's nothing to redo once more mud is dipped or thrown, or
   after a move, a reload, a new scroll or a change in another tab.
 - After Undo or Redo, a rope that's left hanging in the river takes no mud until it's used again.
-- The scroll is saved whenever the mud stands up, or if you leave while it's wet. A reload only
-  forgets a dip from which nothing has been thrown.
+- The scroll is saved whenever the mud stands up or someone is moved, or if you leave while it's wet.
+  A reload only forgets a dip from which nothing has been thrown.
 - Tabs share one scroll. When one saves, the others show that. A tab that loses wet mud that way says
   that its flick wasn't kept, until you dismiss the notice. It says nothing if the newer scroll has
   that mud, as it may once you've left the tab. A tab won't save over a newer scroll than its own,
@@ -155,7 +170,9 @@ can be read, just these are refused.
 ## Limits
 
 - The keyboard can't aim. It can roll to a stretch of the scroll and ask for a whole flick there, but
-  only a pointer can choose the spot, the force or how much to throw.
+  only a pointer can choose the spot, the force or how much to throw, or set someone down.
+- A tab that's still running the page from before there were moves doesn't show them, and drops them
+  if it saves.
 - A browser that's killed may lose its last minute of saves.
 - The page can't open the copy of a save that it refused.
 - Browsers have no lock on this storage, so if two tabs save within a few milliseconds of each other,
@@ -167,7 +184,7 @@ It's all in site/src.
 
 | Files | Job |
 |-|-|
-| paper, splash, scroll, figure, kinship, clan, village | The rules |
+| paper, splash, scroll, figure, kinship, clan, settlement, village | The rules |
 | proofs/ | Lemmas for splash and scroll |
 | rope, spray, hand, flourish, viewport, world | The motion, with no page in it |
 | studio, sound | The page's state |

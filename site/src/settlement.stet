@@ -143,7 +143,11 @@ pub fn Settlement.move(edit self, mover: Int, spot: Spot) {
   spec uprooted = self
   if @clan_of(mover) is none { @look_for_family(mover) }
   spec found = @clan_of(mover)
-  prove uprooted.clan_of(mover) is not none or found is none or found != old @clan_of(mover)
+
+  // Someone who has left a family has no neighbor in it, so they can't have joined it again.
+  spec has_left = uprooted.clan_of(mover) is none and old @clan_of(mover) is not none
+  prove not has_left or @kinship.households[mover] != old @kinship.households[mover]
+  prove not has_left or found != old @clan_of(mover)
   for person in 0..@size() {
     invariant @size() == uprooted.size() and has_only_grown(uprooted, self)
     invariant every elder in 0..person { not @kinship.leaves_out(elder) }

@@ -195,7 +195,6 @@ pub proof fn grows_alike_in_steps(settled: Settlement, people: [Person], elders:
   claim identical(grown(grown(settled, people[..elders]), people), grown(settled, people))
 
   if elders < people.size {
-    prove people[..people.size - 1][..elders] == people[..elders]
     grows_alike_in_steps(settled, people[..people.size - 1], elders)
   }
 }
