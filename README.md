@@ -47,9 +47,9 @@ that panics or never returns.
   such a neighbor (kinship.stet, village.stet).
 - **A move makes and loses nobody, and shifts nobody else and no mud.** The moved person keeps their
   family just if they end up within 80 units of a relative. Apart from them and a partner who's left
-  behind, everyone who had a family keeps it, with their name and color. No cottage moves, apart from
-  that of a family of three that they leave. A move can be undone, and ends Redo (settlement.stet,
-  world.stet).
+  behind, everyone who had a family keeps it, with their name and color. Every cottage stays where it
+  is, except that of a family of three that they leave. A move enables Undo and ends Redo
+  (settlement.stet, world.stet).
 - Places, families, names, colors and cottages follow from nothing but the scroll's people and its
   last move, whether people came one at a time or all at once (village.stet, world.stet).
 - The village that the page is drawn from is up to date. It has the figure of each person on this
@@ -95,8 +95,8 @@ saves that can be read, just these are refused.
   the same village.
 - The order in which people look for families after a move, that the line on the river foretells the
   result, and what calls a move off. The first two are compared with a plain model.
-- How evenly *Flick for me* spreads its mud. That's by chance, and in 300 full scrolls no third got
-  more than 40%.
+- How evenly *Flick for me* spreads its mud. That's by chance, but in 300 full scrolls the most that
+  a third got was 40%.
 - When the page saves, that the browser keeps the save and shares it between tabs, that no tab saves
   over a newer scroll, that a lost flick is reported, and that a refused save is reported and
   copied.

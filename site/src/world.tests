@@ -336,3 +336,15 @@ test "nobody can be moved from when Nuwa begins a flick until its mud has stood 
 
   expect world.can_move()
 }
+
+test "someone who's moved faces their new family, and keeps their figure and their splash" {
+  var world = World(1)
+  world.open(helpers.scroll_at([(300, 400), (350, 400), (900, 400), (950, 400)]))
+  was = copy world.village.villagers[1]
+  for (x, side) in [(850.0, "right"), (1000.0, "left")] {
+    world.move(1, xy(x, 400.0))
+    now = world.village.villagers[1]
+    expect now.name() == "Jiang Bao" and now.side.name == side
+    expect now.figure == was.figure and now.origin == was.origin
+  }
+}
