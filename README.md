@@ -18,9 +18,11 @@ It's written in Stet, whose pages are experimental, and has only been tried in h
   stretch their pose, and its stray specks their belongings.
 - **Move someone** with the button on their card, and then click the paper or lift a finger from it.
   A faint copy shows where they'd stand, and the line on the river says what family they'd have.
+- **Rename someone** with the other button on their card. You choose their given name, and their
+  family still gives the surname.
 - **Roll** along the scroll with the wheel, two fingers, the arrow keys or the strip below it.
-- The count of people opens a list of the families. You can also undo or redo a flick or a move,
-  save a picture and turn on sound. The scroll is kept in your browser.
+- The count of people opens a list of the families. You can also undo or redo a flick, a move or a
+  renaming, save a picture and turn on sound. The scroll is kept in your browser.
 
 ## The rules
 
@@ -131,6 +133,26 @@ saves that can be read, just these are refused.
   were. There's no limit on moves, since a save has the village as the last one left it, and not a
   list of them.
 
+## Renaming someone
+
+- *Rename* is disabled whenever *Move* is. It opens a field with their given name selected, which has
+  the keys while you type. Enter or *Save* keeps the name. Escape, *Cancel* or anything that closes
+  the card leaves it as it was. So do *Flick for me* and thrown mud, as they call off a move.
+- Spaces of any kind are dropped from the ends, and each run of them inside becomes one plain space.
+  Otherwise the name is kept just as typed. It has to be 1 to 12 characters as a reader counts them,
+  so a letter with its accents is one, and so is a flag or a joined emoji. One that can't be seen,
+  such as a zero-width space, isn't counted.
+- **A name that a relative has is refused,** since no two people in one family have the same name.
+  Capitals and accents make a different name, so Bao and bao can be relatives. It makes no difference
+  how an accent was typed, or whether there's a character that can't be seen.
+- If a name is refused, the field stays open and says why. Saving the name that they already have just
+  closes it.
+- A typed name goes with them as any given name does. So **if they join a family that already has it,
+  they lose it,** and take the first of the 41 names that the family doesn't have. Newcomers are named
+  in turn, whoever has been renamed.
+- A renaming changes that one given name and nothing else. It's saved at once, is one step of Undo,
+  and ends Redo.
+
 ## Where the brief was silent
 
 - A drop counts as on the page once it leaves the rope, since its spot is fixed then. Mud that's
@@ -152,14 +174,14 @@ saves that can be read, just these are refused.
   and anyone else is in front. They can be pointed at even if they're covered, and come to the very
   front while their card shows. Wet mud shows over the whole village.
 - The river has 96,000 grains for each scroll. That's forty full dips, or about 1,100 people.
-- Undo goes back up to twenty flicks and moves, until a reload, a new scroll or a change in another
-  tab. A flick is all the mud that was wet at once. Each takes its own press.
+- Undo goes back up to twenty flicks, moves and renamings, until a reload, a new scroll or a change in
+  another tab. A flick is all the mud that was wet at once. Each takes its own press.
 - Each press of Redo reverses one Undo, the latest first, and brings back the scroll as it was then.
   Mud that was wet lands and stands up. There's nothing to redo once more mud is dipped or thrown, or
-  after a move, a reload, a new scroll or a change in another tab.
+  after a move, a renaming, a reload, a new scroll or a change in another tab.
 - After Undo or Redo, a rope that's left hanging in the river takes no mud until it's used again.
-- The scroll is saved whenever the mud stands up or someone is moved, or if you leave while it's wet.
-  A reload only forgets a dip from which nothing has been thrown.
+- The scroll is saved whenever the mud stands up or someone is moved or renamed, or if you leave while
+  it's wet. A reload only forgets a dip from which nothing has been thrown.
 - Tabs share one scroll. When one saves, the others show that. A tab that loses wet mud that way says
   that its flick wasn't kept, until you dismiss the notice. It says nothing if the newer scroll has
   that mud, as it may once you've left the tab. A tab won't save over a newer scroll than its own,
