@@ -55,13 +55,14 @@ pub type Scroll {
   pub readonly falling: List<Throw>,
   pub readonly spatter: Spatter,
   pub readonly people: List<Person>,
-  // The village as the last move left it. Anyone made since then joins it as a newcomer.
-  pub readonly last_move: Settlement? = none,
+  // The village as the player's last edit of it, such as a move, left it. Anyone made since then
+  // joins it as a newcomer.
+  pub readonly last_edit: Settlement? = none,
 }
   // The mud on the rope and on the page always adds up to what was dipped.
   claim @loads.sum(load => load) + page_grains(@falling, @spatter, @people) == @dipped
   claim every person in @people { person.is_sound() }
-  claim if @last_move is some(settled) {
+  claim if @last_edit is some(settled) {
     settled.size() <= @people.size and settled.kinship.leaves_nobody_out()
   }
 
@@ -181,11 +182,11 @@ pub fn Scroll.stand_up(edit self) {
   @people.append(make_people(splashes, edit @spatter))
 }
 
-pub fn Scroll.keep_move(edit self, take settled: Settlement) {
+pub fn Scroll.keep_edit(edit self, take settled: Settlement) {
   proved require settled.size() == @people.size and settled.kinship.leaves_nobody_out()
-  claim identical(self, Scroll { ..old self, last_move: old settled })
+  claim identical(self, Scroll { ..old self, last_edit: old settled })
 
-  @last_move = settled
+  @last_edit = settled
 }
 
 // The specks that lie near none of these splashes.
@@ -230,16 +231,19 @@ fn make_people(splashes: [Splash], edit specks: Spatter) -> List<Person> {
 }
 
 // What's kept of a scroll between visits. `loose` has the drops that aren't part of anyone.
-pub data Saved is Json {
+pub data Saved {
   loads: List<Load> where it.size == knot_count,
   people: List<Person>,
   loose: List<Drop>,
-  last_move: settlement.Saved? = none,
+  last_edit: settlement.Saved? = none,
 }
 
-// The last move kept the rules of families, and has nobody who isn't on the scroll.
+// The only edits used to be moves.
+pub Saved is Json { last_edit as "last_move" }
+
+// The last edit kept the rules of families, and has nobody who isn't on the scroll.
 pub spec fn Saved.is_well_settled(self) -> Bool {
-  if @last_move is some(kept) { kept.is_sound() and kept.spots.size <= @people.size } else { true }
+  if @last_edit is some(kept) { kept.is_sound() and kept.spots.size <= @people.size } else { true }
 }
 
 pub spec fn Saved.grains(self) -> Int {
@@ -264,7 +268,7 @@ pub fn Scroll.saved(self) -> Saved {
   proof drops_add_up(@spatter.splashes, @falling)
   loose =
     @spatter.splashes.flat_map(splash => splash.drops) + @falling.flat_map(throw => throw.drops)
-  Saved { loads: @loads, people: @people, loose, last_move: @last_move.map(it => it.saved()) }
+  Saved { loads: @loads, people: @people, loose, last_edit: @last_edit.map(it => it.saved()) }
 }
 
 // This is none if what was saved breaks a scroll's rules, as it might after an edit by hand.
@@ -277,23 +281,23 @@ pub fn Scroll.restore(saved: Saved) -> Scroll? {
     scroll.people == saved.people
       and scroll.loads == saved.loads
       and scroll.dipped == saved.grains()
-      and scroll.last_move.map(it => it.saved()) == saved.last_move
+      and scroll.last_edit.map(it => it.saved()) == saved.last_edit
       and scroll.falling.is_empty()
       and is_permutation(scroll.spatter.drops(), saved.loose)
   }
 
   if not saved.people.all(person => could_be_made(person)) { return none }
-  var last_move: Settlement? = none
-  if saved.last_move is some(kept) {
+  var last_edit: Settlement? = none
+  if saved.last_edit is some(kept) {
     if kept.spots.size > saved.people.size { return none }
-    last_move = try Settlement.restore(kept)
+    last_edit = try Settlement.restore(kept)
   }
 
   var spatter = Spatter()
   spatter.land_all(saved.loose)
   dipped = saved.loads.sum(load => load) + spatter.mud() + saved.people.sum(person => person.mud())
   if not (0 <= dipped <= river_mud) { return none }
-  Scroll { dipped, loads: saved.loads, falling: [], spatter, people: saved.people, last_move }
+  Scroll { dipped, loads: saved.loads, falling: [], spatter, people: saved.people, last_edit }
 }
 
 pub fn read_save(text: Str) -> Saved? {
@@ -319,12 +323,12 @@ fn could_be_made(person: Person) -> Bool {
   person.splash.is_large() and person.splash.holds_together()
 }
 
-// Whatever the page saves opens again, with the same people, moves, rope and loose drops.
+// Whatever the page saves opens again, with the same people, edits, rope and loose drops.
 pub proof fn a_save_loses_nothing(scroll: Scroll) {
   claim read_save(json.encode(scroll.saved())) == scroll.saved()
   claim Scroll.restore(scroll.saved()) is some(opened)
     and opened.people == scroll.people
-    and identical(opened.last_move, scroll.last_move)
+    and identical(opened.last_edit, scroll.last_edit)
     and opened.loads == scroll.loads
     and opened.dipped == scroll.dipped
     and is_permutation(opened.spatter.drops(), scroll.loose_drops())

@@ -72,7 +72,7 @@ pub fn Village.new() -> Village {
 }
 
 pub fn Village.of_scroll(scroll: Scroll) -> Village {
-  Village.of_people(scroll.people, scroll.last_move else Settlement())
+  Village.of_people(scroll.people, scroll.last_edit else Settlement())
 }
 
 // What a settlement becomes once it has taken in everyone who's younger than its own people.

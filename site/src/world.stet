@@ -41,7 +41,7 @@ pub type World {
   // Its places, families, names, colors and cottages follow from what the scroll saves.
   claim identical(
     @village.settlement,
-    village.grown(@scroll.last_move else Settlement(), @scroll.people),
+    village.grown(@scroll.last_edit else Settlement(), @scroll.people),
   )
   claim @history.max_steps == 20
   // Once the mud has dried, none is left in the air, and no large splash is left lying.
@@ -50,11 +50,11 @@ pub type World {
       and every splash in @scroll.spatter.splashes { not splash.is_large() }
   }
 
-// Everyone is still there as they were, no move is lost, and the page has no less mud.
+// Everyone is still there as they were, no edit is lost, and the page has no less mud.
 spec fn loses_nothing(was: Scroll, now: Scroll) -> Bool {
   now.people.size >= was.people.size
     and (every number, person in was.people { now.people[number] == person })
-    and identical(now.last_move, was.last_move)
+    and identical(now.last_edit, was.last_edit)
     and page_grains(now.falling, now.spatter, now.people)
       >= page_grains(was.falling, was.spatter, was.people)
 }
@@ -111,7 +111,7 @@ pub fn World.move(edit self, mover: Int, wish: Vector) {
   // Nobody is made or lost and no mud shifts. What's saved is the very village that shows.
   claim @scroll.people == old @scroll.people and @scroll.spatter == old @scroll.spatter
   claim @scroll.loads == old @scroll.loads and has_same_totals(old @scroll, @scroll)
-  claim @scroll.last_move == @village.settlement
+  claim @scroll.last_edit == @village.settlement
   spec was = old @village.settlement
   claim settlement.is_moved(mover, was.spot_for(mover, wish), was, @village.settlement)
 
@@ -119,7 +119,7 @@ pub fn World.move(edit self, mover: Int, wish: Vector) {
   settled.move(mover, settled.spot_for(mover, wish))
   @history.record(@scroll)
   @redo_steps = 0
-  @scroll.keep_move(settled)
+  @scroll.keep_edit(settled)
   @village = Village.of_scroll(@scroll)
   @edition += 1
 }
@@ -233,7 +233,7 @@ fn World.settle(edit self) -> Event? {
   elders = @scroll.people.size
   @still_ticks = none
   @scroll.stand_up()
-  proof village.grows_alike_in_steps(@scroll.last_move else Settlement(), @scroll.people, elders)
+  proof village.grows_alike_in_steps(@scroll.last_edit else Settlement(), @scroll.people, elders)
   @village.catch_up(@scroll.people)
   :stood_up(@scroll.people.size - elders)
 }
