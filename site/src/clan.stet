@@ -1,6 +1,7 @@
 // What tells one family from another, which is its name and the color that it wears, and what tells
 // its people apart.
 import json { Json }
+import ./naming
 import ./paper { Spot }
 
 // Feng comes first, since it's said to have been Nuwa's own surname.
@@ -79,7 +80,10 @@ fn room_for(dye: Dye, spot: Spot, wearers: [Wearer]) -> Int {
   room
 }
 
-pub fn is_given_name(name: Text) -> Bool { given_names.has(name) }
+// A name is from the list, or is one that the player could have chosen.
+pub fn is_given_name(name: Text) -> Bool {
+  given_names.has(name) or 1 <= naming.length(name) <= naming.longest
+}
 
 // People are given the names in turn.
 pub fn first_name(person: Int) -> Text {
@@ -88,19 +92,24 @@ pub fn first_name(person: Int) -> Text {
   given_names[person % given_names.size]
 }
 
-// Someone keeps their own name if they can, and otherwise has the next one that isn't taken.
+// Someone keeps their own name if they can, and otherwise has the next one that isn't taken. After
+// a name that isn't on the list comes the first that is.
 pub fn free_name(own: Text, taken: [Text]) -> Text {
-  claim is_given_name(result) and not taken.has(result)
-  claim taken.has(own) or result == own
+  proved require is_given_name(own)
+  claim is_given_name(result) and not is_taken(result, taken)
+  claim is_taken(own, taken) or result == own
 
-  start = given_names.find(own) else panic("everyone's name is from the list")
+  if not is_taken(own, taken) { return own }
+  start = given_names.find(own) else 0
   for step in 0..given_names.size {
     name = given_names[(start + step) % given_names.size]
-    if not taken.has(name) { return name }
+    if not is_taken(name, taken) { return name }
   }
 
   panic("a family has fewer people than there are names")
 }
+
+fn is_taken(name: Text, taken: [Text]) -> Bool { taken.any(it => naming.are_alike(it, name)) }
 
 // Someone who's alone has no surname yet.
 pub fn name_of(given: Str, clan: Clan?) -> Text {

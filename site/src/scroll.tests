@@ -164,7 +164,9 @@ test "a save is refused if its last move breaks a rule, or has someone who isn't
     (`[0,0,0,3,3,5]`, `[0,0,0,3,3,3]`),
     (`{"x":2000,"y":500}`, `{"x":1000,"y":400}`),
     (`"Bao"`, `"An"`),
-    (`"Bao"`, `"Bob"`),
+    (`"Bao"`, `""`),
+    (`"Bao"`, `"Abcdefghijklm"`),
+    (`"An","Bao"`, "\"Zo\u{eb}\",\"Zoe\u{308}\""),
     (`,"Fei"`, ""),
     (`"number":1`, `"number":0`),
     (`"clans_formed":2`, `"clans_formed":1`),

@@ -4,6 +4,7 @@ import json { Json }
 import math { tau }
 import ./clan { Clan, Wearer }
 import ./kinship { Kinship, size_of }
+import ./naming { are_alike }
 import ./paper { Spot }
 import ./vector { Vector, xy }
 
@@ -25,7 +26,7 @@ pub type Settlement {
   // Each family has a clan of its own, and no other household has one.
   claim every household: Int { @clans.has(household) == (@kinship.size(household) >= 2) }
   claim are_numbered(@clans, @clans_formed)
-  // Everyone has a name from the list, which none of their relatives has.
+  // Everyone has a usable name, which a reader can tell from each of their relatives'.
   claim every name in @given_names { clan.is_given_name(name) }
   claim are_told_apart(@kinship.households, @given_names)
   // Just the families of three or more have a cottage.
@@ -43,7 +44,7 @@ spec fn are_numbered(clans: Map<Int, Clan>, formed: Int) -> Bool {
 spec fn are_told_apart(households: [Int], names: [Text]) -> Bool {
   households.size == names.size and every person, name in names {
     every other, others in names {
-      other == person or households[other] != households[person] or others != name
+      other == person or households[other] != households[person] or not are_alike(others, name)
     }
   }
 }
@@ -159,6 +160,44 @@ pub fn Settlement.move(edit self, mover: Int, spot: Spot) {
   }
 }
 
+// Why a name can't be used. `taken` has the relative who's called that.
+pub type Objection = empty | too_long | taken(Int)
+
+pub fn Settlement.objection_to(self, person: Int, name: Str) -> Objection? {
+  require 0 <= person < @size()
+  claim (result is none)
+    == (1 <= naming.length(name) <= 12 and every other, theirs in @given_names {
+      not (@kinship.are_kin(person, other) and are_alike(theirs, name))
+    })
+
+  length = naming.length(name)
+  if length == 0 { return :empty }
+  if length > naming.longest { return :too_long }
+  for other, theirs in @given_names {
+    if @kinship.are_kin(person, other) and are_alike(theirs, name) { return :taken(other) }
+  }
+
+  none
+}
+
+// One person has this given name, and all else is as it was.
+pub spec fn is_renamed(person: Int, name: Str, was: Settlement, now: Settlement) -> Bool {
+  identical(now.kinship, was.kinship)
+    and identical(now.clans, was.clans)
+    and identical(now.cottages, was.cottages)
+    and now.clans_formed == was.clans_formed
+    and every other, theirs in was.given_names {
+      now.given_names[other] == (if other == person { name } else { theirs })
+    }
+}
+
+pub fn Settlement.rename(edit self, person: Int, name: Str) {
+  require 0 <= person < @size() and @objection_to(person, name) is none
+  claim is_renamed(person, name, old self, self)
+
+  @given_names[person] = name
+}
+
 // The family that someone leaves may lose its cottage, or end.
 fn Settlement.uproot(edit self, mover: Int, spot: Spot) {
   proved require 0 <= mover < @size()
@@ -219,7 +258,6 @@ fn Settlement.look_for_family(edit self, seeker: Int) {
 // Those who are new to a family choose names that it doesn't have, the oldest first.
 fn name_joiners(edit names: List<Text>, members: [Int], take named: List<Int>) {
   proved require every member in members { 0 <= member < names.size }
-  proved require every one in named { 0 <= one < names.size }
   proved require every name in names { clan.is_given_name(name) }
   proved require have_own_names(named, names)
   claim names.size == old names.size and every name in names { clan.is_given_name(name) }
@@ -229,7 +267,7 @@ fn name_joiners(edit names: List<Text>, members: [Int], take named: List<Int>) {
   }
 
   for at, member in members {
-    invariant have_own_names(named, names) and every one in named { 0 <= one < names.size }
+    invariant have_own_names(named, names)
     invariant every one in members[..at] { named.has(one) }
 
     if named.has(member) { continue }
@@ -239,8 +277,8 @@ fn name_joiners(edit names: List<Text>, members: [Int], take named: List<Int>) {
 }
 
 spec fn have_own_names(people: [Int], names: [Text]) -> Bool {
-  every one in people {
-    every other in people { one == other or names.get(one) != names.get(other) }
+  (every one in people { 0 <= one < names.size }) and every one in people {
+    every other in people { one == other or not are_alike(names[one], names[other]) }
   }
 }
 
@@ -333,7 +371,7 @@ fn has_own_names(households: [Int], names: [Text]) -> Bool {
   for person, name in names {
     if not clan.is_given_name(name) { return false }
     for elder in 0..person {
-      if households[elder] == households[person] and names[elder] == name { return false }
+      if households[elder] == households[person] and are_alike(names[elder], name) { return false }
     }
   }
 

@@ -103,6 +103,42 @@ test "two people who are set down at one point stand apart, even in the sky or t
   expect spots.all(it => 30 <= it.x <= 4770 and 230 <= it.y <= 668)
 }
 
+test "a name is refused if it's empty, too long or a relative's, however that's typed" {
+  var settled = settled_at([(300, 400), (350, 400), (900, 400), (950, 400)])
+  settled.rename(0, "Zo\u{eb}")
+  for name in ["", "\u{200b}"] {
+    expect settled.objection_to(1, name) == some(Objection.empty)
+  }
+
+  expect settled.objection_to(1, "Abcdefghijklm") == some(Objection.too_long)
+  for name in ["Zo\u{eb}", "Zoe\u{308}", "Zo\u{eb}\u{200b}"] {
+    expect settled.objection_to(1, name) == some(Objection.taken(0))
+  }
+
+  for name in ["A", "Abcdefghijkl", "Bao", "Chun", "An", "zo\u{eb}", "Zoe"] {
+    expect settled.objection_to(1, name) is none
+  }
+}
+
+test "a typed name goes with someone, unless the family that they join has it" {
+  var settled = settled_at([(300, 400), (350, 400), (900, 400), (950, 400)])
+  settled.rename(0, "Zoe\u{308}")
+  settled.rename(1, "Little Fish")
+  settled.rename(2, "Zo\u{eb}")
+  set_down(edit settled, 1, 1000, 400)
+  expect names(settled) == ["Zoe\u{308}", "Jiang Little Fish", "Jiang Zo\u{eb}", "Jiang Dan"]
+  set_down(edit settled, 0, 850, 400)
+  expect names(settled) == ["Jiang An", "Jiang Little Fish", "Jiang Zo\u{eb}", "Jiang Dan"]
+}
+
+test "a newcomer whose turn it is for a name that was typed takes the next" {
+  var settled = settled_at([(300, 400)])
+  settled.rename(0, "Bao")
+  for x in [350.0, 900.0] { settled.welcome(xy(x, 400.0)) }
+
+  expect names(settled) == ["Feng Bao", "Feng Chun", "Chun"]
+}
+
 // The ticket's rules, on a plain list. It shares no code with Settlement or Kinship. `family`
 // counts the families that had formed before theirs.
 data Resident { place: (Int, Int), name: Int, family: Int? = none }
@@ -112,6 +148,13 @@ const name_list = """
   An Bao Chun Dan En Fei Guang Hua Jing Kang Lan Mei Ning Ping Qing Rong Shan Ting Wen Xin Yun Zhen
   Bo Cong Dai Fen Hai Jun Kai Lian Ming Nian Pei Quan Rui Shu Tong Xiu Ying Zhi Hong
   """
+
+// These are numbered from 41.
+const typed_names: List<Str> = ["Little Fish", "小泥", "an"]
+
+fn name_numbered(number: Int) -> Text {
+  if number < 41 { name_list.words().list()[number] } else { typed_names[number - 41] }
+}
 
 fn Model.gap(self, one: Int, other: Int) -> Int {
   (a, b) = (@people[one].place, @people[other].place)
@@ -152,7 +195,7 @@ fn Model.seek(edit self, seeker: Int) {
     if @people[joiner].family is not none { continue }
     @people[joiner].family = family
     while @relatives(joiner).any(it => @people[it].name == @people[joiner].name) {
-      @people[joiner].name = (@people[joiner].name + 1) % 41
+      @people[joiner].name = if @people[joiner].name < 40 { @people[joiner].name + 1 } else { 0 }
     }
   }
 }
@@ -173,12 +216,19 @@ fn Model.move(edit self, mover: Int, place: (Int, Int)) {
   for person in [mover][..] + @others(mover) { @seek(person) }
 }
 
+// Returns false if a relative has that name.
+fn Model.rename(edit self, person: Int, name: Int) -> Bool {
+  if @relatives(person).any(it => @people[it].name == name) { return false }
+  @people[person].name = name
+  true
+}
+
 fn expect_as_modeled(settled: Settlement, model: Model) {
-  list = name_list.words().list()
   expect settled.size() == model.people.size
   for person, it in model.people {
     theirs = settled.clan_of(person)
-    expect place_of(settled, person) == it.place and settled.given_names[person] == list[it.name]
+    expect place_of(settled, person) == it.place
+      and settled.given_names[person] == name_numbered(it.name)
     expect theirs.map(own => Int(own.number)) == it.family
     expect theirs.map(own => Int(own.wears)) == it.family.map(own => model.dyes[own])
     expect settled.cottages.has(settled.kinship.households[person])
@@ -215,6 +265,30 @@ test "after any mix of moves and newcomers, the families are a plain model's, an
     for household, site in was.cottages {
       expect (settled.cottages.get(household) else site) == site
     }
+  }
+}
+
+// There are few names to choose from, so that they often meet.
+test "with renamings among the moves and newcomers, the names are a plain model's" (seed: u8) {
+  set_time_limit(120s)
+  var rng = random.new(seed), settled = Settlement(), model = Model {}
+  for step in 0..100 {
+    (x, y) = (40 + 40 * rng.below(20), 280 + 40 * rng.below(6))
+    if step == 0 or rng.chance(0.2) {
+      settled.welcome(xy(F64(x), F64(y)))
+      model.welcome(place_of(settled, settled.size() - 1))
+    } else if rng.chance(0.5) {
+      mover = rng.below(settled.size())
+      set_down(edit settled, mover, x, y)
+      model.move(mover, place_of(settled, mover))
+    } else {
+      (person, number) = (rng.below(settled.size()), [0, 1, 40, 41, 42, 43][rng.below(6)])
+      is_usable = settled.objection_to(person, name_numbered(number)) is none
+      expect is_usable == model.rename(person, number)
+      if is_usable { settled.rename(person, name_numbered(number)) }
+    }
+
+    expect_as_modeled(settled, model)
   }
 }
 
