@@ -63,7 +63,7 @@ pub view Card(number: Int) {
       if studio.chosen is not none {
         <button
           class="primary small"
-          disabled={not studio.creation.can_move()}
+          disabled={not studio.creation.can_edit()}
           on.click={studio.begin_move(number)}
         >
           "Move"

@@ -55,8 +55,7 @@ pub type Scroll {
   pub readonly falling: List<Throw>,
   pub readonly spatter: Spatter,
   pub readonly people: List<Person>,
-  // The village as the player's last edit of it, such as a move, left it. Anyone made since then
-  // joins it as a newcomer.
+  // The village as the last move or renaming left it. Anyone made since joins it as a newcomer.
   pub readonly last_edit: Settlement? = none,
 }
   // The mud on the rope and on the page always adds up to what was dipped.

@@ -43,7 +43,7 @@ pub live destination = spot_for_mover()
 fn spot_for_mover() -> Spot? { @creation.village.settlement.spot_for(try @mover, try @wish) }
 
 pub fn begin_move(person: Int) {
-  if not @creation.can_move() { return }
+  if not @creation.can_edit() { return }
   @mover = person
   @aim = none
 }

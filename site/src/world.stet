@@ -9,7 +9,7 @@ import ./settlement { Settlement }
 import ./spray { spray }
 import ./vector { Vector }
 import ./viewport { Viewport }
-import ./village { Village }
+import ./village { Village, Villager }
 
 const ticks_between_throws = 5
 const ticks_to_soak_a_knot = 3
@@ -101,11 +101,12 @@ pub fn World.flick(edit self) {
   if @can_flick() { @hand.perform(Flourish(@shown, edit @rng)) }
 }
 
-pub fn World.can_move(self) -> Bool { not @is_wet() and @hand.guide is not :herself(_) }
+// Whether someone can be moved or renamed.
+pub fn World.can_edit(self) -> Bool { not @is_wet() and @hand.guide is not :herself(_) }
 
 // Sets someone down as near to `wish` as they can stand.
 pub fn World.move(edit self, mover: Int, wish: Vector) {
-  require 0 <= mover < @scroll.people.size and @can_move()
+  require 0 <= mover < @scroll.people.size and @can_edit()
   claim @can_undo() and not @can_redo()
 
   // Nobody is made or lost and no mud shifts. What's saved is the very village that shows.
@@ -117,17 +118,47 @@ pub fn World.move(edit self, mover: Int, wish: Vector) {
 
   var settled = copy @village.settlement
   settled.move(mover, settled.spot_for(mover, wish))
+  @keep_edit(settled)
+  @edition += 1
+}
+
+pub fn World.rename(edit self, person: Int, name: Str) {
+  require 0 <= person < @scroll.people.size and @can_edit()
+  require @village.settlement.objection_to(person, name) is none
+  claim @can_undo() and not @can_redo()
+
+  // The village that shows is saved, and nothing else on the scroll changes.
+  claim @scroll.last_edit == @village.settlement
+  claim @scroll.people == old @scroll.people and @scroll.spatter == old @scroll.spatter
+  claim @scroll.loads == old @scroll.loads and @scroll.dipped == old @scroll.dipped
+  claim @scroll.falling == old @scroll.falling
+  claim settlement.is_renamed(person, name, old @village.settlement, @village.settlement)
+
+  // Everyone looks, stands and faces as they did, and nobody else's name changes.
+  claim every number, was in old @village.villagers {
+    given_name = if number == person { name } else { was.given_name }
+    identical(@village.villagers[number], Villager { ..was, given_name })
+  }
+
+  var settled = copy @village.settlement
+  settled.rename(person, name)
+  @keep_edit(settled)
+}
+
+// Each edit is one step of Undo.
+fn World.keep_edit(edit self, take settled: Settlement) {
+  proved require settled.size() == @scroll.people.size and settled.kinship.leaves_nobody_out()
+
   @history.record(@scroll)
   @redo_steps = 0
   @scroll.keep_edit(settled)
   @village = Village.of_scroll(@scroll)
-  @edition += 1
 }
 
 pub fn World.can_undo(self) -> Bool { @history.can_undo() }
 
-// Goes back to just before the last move or flick. A flick is all the mud that was wet at the same
-// time.
+// Goes back to just before the last move, renaming or flick. A flick is all the mud that was wet at
+// the same time.
 pub fn World.undo(edit self) {
   var scroll = copy @scroll
   if not @history.undo(edit scroll) { return }

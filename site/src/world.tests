@@ -1,6 +1,7 @@
 import json
 import ./advice
 import ./helpers
+import ./naming
 import ./vector { xy }
 
 fn lead(edit world: World, x: F64, y: F64, seconds: F64) {
@@ -258,9 +259,9 @@ fn reloaded(world: World) -> World {
   later
 }
 
-type Turn = move(mover: u8, x: u8, y: u8) | flick | undo | redo
+type Turn = move(mover: u8, x: u8, y: u8) | rename(person: u8, typed: Text) | flick | undo | redo
 
-test "after any moves and flicks, a reload or Undo and then Redo gives the very same village" (
+test "after any edits and flicks, a reload or Undo and then Redo gives the very same village" (
   turns: [Turn; 12],
 ) {
   set_time_limit(120s)
@@ -273,6 +274,13 @@ test "after any moves and flicks, a reload or Undo and then Redo gives the very 
         world.move(Int(mover) % world.scroll.people.size, xy(F64(x) * 8.0, F64(y) * 3.0))
         expect world.scroll.people == before.scroll.people and not world.can_redo()
         expect world.scroll.loads == before.scroll.loads
+      }
+      :rename(number, typed) => {
+        if world.scroll.people.is_empty() { continue }
+        (person, name) = (Int(number) % world.scroll.people.size, naming.tidy(typed))
+        if world.village.settlement.objection_to(person, name) is not none { continue }
+        world.rename(person, name)
+        expect world.village.villagers[person].given_name == name and not world.can_redo()
       }
       :flick => {
         world.flick()
@@ -327,14 +335,14 @@ test "later mud meets people where they now stand" {
 test "nobody can be moved from when Nuwa begins a flick until its mud has stood up" {
   var world = helpers.world_after(1)
   elders = world.scroll.people.size
-  expect world.can_move()
+  expect world.can_edit()
   world.flick()
   while world.scroll.people.size == elders {
-    expect not world.can_move()
+    expect not world.can_edit()
     _ = world.advance(0.05)
   }
 
-  expect world.can_move()
+  expect world.can_edit()
 }
 
 test "someone who's moved faces their new family, and keeps their figure and their splash" {
@@ -346,5 +354,31 @@ test "someone who's moved faces their new family, and keeps their figure and the
     now = world.village.villagers[1]
     expect now.name() == "Jiang Bao" and now.side.name == side
     expect now.figure == was.figure and now.origin == was.origin
+  }
+}
+
+test "a renaming changes one name in a whole village, and it's the very same after a reload" {
+  name = each("Little Fish", `"\<b>`, "Zoe\u{308}", "\u{fa19}", "𠮷", "👨\u{200d}👩\u{200d}👧")
+  before = helpers.world_after(3)
+  var world = copy before, villagers = copy before.village.villagers
+  world.rename(7, name)
+  villagers[7].given_name = name
+  for it in [world, reloaded(world)] {
+    expect it.village.villagers == villagers and it.village.homes == before.village.homes
+    expect it.village.families == before.village.families
+    expect it.scroll.people == before.scroll.people and it.scroll.loads == before.scroll.loads
+  }
+}
+
+test "after a renaming, the next flick makes the same people in the same places and families" {
+  var plain = helpers.world_after(1), renamed = copy plain
+  renamed.rename(0, "Pebble")
+  plain.flick()
+  renamed.flick()
+  expect plain.advance(6.0) == renamed.advance(6.0) and renamed.scroll.people == plain.scroll.people
+  expect renamed.village.villagers[0].given_name == "Pebble"
+  for number, it in renamed.village.villagers {
+    expect it.spot == plain.village.villagers[number].spot
+    expect it.clan == plain.village.villagers[number].clan
   }
 }
