@@ -2,50 +2,13 @@
 import json
 import test_tabs { BrowserTab, css, role, wait }
 import ./helpers { drop_at, spatter_with }
-import ./playing { census, color, mud_shown, open_page, open_with_people, point, scale_of, stage }
+import ./playing {
+  card, census, click_at, color, line, met_at, mud_shown, open_couples, open_page, open_phone,
+  open_with_people, pick_up, point, scale_of, stage, touch,
+}
 import ./scroll { Scroll, read_save }
 
 with test_tabs
-
-const red = "#c4452f"
-const blue = "#37729e"
-const hemp = "#b3a68f"
-
-fn open_couples() -> BrowserTab {
-  open_with_people([(300, 400), (350, 400), (900, 400), (950, 400)])
-}
-
-fn click_at(tab: BrowserTab, x: F64, y: F64) {
-  point(tab, x, y)
-  tab.pointer_down()
-  tab.pointer_up()
-}
-
-// Presses Move for whoever stands at a spot.
-fn pick_up(tab: BrowserTab, x: F64, y: F64) {
-  click_at(tab, x, y - 18.0)
-  tab.click("Move")
-}
-
-fn line(tab: BrowserTab) -> Text { tab.texts(css("#advice"))[0] }
-
-fn card(tab: BrowserTab) -> List<Text> { tab.texts(css("aside h2")) }
-
-// The name and the color of whoever stands at a spot.
-fn met_at(tab: BrowserTab, x: F64, y: F64) -> Text {
-  tab.press("escape")
-  point(tab, x, y - 18.0)
-  wait(1s)
-  name = card(tab).first() else return "nobody"
-  lap = [-8.0, -4.0, 0.0, 4.0, 8.0].map(dx => {
-    it = color(tab, "#life", x + dx, y - 5.0)
-    "#{it.r.hex(2)}{it.g.hex(2)}{it.b.hex(2)}"
-  })
-
-  (_, dye) = [(red, "red"), (blue, "blue"), (hemp, "hemp")].first_where(it => lap.has(it.0))
-    else ("", "another color")
-  "{name} in {dye}"
-}
 
 // A cottage's thatch has less blue in it than the bare plain. It's built above the eldest.
 fn has_cottage_above(tab: BrowserTab, x: F64, y: F64) -> Bool {
@@ -301,21 +264,6 @@ test "a double click on Move sets nobody down" {
   click_at(tab, 350, 382)
   tab.double_click("Move")
   expect tab.is_visible("Cancel") and tab.is_disabled("Undo")
-}
-
-fn open_phone(height: Int, places: [(Int, Int)]) -> BrowserTab {
-  tab = test_tabs.open_blank_tab()
-  tab.store(:local, "scroll", json.encode(helpers.scroll_at(places).saved()))
-  tab.add_touch_screen()
-  tab.resize(360, height)
-  tab.set_frame_rate(10)
-  tab.visit("/")
-  wait(300ms)
-  tab
-}
-
-fn touch(tab: BrowserTab, x: F64, y: F64, finger: Int = 1) {
-  tab.finger_down(stage, x * scale_of(tab), y * scale_of(tab), finger: finger)
 }
 
 fn slide(tab: BrowserTab, x: F64, y: F64, finger: Int = 1) {

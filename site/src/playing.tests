@@ -8,6 +8,10 @@ import ./world { World }
 
 pub const stage: Text = css("#life")
 
+const red = "#c4452f"
+const blue = "#37729e"
+const hemp = "#b3a68f"
+
 pub fn open_page(saved: Text? = none) -> BrowserTab {
   tab = open_blank_tab()
   if saved is some(text) { tab.store(:local, "scroll", text) }
@@ -99,4 +103,55 @@ pub fn people_shown(tab: BrowserTab) -> Int {
 pub fn paint_along(tab: BrowserTab, y: F64) -> Int {
   pixels_down = y * scale_of(tab)
   List.filled_by(100, i => tab.color_at(stage, F64(i) * 12.0, pixels_down)).count(it => it.a == 255)
+}
+
+pub fn open_couples() -> BrowserTab {
+  open_with_people([(300, 400), (350, 400), (900, 400), (950, 400)])
+}
+
+pub fn click_at(tab: BrowserTab, x: F64, y: F64) {
+  point(tab, x, y)
+  tab.pointer_down()
+  tab.pointer_up()
+}
+
+// Presses Move for whoever stands at a spot.
+pub fn pick_up(tab: BrowserTab, x: F64, y: F64) {
+  click_at(tab, x, y - 18.0)
+  tab.click("Move")
+}
+
+pub fn line(tab: BrowserTab) -> Text { tab.texts(css("#advice"))[0] }
+
+pub fn card(tab: BrowserTab) -> List<Text> { tab.texts(css("aside h2")) }
+
+// The name and the color of whoever stands at a spot.
+pub fn met_at(tab: BrowserTab, x: F64, y: F64) -> Text {
+  tab.press("escape")
+  point(tab, x, y - 18.0)
+  wait(1s)
+  name = card(tab).first() else return "nobody"
+  lap = [-8.0, -4.0, 0.0, 4.0, 8.0].map(dx => {
+    it = color(tab, "#life", x + dx, y - 5.0)
+    "#{it.r.hex(2)}{it.g.hex(2)}{it.b.hex(2)}"
+  })
+
+  (_, dye) = [(red, "red"), (blue, "blue"), (hemp, "hemp")].first_where(it => lap.has(it.0))
+    else ("", "another color")
+  "{name} in {dye}"
+}
+
+pub fn open_phone(height: Int, places: [(Int, Int)]) -> BrowserTab {
+  tab = open_blank_tab()
+  tab.store(:local, "scroll", json.encode(helpers.scroll_at(places).saved()))
+  tab.add_touch_screen()
+  tab.resize(360, height)
+  tab.set_frame_rate(10)
+  tab.visit("/")
+  wait(300ms)
+  tab
+}
+
+pub fn touch(tab: BrowserTab, x: F64, y: F64, finger: Int = 1) {
+  tab.finger_down(stage, x * scale_of(tab), y * scale_of(tab), finger: finger)
 }
