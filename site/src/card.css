@@ -1,10 +1,12 @@
 /* The card goes beside the person, whose feet are at --x and --y, and stays on the stage. */
 aside {
-  --width: 18rem;
+  --width: 20rem;
   --left: calc(var(--x) + 5rem);
+  --top: calc(var(--y) - 11rem);
   position: absolute;
   left: clamp(0.5rem, var(--left), 100% - var(--width) - 0.5rem);
-  top: clamp(0.5rem, var(--y) - 11rem, 100% - 20rem);
+  top: 0;
+  translate: 0 clamp(0.5rem, var(--top), 100cqh - 100% - 0.5rem);
   width: var(--width);
   padding: 0.8rem 1rem;
   border: 1px solid #a98f62;
@@ -18,10 +20,17 @@ aside {
 
 .on-left { --left: calc(var(--x) - 5rem - var(--width)) }
 
-header { display: flex; align-items: center; gap: 0.15rem; margin-right: -0.5rem }
-h2 { flex: 1; margin: 0; font-size: 1.35rem; font-weight: 400 }
+/* A tap that misses the field mustn't fall through to the paper, which would close the card. */
+.renaming { pointer-events: auto }
+
+/* Beside a long name there's no room for Rename and Move, so they go under it. */
+header { display: flex; align-items: start; gap: 0.15rem; margin-right: -0.5rem }
+.title { display: flex; flex: 1; flex-wrap: wrap; align-items: center; gap: 0.15rem }
+.edits { display: flex; gap: 0.3rem }
+h2 { flex: auto; margin: 0; font-size: 1.35rem; font-weight: 400; overflow-wrap: anywhere }
+
 p { margin: 0; color: #9c2f1e; font-style: italic }
-canvas { display: block; width: 100% }
+canvas { display: block; width: 16rem; margin: auto }
 dl { display: block; margin: 0 }
 dl > div { display: flex; justify-content: space-between; border-top: 1px solid #2a211b1c }
 dt { color: #6f5c44; font-size: inherit; font-weight: 400 }
@@ -30,13 +39,19 @@ button { flex: none; pointer-events: auto }
 .ghost { color: inherit }
 
 @media (max-width: 46rem) {
-  aside { --width: 15rem; top: auto; bottom: 0.4rem; left: calc(50% - 7.5rem); font-size: 0.85rem }
-  .above { top: 0.4rem; bottom: auto }
-  canvas { width: 80%; margin: auto }
+  aside {
+    --width: min(20rem, 100% - 0.6rem);
+    --top: 100cqh;
+    left: calc(50% - var(--width) / 2);
+    font-size: 0.85rem;
+  }
+
+  .above { --top: 0rem }
+  canvas { width: 10.3rem }
 }
 
 @media (max-height: 32rem) {
-  aside { --width: 14rem; top: 0.3rem; bottom: auto; padding-block: 0.5rem; font-size: 0.8rem }
+  aside { --width: min(19rem, 100% - 0.6rem); --top: 0rem; padding-block: 0.5rem; font-size: 0.8rem }
   h2 { font-size: 1.1rem }
-  canvas { width: 70%; margin: auto }
+  canvas { width: 8.3rem }
 }

@@ -6,6 +6,7 @@ import ./art/brush { Pen }
 import ./art/mud
 import ./clan
 import ./introduction { introduce }
+import ./name_form { NameForm }
 import ./scroll { Person }
 import ./studio
 import ./vector { Vector, xy }
@@ -45,34 +46,54 @@ fn paint_figure(pen: Pen, villager: Villager) {
   body.paint(pen, villager.figure, clan.dye_of(villager.clan))
 }
 
+// The field may be open already.
+fn rename() {
+  studio.begin_renaming()
+  Window.focus("given-name")
+}
+
 pub view Card(number: Int) {
   live about = introduce(studio.creation.village, number, studio.creation.scroll.people[number])
   live feet = studio.creation.village.villagers[number].feet()
   live across = (@feet.x - studio.shown.left) / studio.shown.width
+  live can_edit = studio.creation.can_edit()
 
   <aside
     class="light"
     class.on-left={@across > 0.5}
     class.above={@feet.y > 440.0}
+    class.renaming={studio.is_renaming}
     aria-label={@about.name}
     style.--x="{100.0 * @across}%"
     style.--y="{@feet.y * studio.shown.scale}px"
   >
     <header>
-      <h2>{@about.name}</h2>
+      <div class="title">
+        <h2>{@about.name}</h2>
+        if studio.chosen is not none {
+          <div class="edits">
+            <button id="rename" class="small" disabled={not @can_edit} on.click={rename()}>
+              "Rename"
+            </button>
+            <button
+              class="primary small"
+              disabled={not @can_edit}
+              on.click={studio.begin_move(number)}
+            >
+              "Move"
+            </button>
+          </div>
+        }
+      </div>
       if studio.chosen is not none {
-        <button
-          class="primary small"
-          disabled={not studio.creation.can_edit()}
-          on.click={studio.begin_move(number)}
-        >
-          "Move"
-        </button>
         <button class="ghost icon small" aria-label="Close the card" on.click={studio.choose(none)}>
           <Icon name={icons.x}/>
         </button>
       }
     </header>
+    if studio.is_renaming {
+      <NameForm given_name={studio.creation.village.villagers[number].given_name}/>
+    }
     <p>{@about.family}</p>
     <canvas
       key={@about.name}  // They change their clothes when they take a family's name.

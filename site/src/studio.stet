@@ -1,8 +1,10 @@
 // The page's state, and all the ways to change it.
 import storage
 import widgets/toasts
+import ./naming
 import ./paper { Spot }
 import ./scroll { Scroll, read_save }
+import ./settlement { Objection }
 import ./sound
 import ./vector { Vector }
 import ./viewport { Viewport }
@@ -21,6 +23,7 @@ var pointed_at: Int? = none
 pub live introduced = [@mover, @chosen, @pointed_at].filter_map(it => it).first()
 
 pub fn choose(person: Int?) {
+  if person != @chosen { cancel_renaming() }
   @chosen = person
   @pointed_at = none
 }
@@ -44,6 +47,7 @@ fn spot_for_mover() -> Spot? { @creation.village.settlement.spot_for(try @mover,
 
 pub fn begin_move(person: Int) {
   if not @creation.can_edit() { return }
+  cancel_renaming()
   @mover = person
   @aim = none
 }
@@ -59,6 +63,32 @@ pub fn set_down() {
   @creation.move(person, point)
   choose(person)
   save()
+}
+
+// Whether the chosen person's card has its field for a new name open.
+pub var is_renaming = false
+
+pub fn begin_renaming() { @is_renaming = @chosen is not none and @creation.can_edit() }
+
+pub fn cancel_renaming() { @is_renaming = false }
+
+// If the name can't be used, this says why, and the field stays open.
+pub fn rename(typed: Str) -> Objection? {
+  if not @is_renaming { return none }
+  (person, name) = (try @chosen, naming.tidy(typed))
+  if @creation.village.settlement.objection_to(person, name) is some(why) { return why }
+  cancel_renaming()
+  if name != @creation.village.villagers[person].given_name {
+    @creation.rename(person, name)
+    save()
+  }
+
+  none
+}
+
+fn call_off_edits() {
+  cancel_move()
+  cancel_renaming()
 }
 
 // People's numbers may mean someone else on the scroll that's coming, or nobody.
@@ -133,7 +163,7 @@ pub fn start_over() {
 
 pub fn flick() {
   if not @creation.can_flick() { return }
-  cancel_move()
+  call_off_edits()
   @creation.flick()
 }
 
@@ -163,7 +193,7 @@ pub fn advance(seconds: F64) {
     }
   }
 
-  if @creation.is_wet() { cancel_move() }
+  if @creation.is_wet() { call_off_edits() }
 }
 
 pub fn resize(pixels_across: F64, pixels_down: F64, sharpness: F64) {

@@ -1,0 +1,59 @@
+// The field on someone's card where they're given a new name.
+import browser
+import ./naming
+import ./settlement { Objection }
+import ./studio
+
+fn reason(objection: Objection) -> Text {
+  match objection {
+    :empty => "A name needs at least one character."
+    :too_long => "A name can't have more than {naming.longest} characters."
+    :taken(relative) =>
+      "This family already has {studio.creation.village.villagers[relative].name()}."
+  }
+}
+
+pub view NameForm(given_name: Str) {
+  var typed = Text(given_name)
+  var objection: Objection? = none
+
+  fn save() {
+    @objection = studio.rename(@typed)
+    if studio.chosen is none { return }  // A newer scroll has been opened instead.
+    Window.focus(if @objection is none { "rename" } else { "given-name" })
+  }
+
+  fn cancel() {
+    studio.cancel_renaming()
+    Window.focus("rename")
+  }
+
+  // The page's shortcuts stay out of the buttons too, or a stray F there would lose the name.
+  fn press(event: KeyEvent) {
+    event.stop_propagation()
+    if event.key == "Escape" { cancel() }
+  }
+
+  <form on.submit={save()} on.keydown={press(event)}>
+    // It has no maxlength, since that doesn't count characters as a reader does.
+    <input
+      id="given-name"
+      aria-label="Given name"
+      aria-invalid={@objection is not none}
+      aria-describedby="objection"
+      dir="auto"
+      autocomplete="off"
+      autocapitalize="off"
+      autocorrect="off"
+      spellcheck="false"
+      enterkeyhint="done"
+      autofocus
+      value={edit @typed}
+      on.mount={element.select()}
+      on.input={@objection = none}
+    />
+    <button class="primary small">"Save"</button>
+    <button type="button" class="small" on.click={cancel()}>"Cancel"</button>
+    if @objection is some(why) { <p id="objection" role="alert">{reason(why)}</p> }
+  </form>
+}

@@ -1,0 +1,237 @@
+// Renaming someone, as a player meets it.
+import json
+import test_tabs { BrowserTab, css, role, wait }
+import ./helpers { drop_at, spatter_with }
+import ./playing {
+  card, census, click_at, line, met_at, mud_shown, open_couples, open_page, pick_up, point,
+}
+import ./scroll { Scroll, read_save }
+
+with test_tabs
+
+const field = "Given name"
+
+// Presses Rename for whoever stands at a spot.
+fn begin(tab: BrowserTab, x: F64, y: F64) {
+  click_at(tab, x, y - 18.0)
+  tab.click("Rename")
+}
+
+fn enter(tab: BrowserTab, name: Str) {
+  tab.type(field, name)
+  tab.press("enter")
+}
+
+fn is_open(tab: BrowserTab) -> Bool { tab.count(css("aside input")) == 1 }
+
+fn reasons(tab: BrowserTab) -> List<Text> { tab.texts(css("aside [role=alert]")) }
+
+fn listed(tab: BrowserTab, family: Str) -> List<Text> {
+  tab.click(css("#census"))
+  tab.click(css("[role=treeitem]", showing: family))
+  rows = tab.texts(role(:treeitem))
+    .filter_map(row => row.strip_suffix(" A sturdy villager, sitting").map(it => Text(it)))
+  tab.click("Close")
+  rows
+}
+
+fn expect_bao_called(tab: BrowserTab, name: Str) {
+  expect met_at(tab, 350, 400) == "{name} in red"
+    and listed(tab, "Feng family") == ["Feng An", name]
+  expect census(tab) == "4 people, 2 families" and mud_shown(tab) == [100, 400, 500]
+}
+
+test "Bao becomes Little Fish, which can be undone and redone, and a second window follows" {
+  set_time_limit(180s)
+  (tab, second) = (open_couples(), open_page())
+  begin(tab, 350, 400)
+  expect tab.value(field) == "Bao"
+  enter(tab, "Little Fish")
+  expect card(tab) == ["Feng Little Fish"] and not is_open(tab) and tab.is_focused("Rename")
+  for it in [tab, second] { expect_bao_called(it, "Feng Little Fish") }
+
+  tab.click("Undo")
+  expect tab.is_disabled("Undo")
+  for it in [tab, second] { expect_bao_called(it, "Feng Bao") }
+
+  tab.click("Redo")
+  for it in [tab, second] { expect_bao_called(it, "Feng Little Fish") }
+
+  tab.reload()
+  expect_bao_called(tab, "Feng Little Fish")
+}
+
+test "a new name goes with them when they're moved" {
+  set_time_limit(120s)
+  tab = open_couples()
+  begin(tab, 350, 400)
+  enter(tab, "Little Fish")
+  pick_up(tab, 350, 400)
+  point(tab, 1000, 400)
+  expect line(tab) == "Feng Little Fish would join the Jiang family."
+  click_at(tab, 1000, 400)
+  expect met_at(tab, 1000, 400) == "Jiang Little Fish in blue"
+  pick_up(tab, 1000, 400)
+  click_at(tab, 600, 600)
+  expect met_at(tab, 600, 600) == "Little Fish in hemp"
+  tab.reload()
+  expect met_at(tab, 600, 600) == "Little Fish in hemp"
+}
+
+test "someone who's renamed while they're alone keeps that name when a newcomer joins them" {
+  set_time_limit(120s)
+  tab = playing.open_with_people([(300, 400)])
+  begin(tab, 300, 400)
+  enter(tab, "小泥")
+  expect card(tab) == ["小泥"]
+  saved = read_save(tab.stored(:local, "scroll") else "") else panic("the name should be saved")
+  var later = Scroll.restore(saved) else panic("the save should open")
+  spatter_with(edit later, [drop_at(350, 400, 100)])
+  tab.store(:local, "scroll", json.encode(later.saved()))
+  for _ in 0..2 {
+    expect met_at(tab, 300, 400) == "Feng 小泥 in red"
+      and met_at(tab, 350, 400) == "Feng Bao in red"
+    tab.reload()
+  }
+}
+
+test "a name that can't be used is refused with its reason, and others are tidied and shown as typed" {
+  set_time_limit(120s)
+  tab = open_couples()
+  save = tab.stored(:local, "scroll")
+  begin(tab, 950, 400)
+  for (typed, reason) in [
+    ("", "A name needs at least one character."),
+    ("   ", "A name needs at least one character."),
+    ("Abcdefghijklm", "A name can't have more than 12 characters."),
+    (" Chun", "This family already has Jiang Chun."),
+  ] {
+    tab.type(field, typed)
+    expect reasons(tab).is_empty()
+    tab.click("Save")
+    expect reasons(tab) == [reason] and tab.value(field) == typed and tab.is_focused(field)
+    expect card(tab) == ["Jiang Dan"] and tab.is_disabled("Undo")
+    expect tab.stored(:local, "scroll") == save
+  }
+
+  for (typed, name) in [
+    ("Abcdefghijkl", "Abcdefghijkl"),
+    ("  mei   ling ", "mei ling"),
+    ("👍🏽👍🏽👍🏽👍🏽👍🏽👍🏽👍🏽", "👍🏽👍🏽👍🏽👍🏽👍🏽👍🏽👍🏽"),
+    ("An", "An"),
+    ("<b>Bo</b>", "<b>Bo</b>"),
+  ] {
+    enter(tab, typed)
+    expect card(tab) == ["Jiang {name}"] and not is_open(tab)
+    tab.click("Rename")
+    expect tab.value(field) == name and reasons(tab).is_empty()
+  }
+
+  expect listed(tab, "Jiang family") == ["Jiang Chun", "Jiang <b>Bo</b>"]
+}
+
+test "the field opens with the name selected, and has the keys until Escape or Cancel" {
+  tab = open_couples()
+  begin(tab, 300, 400)
+  for key in ["f", "i", "f", "i", "right", "right", "left", "?"] { tab.press(key) }
+
+  wait(2s)
+  expect tab.value(field) == "fif?i" and tab.count(css("dialog")) == 0
+  expect mud_shown(tab) == [100, 400, 500] and tab.value("Roll the scroll") == "0"
+  if each(true, false) { tab.press("escape") } else { tab.click("Cancel") }
+  expect card(tab) == ["Feng An"] and not is_open(tab) and tab.is_focused("Rename")
+
+  tab.click("Rename")
+  expect tab.value(field) == "An"
+  tab.click("Save")
+  expect card(tab) == ["Feng An"] and not is_open(tab) and tab.is_disabled("Undo")
+}
+
+test "Undo's keys in the field leave the scroll alone, and only a new name ends Redo" {
+  set_time_limit(120s)
+  tab = open_couples()
+  for name in ["Pebble", "Reed"] {
+    begin(tab, 300, 400)
+    enter(tab, name)
+  }
+
+  tab.click("Undo")
+  begin(tab, 300, 400)
+  for key in ["ctrl+z", "ctrl+shift+z"] { tab.press(key) }
+
+  enter(tab, " Pebble ")
+  expect card(tab) == ["Feng Pebble"] and tab.is_enabled("Redo")
+  tab.click("Rename")
+  enter(tab, "pebble")
+  expect card(tab) == ["Feng pebble"] and tab.is_disabled("Redo")
+}
+
+test "a move in another window closes the field, and Rename is disabled until mud has stood up" {
+  set_time_limit(180s)
+  (tab, second) = (open_couples(), open_page())
+  begin(tab, 300, 400)
+  tab.type(field, "Pebble")
+  pick_up(second, 950, 400)
+  click_at(second, 900, 600)
+  wait(200ms)
+  expect not is_open(tab) and met_at(tab, 900, 600) == "Dan in hemp"
+  expect met_at(tab, 300, 400) == "Feng An in red"
+
+  tab.press("f")
+  click_at(tab, 300, 382)
+  for _ in 0..4 {
+    expect tab.is_disabled("Rename") and playing.people_shown(tab) == 4
+    wait(800ms)
+  }
+
+  wait(2s)
+  expect tab.is_enabled("Rename") and playing.people_shown(tab) > 4 and not is_open(tab)
+}
+
+type Interruption = close | other_person | roll | move | undo | flick
+
+test "whatever closes the card, or has Nuwa flick, closes the field and leaves the name" {
+  set_time_limit(300s)
+  tab = open_couples()
+  begin(tab, 950, 400)
+  enter(tab, "Reed")
+  begin(tab, 300, 400)
+  tab.type(field, "Pebble")
+  match Interruption.all[each(0..6)] {
+    :close => tab.click("Close the card")
+    :other_person => click_at(tab, 900, 382)
+    :roll => tab.type("Roll the scroll", "1")
+    :move => {
+      tab.click("Move")
+      tab.click("Cancel")
+    }
+    :undo => tab.click("Undo")
+    :flick => tab.click("Flick for me")
+  }
+
+  expect not is_open(tab)
+  tab.type("Roll the scroll", "0")
+  click_at(tab, 300, 382)
+  expect card(tab) == ["Feng An"] and not is_open(tab)
+}
+
+test "mud that leaves a rope that's still swinging closes the field" {
+  tab = open_couples()
+  playing.dip(tab)
+  point(tab, 100, 200)
+  tab.pointer_up()
+  begin(tab, 350, 400)
+  expect is_open(tab) and mud_shown(tab)[1] == 400
+  wait(500ms)
+  expect not is_open(tab) and mud_shown(tab)[1] > 400
+}
+
+test "a renaming doesn't save over a scroll that its tab has missed, and says so" {
+  tab = open_couples()
+  begin(tab, 950, 400)
+  newer = json.encode(helpers.scroll_at([(300, 400)]).saved())
+  tab.store(:local, "scroll", newer, is_heard: false)
+  enter(tab, "Pebble")
+  expect tab.stored(:local, "scroll") == newer and census(tab) == "1 person, 0 families"
+  expect tab.screen().contains("your last change wasn't kept") and card(tab).is_empty()
+}
