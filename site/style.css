@@ -132,6 +132,11 @@ dialog.light { background: #fbf5e6; color: var(--ink) }
 dialog.light h2 { margin: 0; font-size: 1.5rem; font-weight: 400 }
 .register > header { display: flex; align-items: center; justify-content: space-between }
 .register [role="tree"] { max-height: calc(100dvh - 11rem) }
+
+/* If a row is too narrow, the words about someone give way before their name does. */
+.register .tree-label { flex: 0 1 auto }
+.register .tree-detail { flex: 1 1 0; max-width: none; text-align: end }
+
 .help { width: min(38rem, 100vw - 2rem); max-width: none }
 dialog.help h2 { margin-bottom: 0.9rem; outline: none }
 .help li + li { margin-top: 0.3rem }

@@ -1,5 +1,6 @@
 // The story, and how to play.
 import widgets/dialog
+import ./naming
 
 // Its children list the keyboard's shortcuts.
 pub view Help(children: view(), on.close) {
@@ -27,6 +28,11 @@ pub view Help(children: view(), on.close) {
         " Choose someone, press Move, and click or lift your finger where they should stand. Near a "
         "relative they keep their family, and elsewhere they look for another. The line on the river "
         "tells you first, and Escape or Cancel calls it off."
+      </li>
+      <li>
+        <b>"Name your favorites."</b>
+        " Choose someone, press Rename, and type a given name of up to {naming.longest} characters, in any "
+        "script. Their family still gives the surname, and no two relatives can have the same name."
       </li>
       <li>
         <b>"Roll on"</b>" for more room, with the wheel, two fingers or the strip below the scroll."

@@ -1,9 +1,9 @@
 // Renaming someone, as a player meets it.
 import json
-import test_tabs { BrowserTab, css, role, wait }
+import test_tabs { BoundingBox, BrowserTab, css, role, wait }
 import ./helpers { drop_at, spatter_with }
 import ./playing {
-  card, census, click_at, line, met_at, mud_shown, open_couples, open_page, pick_up, point,
+  card, census, click_at, line, met_at, mud_shown, open_couples, open_page, pick_up, point, stage,
 }
 import ./scroll { Scroll, read_save }
 
@@ -234,4 +234,110 @@ test "a renaming doesn't save over a scroll that its tab has missed, and says so
   enter(tab, "Pebble")
   expect tab.stored(:local, "scroll") == newer and census(tab) == "1 person, 0 families"
   expect tab.screen().contains("your last change wasn't kept") and card(tab).is_empty()
+}
+
+fn is_inside(inner: BoundingBox, outer: BoundingBox) -> Bool {
+  outer.x <= inner.x
+    and inner.x + inner.width <= outer.x + outer.width
+    and outer.y <= inner.y
+    and inner.y + inner.height <= outer.y + outer.height
+}
+
+// The stage cuts off whatever is outside it.
+fn expect_whole_and_apart(tab: BrowserTab, targets: [Text]) {
+  boxes = targets.map(target => tab.bounding_box(target))
+  for at, box in boxes {
+    expect is_inside(box, tab.bounding_box(stage))
+      and is_inside(box, tab.bounding_box(css("aside")))
+    expect not boxes[..at].any(other => other.overlaps(box))
+  }
+
+  expect not tab.overflows_horizontally(css("aside h2"))
+}
+
+// Chooses Feng An, of the two couples.
+fn tap_an(height: Int) -> BrowserTab {
+  tab = playing.open_phone(height, [(300, 400), (350, 400), (900, 400), (950, 400)])
+  playing.touch(tab, 300, 382)
+  tab.finger_up(finger: 1)
+  tab
+}
+
+// The shortest is all that a keyboard leaves, or a phone that's on its side.
+test "on a phone, the widest name can be typed and read, and every button can still be tapped" {
+  set_time_limit(180s)
+  tab = tap_an(each(700, 520, 380))
+  tab.tap("Rename")
+  tab.type(field, "WWWWWWWWWWWW")
+  tab.tap("Save")
+  expect card(tab) == ["Feng WWWWWWWWWWWW"]
+  expect_whole_and_apart(tab, [css("aside h2"), "Rename", "Move", "Close the card"])
+
+  wait(1s)
+  tab.tap("Rename")
+  enter(tab, "WWWWWWWWWWWWW")
+  expect_whole_and_apart(tab, [css("aside h2"), field, "Save", "Cancel", css("#objection")])
+  for button in ["Cancel", "Move", "Cancel", "Close the card"] {
+    wait(1s)
+    tab.tap(button)
+  }
+
+  expect card(tab).is_empty()
+}
+
+test "on a phone, the field outlasts a tap that misses it, and the keyboard's coming up" {
+  tab = tap_an(700)
+  tab.tap("Rename")
+  tab.type(field, "Pebble")
+  tab.tap(css("aside canvas"))
+  tab.resize(360, 380)
+  wait(300ms)
+  expect tab.value(field) == "Pebble"
+}
+
+test "on a phone, the list has room for a long name" {
+  tab = tap_an(700)
+  tab.tap("Rename")
+  enter(tab, "Maximilianus")
+  tab.tap(css("#census"))
+  tab.tap(css("[role=treeitem]", showing: "Feng family"))
+  name = css(".tree-label", text: "Feng Maximilianus")
+  expect tab.is_visible(name) and not tab.overflows_horizontally(name)
+}
+
+test "on a small phone, a tap on someone doesn't go on to press Rename as it appears there" {
+  tab = tap_an(520)
+  (button, paper) = (tab.bounding_box("Rename"), tab.bounding_box(stage))
+  (x, y) = (button.x + button.width / 2.0 - paper.x, button.y + button.height / 2.0 - paper.y)
+  tab.tap("Move")
+  wait(1s)
+  for _ in 0..2 {
+    tab.finger_down(stage, x, y)
+    tab.finger_up()
+    wait(1s)
+    expect tab.bounding_box("Rename").overlaps(button) and not is_open(tab)
+    tab.tap("Close the card")
+    wait(1s)
+  }
+}
+
+test "the story mentions renaming" {
+  tab = open_page()
+  tab.click("The story")
+  expect tab.has_text(css("dialog"), "press Rename, and type a given name of up to 12 characters")
+}
+
+test "someone on a full scroll can be renamed, and still has that name after a reload" {
+  set_time_limit(180s)
+  full = helpers.world_after(40)
+  tab = open_page(saved: json.encode(full.scroll.saved()))
+  (feet, people) = (full.village.villagers[0].feet(), census(tab))
+  begin(tab, feet.x, feet.y)
+  enter(tab, "Little Fish")
+  name = card(tab)
+  tab.reload()
+  wait(300ms)
+  click_at(tab, feet.x, feet.y - 18.0)
+  expect name[0].ends_with(" Little Fish") and card(tab) == name and census(tab) == people
+  expect mud_shown(tab) == [0, 96_000, 96_000]
 }

@@ -152,6 +152,8 @@ pub view Stage() {
       on.mousedown={if event.click_count > 1 { @is_placing = false }}
       on.pointermove={move(event)}
       on.pointerup={lift(event)}
+      // Otherwise a tap would go on to click whichever of the card's buttons has appeared under it.
+      on.touchend={event.prevent_default()}
       on.pointercancel={end_press(event)}
       on.pointerenter={if studio.mover is not none and not event.touch { aim(event) }}
       on.pointerleave={leave()}
