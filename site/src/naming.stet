@@ -8,7 +8,8 @@ pub fn tidy(typed: Str) -> Text { unicode.words(typed).join(" ") }
 
 fn is_visible(character: Str) -> Bool {
   character.chars.any(
-    it => not unicode.is_default_ignorable(it) and unicode.category(it) != :control
+    it => not unicode.is_default_ignorable(it)
+      and it is not '\u{0}'..='\u{1f}' | '\u{7f}'..='\u{9f}'
   )
 }
 
@@ -23,6 +24,8 @@ fn visible_part(word: Str) -> Text {
 
 // A name as a reader sees it, who can't tell how an accent was typed or see a zero-width space.
 fn as_read(name: Str) -> Text {
+  // Opening a full scroll compares thousands of names, and nearly all are plain letters.
+  if name.bytes.all(it => it is 'a'..='z' | 'A'..='Z') { return name }
   unicode.nfc(tidy(unicode.words(name).map(word => visible_part(word)).join(" ")))
 }
 

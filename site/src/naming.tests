@@ -41,3 +41,5 @@ test "names are alike if a reader couldn't tell them apart" {
   expect not are_alike("Bao", "bao") and not are_alike("Zoe", "Zo\u{eb}")
   expect not are_alike("Mei Ling", "MeiLing")
 }
+
+expect are_alike("Kang", "\u{212a}ang") and length("") == 0
