@@ -96,7 +96,11 @@ pub fn first_name(person: Int) -> Text {
 // a name that isn't on the list comes the first that is.
 pub fn free_name(own: Text, taken: [Text]) -> Text {
   proved require is_given_name(own)
-  claim is_given_name(result) and not is_taken(result, taken)
+  claim is_given_name(result)
+  claim every it in taken {
+    not naming.are_alike(it, result) and not naming.are_alike(result, it)
+  }
+
   claim is_taken(own, taken) or result == own
 
   if not is_taken(own, taken) { return own }

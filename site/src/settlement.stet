@@ -148,6 +148,10 @@ pub fn Settlement.move(edit self, mover: Int, spot: Spot) {
   // Someone who has left a family has no neighbor in it, so they can't have joined it again.
   spec has_left = uprooted.clan_of(mover) is none and old @clan_of(mover) is not none
   prove not has_left or @kinship.households[mover] != old @kinship.households[mover]
+  prove if found is some(theirs) {
+    (old @clans).get(@kinship.households[mover]) == theirs or theirs.number == old @clans_formed
+  }
+
   prove not has_left or found != old @clan_of(mover)
   for person in 0..@size() {
     invariant @size() == uprooted.size() and has_only_grown(uprooted, self)
@@ -203,6 +207,8 @@ fn Settlement.uproot(edit self, mover: Int, spot: Spot) {
   proved require 0 <= mover < @size()
   claim is_moved(mover, spot, old self, self)
   claim (@clan_of(mover) is none) == not old @kinship.has_kin_near(mover, spot)
+  claim @clans_formed == old @clans_formed
+  claim every household, theirs in @clans { (old @clans).get(household) == theirs }
 
   former = @kinship.households[mover]
   @kinship.move(mover, spot)
