@@ -52,8 +52,13 @@ that panics or never returns.
   behind, everyone who had a family keeps it, with their name and color. Every cottage stays where it
   is, except that of a family of three that they leave. A move enables Undo and ends Redo
   (settlement.stet, world.stet).
+- **A renaming changes that one given name, and nothing else** about anyone, any family or cottage,
+  or the mud. It enables Undo and ends Redo. A name is refused just if it isn't 1 to 12 characters,
+  or reads like a relative's (settlement.stet, world.stet). Tidying, counting and comparing names is
+  only tested.
 - Places, families, names, colors and cottages follow from nothing but the scroll's people and its
-  last move, whether people came one at a time or all at once (village.stet, world.stet).
+  last edit, whether people came one at a time or all at once. The last edit is the village as the
+  latest move or renaming left it (village.stet, world.stet).
 - The village that the page is drawn from is up to date. It has the figure of each person on this
   scroll, even after Undo, and lists every family with all its people. Relatives share a clan, which
   gives them their surname and color, and nobody else has that clan. Each family of three or more
@@ -68,9 +73,9 @@ that panics or never returns.
 - Everyone who has a family faces the side where more of it stands, so nobody turns their back on all
   of it. A tie goes to the right, and a relative straight above or below counts as on the right
   (kinship.stet, village.stet).
-- Any scroll's save opens again, with the same people and last move, the same mud on each knot and
+- Any scroll's save opens again, with the same people and last edit, the same mud on each knot and
   every loose drop. Mud that was in the air has landed (scroll.stet).
-- Swinging, waiting and rolling never remove anyone, lose a move or leave the page with less mud
+- Swinging, waiting and rolling never remove anyone, lose an edit or leave the page with less mud
   (world.stet). *New scroll* only goes ahead after a yes in a dialog (app.stet).
 - **Undo and then Redo loses nobody, and not a grain of mud** from the page or from any knot. If no
   mud was wet, it gives the same places, families, names, colors and cottages. As time passes, Redo
@@ -81,9 +86,9 @@ that panics or never returns.
 
 A save could have been edited by hand. It's refused if it has more mud than the river, or a person
 who is too small or in several pieces. So is one in which someone's speck is too large, is in pieces,
-lies far from them, or touches them or another of their specks. So is one whose last move has more
-people than the scroll, or breaks a rule of families, names or cottages. It's proved that, of the
-saves that can be read, just these are refused.
+lies far from them, or touches them or another of their specks. So is one whose last edit has more
+people than the scroll, or breaks a rule of families or cottages, or has a name that's empty, too
+long or a relative's. It's proved that, of the saves that can be read, just these are refused.
 
 ### Only tested
 
@@ -97,6 +102,8 @@ saves that can be read, just these are refused.
   the same village.
 - The order in which people look for families after a move, that the line on the river foretells the
   result, and what calls a move off. The first two are compared with a plain model.
+- Which reason is given for refusing a name, and what closes the field. That a typed name goes with
+  someone into a new family is compared with the plain model too.
 - How evenly *Flick for me* spreads its mud. That's by chance, but in 300 full scrolls the most that
   a third got was 40%.
 - When the page saves, that the browser keeps the save and shares it between tabs, that no tab saves
@@ -194,7 +201,8 @@ saves that can be read, just these are refused.
 - The keyboard can't aim. It can roll to a stretch of the scroll and ask for a whole flick there, but
   only a pointer can choose the spot, the force or how much to throw, or set someone down.
 - A tab that's still running the page from before there were moves doesn't show them, and drops them
-  if it saves.
+  if it saves. One from before there were renamings says that it can't open a scroll with a typed
+  name. If it then saves, its own older scroll replaces that one, which is copied to `scroll.unread`.
 - A browser that's killed may lose its last minute of saves.
 - The page can't open the copy of a save that it refused.
 - Browsers have no lock on this storage, so if two tabs save within a few milliseconds of each other,
@@ -206,12 +214,12 @@ It's all in site/src.
 
 | Files | Job |
 |-|-|
-| paper, splash, scroll, figure, kinship, clan, settlement, village | The rules |
+| paper, splash, scroll, figure, kinship, naming, clan, settlement, village | The rules |
 | proofs/ | Lemmas for splash and scroll |
 | rope, spray, hand, flourish, viewport, world | The motion, with no page in it |
 | studio, sound | The page's state |
 | scene, depth, crowd, keepsake, art/ | The painting |
-| app, stage, toolbar, tally, overview, card, register, help | The views |
+| app, stage, toolbar, tally, overview, card, name_form, register, help | The views |
 | advice, introduction | Words for the views |
 
 It uses Stet's look, icons, dialogs, toasts, tooltips, shortcuts, tree_view, gestures and undo. It
