@@ -141,6 +141,19 @@ test "a scroll on which nobody has been moved is saved and read as it was before
   expect json.encode(saved) == text and read_save(text) == saved
 }
 
+test "a move that was saved before there were renamings is read, and saved just the same" {
+  text = `{"loads":[100,0,0,0,0,0,0,0,0,0,0,0],"people":[`
+    + `{"splash":{"drops":[{"spot":{"x":300,"y":400},"mud":100}]},"specks":[]},`
+    + `{"splash":{"drops":[{"spot":{"x":900,"y":400},"mud":100}]},"specks":[]}],"loose":[],`
+    + `"last_move":{"spots":[{"x":300,"y":400},{"x":350,"y":400}],"households":[0,0],`
+    + `"given_names":["An","Bao"],"clans":[[0,{"number":0,"wears":"red"}]],"cottages":[],`
+    + `"clans_formed":1}}`
+  var moved = world.World(1)
+  moved.open(helpers.scroll_at([(300, 400), (900, 400)]))
+  moved.move(1, vector.xy(350.0, 400.0))
+  expect json.encode(moved.scroll.saved()) == text and read_save(text) == moved.scroll.saved()
+}
+
 // Three Fengs with a cottage, two Jiangs, and Fei, who has been moved off alone.
 fn moved_save() -> Saved {
   var moved = world.World(1)
