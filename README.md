@@ -28,13 +28,12 @@ It's written in Stet, whose pages are experimental, and has only been tried in h
 
 ### Proved
 
-These hold for every way that the mud could fall. Like any proof in Stet, they say nothing of a call
-that panics or never returns.
+These hold for every way that the mud could fall. They're about the scroll in one tab, and a save in
+another tab replaces that. They also say nothing of a step that crashes or never ends.
 
-- **The mud on the rope and on the page adds up to what was dipped,** to the grain. Of the muddy
-  knots that are whipped hard enough to throw, the one that's whipped hardest loses just what's
-  thrown, and the others keep theirs. The drops that land are the ones that were thrown, each with
-  the same spot and size (scroll.stet, rope.stet, world.stet).
+- **The mud on the rope and on the page adds up to what was dipped,** to the grain. A throw takes its
+  mud from one knot, the hardest whipped of those that can throw. The drops that land are the ones
+  that were thrown, each with the same spot and size (scroll.stet, rope.stet, world.stet).
 - **Touching drops merge before anyone is made.** A drop that lands joins all the splashes that it
   touches, and no others. Each splash is one connected piece, no two that are lying on the page
   touch, and nobody stands up while any mud is still falling (splash.stet, scroll.stet).
@@ -48,39 +47,41 @@ that panics or never returns.
   leaves a family when that happens. After any mix of moves and newcomers, nobody is left alone beside
   such a neighbor (kinship.stet, village.stet).
 - **A move makes and loses nobody, and shifts nobody else and no mud.** The moved person keeps their
-  family just if they end up within 80 units of a relative. Apart from them and a partner who's left
-  behind, everyone who had a family keeps it, with their name and color. Every cottage stays where it
-  is, except that of a family of three that they leave. A move enables Undo and ends Redo
+  family if they end up within 80 units of a relative, and otherwise leaves it. Everyone else keeps
+  their family, name and color, unless they were alone or are a partner who's left behind. Every
+  cottage stays where it is, unless its family falls below three. A move enables Undo and ends Redo
   (settlement.stet, world.stet).
 - **A renaming changes that one given name, and nothing else** about anyone, any family or cottage,
-  or the mud. It enables Undo and ends Redo. A name is refused just if it isn't 1 to 12 characters,
-  or reads like a relative's (settlement.stet, world.stet). Tidying, counting and comparing names is
-  only tested.
-- Places, families, names, colors and cottages follow from nothing but the scroll's people and its
-  last edit, whether people came one at a time or all at once. The last edit is the village as the
-  latest move or renaming left it (village.stet, world.stet).
-- The village that the page is drawn from is up to date. It has the figure of each person on this
-  scroll, even after Undo, and lists every family with all its people. Relatives share a clan, which
-  gives them their surname and color, and nobody else has that clan. Each family of three or more
-  has one cottage, of the same clan (village.stet, world.stet).
-- **No two people in one family have the same name,** and no newcomer changes the name or color of
-  anyone who has a family (settlement.stet).
-- A new family's color is one that nobody wears, or else every other color is worn at least as near
-  (clan.stet). Finding who wears what, and where to measure from, is only tested.
-- In the order of painting, someone comes before a home just if their feet are farther up the paper
-  than its doorstep, except that whoever's card shows comes last (depth.stet). Painting in that order
-  is only tested.
+  or the mud. It enables Undo and ends Redo. A name is refused if it isn't 1 to 12 characters or it
+  matches a relative's, and for no other reason (settlement.stet, world.stet).
+- **No two people in one family have the same name.** That's proved for names that are exactly the
+  same. Telling that two names only look the same is just tested, as are tidying a name and counting
+  its characters (village.stet).
+- No newcomer changes the name or color of anyone who has a family. Someone who's alone can lose
+  their given name on joining one, even a name that you typed (settlement.stet).
+- Places, families, names, colors and cottages depend on just two things: the scroll's people, and
+  the village as the latest move or renaming left it, which is called the last edit. It makes no
+  difference whether people came one at a time or all at once (village.stet, world.stet).
+- The village that the page is drawn from is up to date, even after Undo. It has the figure of each
+  person on this scroll, and lists every family with all its people. Relatives share one surname and
+  color, and each family of three or more has one cottage, in that color (village.stet, world.stet).
+- The color that's picked for a new family is one that nobody wears, or else the one whose nearest
+  wearer is farthest away (clan.stet). Finding who wears what, where to measure from, and giving the
+  family that color are only tested.
+- The order of painting puts someone behind a cottage if their feet are farther up the paper than its
+  doorstep, and otherwise in front. Whoever's card shows is in front of everything (depth.stet). That
+  the page paints in that order is only tested.
 - Everyone who has a family faces the side where more of it stands, so nobody turns their back on all
   of it. A tie goes to the right, and a relative straight above or below counts as on the right
   (kinship.stet, village.stet).
 - Any scroll's save opens again, with the same people and last edit, the same mud on each knot and
   every loose drop. Mud that was in the air has landed (scroll.stet).
-- Swinging, waiting and rolling never remove anyone, lose an edit or leave the page with less mud
-  (world.stet). *New scroll* only goes ahead after a yes in a dialog (app.stet).
-- **Undo and then Redo loses nobody, and not a grain of mud** from the page or from any knot. If no
-  mud was wet, it gives the same places, families, names, colors and cottages. As time passes, Redo
-  lasts until mud is dipped or thrown, and no longer. Opening another scroll ends it too (world.stet).
-  What comes back after a wait, or after several Undos, is only tested.
+- Swinging, waiting and rolling never remove anyone, lose a move or a renaming, or leave the page
+  with less mud (world.stet). *New scroll* only goes ahead after a yes in a dialog (app.stet).
+- **Undo and then Redo at once loses nobody, and not a grain of mud** from the page or from any knot.
+  If no mud was wet, it gives the same places, families, names, colors and cottages. Waiting never
+  ends Redo, but dipping, throwing or opening another scroll does (world.stet). What Undo itself
+  brings back is only tested, and so is what Redo brings back after a wait or several Undos.
 
 ### Checked each time that a save is opened
 
@@ -88,7 +89,8 @@ A save could have been edited by hand. It's refused if it has more mud than the 
 who is too small or in several pieces. So is one in which someone's speck is too large, is in pieces,
 lies far from them, or touches them or another of their specks. So is one whose last edit has more
 people than the scroll, or breaks a rule of families or cottages, or has a name that's empty, too
-long or a relative's. It's proved that, of the saves that can be read, just these are refused.
+long or a relative's. It's proved that these are refused, and that any other save that can be read
+is opened.
 
 ### Only tested
 
@@ -109,7 +111,6 @@ long or a relative's. It's proved that, of the saves that can be read, just thes
 - When the page saves, that the browser keeps the save and shares it between tabs, that no tab saves
   over a newer scroll, that a lost flick is reported, and that a refused save is reported and
   copied.
-- Which scroll Undo brings back.
 - The controls, and what the page shows, since the proofs stop at the values that it's drawn from.
   The tests read back the totals, the cards and the list of families, and sample pixels of the
   drawing and of the saved picture. The rest of the artwork was checked by eye. For sound they check
