@@ -72,3 +72,77 @@ README.md names the first three, and each can cost a player something.
 - The largest scrolls, of 4,571 people and of one 96,000-grain splash. They reload in 4 and 1 seconds.
 
 I didn't try a real phone, another browser, the sound or the saved picture.
+
+## 2027-01-08, of a13118b
+
+The code is as it was at the review above, so I looked elsewhere: at touch, pointing, the saved picture
+and the browser around the page. I played the built page in headless Chromium. "A phone" is its
+emulated touch screen, at 390 by 800. Places are in the paper's units.
+
+### Bugs, worst first
+
+**1. Rolling with two fingers can dip the rope, which ends Redo.**
+- Input: on a phone, open the two couples, rename Feng An "Tom", and tap Undo. Put two fingers on the
+  lower part of the plain, at y = 560, and slide them 150 pixels to the left.
+- Right: the scroll rolls, no mud is dipped, and Redo brings back Feng Tom. README.md gives two fingers
+  as a way to roll, and rolling isn't among the things that end Redo. That's what happens at y = 500.
+- Seen: Nuwa dives to the river, the totals go from 0 + 400 to 2,400 + 400, and Redo is disabled. What
+  was undone can't be got back. It's the same at y = 530 and 620, and if both fingers land at once.
+
+**2. Some people can't be pointed at or tapped anywhere.**
+- Input: make a child from one drop of 24 grains at (300, 400), and then a giant from two drops of 200
+  at (271, 432) and (291, 432). Point at the child, Feng An, who shows under the giant's arms.
+- Right: some spot gives Feng An's card. README.md says "Point at or tap anyone", and the ticket of
+  0fce302 says "A person who's covered can still be pointed at".
+- Seen: I pointed at every pixel around the two. 4,964 gave Feng Bao's card, and none gave Feng An's.
+  Only the list of families finds them.
+- It comes up in ordinary play. Asking `person_at` at each whole unit around everyone, it never gave 5
+  of the 1,114 people in `world_after(40)`. After forty flicks in one view it missed 41 and 53 people,
+  on two scrolls, and after ten at a phone's width, 9 and 3.
+
+**3. A double tap on *Move* sets the person down where the button was.**
+- Input: on a phone, open the two couples, tap Feng An, and tap *Move* twice, 0.1 seconds apart.
+- Right: the move begins, and nobody is set down, as with a mouse. README.md says that nobody is set
+  down "by the second half of a double click on *Move*", and moving has to work on a phone.
+- Seen, in 3 of 3 tries: An is moved to (342, 525), the Feng family ends, and that's saved. Undo is
+  offered.
+
+**4. The painting goes blank if the browser's graphics restart, and the river stays gone.**
+- Input: start Chromium with `--enable-gpu --enable-gpu-rasterization --ignore-gpu-blocklist
+  --use-angle=swiftshader --enable-unsafe-swiftshader`, open the two couples, and send DevTools'
+  `Browser.crashGpuProcess`. That stands in for a reset of the graphics driver.
+- Right: the scroll is painted again, since the browser gives the canvases back within a second.
+- Seen: Nuwa hangs over bare silk, with no people, mountains or river, and no dots on the strip. There's
+  no notice. People come back after rolling far away and back, but the landscape doesn't. The totals
+  and the count of people stay right.
+
+**5. The saved picture can leave out a cottage.**
+- Input: make (200, 500), (250, 500), (300, 500) and (2200, 500). Seven times, move the leftmost Feng
+  to 70 units past the rightmost. They end at x = 650, 720 and 790, and their cottage stays at
+  (200, 440). Press *Save picture*.
+- Right: the picture has the cottage, as the page does. It's meant to leave out only an "empty stretch
+  at either end" (keepsake.stet).
+- Seen: it begins at x = 430, and has no cottage.
+
+### For the owner to decide
+
+The first two also end Redo by accident.
+
+- **A tap on a card goes through to the paper.** On a phone, rename Feng An and tap Undo. Tap Feng An,
+  and then the portrait on their card. The card closes, and 2,400 grains are dipped.
+- **The last finger of a roll swings the rope.** On a phone, flick and tap Undo, which leaves the rope
+  muddy. Roll briskly with two fingers, and lift one 66 pixels before the other. That threw 400 grains
+  and made six people.
+- **Rolling with two fingers stops *Flick for me*.** Mine ended with 1,436 grains still on the rope.
+
+### Tried, with nothing found
+
+- 960 of Nuwa's own flicks, filling 24 scrolls at six widths. Each emptied the rope and stood up once.
+- F, Undo's keys and an arrow behind each dialog and on the strip, and Escape in a dialog during a move.
+- Leaving with wet mud, renaming in another window, and coming back by the browser's Back button.
+- Storage that's blocked altogether. The page plays on, and says that it can't save.
+- The saved picture of 928 people, a double click on *Wash it away*, and the card in five windows from
+  350 by 225 to 3840 by 900.
+- Flicks, Undo and Redo with the sound on, which raised no error. I couldn't listen to it.
+
+I didn't try a real phone, another browser or a screen reader.
