@@ -271,3 +271,37 @@ test "Redo doesn't save over a scroll that its tab has missed, and says so once"
   tab.click("Redo")
   expect people_shown(tab) == 50 and notices(tab).size == 1 and tab.is_disabled("Redo")
 }
+
+// So many people in rows, each of them alone.
+fn save_with(people: Int) -> Text {
+  places = List.filled_by(people, i => (100 + 100 * (i % 40), 400 + 200 * (i / 40)))
+  json.encode(helpers.scroll_at(places).saved())
+}
+
+fn expect_to_play_on(tab: BrowserTab) {
+  elders = people_shown(tab)
+  tab.press("f")
+  wait(5s)
+  saved = json.decode<Saved>(tab.stored(:local, "scroll") else "")
+  expect saved.people.size == people_shown(tab) > elders
+  expect not tab.screen().contains("Something went wrong")
+}
+
+test "mud that stands up just after another window has saved gives way, and the game goes on" {
+  set_time_limit(180s)
+  five = helpers.scroll_at([(300, 400), (350, 400), (900, 400), (950, 400), (600, 600)])
+  (newer, census) = each(
+    (json.encode(five.saved()), "5 people, 2 families"),
+    (save_with(0), "0 people, 0 families"),
+    (save_with(60), "60 people, 0 families"),
+  )
+
+  tab = playing.open_couples()
+  tab.press("f")
+  wait(2s)
+  tab.store(:local, "scroll", newer, is_heard: false)
+  wait(3s)
+  expect playing.census(tab) == census and tab.stored(:local, "scroll") == newer
+  expect tab.screen().contains("your last change wasn't kept")
+  expect_to_play_on(tab)
+}
