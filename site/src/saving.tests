@@ -1,6 +1,6 @@
 // Looks for ways to lose what a player has made.
 import json
-import test_tabs { BrowserTab, wait }
+import test_tabs { BrowserTab, css, wait }
 import ./helpers { drop_at, scroll_of }
 import ./playing { make_people, mud_shown, open_hamlet, people_shown }
 import ./scroll { Saved, Scroll }
@@ -303,5 +303,65 @@ test "mud that stands up just after another window has saved gives way, and the 
   wait(3s)
   expect playing.census(tab) == census and tab.stored(:local, "scroll") == newer
   expect tab.screen().contains("your last change wasn't kept")
+  expect_to_play_on(tab)
+}
+
+type Pastime = pointing | moving | renaming | browsing | dipping | swinging | flicking | redoing
+
+// Begins something, lets `interrupt` happen in the middle of it, and goes on as if it hadn't.
+fn pass_time(tab: BrowserTab, pastime: Pastime, interrupt: fn()) {
+  match pastime {
+    :pointing => playing.point(tab, 950, 382)
+    :moving | :redoing => playing.pick_up(tab, 950, 400)
+    :renaming => {
+      playing.click_at(tab, 950, 382)
+      tab.click("Rename")
+      tab.type("Given name", "Chun")
+      tab.press("enter")
+    }
+    :browsing => tab.click(css("#census"))
+    :dipping | :swinging => playing.dip(tab)
+    :flicking => tab.press("f")
+  }
+
+  match pastime {
+    :moving => playing.point(tab, 650, 500)
+    :swinging => playing.swing(tab)
+    :flicking => wait(3600ms)
+    :redoing => {
+      playing.click_at(tab, 650, 500)
+      tab.click("Undo")
+    }
+    else => {}
+  }
+
+  interrupt()
+  match pastime {
+    :pointing | :flicking => {}
+    :moving => playing.click_at(tab, 650, 500)
+    :renaming => for key in ["x", "enter"] { tab.press(key) }
+    :browsing => tab.click("Close")
+    :dipping | :swinging => tab.pointer_up()
+    :redoing => tab.press("ctrl+shift+z")
+  }
+
+  wait(2s)
+}
+
+// On an empty scroll, any number that a window has kept for someone is out of range.
+test "whatever a window is doing when another saves, it comes to that scroll and plays on" {
+  set_time_limit(600s)
+  (pastime, is_heard) = (Pastime.all[each(0..8)], each(true, false))
+  tab = playing.open_couples()
+  pass_time(tab, pastime, () => tab.store(:local, "scroll", save_with(0), is_heard: is_heard))
+
+  // A window that had nothing to save finds out on its next flick.
+  if not is_heard and pastime is :pointing | :browsing | :dipping {
+    tab.press("f")
+    wait(5s)
+  }
+
+  expect people_shown(tab) == 0 and tab.stored(:local, "scroll") == save_with(0)
+  expect is_heard or notices(tab).size == 1
   expect_to_play_on(tab)
 }
