@@ -327,7 +327,7 @@ fn pass_time(tab: BrowserTab, pastime: Pastime, interrupt: fn()) {
   match pastime {
     :moving => playing.point(tab, 650, 500)
     :swinging => playing.swing(tab)
-    :flicking => wait(3600ms)
+    :flicking => wait(2900ms)
     :redoing => {
       playing.click_at(tab, 650, 500)
       tab.click("Undo")

@@ -134,7 +134,7 @@ task follow_visibility {
 }
 
 // A save only replaces the scroll that this tab was working on. If there's a newer one, that's
-// opened instead.
+// opened instead, so finish with people's numbers before calling this.
 fn save() {
   (known, wanted) = (@kept.value, @creation.scroll.saved())
   was_wet = @creation.is_wet()
@@ -186,9 +186,9 @@ pub fn advance(seconds: F64) {
     match happening {
       :landed(mud) => sound.plop(mud)
       :stood_up(count) => {
-        save()
         villagers = @creation.village.villagers
         sound.greet(villagers[villagers.size - count..])
+        save()
       }
     }
   }
