@@ -141,11 +141,11 @@ pub fn met_at(tab: BrowserTab, x: F64, y: F64) -> Text {
   "{name} in {dye}"
 }
 
-pub fn open_phone(height: Int, places: [(Int, Int)]) -> BrowserTab {
+pub fn open_phone(height: Int, places: [(Int, Int)], width: Int = 360) -> BrowserTab {
   tab = open_blank_tab()
   tab.store(:local, "scroll", json.encode(helpers.scroll_at(places).saved()))
   tab.add_touch_screen()
-  tab.resize(360, height)
+  tab.resize(width, height)
   tab.set_frame_rate(10)
   tab.visit("/")
   wait(300ms)
@@ -154,4 +154,13 @@ pub fn open_phone(height: Int, places: [(Int, Int)]) -> BrowserTab {
 
 pub fn touch(tab: BrowserTab, x: F64, y: F64, finger: Int = 1) {
   tab.finger_down(stage, x * scale_of(tab), y * scale_of(tab), finger: finger)
+}
+
+pub fn open_couples_on_phone() -> BrowserTab {
+  open_phone(800, [(300, 400), (350, 400), (900, 400), (950, 400)], width: 390)
+}
+
+pub fn tap_at(tab: BrowserTab, x: F64, y: F64) {
+  touch(tab, x, y)
+  tab.finger_up()
 }
