@@ -1,5 +1,6 @@
 // Telling two fingers, which roll the scroll, from one, which leads Nuwa.
-import test_tabs { BrowserTab, css, wait }
+import random { Rng }
+import test_tabs { BrowserTab, wait }
 import ./playing { card, mud_shown, open_couples_on_phone, people_shown, scale_of, stage, tap_at }
 
 with test_tabs
@@ -97,4 +98,119 @@ test "Nuwa finishes her own flick while two fingers roll" {
   lift_both(tab)
   wait(4s)
   expect has_rolled(tab) and mud_shown(tab) == [0, 2800, 2800]
+}
+
+// Fingers 1 and 2 are down. These and a third slide, lift and land anywhere, until none is left.
+fn fumble(tab: BrowserTab, edit rng: Rng, check: fn()) {
+  var down: List<Int> = [1, 2]
+  while not down.is_empty() {
+    (finger, x, y) = (1 + rng.below(3), F64(10 + rng.below(330)), F64(150 + rng.below(640)))
+    if not down.has(finger) {
+      if rng.below(3) > 0 { continue }
+      land(tab, finger, x, y)
+      down.push(finger)
+    } else if rng.below(2) == 0 {
+      slide(tab, finger, x, y)
+    } else {
+      tab.finger_up(finger: finger)
+      down.retain(it => it != finger)
+    }
+
+    wait(100ms * rng.below(3))
+    check()
+  }
+
+  wait(1s)
+  check()
+}
+
+// All that the wheel leaves alone, when no card is open.
+fn state_of(tab: BrowserTab) -> (List<Int>, List<Text>, Text, Bool, Text?) {
+  (
+    mud_shown(tab),
+    card(tab),
+    playing.line(tab),
+    tab.is_enabled("Redo"),
+    tab.stored(:local, "scroll"),
+  )
+}
+
+test "whatever two fingers do after landing together, they only roll" {
+  set_time_limit(300s)
+  seed = each(0..3)
+  var rng = random.new(seed)
+  tab = if seed == 0 { undo_a_flick() } else { undo_a_renaming() }
+  if seed == 2 {
+    tap_at(tab, 300, 382)
+    tab.tap("Move")
+  }
+
+  before = state_of(tab)
+  for apart in [0ms, 50ms, 100ms, 150ms] {
+    // The first lands on someone, or else anywhere.
+    for (x, y) in [(300.0, 382.0), (F64(20 + rng.below(400)), F64(150 + rng.below(640)))] {
+      tab.type("Roll the scroll", "0")
+      playing.touch(tab, x, y)
+      if rng.below(2) == 0 { slide(tab, 1, F64(rng.below(330)), F64(rng.below(800))) }
+      wait(apart)
+      expect state_of(tab) == before
+      land(tab, 2, F64(10 + rng.below(330)), F64(150 + rng.below(640)))
+      fumble(tab, edit rng, () => { expect state_of(tab) == before })
+    }
+  }
+}
+
+test "once a second finger has come late, neither leads Nuwa until both have lifted" {
+  set_time_limit(180s)
+  var rng = random.new(1)
+  tab = undo_a_flick()
+  before = state_of(tab)
+  for apart in [200ms, 500ms, 1s] {
+    land(tab, 1, 250, 200)
+    wait(apart)
+    land(tab, 2, 100, 690)
+    fumble(tab, edit rng, () => { expect state_of(tab) == before })
+  }
+
+  land(tab, 1, 250, 330)
+  wait(500ms)
+  slide(tab, 1, 50, 330)
+  wait(500ms)
+  expect mud_shown(tab)[1] > 400
+}
+
+test "two fingers only roll, even if one of them lands on a button" {
+  set_time_limit(120s)
+  tab = undo_a_renaming()
+  tap_at(tab, 300, 382)
+  for finger in each([1, 2], [2, 1]) {
+    if finger == 1 { land(tab, 1, 100, 690) } else { tab.finger_down("Move", 9, 9, finger: 2) }
+    wait(100ms)
+  }
+
+  slide(tab, 1, 20, 690)
+  wait(1s)
+  lift_both(tab)
+  expect has_rolled(tab) and mud_shown(tab) == [0, 400, 400] and tab.is_enabled("Redo")
+}
+
+test "one finger throws mud with a quick swipe, and spills none with a gentle lift" {
+  set_time_limit(120s)
+  tab = undo_a_flick()
+  land(tab, 1, 250, 420)
+  for step in 1..=8 {
+    wait(50ms)
+    slide(tab, 1, 250, 420.0 - 12.0 * F64(step))
+  }
+
+  tab.finger_up()
+  wait(1s)
+  expect mud_shown(tab) == [2400, 400, 2800]
+
+  land(tab, 1, 250, 330)
+  wait(50ms)
+  slide(tab, 1, 50, 330)
+  if each(true, false) { tab.finger_up() }
+  wait(1s)
+  expect mud_shown(tab)[1] > 400
 }

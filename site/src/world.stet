@@ -74,7 +74,7 @@ pub fn World.new(seed: Int) -> World {
 
 // Nuwa stays as far across the screen as she was.
 pub fn World.show(edit self, shown: Viewport) {
-  claim @scroll == old @scroll
+  claim @scroll == old @scroll and @can_redo() == old @can_redo()
 
   if shown == @shown { return }
   share = (@hand.position.x - @shown.left) / @shown.width

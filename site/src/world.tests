@@ -382,3 +382,27 @@ test "after a renaming, the next flick makes the same people in the same places 
     expect it.clan == plain.village.villagers[number].clan
   }
 }
+
+test "however the scroll is rolled, the rope takes and spills nothing" (lefts: List<u16>) {
+  var world = World(1)
+  world.open(helpers.scroll_at([(300, 400)]))
+
+  // Undo leaves a muddy rope in the sky, or else one with room for more in the river.
+  if each(true, false) {
+    world.flick()
+    _ = world.advance(6.0)
+  } else {
+    world.move(0, xy(500.0, 500.0))
+    world.hand.grab(xy(700.0, 690.0))
+    _ = world.advance(1.0)
+  }
+
+  world.undo()
+  before = copy world.scroll
+  for left in lefts {
+    world.show(world.shown.rolled_to(F64(left)))
+    _ = world.advance(0.05)
+  }
+
+  expect world.scroll == before and world.can_redo()
+}
