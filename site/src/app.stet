@@ -11,7 +11,7 @@ import ./toolbar { Toolbar }
 claim before studio.start_over() { dialog.confirm returned true }
 
 view Page() {
-  <main class="dark" on.keydown={toolbar.press(event)}>
+  <main class="dark" on.keydown={toolbar.press(event)} on.pointerdown={stage.notice_press(event)}>
     <header>
       <h1><img src="/seal.svg" alt="" width="32" height="32"/>"Nuwa Flicks the Rope"</h1><Toolbar/>
     </header>

@@ -3,6 +3,7 @@
 import json
 import test_tabs { BrowserTab, TestColor, css, open_blank_tab, wait }
 import ./helpers { drop_at, scroll_of }
+import ./scroll { Saved, Scroll }
 import ./vector { xy }
 import ./world { World }
 
@@ -141,9 +142,13 @@ pub fn met_at(tab: BrowserTab, x: F64, y: F64) -> Text {
   "{name} in {dye}"
 }
 
-pub fn open_phone(height: Int, places: [(Int, Int)], width: Int = 360) -> BrowserTab {
+pub fn open_phone(height: Int, places: [(Int, Int)]) -> BrowserTab {
+  open_on_phone(helpers.scroll_at(places).saved(), 360, height)
+}
+
+pub fn open_on_phone(saved: Saved, width: Int, height: Int) -> BrowserTab {
   tab = open_blank_tab()
-  tab.store(:local, "scroll", json.encode(helpers.scroll_at(places).saved()))
+  tab.store(:local, "scroll", json.encode(saved))
   tab.add_touch_screen()
   tab.resize(width, height)
   tab.set_frame_rate(10)
@@ -156,8 +161,10 @@ pub fn touch(tab: BrowserTab, x: F64, y: F64, finger: Int = 1) {
   tab.finger_down(stage, x * scale_of(tab), y * scale_of(tab), finger: finger)
 }
 
+// Their rope is clean.
 pub fn open_couples_on_phone() -> BrowserTab {
-  open_phone(800, [(300, 400), (350, 400), (900, 400), (950, 400)], width: 390)
+  couples = helpers.scroll_at([(300, 400), (350, 400), (900, 400), (950, 400)])
+  open_on_phone(Saved { ..couples.saved(), loads: Scroll().loads }, 390, 800)
 }
 
 pub fn tap_at(tab: BrowserTab, x: F64, y: F64) {

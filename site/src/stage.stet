@@ -9,10 +9,21 @@ import ./scene { Scene }
 import ./studio
 import ./vector { xy }
 
-var pointers = gestures.Pointers.new()
+// Two fingers that land within this time of each other are a roll from the start.
+const pairing_time = 150ms
 
-// Whether lifting the pointer that's down would set down whoever is being moved.
-var is_placing = false
+// A drag that's slower than this, in pixels a millisecond, isn't meant as a swing.
+const swinging_speed = 0.5
+
+// What the pointers that are down are doing. A finger is `waiting` until it's known to be alone,
+// and lifting one that's `placing` sets down whoever is being moved.
+type Grip = free | waiting(landed: PointerEvent, slid: PointerEvent?) | leading | placing | rolling
+
+var pointers = gestures.Pointers.new()
+var grip = Grip.free
+
+// When a finger last landed anywhere on the page.
+var last_landing = 0.0
 
 fn animate(life: HTMLCanvasElement) {
   ground = document.element("canvas#ground")
@@ -63,16 +74,64 @@ fn wipe(canvas: HTMLCanvasElement) -> Pen {
 fn press(event: PointerEvent) {
   if event.button != 0 { return }
   @pointers.press(event)
-  @is_placing = studio.mover is not none and @pointers.count() == 1
-  if @is_placing { return aim(event) }
-  if @pointers.count() > 1 {
-    studio.aim_at(none)
-    return studio.let_go()
-  }
+  if @pointers.count() > 1 { return begin_rolling() }
+  if not event.touch { return take_hold(event) }
+  @grip = :waiting(event, none)
+  wait_for_second_finger()
+}
+
+// This lasts until every finger has lifted.
+fn begin_rolling() {
+  @grip = :rolling
+  studio.aim_at(none)
+  studio.let_go()
+}
+
+// Hears a press anywhere on the page, after the canvas has. One of two fingers may miss the canvas,
+// and land on a card's button, say.
+pub fn notice_press(event: PointerEvent) {
+  if not event.touch { return }
+  is_alone = browser.event_of(event.handle)?.as<browser.PointerEvent>()?.is_primary else true
+  is_paired = not is_alone and event.time_stamp - @last_landing <= F64(pairing_time.ms())
+  if is_paired and @grip is :waiting(_, _) { begin_rolling() }
+  @last_landing = event.time_stamp
+}
+
+action wait_for_second_finger() {
+  restart if running
+
+  await sleep(pairing_time + 1ms)
+  answer_lone_finger()
+}
+
+// Does what a finger has asked for while it waited.
+fn answer_lone_finger() {
+  :waiting(landed, slid) = @grip else return
+  take_hold(landed)
+  latest = slid else return
+
+  // Catching up in one jump would whip the rope, so after a gentle drag she's called afresh.
+  distance = (latest.x - landed.x).hypot(latest.y - landed.y)
+  if distance < swinging_speed * (latest.time_stamp - landed.time_stamp) { studio.let_go() }
+  drag(latest)
+}
+
+fn take_hold(event: PointerEvent) {
+  @grip = if studio.mover is none { :leading } else { :placing }
+  if @grip is :placing { return aim(event) }
 
   // A press on someone only calls Nuwa if it turns into a drag.
   studio.choose(studio.person_at(event.x, event.y))
   if studio.chosen is none { studio.lead(event.x, event.y) }
+}
+
+fn drag(event: PointerEvent) {
+  match @grip {
+    :waiting(landed, _) => @grip = :waiting(landed, event)
+    :leading => if studio.mover is none { studio.lead(event.x, event.y) }
+    :placing => aim(event)
+    :free | :rolling => {}
+  }
 }
 
 // A drag can go on past the edge of the paper.
@@ -91,17 +150,14 @@ fn hover(event: PointerEvent) {
 
 fn move(event: PointerEvent) {
   if @pointers.count() == 0 { return hover(event) }
-  if @is_placing { aim(event) }
+  if @grip is :placing { aim(event) }
   motion = @pointers.move(event) else return
-  if motion.pointer_count > 1 {
-    studio.roll_by(-motion.dx)
-  } else if studio.mover is none and not @is_placing {
-    studio.lead(motion.x, motion.y)
-  }
+  if @grip is :rolling { studio.roll_by(-motion.dx) } else { drag(event) }
 }
 
 fn lift(event: PointerEvent) {
-  if @is_placing {
+  answer_lone_finger()
+  if @grip is :placing {
     aim(event)
     studio.set_down()
   }
@@ -110,8 +166,8 @@ fn lift(event: PointerEvent) {
 }
 
 fn end_press(event: PointerEvent) {
-  @is_placing = false
   @pointers.cancel(event)
+  if @pointers.count() == 0 { @grip = :free }
   studio.let_go()
 }
 
@@ -125,7 +181,7 @@ task let_go_on_leaving {
   loop {
     await Window.wait_for(["blur", "visibilitychange"])
     @pointers = gestures.Pointers.new()
-    @is_placing = false
+    @grip = :free
     studio.let_go()
   }
 }
@@ -149,7 +205,7 @@ pub view Stage() {
       on.mount={await animate(element)}
       on.pointerdown={press(event)}
       // The second half of a double click on Move lands here, since the card has gone.
-      on.mousedown={if event.click_count > 1 { @is_placing = false }}
+      on.mousedown={if event.click_count > 1 and @grip is :placing { @grip = :free }}
       on.pointermove={move(event)}
       on.pointerup={lift(event)}
       // Otherwise a tap would go on to click whichever of the card's buttons has appeared under it.
