@@ -1,6 +1,6 @@
 // Moving someone, as a player meets it.
 import json
-import test_tabs { BrowserTab, css, role, wait }
+import test_tabs { BoundingBox, BrowserTab, css, role, wait }
 import ./helpers { drop_at, spatter_with }
 import ./playing {
   card, census, click_at, color, line, met_at, mud_shown, open_couples, open_page, open_phone,
@@ -307,6 +307,28 @@ test "on a small phone, a tap doesn't go on to press the button that appears und
   tab.finger_up()
   wait(500ms)
   expect card(tab) == ["An"] and tab.is_enabled("Undo")
+}
+
+// Taps a point of the window, whatever is there.
+fn tap_window(tab: BrowserTab, x: F64, y: F64) {
+  tab.finger_down(css("body"), x, y)
+  tab.finger_up()
+}
+
+fn middle_of(box: BoundingBox) -> (F64, F64) { (box.x + box.width / 2.0, box.y + box.height / 2.0) }
+
+test "a double tap on Move sets nobody down, and a later tap there does" {
+  tab = playing.open_couples_on_phone()
+  playing.tap_at(tab, 300, 382)
+  (x, y) = middle_of(tab.bounding_box("Move"))
+  tap_window(tab, x, y)
+  wait(100ms)
+  tap_window(tab, x, y)
+  expect tab.is_visible("Cancel") and tab.is_disabled("Undo")
+  expect census(tab) == "4 people, 2 families"
+  wait(1s)
+  tap_window(tab, x, y)
+  expect card(tab) == ["An"] and census(tab) == "4 people, 1 family"
 }
 
 test "the story explains moving" {
