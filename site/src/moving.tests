@@ -331,6 +331,47 @@ test "a double tap on Move sets nobody down, and a later tap there does" {
   expect card(tab) == ["An"] and census(tab) == "4 people, 1 family"
 }
 
+// The card is at the bottom for the first person, and at the top for the second, where Cancel
+// appears over part of Move.
+test "whatever appears under Move, pressing it twice is the same as pressing it once" {
+  set_time_limit(300s)
+  feet = each(400, 600)
+  tab = open_phone(each(800, 520), [(300, feet), (350, feet)])
+  playing.tap_at(tab, 300, F64(feet - 18))
+  button = tab.bounding_box("Move")
+  for (share, apart, slip) in [(0.1, 0ms, 0.0), (0.5, 250ms, -12.0), (0.9, 500ms, 8.0)] {
+    (x, y) = (button.x + share * button.width, button.y + button.height / 2.0)
+    for is_finger in [true, false] {
+      if is_finger {
+        tap_window(tab, x, y)
+        wait(apart)
+        tap_window(tab, x + slip, y + slip)
+      } else {
+        tab.point_at("Move", x - button.x, y - button.y)
+        tab.double_click("Move")
+      }
+
+      wait(300ms)
+      expect tab.is_visible("Cancel") and tab.is_disabled("Undo")
+      tab.press_in("Cancel", "enter")
+      expect card(tab) == ["Feng An"]
+      wait(1s)
+    }
+  }
+}
+
+test "straight after Move, a tap elsewhere or a drag from that spot sets them down" {
+  tab = playing.open_couples_on_phone()
+  playing.tap_at(tab, 300, 382)
+  (x, y) = middle_of(tab.bounding_box("Move"))
+  tap_window(tab, x, y)
+  wait(100ms)
+  tab.finger_down(css("body"), if each(true, false) { x } else { x - 60.0 }, y)
+  tab.finger_move(css("body"), x - 60.0, y)
+  tab.finger_up()
+  expect card(tab) == ["An"] and census(tab) == "4 people, 1 family"
+}
+
 test "the story explains moving" {
   tab = open_page()
   tab.click("The story")
