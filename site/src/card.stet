@@ -52,7 +52,8 @@ fn rename() {
   Window.focus("given-name")
 }
 
-pub view Card(number: Int) {
+// `on.move` is given the click on Move.
+pub view Card(number: Int, on.move: PointerEvent) {
   live about = introduce(studio.creation.village, number, studio.creation.scroll.people[number])
   live feet = studio.creation.village.villagers[number].feet()
   live across = (@feet.x - studio.shown.left) / studio.shown.width
@@ -78,7 +79,7 @@ pub view Card(number: Int) {
             <button
               class="primary small"
               disabled={not @can_edit}
-              on.click={studio.begin_move(number)}
+              on.click={on.move(event)}
             >
               "Move"
             </button>

@@ -303,6 +303,7 @@ test "on a small phone, a tap doesn't go on to press the button that appears und
   tab.tap("Move")
   (x, y) = (button.x + button.width / 2.0 - paper.x, button.y + button.height / 2.0 - paper.y)
   expect y / scale_of(tab) < 440.0  // So their card is at the bottom again.
+  wait(1s)
   tab.finger_down(stage, x, y)
   tab.finger_up()
   wait(500ms)
@@ -358,6 +359,14 @@ test "whatever appears under Move, pressing it twice is the same as pressing it 
       wait(1s)
     }
   }
+}
+
+test "the keyboard can press Move and then Cancel at once" {
+  tab = open_couples()
+  click_at(tab, 350, 382)
+  tab.press_in("Move", "enter")
+  tab.press_in("Cancel", "enter")
+  expect card(tab) == ["Feng Bao"]
 }
 
 test "straight after Move, a tap elsewhere or a drag from that spot sets them down" {

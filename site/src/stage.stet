@@ -15,6 +15,10 @@ const pairing_time = 150ms
 // A drag that's slower than this, in pixels a millisecond, isn't meant as a swing.
 const swinging_speed = 0.5
 
+// A tap that comes this soon after one on Move, and within this many pixels, is a double tap.
+const double_tap_time = 500ms
+const double_tap_reach = 32.0
+
 // What the pointers that are down are doing. A finger is `waiting` until it's known to be alone,
 // and lifting one that's `placing` sets down whoever is being moved.
 type Grip = free | waiting(landed: PointerEvent, slid: PointerEvent?) | leading | placing | rolling
@@ -24,6 +28,10 @@ var grip = Grip.free
 
 // When a finger last landed anywhere on the page.
 var last_landing = 0.0
+
+// The last click on Move, and whether the latest press could make a double tap of it.
+var move_click: PointerEvent? = none
+var is_second_tap = false
 
 fn animate(life: HTMLCanvasElement) {
   ground = document.element("canvas#ground")
@@ -90,6 +98,7 @@ fn begin_rolling() {
 // Hears a press anywhere on the page, after the canvas has. One of two fingers may miss the canvas,
 // and land on a card's button, say.
 pub fn notice_press(event: PointerEvent) {
+  @is_second_tap = could_double_tap(event)
   if not event.touch { return }
   is_alone = browser.event_of(event.handle)?.as<browser.PointerEvent>()?.is_primary else true
   is_paired = not is_alone and event.time_stamp - @last_landing <= F64(pairing_time.ms())
@@ -111,9 +120,15 @@ fn answer_lone_finger() {
   latest = slid else return
 
   // Catching up in one jump would whip the rope, so after a gentle drag she's called afresh.
-  distance = (latest.x - landed.x).hypot(latest.y - landed.y)
-  if distance < swinging_speed * (latest.time_stamp - landed.time_stamp) { studio.let_go() }
+  if pixels_between(landed, latest) < swinging_speed * (latest.time_stamp - landed.time_stamp) {
+    studio.let_go()
+  }
+
   drag(latest)
+}
+
+fn pixels_between(one: PointerEvent, other: PointerEvent) -> F64 {
+  (one.client_x - other.client_x).hypot(one.client_y - other.client_y)
 }
 
 fn take_hold(event: PointerEvent) {
@@ -157,7 +172,7 @@ fn move(event: PointerEvent) {
 
 fn lift(event: PointerEvent) {
   answer_lone_finger()
-  if @grip is :placing {
+  if @grip is :placing and not ends_double_tap(event) {
     aim(event)
     studio.set_down()
   }
@@ -169,6 +184,34 @@ fn end_press(event: PointerEvent) {
   @pointers.cancel(event)
   if @pointers.count() == 0 { @grip = :free }
   studio.let_go()
+}
+
+fn begin_move(person: Int, click: PointerEvent) {
+  @move_click = click
+  @is_second_tap = false
+  studio.begin_move(person)
+}
+
+// Move goes with the card, so the second half of a double tap or click lands on the paper, or on
+// Cancel. A mouse counts its own clicks.
+fn could_double_tap(press: PointerEvent) -> Bool {
+  first = @move_click else return false
+  (press.touch or press.pen)
+    and press.time_stamp - first.time_stamp <= F64(double_tap_time.ms())
+    and is_on_move_click(press)
+}
+
+// One that has slid away is a drag.
+fn ends_double_tap(release: PointerEvent) -> Bool { @is_second_tap and is_on_move_click(release) }
+
+fn is_on_move_click(event: PointerEvent) -> Bool {
+  @move_click is some(first) and pixels_between(first, event) <= double_tap_reach
+}
+
+fn is_double_click(event: PointerEvent) -> Bool { event.click_count > 1 and not event.touch }
+
+fn cancel_move(click: PointerEvent) {
+  if not (ends_double_tap(click) or is_double_click(click)) { studio.cancel_move() }
 }
 
 fn leave() {
@@ -204,8 +247,7 @@ pub view Stage() {
       aria-label="Nuwa and her rope, above a plain and a muddy river"
       on.mount={await animate(element)}
       on.pointerdown={press(event)}
-      // The second half of a double click on Move lands here, since the card has gone.
-      on.mousedown={if event.click_count > 1 and @grip is :placing { @grip = :free }}
+      on.mousedown={if is_double_click(event) and @grip is :placing { @grip = :free }}
       on.pointermove={move(event)}
       on.pointerup={lift(event)}
       // Otherwise a tap would go on to click whichever of the card's buttons has appeared under it.
@@ -223,11 +265,11 @@ pub view Stage() {
       }
     </p>
     if studio.mover is not none {
-      <button class="primary" autofocus on.click={studio.cancel_move()}>"Cancel"</button>
+      <button class="primary" autofocus on.click={cancel_move(event)}>"Cancel"</button>
     }
     <div aria-live="polite">
       if studio.mover is none and studio.introduced is some(number) {
-        <Card number={number} key={number}/>
+        <Card number={number} key={number} on.move={begin_move(number, value)}/>
       }
     </div>
   </div>
