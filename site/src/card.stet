@@ -76,11 +76,7 @@ pub view Card(number: Int, on.move: PointerEvent) {
             <button id="rename" class="small" disabled={not @can_edit} on.click={rename()}>
               "Rename"
             </button>
-            <button
-              class="primary small"
-              disabled={not @can_edit}
-              on.click={on.move(event)}
-            >
+            <button class="primary small" disabled={not @can_edit} on.click={on.move(event)}>
               "Move"
             </button>
           </div>
