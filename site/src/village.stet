@@ -28,6 +28,19 @@ pub fn Villager.name(self) -> Text { clan.name_of(@given_name, @clan) }
 
 pub fn Villager.feet(self) -> Vector { Vector.at(@spot) }
 
+fn Villager.half_height(self) -> F64 {
+  @figure.height * (if @figure.pose == :sitting { 0.33 } else { 0.5 })
+}
+
+fn Villager.distance_from_middle(self, point: Vector) -> F64 {
+  (point - @feet() + xy(0.0, @half_height())).length()
+}
+
+// Whether they're painted at a point, or near enough for a finger.
+fn Villager.is_at(self, point: Vector) -> Bool {
+  @distance_from_middle(point) - @half_height() * 0.7 < 12.0
+}
+
 pub spec fn Villager.is_made_of(self, person: Person) -> Bool {
   identical(@figure, Figure.of_person(person))
     and identical(@origin, figure.middle(person.splash.drops))
@@ -165,12 +178,23 @@ pub fn Village.family_of(self, number: Int) -> Family? {
   @families.first_where(family => family.members.has(number))
 }
 
-// Finds whoever is painted at a point, or near enough for a finger.
+// Of those who are at a point, finds the one whose middle is nearest. So nobody, however large, can
+// put someone else out of reach.
 pub fn Village.person_at(self, point: Vector) -> Int? {
+  claim (result is none) == every villager in @villagers { not villager.is_at(point) }
+  claim if result is some(number) {
+    0 <= number < @villagers.size
+      and @villagers[number].is_at(point)
+      and every other in @villagers {
+        if other.is_at(point) {
+          @villagers[number].distance_from_middle(point) <= other.distance_from_middle(point)
+        }
+      }
+  }
+
   var found: Int? = none, nearest = 12.0
   for number, villager in @villagers {
-    half = villager.figure.height * (if villager.figure.pose == :sitting { 0.33 } else { 0.5 })
-    miss = (point - villager.feet() + xy(0.0, half)).length() - half * 0.7
+    miss = villager.distance_from_middle(point) - villager.half_height() * 0.7
     if miss < nearest {
       found = number
       nearest = miss

@@ -194,3 +194,39 @@ test "the same splashes always give the same places, families and surnames" {
     "Yang: 795,625 790,550 761,579",
   ]
 }
+
+// Halfway up their figure, which is a third lower if they're sitting.
+fn middle_of(villager: Villager) -> Vector {
+  share = if villager.figure.pose == :sitting { 0.66 } else { 1.0 }
+  villager.feet() - xy(0.0, share * villager.figure.height / 2.0)
+}
+
+test "on a full scroll, everyone's middle finds them, unless it's someone else's too" {
+  set_time_limit(120s)
+  var world = helpers.world_after(each(40, 0))
+
+  // The rest of the flicks are all in one view, as wide as a desk's screen or a phone's.
+  if world.scroll.people.is_empty() { world.show(world.shown.resized(each(1400.0, 460.0), 800.0)) }
+  while world.can_flick() {
+    world.flick()
+    _ = world.advance(6.0)
+  }
+
+  villagers = world.village.villagers
+  expect villagers.size > 1000
+  for villager in villagers {
+    found = world.village.person_at(middle_of(villager)) else panic("someone should be there")
+    expect (middle_of(villagers[found]) - middle_of(villager)).length() < 0.001
+  }
+}
+
+test "someone who stands clear can be hit from 12 units beyond their body, and no farther" {
+  (mud, reach) = each((24, 20.4), (100, 24.9), (200, 27.8))
+  village = village_of(scroll_of([drop_at(300, 400, mud)]).people)
+  for turn in 0..8 {
+    at = [reach - 0.2, reach + 0.2].map(
+      it => middle_of(village.villagers[0]) + Vector.polar(it, F64(turn))
+    )
+    expect at.map(it => village.person_at(it)) == [some(0), none]
+  }
+}
