@@ -192,13 +192,20 @@ pub fn Village.person_at(self, point: Vector) -> Int? {
       }
   }
 
-  var found: Int? = none, nearest = 12.0
+  var found: Int? = none
   for number, villager in @villagers {
-    miss = villager.distance_from_middle(point) - villager.half_height() * 0.7
-    if miss < nearest {
-      found = number
-      nearest = miss
+    invariant if found is some(best) { 0 <= best < number and @villagers[best].is_at(point) }
+    invariant every other in @villagers[..number] {
+      if other.is_at(point) {
+        found is some(best)
+          and @villagers[best].distance_from_middle(point) <= other.distance_from_middle(point)
+      }
     }
+
+    if not villager.is_at(point) { continue }
+    distance = villager.distance_from_middle(point)
+    if found is some(best) and @villagers[best].distance_from_middle(point) <= distance { continue }
+    found = number
   }
 
   found
