@@ -32,6 +32,27 @@ async function expectPicture(tab, wanted, when) {
   assert.equal(wrong, 0, `${wrong} pixels are wrong ${when}`)
 }
 
+// A browser may keep only some canvases on the GPU. This wipes those that aren't on the page, as a
+// restart would.
+function wipeSheets(tab) {
+  return tab.run(() => {
+    for (const sheet of window.sheets.filter(it => !it.isConnected)) {
+      sheet.dispatchEvent(new Event("contextlost", { cancelable: true }))
+      sheet.getContext("2d").reset()
+      sheet.dispatchEvent(new Event("contextrestored"))
+    }
+  })
+}
+
+function trackSheets() {
+  const getContext = HTMLCanvasElement.prototype.getContext
+  window.sheets = []
+  HTMLCanvasElement.prototype.getContext = function (...options) {
+    if (!window.sheets.includes(this)) window.sheets.push(this)
+    return getContext.apply(this, options)
+  }
+}
+
 function rollTo(tab, percent) {
   return tab.run(value => {
     const slider = document.querySelector("input[type=range]")
@@ -40,7 +61,7 @@ function rollTo(tab, percent) {
   }, percent)
 }
 
-await withTab(flags, async tab => {
+async function checkTwoCouples(tab) {
   await tab.open(couples)
   await tab.choose(300, 382)
   await tab.rename("Tom")
@@ -58,4 +79,34 @@ await withTab(flags, async tab => {
   await tab.press("Undo")
   await tab.choose(300, 382)
   assert.equal(await tab.text("aside h2"), "Feng An")
+}
+
+// This has every kind of picture that the page keeps, and something both to undo and to redo.
+async function checkBusyScroll(tab) {
+  await tab.send("Page.enable")
+  await tab.send("Page.addScriptToEvaluateOnNewDocument", { source: `(${trackSheets})()` })
+  await tab.open([...couples, [600, 560], [650, 570], [550, 570], [600, 610], [540, 455], [4000, 500]])
+  await tab.choose(300, 382)
+  for (const name of ["Tom", "Reed"]) await tab.rename(name)
+  await tab.press("Undo")
+  await tab.choose(900, 382)
+  await tab.press("Move")
+  await tab.point(800, 600)
+  const save = await tab.run(() => localStorage.scroll)
+  const moving = await settledPicture(tab)
+
+  for (const upset of [restartGraphics, wipeSheets]) {
+    await upset(tab)
+    await expectPicture(tab, moving, `during a move, after ${upset.name}`)
+  }
+
+  assert.equal(await tab.run(() => localStorage.scroll), save)
+  await tab.press("Redo")
+  await tab.choose(300, 382)
+  assert.equal(await tab.text("aside h2"), "Feng Reed")
+}
+
+await withTab(flags, async tab => {
+  await checkBusyScroll(tab)
+  await checkTwoCouples(tab)
 })
