@@ -1,6 +1,8 @@
+import browser
 import widgets/dialog
 import widgets/toasts
 import widgets/tooltips
+import ./graphics
 import ./overview { Overview }
 import ./stage { Stage }
 import ./studio
@@ -11,7 +13,12 @@ import ./toolbar { Toolbar }
 claim before studio.start_over() { dialog.confirm returned true }
 
 view Page() {
-  <main class="dark" on.keydown={toolbar.press(event)} on.pointerdown={stage.notice_press(event)}>
+  <main
+    class="dark"
+    on.keydown={toolbar.press(event)}
+    on.mount={graphics.watch(element)}
+    on.pointerdown={stage.notice_press(event)}
+  >
     <header>
       <h1><img src="/seal.svg" alt="" width="32" height="32"/>"Nuwa Flicks the Rope"</h1><Toolbar/>
     </header>

@@ -5,6 +5,7 @@ import ./art/body
 import ./art/brush { Pen }
 import ./art/mud
 import ./clan
+import ./graphics
 import ./introduction { introduce }
 import ./name_form { NameForm }
 import ./scroll { Person }
@@ -93,7 +94,8 @@ pub view Card(number: Int, on.move: PointerEvent) {
     }
     <p>{@about.family}</p>
     <canvas
-      key={@about.name}  // They change their clothes when they take a family's name.
+      // They change their clothes when they take a family's name.
+      key={(@about.name, graphics.restarts)}
       width="520"
       height="288"
       aria-hidden="true"

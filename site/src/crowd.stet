@@ -44,6 +44,10 @@ pub fn Crowd.recast(edit self, village: Village) {
   }
 }
 
+pub fn Crowd.drop_sprites(edit self) {
+  for edit actor in @actors { actor = Actor { age: actor.age, turn: actor.turn } }
+}
+
 fn turn_of(side: Side) -> F64 {
   if side == :left { -1.0 } else { 1.0 }
 }

@@ -2,13 +2,14 @@
 import browser
 import ./art/brush
 import ./clan
+import ./graphics
 import ./paper
 import ./studio
 
 const scale = 0.25
 
 task paint_dots {
-  restart on studio.creation.edition, studio.creation.scroll.people.size
+  restart on studio.creation.edition, studio.creation.scroll.people.size, graphics.restarts
 
   await next_draw()
   pen = document.element("canvas#overview").get_context("2d") else return

@@ -17,7 +17,7 @@ import ./world { World }
 const landscape_scale = 1.5
 
 pub type Scene {
-  backdrop: HTMLCanvasElement,
+  pub readonly backdrop: Pen,
   goddess: Nuwa,
   // The edition of the scroll that the actors and the homesteads belong to.
   edition: Int? = none,
@@ -32,7 +32,17 @@ pub type Scene {
 pub fn Scene.new(world: World) -> Scene {
   sheet = brush.new_sheet(F64(paper.width), F64(paper.height), landscape_scale)
   landscape.paint(sheet)
-  Scene { backdrop: sheet.canvas, goddess: Nuwa(world.hand.position), actors: Crowd(world.village) }
+  Scene { backdrop: sheet, goddess: Nuwa(world.hand.position), actors: Crowd(world.village) }
+}
+
+// Replaces every picture that has been kept, since the browser has wiped them.
+pub fn Scene.repaint(edit self) {
+  @backdrop.set_transform(landscape_scale, 0, 0, landscape_scale, 0, 0)
+  landscape.paint(@backdrop)
+  @actors.drop_sprites()
+  for edit homestead in @homesteads { homestead.drop_picture() }
+
+  @painted = none
 }
 
 pub fn Scene.advance(edit self, world: World, seconds: F64) {
@@ -73,7 +83,7 @@ pub fn Scene.is_ground_stale(self, world: World) -> Bool {
 pub fn Scene.paint_ground(edit self, pen: Pen, world: World) {
   @painted = @ground(world)
   @painted_seconds_ago = 0.0
-  pen.draw_image(@backdrop, 0, 0, paper.width, paper.height)
+  pen.draw_image(@backdrop.canvas, 0, 0, paper.width, paper.height)
   for number, villager in world.village.villagers {
     person = world.scroll.people[number]
     if world.shown.shows(villager.feet().x) and villager.clan is some(clan) {

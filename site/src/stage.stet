@@ -4,6 +4,7 @@ import extra/gestures
 import ./advice { advice, forecast }
 import ./art/brush { Pen }
 import ./card { Card }
+import ./graphics
 import ./paper
 import ./scene { Scene }
 import ./studio
@@ -36,7 +37,8 @@ var is_second_tap = false
 fn animate(life: HTMLCanvasElement) {
   ground = document.element("canvas#ground")
   measure(life)
-  var picture = Scene(studio.creation)
+  var picture = Scene(studio.creation), restarts = graphics.restarts
+  graphics.watch(picture.backdrop.canvas)
   var last_frame = await Window.next_frame()
   loop {
     now = await Window.next_frame()
@@ -44,6 +46,11 @@ fn animate(life: HTMLCanvasElement) {
     // A hidden tab gets no frames, so a long gap counts as a short one.
     seconds = min(now - last_frame, 100.0) / 1000.0
     last_frame = now
+    if restarts != graphics.restarts {
+      restarts = graphics.restarts
+      picture.repaint()
+    }
+
     measure(life)
     studio.advance(seconds)
     picture.advance(studio.creation, seconds)
