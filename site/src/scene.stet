@@ -35,7 +35,7 @@ pub fn Scene.new(world: World) -> Scene {
   Scene { backdrop: sheet, goddess: Nuwa(world.hand.position), actors: Crowd(world.village) }
 }
 
-// Replaces every picture that has been kept, since the browser has wiped them.
+// Replaces every picture that has been kept, since the browser may have wiped them.
 pub fn Scene.repaint(edit self) {
   @backdrop.set_transform(landscape_scale, 0, 0, landscape_scale, 0, 0)
   landscape.paint(@backdrop)

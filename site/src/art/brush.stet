@@ -15,12 +15,14 @@ pub const straw = "#d2ab5c"
 pub const cinnabar = "#bf3b27"
 pub const malachite = "#3f8a6e"
 
-// Makes a canvas that isn't on the page, and returns its pen.
+// Makes a canvas that isn't on the page, and returns its pen. `will_read_frequently` keeps it off
+// the GPU, where so many are slow to paint again after the browser's graphics restart.
 pub fn new_sheet(width: F64, height: F64, scale: F64) -> Pen {
   canvas = document.create_element("canvas")
   canvas.width = (width * scale).ceil()
   canvas.height = (height * scale).ceil()
-  pen = canvas.get_context("2d") else panic("this browser can't draw on a canvas")
+  pen = canvas.get_context("2d", will_read_frequently: true)
+    else panic("this browser can't draw on a canvas")
   pen.scale(scale, scale)
   pen
 }
