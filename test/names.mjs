@@ -1,0 +1,70 @@
+#!/usr/bin/env node
+// Gives people awkward names, and looks at where the browser draws them and the words around them.
+import assert from "node:assert/strict"
+import { differences, isInside, withTab } from "./chromium.mjs"
+
+const couples = [[300, 400], [350, 400], [900, 400], [950, 400]]
+const reversed = "\u202eBao"
+const streak = "a" + "\u0301".repeat(300)
+
+// An element's characters, apart from those of `name`, have to run from left to right and then down.
+async function expectInOrder(tab, selector, name) {
+  const boxes = await tab.run((selector, name) => {
+    const element = document.querySelector(selector), range = new Range(), boxes = []
+    const walker = document.createTreeWalker(element, NodeFilter.SHOW_TEXT)
+    while (walker.nextNode()) {
+      for (let at = 0; at < walker.currentNode.length; at++) {
+        range.setStart(walker.currentNode, at)
+        range.setEnd(walker.currentNode, at + 1)
+        boxes.push(range.getBoundingClientRect().toJSON())
+      }
+    }
+    const around = element.textContent.replaceAll(name, " ".repeat(name.length))
+    return boxes.filter((box, at) => around[at].trim() && box.width > 0)
+  }, selector, name)
+  const follows = (box, last) => box.top > last.top + last.height / 2 || box.left > last.left
+  assert.ok(boxes.slice(1).every((box, at) => follows(box, boxes[at])), `${selector} is out of order`)
+}
+
+// The pixels that change when an element and all that's in it are given a style.
+async function changedBy(tab, selector, property, value) {
+  const restyle = value => tab.run((selector, property, value) => {
+    for (const it of document.querySelectorAll(`${selector}, ${selector} *`)) it.style.setProperty(property, value)
+  }, selector, property, value)
+  const before = await tab.picture()
+  await restyle(value)
+  const after = await tab.picture()
+  await restyle("")
+  return differences(before, after)
+}
+
+async function expectDrawnWithin(tab, selector, frame) {
+  const ink = await changedBy(tab, selector, "-webkit-text-fill-color", "transparent")
+  const box = await tab.box(frame)
+  assert.ok(ink.length > 0, `${selector} shows nothing`)
+  assert.equal(ink.filter(pixel => !isInside(pixel, box)).length, 0, `${selector} is drawn outside ${frame}`)
+}
+
+async function checkTicket(tab) {
+  await tab.open(couples)
+  await tab.choose(350, 382)
+  await tab.rename(reversed)
+  await tab.press("Move")
+  await tab.point(1000, 400)
+  assert.equal(await tab.text("#advice"), `Feng ${reversed} would join the Jiang family.`)
+  await expectInOrder(tab, "#advice", reversed)
+
+  await tab.press("Cancel")
+  await tab.rename(streak)
+  await tab.load()
+  await tab.choose(350, 382)
+  assert.equal(await tab.text("aside h2"), `Feng ${streak}`)
+  await expectDrawnWithin(tab, "aside h2", "aside")
+
+  for (const name of ["Zoë", "Nguyễn", "小泥"]) {
+    await tab.rename(name)
+    assert.equal((await changedBy(tab, "aside h2", "overflow", "visible")).length, 0, `${name} is cut off`)
+  }
+}
+
+await withTab([], checkTicket)
