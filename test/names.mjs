@@ -7,6 +7,13 @@ const couples = [[300, 400], [350, 400], [900, 400], [950, 400]]
 const reversed = "\u202eBao"
 const streak = "a" + "\u0301".repeat(300)
 
+// Each turns text around, tries to break out of its isolation, or draws far up, down or across.
+const awkwardNames = [
+  reversed, "\u2069\u2069\u202eBao", "\u2067\u2067שרה", "Bo\u001c\u202eb", "שרה 2!",
+  streak, "a" + "\u0323".repeat(300), "ก" + "\u0e49".repeat(300), "क" + "\u093e".repeat(300), "\ufdfd".repeat(12),
+]
+const ordinaryNames = ["Zoë", "Nguyễn", "小泥", "ỄẪỘ", "jeff", "👍🏽", "WWWWWWWWWWWW"]
+
 // An element's characters, apart from those of `name`, have to run from left to right and then down.
 async function expectInOrder(tab, selector, name) {
   const boxes = await tab.run((selector, name) => {
@@ -67,4 +74,65 @@ async function checkTicket(tab) {
   }
 }
 
-await withTab([], checkTicket)
+// Calls `look` for each place where a name shows, with what it has to stay inside.
+async function visitEachPlace(tab, name, look) {
+  await tab.choose(200, 382)
+  await tab.press("Rename")
+  await tab.type(name)
+  await look("#given-name", "aside")
+  await tab.rename(name)
+  await look("aside h2", "aside")
+
+  await tab.press("Move")
+  await tab.point(200, 420)
+  await look("#advice", "#advice")
+  await tab.press("Cancel")
+  await tab.press("Close the card")
+
+  await tab.choose(150, 382)
+  await tab.rename(name)
+  await look("#objection", "aside")
+  await tab.press("Close the card")
+
+  await tab.press("3 people")
+  await tab.press("Feng family")
+  await tab.until(() => document.getAnimations().length === 0)
+  const row = "[role=treeitem][aria-level='2'][aria-posinset='2']"
+  await look(row, row)
+  await tab.press("Close")
+
+  // They're named as a partner too, once someone else is being moved.
+  await tab.choose(150, 382)
+  await tab.press("Move")
+  await tab.choose(50, 600)
+  await tab.press("Move")
+  await tab.point(250, 400)
+  assert.equal(await tab.text("#advice"), `An would start a family with ${name} and Chun.`)
+  await look("#advice", "#advice")
+}
+
+async function checkEveryPlace(tab) {
+  const places = [[150, 400], [200, 400], [300, 400]]
+  for (const name of awkwardNames) {
+    await tab.open(places, 390, 700)
+    await visitEachPlace(tab, name, async (selector, frame) => {
+      await expectDrawnWithin(tab, selector, frame)
+      await expectInOrder(tab, selector, name)
+      const [box, outer] = [await tab.box(selector), await tab.box(frame === "aside" ? frame : "body")]
+      assert.ok(outer.left <= box.left && box.right <= outer.right, `${selector} is too wide`)
+    }).catch(error => { throw new Error(`${error.message}, for ${escape(name).slice(0, 40)}`) })
+  }
+
+  for (const name of ordinaryNames) {
+    await tab.open(places, 390, 700)
+    await visitEachPlace(tab, name, async selector => {
+      if (selector === "#given-name") return
+      assert.equal((await changedBy(tab, selector, "overflow", "visible")).length, 0, `${name} is cut off in ${selector}`)
+    })
+  }
+}
+
+await withTab([], async tab => {
+  await checkEveryPlace(tab)
+  await checkTicket(tab)
+})
