@@ -116,8 +116,10 @@ main > footer {
   position: absolute;
   inset: auto 0.5rem 2.2%;
   width: fit-content;
+  max-width: calc(100% - 1rem);
   margin: 0 auto;
   padding: 0.3rem 1.1rem;
+  overflow: clip;
   border-radius: 2px;
   background: #38220fc4;
   color: #fbf1d8;
@@ -136,6 +138,9 @@ dialog.light h2 { margin: 0; font-size: 1.5rem; font-weight: 400 }
 /* If a row is too narrow, the words about someone give way before their name does. */
 .register .tree-label { flex: 0 1 auto }
 .register .tree-detail { flex: 1 1 0; max-width: none; text-align: end }
+
+/* A name's accents can use the whole height of its row. */
+.register .tree-label { margin-block: -0.25rem; padding-block: 0.25rem }
 
 .help { width: min(38rem, 100vw - 2rem); max-width: none }
 dialog.help h2 { margin-bottom: 0.9rem; outline: none }

@@ -142,7 +142,8 @@ class Tab {
   }
 
   async picture() {
-    return readPng(Buffer.from((await this.send("Page.captureScreenshot")).data, "base64"))
+    const { data } = await this.send("Page.captureScreenshot", { optimizeForSpeed: true })
+    return readPng(Buffer.from(data, "base64"))
   }
 }
 
@@ -165,7 +166,7 @@ function readPng(png) {
       pixels[at] = rows[at + y + 1] + predict(filter, left, up, corner)
     }
   }
-  return { png, width, height, channels, pixels }
+  return { width, height, channels, pixels }
 }
 
 function predict(filter, left, up, corner) {

@@ -4,6 +4,7 @@ import assert from "node:assert/strict"
 import { differences, isInside, withTab } from "./chromium.mjs"
 
 const couples = [[300, 400], [350, 400], [900, 400], [950, 400]]
+const row = "[role=treeitem][aria-level='2'][aria-posinset='2']"
 const reversed = "\u202eBao"
 const streak = "a" + "\u0301".repeat(300)
 
@@ -26,7 +27,10 @@ async function expectInOrder(tab, selector, name) {
         boxes.push(range.getBoundingClientRect().toJSON())
       }
     }
-    const around = element.textContent.replaceAll(name, " ".repeat(name.length))
+
+    // The list of families writes a character that can't be seen as its code.
+    const shown = element.querySelector(".tree-label")?.textContent.replace("Feng ", "") ?? name
+    const around = element.textContent.replaceAll(shown, " ".repeat(shown.length))
     return boxes.filter((box, at) => around[at].trim() && box.width > 0)
   }, selector, name)
   const follows = (box, last) => box.top > last.top + last.height / 2 || box.left > last.left
@@ -97,7 +101,6 @@ async function visitEachPlace(tab, name, look) {
   await tab.press("3 people")
   await tab.press("Feng family")
   await tab.until(() => document.getAnimations().length === 0)
-  const row = "[role=treeitem][aria-level='2'][aria-posinset='2']"
   await look(row, row)
   await tab.press("Close")
 
@@ -120,14 +123,16 @@ async function checkEveryPlace(tab) {
       await expectInOrder(tab, selector, name)
       const [box, outer] = [await tab.box(selector), await tab.box(frame === "aside" ? frame : "body")]
       assert.ok(outer.left <= box.left && box.right <= outer.right, `${selector} is too wide`)
-    }).catch(error => { throw new Error(`${error.message}, for ${escape(name).slice(0, 40)}`) })
+    }).catch(error => { throw new Error(`For ${escape(name).slice(0, 40)}, ${error.message}`) })
   }
 
   for (const name of ordinaryNames) {
     await tab.open(places, 390, 700)
     await visitEachPlace(tab, name, async selector => {
+      // The field scrolls, and in a row the words about someone are meant to give way.
       if (selector === "#given-name") return
-      assert.equal((await changedBy(tab, selector, "overflow", "visible")).length, 0, `${name} is cut off in ${selector}`)
+      const holder = selector === row ? `${row} .tree-label` : selector
+      assert.equal((await changedBy(tab, holder, "overflow", "visible")).length, 0, `${name} is cut off in ${holder}`)
     })
   }
 }

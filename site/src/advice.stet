@@ -30,22 +30,35 @@ pub fn advice(world: World) -> Str {
   "Point at anyone to meet them, or dip the rope again."
 }
 
+// A piece of the line. People are given by number, so that each name can be drawn apart.
+pub type Part = words(Text) | person(Int)
+
 // What the line says while someone is being moved. `spot` is where they'd stand.
-pub fn forecast(village: Village, mover: Int, spot: Spot?) -> Text {
-  name = village.villagers[mover].name()
-  there = spot else return "Click or touch the paper to set {name} down."
+pub fn forecast(village: Village, mover: Int, spot: Spot?) -> List<Part> {
+  there =
+    spot else return [:words("Click or touch the paper to set "), :person(mover), :words(" down.")]
   match village.settlement.prospect(mover, there) {
-    :stay(clan) => "{name} would stay in the {clan.title()}."
-    :join(clan) => "{name} would join the {clan.title()}."
+    :stay(clan) => [:person(mover), :words(" would stay in the {clan.title()}.")]
+    :join(clan) => [:person(mover), :words(" would join the {clan.title()}.")]
     :start(partners) =>
-      "{name} would start a family with {listed(partners.map(it => village.villagers[it].name()))}."
-    :alone => "{name} would be alone."
+      [Part.person(mover), :words(" would start a family with ")] + listed(partners)
+    :alone => [:person(mover), :words(" would be alone.")]
   }
 }
 
-fn listed(names: [Text]) -> Text {
-  last = names.size - 1
-  if last == 0 { names[0] } else { "{names[..last].join(", ")} and {names[last]}" }
+// Ends a sentence with these people.
+fn listed(people: [Int]) -> List<Part> {
+  var parts = List<Part>()
+  for at, person in people {
+    parts.push(:person(person))
+    parts.push(:words(match people.size - at {
+      1 => "."
+      2 => " and "
+      else => ", "
+    }))
+  }
+
+  parts
 }
 
 fn is_crowded(world: World) -> Bool {

@@ -4,7 +4,13 @@ import ./helpers
 fn forecast_at(x: Int, y: Int) -> Text {
   couples = [(300, 400), (350, 400), (900, 400), (950, 400)]
   loners = [(1500, 400), (1600, 400), (1550, 480)]
-  forecast(Village.of_scroll(helpers.scroll_at(couples[..] + loners)), 1, Spot { x, y })
+  village = Village.of_scroll(helpers.scroll_at(couples[..] + loners))
+  forecast(village, 1, Spot { x, y })
+    .map(part => match part {
+      :words(words) => words
+      :person(number) => village.villagers[number].name()
+    })
+    .join("")
 }
 
 test forecast_at {

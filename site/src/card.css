@@ -25,9 +25,9 @@ aside {
 
 /* Beside a long name there's no room for Rename and Move, so they go under it. */
 header { display: flex; align-items: start; gap: 0.15rem; margin-right: -0.5rem }
-.title { display: flex; flex: 1; flex-wrap: wrap; align-items: center; gap: 0.15rem }
+.title { display: flex; flex: 1; flex-wrap: wrap; min-width: 0; align-items: center; gap: 0.15rem }
 .edits { display: flex; gap: 0.3rem }
-h2 { flex: auto; margin: 0; font-size: 1.35rem; font-weight: 400; overflow-wrap: anywhere }
+h2 { flex: auto; min-width: 0; margin: 0; font-size: 1.35rem; font-weight: 400 }
 
 p { margin: 0; color: #9c2f1e; font-style: italic }
 canvas { display: block; width: 16rem; margin: auto }

@@ -7,6 +7,7 @@ import ./art/mud
 import ./clan
 import ./graphics
 import ./introduction { introduce }
+import ./name { Name }
 import ./name_form { NameForm }
 import ./scroll { Person }
 import ./studio
@@ -71,7 +72,7 @@ pub view Card(number: Int, on.move: PointerEvent) {
   >
     <header>
       <div class="title">
-        <h2>{@about.name}</h2>
+        <h2><Name villager={studio.creation.village.villagers[number]}/></h2>
         if studio.chosen is not none {
           <div class="edits">
             <button id="rename" class="small" disabled={not @can_edit} on.click={rename()}>

@@ -1,6 +1,6 @@
 form {
   display: grid;
-  grid-template-columns: 1fr auto auto;
+  grid-template-columns: minmax(0, 1fr) auto auto;
   align-items: center;
   gap: 0.3rem;
   margin: 0.4rem 0;

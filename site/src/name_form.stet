@@ -1,15 +1,17 @@
 // The field on someone's card where they're given a new name.
 import browser
+import ./name { Name }
 import ./naming
 import ./settlement { Objection }
 import ./studio
 
-fn reason(objection: Objection) -> Text {
+view Reason(objection: Objection) {
   match objection {
     :empty => "A name needs at least one character."
     :too_long => "A name can't have more than {naming.longest} characters."
-    :taken(relative) =>
-      "This family already has {studio.creation.village.villagers[relative].name()}."
+    :taken(relative) => {
+      "This family already has " <Name villager={studio.creation.village.villagers[relative]}/> "."
+    }
   }
 }
 
@@ -54,6 +56,8 @@ pub view NameForm(given_name: Str) {
     />
     <button class="primary small">"Save"</button>
     <button type="button" class="small" on.click={cancel()}>"Cancel"</button>
-    if @objection is some(why) { <p id="objection" role="alert">{reason(why)}</p> }
+    if @objection is some(why) {
+      <p id="objection" role="alert"><Reason objection={why}/></p>
+    }
   </form>
 }

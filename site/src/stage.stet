@@ -5,6 +5,7 @@ import ./advice { advice, forecast }
 import ./art/brush { Pen }
 import ./card { Card }
 import ./graphics
+import ./name { Name }
 import ./paper
 import ./scene { Scene }
 import ./studio
@@ -266,7 +267,12 @@ pub view Stage() {
     ></canvas>
     <p id="advice" role="status">
       if studio.mover is some(mover) {
-        {forecast(studio.creation.village, mover, studio.destination)}
+        for at, part in forecast(studio.creation.village, mover, studio.destination) key at {
+          match part {
+            :words(words) => "{words}"
+            :person(number) => <Name villager={studio.creation.village.villagers[number]}/>
+          }
+        }
       } else {
         {advice(studio.creation)}
       }
