@@ -48,7 +48,7 @@ export async function withTab(flags, play) {
   const browser = spawn(
     process.env.CHROME_PATH ?? process.env.CHROME ?? "chromium",
     ["--headless", "--no-sandbox", "--remote-debugging-pipe", `--user-data-dir=${profile}`, ...flags],
-    { stdio: ["ignore", "ignore", "ignore", "pipe", "pipe"], timeout: 300_000 },
+    { stdio: ["ignore", "ignore", "ignore", "pipe", "pipe"], timeout: 540_000 },
   )
   const exited = new Promise(resolve => browser.on("exit", resolve))
   const send = connect(browser)

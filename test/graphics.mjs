@@ -20,11 +20,16 @@ async function restartGraphics(tab) {
   await tab.until(() => window.isRestored)
 }
 
-// A GPU that's drawn in software can take long over one frame, so this waits for frames too.
+// A GPU that's drawn in software can take long over one frame, so this also waits for Nuwa's tail to
+// come to rest.
 async function settledPicture(tab) {
   await sleep(1500)
-  await tab.frames(5)
-  return tab.picture()
+  for (let last = await tab.picture(); ; ) {
+    await tab.frames(5)
+    const next = await tab.picture()
+    if (differences(last, next).length === 0) return next
+    last = next
+  }
 }
 
 async function expectPicture(tab, wanted, when) {
