@@ -7,7 +7,7 @@ gestures fill a long painted scroll with village life.
 It's written in Stet, whose pages are experimental, and has only been tried in headless Chromium.
 
     stet run --watch    # serves it at http://127.0.0.1:8080, with Node 22.15 or later
-    stet test           # the page tests need Chromium
+    stet test --scripts # the page tests and the scripts in test/ need Chromium
     stet prove
 
 ## How to play
@@ -71,13 +71,17 @@ another tab replaces that. They also say nothing of a step that crashes or never
 - The order of painting puts someone behind a cottage if their feet are farther up the paper than its
   doorstep, and otherwise in front. Whoever's card shows is in front of everything (depth.stet). That
   the page paints in that order is only tested.
+- **Pointing finds whoever's middle is nearest,** of those who are in reach of the pointer, and finds
+  nobody only if nobody is (village.stet). Where a middle is, how far a reach goes, and so that
+  everyone's middle gives their own card, are only tested.
 - Everyone who has a family faces the side where more of it stands, so nobody turns their back on all
   of it. A tie goes to the right, and a relative straight above or below counts as on the right
   (kinship.stet, village.stet).
 - Any scroll's save opens again, with the same people and last edit, the same mud on each knot and
   every loose drop. Mud that was in the air has landed (scroll.stet).
 - Swinging, waiting and rolling never remove anyone, lose a move or a renaming, or leave the page
-  with less mud (world.stet). *New scroll* only goes ahead after a yes in a dialog (app.stet).
+  with less mud. Rolling the view shifts no mud and leaves Redo as it was (world.stet). That the rope
+  stays calm afterward, and that two fingers do nothing but roll, are only tested. *New scroll* only goes ahead after a yes in a dialog (app.stet).
 - **Undo and then Redo at once loses nobody, and not a grain of mud** from the page or from any knot.
   If no mud was wet, it gives the same places, families, names, colors and cottages. Waiting never
   ends Redo, but dipping, throwing or opening another scroll does (world.stet). What Undo itself
@@ -109,12 +113,24 @@ is opened.
 - How evenly *Flick for me* spreads its mud. That's by chance, but in 300 full scrolls the most that
   a third got was 40%.
 - When the page saves, that the browser keeps the save and shares it between tabs, that no tab saves
-  over a newer scroll, that a lost flick is reported, and that a refused save is reported and
-  copied.
+  over a newer scroll that it can read, that a tab plays on after another's save, that a lost flick is
+  reported, and that a refused save is reported and copied.
+- That the painting comes back after the browser's graphics restart, and that a name doesn't spoil
+  what's around it. The scripts in test/ compare pictures of the whole window for those. How soon the
+  painting comes back was only measured by hand.
 - The controls, and what the page shows, since the proofs stop at the values that it's drawn from.
   The tests read back the totals, the cards and the list of families, and sample pixels of the
   drawing and of the saved picture. The rest of the artwork was checked by eye. For sound they check
   only that the page runs with it on.
+
+## Fingers and pointing
+
+- **Two fingers that land within 0.15 seconds of each other only roll,** as the wheel does, until both
+  have lifted. That holds even if one of them misses the paper, and the last to lift goes on rolling.
+  If the second comes later, Nuwa is let go, and neither leads her until both have lifted.
+- So one finger is answered after 0.15 seconds, or as soon as it lifts.
+- Pointing at or tapping the middle of anyone's figure gives their card, even if they're covered.
+  Where figures overlap, the nearest middle wins.
 
 ## Moving someone
 
@@ -122,9 +138,10 @@ is opened.
   off, and so do *Flick for me*, thrown mud, Undo, Redo, a new scroll and a change in another tab. A
   command that's disabled does nothing, so it leaves the move on.
 - Meanwhile no card shows, and dragging doesn't call Nuwa. A drag sets them down where it ends, unless
-  that's off the paper. Nobody is set down by either of two fingers, or by the second half of a double
-  click on *Move*. Picking someone from the list of families just rolls to them. After Escape or
-  *Cancel* the card comes back, unless you've rolled.
+  that's off the paper. Nobody is set down by either of two fingers. Picking someone from the list of
+  families just rolls to them. After Escape or *Cancel* the card comes back, unless you've rolled.
+- The second half of a double click or a double tap on *Move* does nothing, even if *Cancel* has
+  appeared there. A tap counts as that if it's within half a second and 32 pixels of the first.
 - They stand where a newcomer would whose splash was centered there, and their own old place counts
   as free. They step aside even if you point high in the sky or deep in the river, where no splash
   can lie. Their figure, splash, age and stain stay as they were.
@@ -152,12 +169,16 @@ is opened.
   such as a zero-width space, isn't counted.
 - **A name that a relative has is refused,** since no two people in one family have the same name.
   Capitals and accents make a different name, so Bao and bao can be relatives. It makes no difference
-  how an accent was typed, or whether there's a character that can't be seen.
+  how an accent was typed, or whether there's a zero-width space. A few other characters that can't be
+  seen do make one, as the limits below say.
 - If a name is refused, the field stays open and says why. Saving the name that they already have just
   closes it.
 - A typed name goes with them as any given name does. So **if they join a family that already has it,
-  they lose it,** and take the first of the 41 names that the family doesn't have. Newcomers are named
-  in turn, whoever has been renamed.
+  they lose it.** If it's one of the 41 names, they take the next that the family doesn't have, so a
+  second Dan becomes En. Otherwise they take the first that it doesn't have. Newcomers are named in
+  turn, whoever has been renamed.
+- Wherever a name shows, the words around it read as usual, and it draws nothing outside its card, line
+  or row. Whatever doesn't fit, such as a tall pile of accents, is cut off there, but is still kept.
 - A renaming changes that one given name and nothing else. It's saved at once, is one step of Undo,
   and ends Redo.
 
@@ -192,8 +213,11 @@ is opened.
   it's wet. A reload only forgets a dip from which nothing has been thrown.
 - Tabs share one scroll. When one saves, the others show that. A tab that loses wet mud that way says
   that its flick wasn't kept, until you dismiss the notice. It says nothing if the newer scroll has
-  that mud, as it may once you've left the tab. A tab won't save over a newer scroll than its own,
-  and says so if that costs it a change.
+  that mud, as it may once you've left the tab. A tab won't save over a newer scroll than its own.
+  It shows that scroll, says so if that costs it a change, and plays on. The limits below have three
+  exceptions.
+- If the browser's graphics restart, everything is painted again by itself. The scroll, Undo and Redo
+  stay as they were.
 - If a save can't be read, or is refused, the page says so. A tab that's open keeps its scroll, and a
   new one starts empty. The next save first copies the old text to `scroll.unread` in local storage.
 
@@ -201,9 +225,27 @@ is opened.
 
 - The keyboard can't aim. It can roll to a stretch of the scroll and ask for a whole flick there, but
   only a pointer can choose the spot, the force or how much to throw, or set someone down.
+- Where two people's middles are within a pixel of each other, pointing there may give either's card.
+  The list of families finds both.
+- A tap on a card goes through to the paper, unless it's on a button or the name's field is open. That
+  closes the card, and can dip the rope and so end Redo.
+- A finger that has been down for more than 0.15 seconds has already called Nuwa, so she may still dip
+  or throw after a second one lands.
+- A typed name that's lost on joining a family goes with no warning, and the line on the river still
+  foretells the move under that name. Undo brings it back, but not after a reload.
+- Two relatives can have names that look the same, if one has an unseen character that clings to a
+  letter, such as U+200C, U+200D or U+FE0F.
+- The list of families writes some unseen characters as codes, such as `<U+200B>`, which spoils the
+  flag of Scotland. There, too, punctuation at the end of a right-to-left name shows on the wrong side.
+- The saved picture spans the people, so it can leave out a cottage whose family has moved far from it.
+- Where the GPU is imitated in software, the painting can take over two seconds to come back after a
+  restart.
 - A tab that's still running the page from before there were moves doesn't show them, and drops them
   if it saves. One from before there were renamings says that it can't open a scroll with a typed
   name. If it then saves, its own older scroll replaces that one, which is copied to `scroll.unread`.
+  The other tabs then lose their later work, with no notice and no Undo.
+- If a tab's save fails for lack of room, and another tab then saves, the first plays on but never
+  saves again until it's reloaded. It only says that its changes couldn't be saved.
 - A browser that's killed may lose its last minute of saves.
 - The page can't open the copy of a save that it refused.
 - Browsers have no lock on this storage, so if two tabs save within a few milliseconds of each other,
@@ -211,16 +253,16 @@ is opened.
 
 ## The code
 
-It's all in site/src.
+It's all in site/src, apart from the scripts in test/.
 
 | Files | Job |
 |-|-|
 | paper, splash, scroll, figure, kinship, naming, clan, settlement, village | The rules |
 | proofs/ | Lemmas for splash and scroll |
 | rope, spray, hand, flourish, viewport, world | The motion, with no page in it |
-| studio, sound | The page's state |
+| studio, sound, graphics | The page's state |
 | scene, depth, crowd, keepsake, art/ | The painting |
-| app, stage, toolbar, tally, overview, card, name_form, register, help | The views |
+| app, stage, toolbar, tally, overview, card, name, name_form, register, help | The views |
 | advice, introduction | Words for the views |
 
 It uses Stet's look, icons, dialogs, toasts, tooltips, shortcuts, tree_view, gestures and undo. It
