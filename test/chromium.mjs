@@ -23,7 +23,7 @@ function serveSite() {
       response.writeHead(404).end()
     }
   })
-  return new Promise(resolve => server.listen(process.env.PORT, "127.0.0.1", () => resolve(server)))
+  return new Promise(resolve => server.listen(0, "127.0.0.1", () => resolve(server)))
 }
 
 // Returns a function that sends a DevTools command, and waits for its answer.
@@ -56,7 +56,7 @@ export async function withTab(flags, play) {
     const { targetId } = await send("Target.createTarget", { url: "about:blank" })
     const { sessionId } = await send("Target.attachToTarget", { targetId, flatten: true })
     await Promise.race([
-      play(new Tab((method, params) => send(method, params, sessionId), send)),
+      play(new Tab(`http://127.0.0.1:${server.address().port}`, (method, params) => send(method, params, sessionId), send)),
       exited.then(() => { throw new Error("Chromium stopped") }),
     ])
   } finally {
@@ -68,7 +68,7 @@ export async function withTab(flags, play) {
 }
 
 class Tab {
-  constructor(send, sendToBrowser) { Object.assign(this, { send, sendToBrowser }) }
+  constructor(site, send, sendToBrowser) { Object.assign(this, { site, send, sendToBrowser }) }
 
   // Runs a function in the page.
   async run(code, ...values) {
@@ -91,7 +91,7 @@ class Tab {
   async open(places, width = 1280, height = 800) {
     await this.send("Emulation.setDeviceMetricsOverride", { width, height, deviceScaleFactor: 1, mobile: false })
     await this.send("Emulation.setEmulatedMedia", { features: [{ name: "prefers-reduced-motion", value: "reduce" }] })
-    await this.send("Page.navigate", { url: `http://127.0.0.1:${process.env.PORT}/seal.svg` })
+    await this.send("Page.navigate", { url: `${this.site}/seal.svg` })
     const people = places.map(([x, y]) => ({ splash: { drops: [{ spot: { x, y }, mud: 100 }] }, specks: [] }))
     const save = JSON.stringify({ loads: Array(12).fill(0), people, loose: [] })
     await this.run(text => localStorage.setItem("scroll", text), save)
@@ -99,7 +99,7 @@ class Tab {
   }
 
   async load() {
-    await this.send("Page.navigate", { url: `http://127.0.0.1:${process.env.PORT}/` })
+    await this.send("Page.navigate", { url: this.site })
     await this.until(() => /^[1-9]/.test(document.querySelector("#census")?.innerText.trim()))
     await this.frames(3)
   }
