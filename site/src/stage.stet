@@ -216,10 +216,9 @@ fn is_on_move_click(event: PointerEvent) -> Bool {
   @move_click is some(first) and pixels_between(first, event) <= double_tap_reach
 }
 
-fn is_double_click(event: PointerEvent) -> Bool { event.click_count > 1 and not event.touch }
-
+// Stet itself drops most double presses on a button, but not every tap that counts as one here.
 fn cancel_move(click: PointerEvent) {
-  if not (ends_double_tap(click) or is_double_click(click)) { studio.cancel_move() }
+  if not ends_double_tap(click) { studio.cancel_move() }
 }
 
 fn leave() {
@@ -255,7 +254,8 @@ pub view Stage() {
       aria-label="Nuwa and her rope, above a plain and a muddy river"
       on.mount={await animate(element)}
       on.pointerdown={press(event)}
-      on.mousedown={if is_double_click(event) and @grip is :placing { @grip = :free }}
+      // The second half of a double click on Move lands here, since the card has gone.
+      on.mousedown={if event.click_count > 1 and @grip is :placing { @grip = :free }}
       on.pointermove={move(event)}
       on.pointerup={lift(event)}
       // Otherwise a tap would go on to click whichever of the card's buttons has appeared under it.
