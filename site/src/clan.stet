@@ -123,6 +123,7 @@ pub fn name_of(given: Str, clan: Clan?) -> Text {
 // Someone who's alone wears undyed hemp.
 pub fn dye_of(clan: Clan?) -> Text { clan?.dye() else "#b3a68f" }
 
+expect free_name("Dan", ["Dan"]) == "En" and free_name("Tom", ["Tom"]) == "An"
 expect name_of("Bao", none) == "Bao" and name_of("Bao", Clan { number: 4, wears: :red }) == "Li Bao"
 
 test "no two families have the same title" {
