@@ -214,7 +214,7 @@ is opened.
 - Tabs share one scroll. When one saves, the others show that. A tab that loses wet mud that way says
   that its flick wasn't kept, until you dismiss the notice. It says nothing if the newer scroll has
   that mud, as it may once you've left the tab. A tab won't save over a newer scroll than its own.
-  It shows that scroll, says so if that costs it a change, and plays on. The limits below have three
+  It shows that scroll, says so if that costs it a change, and plays on. The limits below have four
   exceptions.
 - If the browser's graphics restart, everything is painted again by itself. The scroll, Undo and Redo
   stay as they were.
@@ -235,6 +235,7 @@ is opened.
   foretells the move under that name. Undo brings it back, but not after a reload.
 - Two relatives can have names that look the same, if one has an unseen character that clings to a
   letter, such as U+200C, U+200D or U+FE0F.
+- A name that's only U+2800, the blank braille cell, is accepted and shows as nothing.
 - The list of families writes some unseen characters as codes, such as `<U+200B>`, which spoils the
   flag of Scotland. There, too, punctuation at the end of a right-to-left name shows on the wrong side.
 - The saved picture spans the people, so it can leave out a cottage whose family has moved far from it.
@@ -250,6 +251,9 @@ is opened.
 - The page can't open the copy of a save that it refused.
 - Browsers have no lock on this storage, so if two tabs save within a few milliseconds of each other,
   one save may be lost with no notice.
+- In a browser with no save yet, another window may save an empty scroll just as the first flick stands
+  up. The first window then shows an empty scroll with no notice. Its people are saved, and come back
+  on a reload, unless another flick replaces them first.
 
 ## The code
 
