@@ -10,6 +10,9 @@ import { inflateSync } from "node:zlib"
 
 export { sleep }
 
+// "The two couples" are Feng An and Feng Bao, and Jiang Chun and Jiang Dan.
+export const couples = [[300, 400], [350, 400], [900, 400], [950, 400]]
+
 const types = { ".html": "text/html", ".js": "text/javascript", ".css": "text/css", ".svg": "image/svg+xml" }
 
 function serveSite() {
@@ -87,13 +90,14 @@ class Tab {
     for (let i = 0; i < count; i++) await this.run(() => new Promise(requestAnimationFrame))
   }
 
-  // Each person is a round drop of 100 grains. Nobody fidgets, so pictures can be compared.
+  // As in the page tests, each person is a round drop of 100 grains, and the rope has another 100.
+  // Nobody fidgets, so pictures can be compared.
   async open(places, width = 1280, height = 800) {
     await this.send("Emulation.setDeviceMetricsOverride", { width, height, deviceScaleFactor: 1, mobile: false })
     await this.send("Emulation.setEmulatedMedia", { features: [{ name: "prefers-reduced-motion", value: "reduce" }] })
     await this.send("Page.navigate", { url: `${this.site}/seal.svg` })
     const people = places.map(([x, y]) => ({ splash: { drops: [{ spot: { x, y }, mud: 100 }] }, specks: [] }))
-    const save = JSON.stringify({ loads: Array(12).fill(0), people, loose: [] })
+    const save = JSON.stringify({ loads: [100, ...Array(11).fill(0)], people, loose: [] })
     await this.run(text => localStorage.setItem("scroll", text), save)
     await this.load()
   }

@@ -1,14 +1,13 @@
 #!/usr/bin/env node
 // Restarts the browser's graphics, and compares the whole window with how it looked before.
 import assert from "node:assert/strict"
-import { differences, sleep, withTab } from "./chromium.mjs"
+import { couples, differences, sleep, withTab } from "./chromium.mjs"
 
 // With these, canvases are kept on a GPU that's drawn in software.
 const flags = [
   "--enable-gpu", "--enable-gpu-rasterization", "--ignore-gpu-blocklist", "--use-angle=swiftshader",
   "--enable-unsafe-swiftshader", "--disable-gpu-process-crash-limit",
 ]
-const couples = [[300, 400], [350, 400], [900, 400], [950, 400]]
 
 // Returns once the browser can draw again.
 async function restartGraphics(tab) {

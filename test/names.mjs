@@ -1,9 +1,8 @@
 #!/usr/bin/env node
 // Gives people awkward names, and looks at where the browser draws them and the words around them.
 import assert from "node:assert/strict"
-import { differences, isInside, withTab } from "./chromium.mjs"
+import { couples, differences, isInside, withTab } from "./chromium.mjs"
 
-const couples = [[300, 400], [350, 400], [900, 400], [950, 400]]
 const row = "[role=treeitem][aria-level='2'][aria-posinset='2']"
 const reversed = "\u202eBao"
 const streak = "a" + "\u0301".repeat(300)

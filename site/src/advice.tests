@@ -2,9 +2,8 @@ import ./helpers
 
 // What the line says as Feng Bao is held over a spot.
 fn forecast_at(x: Int, y: Int) -> Text {
-  couples = [(300, 400), (350, 400), (900, 400), (950, 400)]
   loners = [(1500, 400), (1600, 400), (1550, 480)]
-  village = Village.of_scroll(helpers.scroll_at(couples[..] + loners))
+  village = Village.of_scroll(helpers.scroll_at(helpers.couples + loners))
   forecast(village, 1, Spot { x, y })
     .map(part => match part {
       :words(words) => words

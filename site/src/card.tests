@@ -1,6 +1,5 @@
-import json
 import test_tabs { BrowserTab, css, wait }
-import ./helpers { drop_at, spatter_with }
+import ./helpers { drop_at, save_of, spatter_with }
 import ./playing { color, open_hamlet, point, scale_of, stage }
 
 with test_tabs
@@ -67,7 +66,7 @@ test "a child under a giant's arms can be pointed at or tapped, and so can the g
   var scroll = helpers.scroll_of([drop_at(300, 400, 24)])
   spatter_with(edit scroll, [drop_at(271, 432, 200), drop_at(291, 432, 200)])
   scroll.stand_up()
-  tab = playing.open_page(saved: json.encode(scroll.saved()))
+  tab = playing.open_page(saved: save_of(scroll))
   is_finger = each(false, true)
   for (x, y, name) in [(300.0, 388.0, "Feng An"), (281.0, 390.0, "Feng Bao")] {
     if is_finger { playing.tap_at(tab, x, y) } else { point(tab, x, y) }

@@ -1,6 +1,5 @@
-import json
 import test_tabs { BrowserTab }
-import ./helpers { drop_at, scroll_of }
+import ./helpers { drop_at, save_of, scroll_of }
 import ./playing { open_hamlet, open_page }
 import ./png_reader { Picture }
 
@@ -39,7 +38,7 @@ test "the saved picture has everyone in their colors, with their cottage and the
 test "a picture of people who are all out of view has them in its middle" {
   set_time_limit(180s)
   couple = scroll_of([drop_at(3000, 350, 150), drop_at(3060, 390, 150)])
-  picture = saved_picture(open_page(saved: json.encode(couple.saved())))
+  picture = saved_picture(open_page(saved: save_of(couple)))
   expect picture.width == 2100
   expect wears(picture, 670, 350, "#c4452f") and wears(picture, 730, 390, "#c4452f")
 }

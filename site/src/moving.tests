@@ -1,10 +1,9 @@
 // Moving someone, as a player meets it.
-import json
 import test_tabs { BoundingBox, BrowserTab, css, role, wait }
-import ./helpers { drop_at, spatter_with }
+import ./helpers { drop_at, save_of, spatter_with }
 import ./playing {
-  card, census, click_at, color, line, met_at, mud_shown, open_couples, open_page, open_phone,
-  open_with_people, pick_up, point, scale_of, stage, touch,
+  card, census, click_at, color, line, met_at, mud_shown, open_couples, open_page, open_with_people,
+  phone, pick_up, point, scale_of, stage, touch,
 }
 import ./scroll { Scroll, read_save }
 
@@ -50,7 +49,7 @@ test "after a move and a newcomer, a reload has the same families, places and co
   saved = read_save(tab.stored(:local, "scroll") else "") else panic("the move should be saved")
   var later = Scroll.restore(saved) else panic("the save should open")
   spatter_with(edit later, [drop_at(300, 460, 100)])
-  tab.store(:local, "scroll", json.encode(later.saved()))
+  tab.store(:local, "scroll", save_of(later))
   tab.reload()
 
   expect met_at(tab, 300, 400) == "Yao An in red" and met_at(tab, 300, 460) == "Yao En in red"
@@ -215,7 +214,7 @@ test "a move ends Redo" {
 test "a move doesn't save over a scroll that its tab has missed, and says so" {
   tab = open_couples()
   pick_up(tab, 950, 400)
-  newer = json.encode(helpers.scroll_at([(300, 400)]).saved())
+  newer = save_of(helpers.scroll_at([(300, 400)]))
   tab.store(:local, "scroll", newer, is_heard: false)
   click_at(tab, 600, 600)
   expect tab.stored(:local, "scroll") == newer and census(tab) == "1 person, 0 families"
@@ -272,7 +271,7 @@ fn slide(tab: BrowserTab, x: F64, y: F64, finger: Int = 1) {
 
 test "on a phone, two fingers roll during a move, and one aims and sets them down" {
   set_time_limit(120s)
-  tab = open_phone(700, [(100, 400), (150, 400), (500, 400), (550, 400)])
+  tab = open_with_people([(100, 400), (150, 400), (500, 400), (550, 400)], touch_screen: (360, 700))
   touch(tab, 150, 382)
   tab.finger_up(finger: 1)
   tab.tap("Move")
@@ -296,7 +295,7 @@ test "on a phone, two fingers roll during a move, and one aims and sets them dow
 }
 
 test "on a small phone, a tap doesn't go on to press the button that appears under it" {
-  tab = open_phone(520, [(100, 400)])
+  tab = open_with_people([(100, 400)], touch_screen: (360, 520))
   touch(tab, 100, 382)
   tab.finger_up(finger: 1)
   (button, paper) = (tab.bounding_box("Move"), tab.bounding_box(stage))
@@ -319,7 +318,7 @@ fn tap_window(tab: BrowserTab, x: F64, y: F64) {
 fn middle_of(box: BoundingBox) -> (F64, F64) { (box.x + box.width / 2.0, box.y + box.height / 2.0) }
 
 test "a double tap on Move sets nobody down, and a later tap there does" {
-  tab = playing.open_couples_on_phone()
+  tab = open_couples(touch_screen: phone)
   playing.tap_at(tab, 300, 382)
   (x, y) = middle_of(tab.bounding_box("Move"))
   tap_window(tab, x, y)
@@ -337,7 +336,7 @@ test "a double tap on Move sets nobody down, and a later tap there does" {
 test "whatever appears under Move, pressing it twice is the same as pressing it once" {
   set_time_limit(300s)
   feet = each(400, 600)
-  tab = open_phone(each(800, 520), [(300, feet), (350, feet)])
+  tab = open_with_people([(300, feet), (350, feet)], touch_screen: (360, each(800, 520)))
   playing.tap_at(tab, 300, F64(feet - 18))
   button = tab.bounding_box("Move")
   for (share, apart, slip) in [(0.1, 0ms, 0.0), (0.5, 250ms, -12.0), (0.9, 500ms, 8.0)] {
@@ -370,7 +369,7 @@ test "the keyboard can press Move and then Cancel at once" {
 }
 
 test "straight after Move, a tap elsewhere or a drag from that spot sets them down" {
-  tab = playing.open_couples_on_phone()
+  tab = open_couples(touch_screen: phone)
   playing.tap_at(tab, 300, 382)
   (x, y) = middle_of(tab.bounding_box("Move"))
   tap_window(tab, x, y)
@@ -409,7 +408,7 @@ test "the pictures that are kept across a move or another tab's scroll are those
     click_at(tab, 950, 500)
   } else {
     stouter = helpers.scroll_of(trios.reversed().map(((x, y)) => drop_at(x, y, 200)))
-    tab.store(:local, "scroll", json.encode(stouter.saved()))
+    tab.store(:local, "scroll", save_of(stouter))
   }
 
   after = picture_of(tab)
@@ -420,7 +419,7 @@ test "the pictures that are kept across a move or another tab's scroll are those
 test "someone on a full scroll can be moved, and is still there after a reload" {
   set_time_limit(180s)
   full = helpers.world_after(40)
-  tab = open_page(saved: json.encode(full.scroll.saved()))
+  tab = open_page(saved: save_of(full.scroll))
   feet = full.village.villagers[0].feet()
   pick_up(tab, feet.x, feet.y)
   click_at(tab, 200, 100)

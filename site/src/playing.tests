@@ -1,9 +1,7 @@
 // Steps and questions that the page tests share. Positions are in the paper's units, from the left
 // of the stage.
-import json
 import test_tabs { BrowserTab, TestColor, css, open_blank_tab, wait }
-import ./helpers { drop_at, scroll_of }
-import ./scroll { Saved, Scroll }
+import ./helpers { drop_at, save_of, scroll_of }
 import ./vector { xy }
 import ./world { World }
 
@@ -13,17 +11,30 @@ const red = "#c4452f"
 const blue = "#37729e"
 const hemp = "#b3a68f"
 
-pub fn open_page(saved: Text? = none) -> BrowserTab {
+// The width and the height of a phone's screen, in pixels.
+pub const phone = (390, 800)
+
+// Without a `touch_screen`, the window is 1280 by 800.
+pub fn open_page(saved: Text? = none, touch_screen: (Int, Int)? = none) -> BrowserTab {
   tab = open_blank_tab()
   if saved is some(text) { tab.store(:local, "scroll", text) }
+  if touch_screen is some((width, height)) {
+    tab.add_touch_screen()
+    tab.resize(width, height)
+  }
+
   tab.set_frame_rate(10)
   tab.visit("/")
   wait(300ms)
   tab
 }
 
-pub fn open_with_people(places: [(Int, Int)]) -> BrowserTab {
-  open_page(saved: json.encode(helpers.scroll_at(places).saved()))
+pub fn open_with_people(places: [(Int, Int)], touch_screen: (Int, Int)? = none) -> BrowserTab {
+  open_page(saved: save_of(helpers.scroll_at(places)), touch_screen: touch_screen)
+}
+
+pub fn open_couples(touch_screen: (Int, Int)? = none) -> BrowserTab {
+  open_with_people(helpers.couples, touch_screen: touch_screen)
 }
 
 // Seven Fengs in a row with Hua beside them, after the eldest has been moved far down the scroll.
@@ -31,7 +42,7 @@ pub fn open_after_long_move() -> BrowserTab {
   var world = World(1)
   world.open(helpers.scroll_at(List.filled_by(8, i => (300 + 50 * i, 500))))
   world.move(0, xy(3000.0, 500.0))
-  open_page(saved: json.encode(world.scroll.saved()))
+  open_page(saved: save_of(world.scroll))
 }
 
 // A family of three, someone who's alone, a couple far down the scroll, and two specks. One speck
@@ -42,7 +53,7 @@ pub fn open_hamlet() -> BrowserTab {
   ]
   others = [drop_at(800, 600, 60), drop_at(4000, 500, 150), drop_at(4060, 500, 150)]
   specks = [drop_at(300, 475, 4), drop_at(1100, 600, 16)]
-  open_page(saved: json.encode(scroll_of(trio[..] + others + specks).saved()))
+  open_page(saved: save_of(scroll_of(trio[..] + others + specks)))
 }
 
 // Three Jiangs, in blue, who live behind the Fengs' cottage. With a fourth Feng, that has a tree,
@@ -106,10 +117,6 @@ pub fn paint_along(tab: BrowserTab, y: F64) -> Int {
   List.filled_by(100, i => tab.color_at(stage, F64(i) * 12.0, pixels_down)).count(it => it.a == 255)
 }
 
-pub fn open_couples() -> BrowserTab {
-  open_with_people([(300, 400), (350, 400), (900, 400), (950, 400)])
-}
-
 pub fn click_at(tab: BrowserTab, x: F64, y: F64) {
   point(tab, x, y)
   tab.pointer_down()
@@ -142,29 +149,8 @@ pub fn met_at(tab: BrowserTab, x: F64, y: F64) -> Text {
   "{name} in {dye}"
 }
 
-pub fn open_phone(height: Int, places: [(Int, Int)]) -> BrowserTab {
-  open_on_phone(helpers.scroll_at(places).saved(), 360, height)
-}
-
-pub fn open_on_phone(saved: Saved, width: Int, height: Int) -> BrowserTab {
-  tab = open_blank_tab()
-  tab.store(:local, "scroll", json.encode(saved))
-  tab.add_touch_screen()
-  tab.resize(width, height)
-  tab.set_frame_rate(10)
-  tab.visit("/")
-  wait(300ms)
-  tab
-}
-
 pub fn touch(tab: BrowserTab, x: F64, y: F64, finger: Int = 1) {
   tab.finger_down(stage, x * scale_of(tab), y * scale_of(tab), finger: finger)
-}
-
-// Their rope is clean.
-pub fn open_couples_on_phone() -> BrowserTab {
-  couples = helpers.scroll_at([(300, 400), (350, 400), (900, 400), (950, 400)])
-  open_on_phone(Saved { ..couples.saved(), loads: Scroll().loads }, 390, 800)
 }
 
 pub fn tap_at(tab: BrowserTab, x: F64, y: F64) {

@@ -1,6 +1,5 @@
-import json
 import test_tabs { BrowserTab, css, role, wait }
-import ./helpers
+import ./helpers { save_of }
 import ./playing { open_hamlet, open_page }
 
 with test_tabs
@@ -62,7 +61,7 @@ test "relatives who would share a name take the next ones, the oldest first, and
   playing.point(tab, 200, 382)
   expect tab.texts(css("aside h2")) == ["Bao"]
 
-  tab.store(:local, "scroll", json.encode(helpers.scroll_at(places + [(150, 430)]).saved()))
+  tab.store(:local, "scroll", save_of(helpers.scroll_at(places + [(150, 430)])))
   if each(false, true) { tab.reload() }
   wait(300ms)
   expect names_in(tab, "Feng family", [(100, 400), (200, 400), (100, 460), (150, 430)])

@@ -1,7 +1,6 @@
 // Renaming someone, as a player meets it.
-import json
 import test_tabs { BoundingBox, BrowserTab, css, role, wait }
-import ./helpers { drop_at, spatter_with }
+import ./helpers { drop_at, save_of, spatter_with }
 import ./playing {
   card, census, click_at, line, met_at, mud_shown, open_couples, open_page, pick_up, point, stage,
 }
@@ -87,7 +86,7 @@ test "someone who's renamed while they're alone keeps that name when a newcomer 
   saved = read_save(tab.stored(:local, "scroll") else "") else panic("the name should be saved")
   var later = Scroll.restore(saved) else panic("the save should open")
   spatter_with(edit later, [drop_at(350, 400, 100)])
-  tab.store(:local, "scroll", json.encode(later.saved()))
+  tab.store(:local, "scroll", save_of(later))
   for _ in 0..2 {
     expect met_at(tab, 300, 400) == "Feng 小泥 in red"
       and met_at(tab, 350, 400) == "Feng Bao in red"
@@ -229,7 +228,7 @@ test "mud that leaves a rope that's still swinging closes the field" {
 test "a renaming doesn't save over a scroll that its tab has missed, and says so" {
   tab = open_couples()
   begin(tab, 950, 400)
-  newer = json.encode(helpers.scroll_at([(300, 400)]).saved())
+  newer = save_of(helpers.scroll_at([(300, 400)]))
   tab.store(:local, "scroll", newer, is_heard: false)
   enter(tab, "Pebble")
   expect tab.stored(:local, "scroll") == newer and census(tab) == "1 person, 0 families"
@@ -257,7 +256,7 @@ fn expect_whole_and_apart(tab: BrowserTab, targets: [Text]) {
 
 // Chooses Feng An, of the two couples.
 fn tap_an(height: Int) -> BrowserTab {
-  tab = playing.open_phone(height, [(300, 400), (350, 400), (900, 400), (950, 400)])
+  tab = open_couples(touch_screen: (360, height))
   playing.touch(tab, 300, 382)
   tab.finger_up(finger: 1)
   tab
@@ -330,7 +329,7 @@ test "the story mentions renaming" {
 test "someone on a full scroll can be renamed, and still has that name after a reload" {
   set_time_limit(180s)
   full = helpers.world_after(40)
-  tab = open_page(saved: json.encode(full.scroll.saved()))
+  tab = open_page(saved: save_of(full.scroll))
   (feet, people) = (full.village.villagers[0].feet(), census(tab))
   begin(tab, feet.x, feet.y)
   enter(tab, "Little Fish")

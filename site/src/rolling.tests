@@ -1,7 +1,7 @@
 // Telling two fingers, which roll the scroll, from one, which leads Nuwa.
 import random { Rng }
 import test_tabs { BrowserTab, wait }
-import ./playing { card, mud_shown, open_couples_on_phone, people_shown, scale_of, stage, tap_at }
+import ./playing { card, mud_shown, open_couples, people_shown, phone, scale_of, stage, tap_at }
 
 with test_tabs
 
@@ -34,7 +34,7 @@ fn has_rolled(tab: BrowserTab) -> Bool { tab.value("Roll the scroll") != "0" }
 
 // The two couples, with a muddy rope and a flick to redo.
 fn undo_a_flick() -> BrowserTab {
-  tab = open_couples_on_phone()
+  tab = open_couples(touch_screen: phone)
   tab.tap("Flick for me")
   wait(5s)
   tab.tap("Undo")
@@ -42,9 +42,9 @@ fn undo_a_flick() -> BrowserTab {
   tab
 }
 
-// The two couples, with a clean rope and a renaming to redo.
+// The two couples, with a renaming to redo.
 fn undo_a_renaming() -> BrowserTab {
-  tab = open_couples_on_phone()
+  tab = open_couples(touch_screen: phone)
   tap_at(tab, 300, 382)
   tab.tap("Rename")
   tab.type("Given name", "Tom")
@@ -59,7 +59,7 @@ test "two fingers low on the plain roll the scroll, and dip nothing" {
   roll(tab, each(560.0, 620.0, 700.0), each(100ms, 0ms))
   lift_both(tab)
   wait(2s)
-  expect has_rolled(tab) and mud_shown(tab) == [0, 400, 400]
+  expect has_rolled(tab) and mud_shown(tab) == [100, 400, 500]
   tab.tap("Redo")
   tab.type("Roll the scroll", "0")
   tap_at(tab, 300, 382)
@@ -67,7 +67,7 @@ test "two fingers low on the plain roll the scroll, and dip nothing" {
 }
 
 test "one finger that's held by the river dips the rope" {
-  tab = open_couples_on_phone()
+  tab = open_couples(touch_screen: phone)
   land(tab, 1, 250, 690)
   wait(2s)
   expect mud_shown(tab) == [2400, 400, 2800]
@@ -91,7 +91,7 @@ test "the last finger of a roll throws no mud" {
 }
 
 test "Nuwa finishes her own flick while two fingers roll" {
-  tab = open_couples_on_phone()
+  tab = open_couples(touch_screen: phone)
   tab.tap("Flick for me")
   wait(1500ms)
   roll(tab, 330, 100ms)
@@ -191,7 +191,7 @@ test "two fingers only roll, even if one of them lands on a button" {
   slide(tab, 1, 20, 690)
   wait(1s)
   lift_both(tab)
-  expect has_rolled(tab) and mud_shown(tab) == [0, 400, 400] and tab.is_enabled("Redo")
+  expect has_rolled(tab) and mud_shown(tab) == [100, 400, 500] and tab.is_enabled("Redo")
 }
 
 test "one finger throws mud with a quick swipe, and spills none with a gentle lift" {

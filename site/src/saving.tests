@@ -1,7 +1,7 @@
 // Looks for ways to lose what a player has made.
 import json
 import test_tabs { BrowserTab, css, wait }
-import ./helpers { drop_at, scroll_of }
+import ./helpers { drop_at, save_of, scroll_of }
 import ./playing { make_people, mud_shown, open_hamlet, people_shown }
 import ./scroll { Saved, Scroll }
 
@@ -13,7 +13,7 @@ fn fifty_people() -> Scroll {
 
 // A tab that's frozen in the background isn't told what another one saves.
 fn miss_a_save(tab: BrowserTab) {
-  tab.store(:local, "scroll", json.encode(fifty_people().saved()), is_heard: false)
+  tab.store(:local, "scroll", save_of(fifty_people()), is_heard: false)
 }
 
 test "a flick in a tab that has missed a save doesn't erase the people in that save" {
@@ -51,7 +51,7 @@ test "whatever a tab does, it never saves over a scroll that it hasn't shown, an
   tab.set_storage_full(was_full)
   make_people(tab)
   tab.set_storage_full(false)
-  (own, newer) = (people_shown(tab), json.encode(fifty_people().saved()))
+  (own, newer) = (people_shown(tab), save_of(fifty_people()))
   tab.store(:local, "scroll", newer, is_heard: was_full)
   expect people_shown(tab) == own
 
@@ -66,7 +66,7 @@ test "whatever a tab does, it never saves over a scroll that it hasn't shown, an
 
 // Fifty people, of whom the last has been made too small.
 fn refused_save() -> Text {
-  json.encode(fifty_people().saved()).replace(`4510,"y":400},"mud":200`, `4510,"y":400},"mud":20`)
+  save_of(fifty_people()).replace(`4510,"y":400},"mud":200`, `4510,"y":400},"mud":20`)
 }
 
 test "a save that's refused for one person isn't destroyed by the next flick" {
@@ -237,7 +237,7 @@ test "however a tab learns of a newer scroll, the player finds one notice just i
 
   news = News.all[each(0..4)]
   if news is :while_hidden | :on_returning { tab.hide() }
-  newer = json.encode(fifty_people().saved())
+  newer = save_of(fifty_people())
   tab.store(:local, "scroll", newer, is_heard: news is :in_view | :while_hidden)
   if news is :in_view | :on_leaving { tab.hide() }
 
@@ -275,7 +275,7 @@ test "Redo doesn't save over a scroll that its tab has missed, and says so once"
 // So many people in rows, each of them alone.
 fn save_with(people: Int) -> Text {
   places = List.filled_by(people, i => (100 + 100 * (i % 40), 400 + 200 * (i / 40)))
-  json.encode(helpers.scroll_at(places).saved())
+  save_of(helpers.scroll_at(places))
 }
 
 fn expect_to_play_on(tab: BrowserTab) {
@@ -289,9 +289,9 @@ fn expect_to_play_on(tab: BrowserTab) {
 
 test "mud that stands up just after another window has saved gives way, and the game goes on" {
   set_time_limit(180s)
-  five = helpers.scroll_at([(300, 400), (350, 400), (900, 400), (950, 400), (600, 600)])
+  five = helpers.scroll_at(helpers.couples + [(600, 600)])
   (newer, census) = each(
-    (json.encode(five.saved()), "5 people, 2 families"),
+    (save_of(five), "5 people, 2 families"),
     (save_with(0), "0 people, 0 families"),
     (save_with(60), "60 people, 0 families"),
   )

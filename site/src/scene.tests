@@ -2,7 +2,7 @@ import json
 import random
 import test_tabs { BrowserTab, TestColor, css, wait }
 import ./clan
-import ./helpers { drop_at, scroll_of }
+import ./helpers { drop_at, save_of, scroll_of }
 import ./playing { color, open_hamlet }
 import ./scroll { Saved, Scroll }
 import ./splash { Splash }
@@ -58,7 +58,7 @@ fn saved_village(tab: BrowserTab) -> Village {
 test "people who were alone change their clothes when a flick gives them a family" {
   set_time_limit(120s)
   loners = scroll_of(List.filled_by(10, i => drop_at(250 + 100 * i, 600, 150)))
-  tab = playing.open_page(saved: json.encode(loners.saved()))
+  tab = playing.open_page(saved: save_of(loners))
   expect wears(tab, 650, 600, "#b3a68f")
   tab.click("Flick for me")
   wait(9s)
@@ -117,7 +117,7 @@ test "someone whose family is to their left holds their fan on that side" {
   drops = [
     drop_at(240, 500, 30), drop_at(300, 500, 100), drop_at(315, 500, 100), drop_at(300, 475, 4),
   ]
-  tab = playing.open_page(saved: json.encode(scroll_of(drops).saved()))
+  tab = playing.open_page(saved: save_of(scroll_of(drops)))
   expect paint_at(tab, 275, 450) != "none" and paint_at(tab, 341, 450) == "none"
 }
 
@@ -173,7 +173,7 @@ fn colors_at_ends(tab: BrowserTab, canvas: Str, splash: Splash, left: F64) -> Li
 
 test "a long stain shows for as long as either end of it is in view" {
   scroll = scroll_of(List.filled_by(41, i => drop_at(1600 + 20 * i, 600, 200)))
-  tab = playing.open_page(saved: json.encode(scroll.saved()))
+  tab = playing.open_page(saved: save_of(scroll))
   expect colors_at_ends(tab, "#ground", scroll.people[0].splash, 0.0).all(it => it.b < 160)
 }
 
@@ -274,7 +274,7 @@ test "in any throng, a cottage hides those behind it, and no home hides anyone i
 test "loose mud and the red thread show over a cottage" {
   trio = [drop_at(600, 560, 100), drop_at(670, 530, 100), drop_at(670, 460, 100)]
   scroll = scroll_of(trio[..] + [drop_at(610, 430, 100), drop_at(580, 485, 16)])
-  tab = playing.open_page(saved: json.encode(scroll.saved()))
+  tab = playing.open_page(saved: save_of(scroll))
   expect saved_village(tab).homes.map(it => (it.spot.x, it.spot.y)) == [(600, 500)]
   playing.point(tab, 600, 542)
   wait(200ms)
@@ -300,6 +300,6 @@ test "the ground takes a family's color where they stand, far from their splashe
   }
 
   bare = color(playing.open_page(), "#ground", 525, 500)
-  tab = playing.open_page(saved: json.encode(moved.scroll.saved()))
+  tab = playing.open_page(saved: save_of(moved.scroll))
   expect color(tab, "#ground", 525, 500).g < bare.g - 10
 }

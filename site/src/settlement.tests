@@ -1,4 +1,5 @@
 import random
+import ./helpers { couples }
 
 fn settled_at(places: [(Int, Int)]) -> Settlement {
   var settled = Settlement()
@@ -24,7 +25,7 @@ fn place_of(settled: Settlement, person: Int) -> (Int, Int) {
 }
 
 test "a couple ends when one joins another family, and its surname isn't used again" {
-  var settled = settled_at([(300, 400), (350, 400), (900, 400), (950, 400)])
+  var settled = settled_at(couples)
   set_down(edit settled, 1, 1000, 400)
   expect names(settled) == ["An", "Jiang Bao", "Jiang Chun", "Jiang Dan"]
   expect dyes(settled) == ["hemp", "blue", "blue", "blue"] and settled.cottages.size == 1
@@ -104,7 +105,7 @@ test "two people who are set down at one point stand apart, even in the sky or t
 }
 
 test "a name is refused if it's empty, too long or a relative's, however that's typed" {
-  var settled = settled_at([(300, 400), (350, 400), (900, 400), (950, 400)])
+  var settled = settled_at(couples)
   settled.rename(0, "Zo\u{eb}")
   for name in ["", "\u{200b}"] {
     expect settled.objection_to(1, name) == some(Objection.empty)
@@ -121,7 +122,7 @@ test "a name is refused if it's empty, too long or a relative's, however that's 
 }
 
 test "a typed name goes with someone, unless the family that they join has it" {
-  var settled = settled_at([(300, 400), (350, 400), (900, 400), (950, 400)])
+  var settled = settled_at(couples)
   settled.rename(0, "Zoe\u{308}")
   settled.rename(1, "Little Fish")
   settled.rename(2, "Zo\u{eb}")

@@ -1,6 +1,5 @@
-import json
 import test_tabs { wait }
-import ./helpers
+import ./helpers { save_of }
 import ./playing { census, make_people, mud_shown, open_hamlet, open_page, people_shown }
 
 with test_tabs
@@ -95,7 +94,7 @@ test "the saved picture spans everyone, and not just those in view" {
 
 test "a scroll of a thousand people takes its last flick, and then says that it's full" {
   set_time_limit(180s)
-  tab = open_page(saved: json.encode(helpers.world_after(39).scroll.saved()))
+  tab = open_page(saved: save_of(helpers.world_after(39).scroll))
   tab.click("Flick for me")
   wait(5s)
   expect people_shown(tab) > 1000 and mud_shown(tab) == [0, 96_000, 96_000]

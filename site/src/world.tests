@@ -347,7 +347,7 @@ test "nobody can be moved from when Nuwa begins a flick until its mud has stood 
 
 test "someone who's moved faces their new family, and keeps their figure and their splash" {
   var world = World(1)
-  world.open(helpers.scroll_at([(300, 400), (350, 400), (900, 400), (950, 400)]))
+  world.open(helpers.scroll_at(helpers.couples))
   was = copy world.village.villagers[1]
   for (x, side) in [(850.0, "right"), (1000.0, "left")] {
     world.move(1, xy(x, 400.0))
