@@ -121,7 +121,10 @@ class Tab {
     await this.frames(2)
   }
 
-  choose(x, y) { return this.point(x, y, "mousePressed", "mouseReleased") }
+  click(x, y) { return this.point(x, y, "mousePressed", "mouseReleased") }
+
+  // Clicks the middle of whoever sits with their feet at a spot.
+  choose(x, y) { return this.click(x, y - 18) }
 
   // Presses the button or the row that begins with these words.
   async press(words) {

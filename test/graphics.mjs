@@ -67,12 +67,12 @@ function rollTo(tab, percent) {
 
 async function checkTwoCouples(tab) {
   await tab.open(couples)
-  await tab.choose(300, 382)
+  await tab.choose(300, 400)
   await tab.rename("Tom")
   await rollTo(tab, 100)
   const farEnd = await settledPicture(tab)
   await rollTo(tab, 0)
-  await tab.choose(300, 382)
+  await tab.choose(300, 400)
   const withCard = await settledPicture(tab)
 
   await restartGraphics(tab)
@@ -81,7 +81,7 @@ async function checkTwoCouples(tab) {
   await expectPicture(tab, farEnd, "at the far end")
   await rollTo(tab, 0)
   await tab.press("Undo")
-  await tab.choose(300, 382)
+  await tab.choose(300, 400)
   assert.equal(await tab.text("aside h2"), "Feng An")
 }
 
@@ -90,10 +90,10 @@ async function checkBusyScroll(tab) {
   await tab.send("Page.enable")
   await tab.send("Page.addScriptToEvaluateOnNewDocument", { source: `(${trackSheets})()` })
   await tab.open([...couples, [600, 560], [650, 570], [550, 570], [600, 610], [540, 455], [4000, 500]])
-  await tab.choose(300, 382)
+  await tab.choose(300, 400)
   for (const name of ["Tom", "Reed"]) await tab.rename(name)
   await tab.press("Undo")
-  await tab.choose(900, 382)
+  await tab.choose(900, 400)
   await tab.press("Move")
   await tab.point(800, 600)
   const save = await tab.run(() => localStorage.scroll)
@@ -106,7 +106,7 @@ async function checkBusyScroll(tab) {
 
   assert.equal(await tab.run(() => localStorage.scroll), save)
   await tab.press("Redo")
-  await tab.choose(300, 382)
+  await tab.choose(300, 400)
   assert.equal(await tab.text("aside h2"), "Feng Reed")
 }
 

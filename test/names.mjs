@@ -57,7 +57,7 @@ async function expectDrawnWithin(tab, selector, frame) {
 
 async function checkTicket(tab) {
   await tab.open(couples)
-  await tab.choose(350, 382)
+  await tab.choose(350, 400)
   await tab.rename(reversed)
   await tab.press("Move")
   await tab.point(1000, 400)
@@ -67,7 +67,7 @@ async function checkTicket(tab) {
   await tab.press("Cancel")
   await tab.rename(streak)
   await tab.load()
-  await tab.choose(350, 382)
+  await tab.choose(350, 400)
   assert.equal(await tab.text("aside h2"), `Feng ${streak}`)
   await expectDrawnWithin(tab, "aside h2", "aside")
 
@@ -79,7 +79,7 @@ async function checkTicket(tab) {
 
 // Calls `look` for each place where a name shows, with what it has to stay inside.
 async function visitEachPlace(tab, name, look) {
-  await tab.choose(200, 382)
+  await tab.choose(200, 400)
   await tab.press("Rename")
   await tab.type(name)
   await look("#given-name", "aside")
@@ -92,7 +92,7 @@ async function visitEachPlace(tab, name, look) {
   await tab.press("Cancel")
   await tab.press("Close the card")
 
-  await tab.choose(150, 382)
+  await tab.choose(150, 400)
   await tab.rename(name)
   await look("#objection", "aside")
   await tab.press("Close the card")
@@ -104,9 +104,9 @@ async function visitEachPlace(tab, name, look) {
   await tab.press("Close")
 
   // They're named as a partner too, once someone else is being moved.
-  await tab.choose(150, 382)
+  await tab.choose(150, 400)
   await tab.press("Move")
-  await tab.choose(50, 600)
+  await tab.click(50, 600)
   await tab.press("Move")
   await tab.point(250, 400)
   assert.equal(await tab.text("#advice"), `An would start a family with ${name} and Chun.`)

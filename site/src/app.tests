@@ -1,6 +1,7 @@
 import test_tabs { css, wait }
 import ./playing {
-  census, color, dip, make_people, mud_shown, open_page, people_shown, point, stage, swing,
+  census, color, dip, make_people, mud_shown, open_hamlet, open_page, paint_along, people_shown,
+  point, stage, swing, touch,
 }
 
 with test_tabs
@@ -33,7 +34,7 @@ test "a pointer that has let go doesn't swing the rope" {
 
 test "after an interrupted touch, Nuwa floats up with her muddy rope" {
   tab = open_page()
-  tab.finger_down(stage, 500.0 * playing.scale_of(tab), 690.0 * playing.scale_of(tab))
+  touch(tab, 500, 690)
   wait(1s)
   expect color(tab, "#life", 500, 290).a == 0
   tab.cancel_touch()
@@ -47,10 +48,10 @@ test "after an interrupted touch, Nuwa floats up with her muddy rope" {
 test "people are painted on the plain once they've stood up" {
   set_time_limit(120s)
   tab = open_page()
-  expect playing.paint_along(tab, 430) == 0
+  expect paint_along(tab, 430) == 0
   make_people(tab)
   wait(2s)
-  expect playing.paint_along(tab, 430) > 0
+  expect paint_along(tab, 430) > 0
 }
 
 test "the advice follows the mud from the river to the people" {
@@ -101,7 +102,7 @@ test "each shortcut that the story lists does what it says" {
 }
 
 test "the page and a card fit a phone" {
-  tab = playing.open_hamlet()
+  tab = open_hamlet()
   tab.resize(360, 700)
   wait(300ms)
   point(tab, 370, 485)
@@ -137,7 +138,7 @@ test "leaving the tab in the middle of a drag lets go of the rope" {
 
 test "the mud still adds up after random use" {
   set_time_limit(180s)
-  tab = playing.open_hamlet()
+  tab = open_hamlet()
   tab.set_frame_rate(2)
   tab.run_random_steps(40)
   mud = mud_shown(tab)

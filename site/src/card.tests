@@ -1,6 +1,8 @@
 import test_tabs { BrowserTab, css, wait }
 import ./helpers { drop_at, save_of, spatter_with }
-import ./playing { color, open_hamlet, point, scale_of, stage }
+import ./playing {
+  card, click_at, color, mud_shown, open_hamlet, open_page, point, tap_at, touch, wash_away,
+}
 
 with test_tabs
 
@@ -34,10 +36,10 @@ test "a red thread runs to their relatives" {
 
 test "a tap keeps the card open, and doesn't call Nuwa down to the river" {
   tab = open_hamlet()
-  tab.finger_down(stage, 800.0 * scale_of(tab), 585.0 * scale_of(tab))
+  touch(tab, 800, 585)
   wait(1s)
   tab.finger_up()
-  expect tab.is_visible("Dan") and playing.mud_shown(tab) == [184, 730, 914]
+  expect tab.is_visible("Dan") and mud_shown(tab) == [184, 730, 914]
   tab.click("Close the card")
   expect card_words(tab) == ""
 }
@@ -48,16 +50,13 @@ test "a drag that starts on someone still leads Nuwa" {
   tab.pointer_down()
   point(tab, 800, 660)
   wait(1s)
-  expect card_words(tab) == "" and playing.mud_shown(tab)[0] == 2400
+  expect card_words(tab) == "" and mud_shown(tab)[0] == 2400
 }
 
 test "the card goes when its person is washed away" {
   tab = open_hamlet()
-  point(tab, 800, 585)
-  tab.pointer_down()
-  tab.pointer_up()
-  tab.click("New scroll")
-  tab.click("Wash it away")
+  click_at(tab, 800, 585)
+  wash_away(tab)
   wait(200ms)
   expect card_words(tab) == ""
 }
@@ -66,10 +65,10 @@ test "a child under a giant's arms can be pointed at or tapped, and so can the g
   var scroll = helpers.scroll_of([drop_at(300, 400, 24)])
   spatter_with(edit scroll, [drop_at(271, 432, 200), drop_at(291, 432, 200)])
   scroll.stand_up()
-  tab = playing.open_page(saved: save_of(scroll))
+  tab = open_page(saved: save_of(scroll))
   is_finger = each(false, true)
   for (x, y, name) in [(300.0, 388.0, "Feng An"), (281.0, 390.0, "Feng Bao")] {
-    if is_finger { playing.tap_at(tab, x, y) } else { point(tab, x, y) }
-    expect playing.card(tab) == [name]
+    if is_finger { tap_at(tab, x, y) } else { point(tab, x, y) }
+    expect card(tab) == [name]
   }
 }

@@ -1,6 +1,6 @@
 import test_tabs { BrowserTab }
 import ./helpers { drop_at, save_of, scroll_of }
-import ./playing { open_hamlet, open_page }
+import ./playing { open_after_long_move, open_hamlet, open_lane, open_page, points_on }
 import ./png_reader { Picture }
 
 with test_tabs
@@ -46,9 +46,9 @@ test "a picture of people who are all out of view has them in its middle" {
 test "in the saved picture, a tree covers someone behind it, and a cottage nobody in front" {
   set_time_limit(180s)
   robes = [false, true].map(has_tree => {
-    picture = saved_picture(playing.open_lane(has_tree))
+    picture = saved_picture(open_lane(has_tree))
     expect paint_at(picture, 600, 523) == "#d2ab5c"
-    playing.points_on(540, 455).count(((x, y)) => paint_at(picture, x, y) == "#37729e")
+    points_on(540, 455).count(((x, y)) => paint_at(picture, x, y) == "#37729e")
   })
 
   expect robes[0] > 10 and robes[1] < robes[0] / 2
@@ -56,7 +56,7 @@ test "in the saved picture, a tree covers someone behind it, and a cottage nobod
 
 test "the saved picture has someone where they've been moved to" {
   set_time_limit(180s)
-  (picture, left) = (saved_picture(playing.open_after_long_move()), 130)
+  (picture, left) = (saved_picture(open_after_long_move()), 130)
   expect picture.width == (3000 + 220 - left) * 3 / 2
   expect wears(picture, 3000 - left, 500, "#b3a68f") and wears(picture, 650 - left, 500, "#c4452f")
   expect not ["#b3a68f", "#c4452f"].any(dye => wears(picture, 300 - left, 500, dye))

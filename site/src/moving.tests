@@ -2,8 +2,9 @@
 import test_tabs { BoundingBox, BrowserTab, css, role, wait }
 import ./helpers { drop_at, save_of, spatter_with }
 import ./playing {
-  card, census, click_at, color, line, met_at, mud_shown, open_couples, open_page, open_with_people,
-  phone, pick_up, point, scale_of, stage, touch,
+  card, census, click_at, click_person, color, dip, line, met_at, mud_shown, open_couples,
+  open_hamlet, open_page, open_with_people, people_shown, phone, pick_up, point, points_on,
+  scale_of, slide, stage, tap_person, touch, wash_away,
 }
 import ./scroll { Scroll, read_save }
 
@@ -156,10 +157,7 @@ test "a flick, Undo, Redo, a new scroll or a move in another window calls a move
     :flick => tab.press("f")
     :undo => tab.click("Undo")
     :redo => tab.click("Redo")
-    :new_scroll => {
-      tab.click("New scroll")
-      tab.click("Wash it away")
-    }
+    :new_scroll => wash_away(tab)
     :other_tab => {
       second = open_page()
       pick_up(second, 950, 400)
@@ -177,7 +175,7 @@ test "a flick, Undo, Redo, a new scroll or a move in another window calls a move
 
 test "mud that leaves a rope that's still swinging calls a move off" {
   tab = open_couples()
-  playing.dip(tab)
+  dip(tab)
   point(tab, 100, 200)
   tab.pointer_up()
   pick_up(tab, 350, 400)
@@ -190,14 +188,14 @@ test "Move is disabled while Nuwa flicks, and until the mud has stood up" {
   set_time_limit(120s)
   tab = open_couples()
   tab.press("f")
-  click_at(tab, 350, 382)
+  click_person(tab, 350, 400)
   for _ in 0..4 {
-    expect tab.is_disabled("Move") and playing.people_shown(tab) == 4
+    expect tab.is_disabled("Move") and people_shown(tab) == 4
     wait(800ms)
   }
 
   wait(2s)
-  expect tab.is_enabled("Move") and playing.people_shown(tab) > 4
+  expect tab.is_enabled("Move") and people_shown(tab) > 4
 }
 
 test "a move ends Redo" {
@@ -224,7 +222,7 @@ test "a move doesn't save over a scroll that its tab has missed, and says so" {
 // Whether a faint red robe shows at a spot.
 fn has_copy_at(tab: BrowserTab, x: F64, y: F64) -> Bool {
   wait(200ms)
-  playing.points_on(0, -10).any(((dx, dy)) => {
+  points_on(0, -10).any(((dx, dy)) => {
     it = color(tab, "#life", x + F64(dx), y + F64(dy))
 
     // Faint red over the halo is halfway to white.
@@ -248,7 +246,7 @@ test "a faint copy shows where they'd stand, even once they're out of view" {
 }
 
 test "picking someone from the list of families rolls to them, and the move goes on" {
-  tab = playing.open_hamlet()
+  tab = open_hamlet()
   pick_up(tab, 800, 600)
   tab.click(css("#census"))
   for row in ["Jiang family", "Jiang Fei"] { tab.click(css("[role=treeitem]", showing: row)) }
@@ -260,20 +258,15 @@ test "picking someone from the list of families rolls to them, and the move goes
 
 test "a double click on Move sets nobody down" {
   tab = open_couples()
-  click_at(tab, 350, 382)
+  click_person(tab, 350, 400)
   tab.double_click("Move")
   expect tab.is_visible("Cancel") and tab.is_disabled("Undo")
-}
-
-fn slide(tab: BrowserTab, x: F64, y: F64, finger: Int = 1) {
-  tab.finger_move(stage, x * scale_of(tab), y * scale_of(tab), finger: finger)
 }
 
 test "on a phone, two fingers roll during a move, and one aims and sets them down" {
   set_time_limit(120s)
   tab = open_with_people([(100, 400), (150, 400), (500, 400), (550, 400)], touch_screen: (360, 700))
-  touch(tab, 150, 382)
-  tab.finger_up(finger: 1)
+  tap_person(tab, 150, 400)
   tab.tap("Move")
 
   for finger in [1, 2] { touch(tab, 400, 200.0 * F64(finger), finger: finger) }
@@ -296,8 +289,7 @@ test "on a phone, two fingers roll during a move, and one aims and sets them dow
 
 test "on a small phone, a tap doesn't go on to press the button that appears under it" {
   tab = open_with_people([(100, 400)], touch_screen: (360, 520))
-  touch(tab, 100, 382)
-  tab.finger_up(finger: 1)
+  tap_person(tab, 100, 400)
   (button, paper) = (tab.bounding_box("Move"), tab.bounding_box(stage))
   tab.tap("Move")
   (x, y) = (button.x + button.width / 2.0 - paper.x, button.y + button.height / 2.0 - paper.y)
@@ -319,7 +311,7 @@ fn middle_of(box: BoundingBox) -> (F64, F64) { (box.x + box.width / 2.0, box.y +
 
 test "a double tap on Move sets nobody down, and a later tap there does" {
   tab = open_couples(touch_screen: phone)
-  playing.tap_at(tab, 300, 382)
+  tap_person(tab, 300, 400)
   (x, y) = middle_of(tab.bounding_box("Move"))
   tap_window(tab, x, y)
   wait(100ms)
@@ -337,7 +329,7 @@ test "whatever appears under Move, pressing it twice is the same as pressing it 
   set_time_limit(300s)
   feet = each(400, 600)
   tab = open_with_people([(300, feet), (350, feet)], touch_screen: (360, each(800, 520)))
-  playing.tap_at(tab, 300, F64(feet - 18))
+  tap_person(tab, 300, F64(feet))
   button = tab.bounding_box("Move")
   for (share, apart, slip) in [(0.1, 0ms, 0.0), (0.5, 250ms, -12.0), (0.9, 500ms, 8.0)] {
     (x, y) = (button.x + share * button.width, button.y + button.height / 2.0)
@@ -362,7 +354,7 @@ test "whatever appears under Move, pressing it twice is the same as pressing it 
 
 test "the keyboard can press Move and then Cancel at once" {
   tab = open_couples()
-  click_at(tab, 350, 382)
+  click_person(tab, 350, 400)
   tab.press_in("Move", "enter")
   tab.press_in("Cancel", "enter")
   expect card(tab) == ["Feng Bao"]
@@ -370,7 +362,7 @@ test "the keyboard can press Move and then Cancel at once" {
 
 test "straight after Move, a tap elsewhere or a drag from that spot sets them down" {
   tab = open_couples(touch_screen: phone)
-  playing.tap_at(tab, 300, 382)
+  tap_person(tab, 300, 400)
   (x, y) = middle_of(tab.bounding_box("Move"))
   tap_window(tab, x, y)
   wait(100ms)

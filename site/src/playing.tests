@@ -70,12 +70,57 @@ pub fn points_on(x: Int, y: Int) -> List<(Int, Int)> {
 
 pub fn scale_of(tab: BrowserTab) -> F64 { tab.bounding_box(stage).height / 800.0 }
 
+pub fn color(tab: BrowserTab, canvas: Str, x: F64, y: F64) -> TestColor {
+  tab.color_at(css(canvas), x * scale_of(tab), y * scale_of(tab))
+}
+
 pub fn point(tab: BrowserTab, x: F64, y: F64) {
   tab.point_at(stage, x * scale_of(tab), y * scale_of(tab))
 }
 
-pub fn color(tab: BrowserTab, canvas: Str, x: F64, y: F64) -> TestColor {
-  tab.color_at(css(canvas), x * scale_of(tab), y * scale_of(tab))
+pub fn click_at(tab: BrowserTab, x: F64, y: F64) {
+  point(tab, x, y)
+  tab.pointer_down()
+  tab.pointer_up()
+}
+
+pub fn touch(tab: BrowserTab, x: F64, y: F64, finger: Int = 1) {
+  tab.finger_down(stage, x * scale_of(tab), y * scale_of(tab), finger: finger)
+}
+
+pub fn slide(tab: BrowserTab, x: F64, y: F64, finger: Int = 1) {
+  tab.finger_move(stage, x * scale_of(tab), y * scale_of(tab), finger: finger)
+}
+
+pub fn tap_at(tab: BrowserTab, x: F64, y: F64) {
+  touch(tab, x, y)
+  tab.finger_up()
+}
+
+// Someone of 100 grains who sits with their feet at `y` has their middle here. The steps below it
+// take the spot where someone's feet are.
+pub fn middle_above(y: F64) -> F64 { y - 18.0 }
+
+pub fn point_at_person(tab: BrowserTab, x: F64, y: F64) { point(tab, x, middle_above(y)) }
+
+pub fn click_person(tab: BrowserTab, x: F64, y: F64) { click_at(tab, x, middle_above(y)) }
+
+pub fn tap_person(tab: BrowserTab, x: F64, y: F64) { tap_at(tab, x, middle_above(y)) }
+
+pub fn pick_up(tab: BrowserTab, x: F64, y: F64) {
+  click_person(tab, x, y)
+  tab.click("Move")
+}
+
+pub fn begin_renaming(tab: BrowserTab, x: F64, y: F64) {
+  click_person(tab, x, y)
+  tab.click("Rename")
+}
+
+// Types in the open field, and presses Enter.
+pub fn enter_name(tab: BrowserTab, name: Str) {
+  tab.type("Given name", name)
+  tab.press("enter")
 }
 
 // This leaves the pointer down.
@@ -99,6 +144,17 @@ pub fn make_people(tab: BrowserTab) {
   wait(3s)
 }
 
+// Has Nuwa flick, and waits until her mud has stood up.
+pub fn flick(tab: BrowserTab) {
+  tab.press("f")
+  wait(5s)
+}
+
+pub fn wash_away(tab: BrowserTab) {
+  tab.click("New scroll")
+  tab.click("Wash it away")
+}
+
 // The mud on the rope, on the page and dipped.
 pub fn mud_shown(tab: BrowserTab) -> List<Int> {
   tab.texts(css("#mud b")).filter_map(text => text.replace(",", "").to_int())
@@ -117,18 +173,6 @@ pub fn paint_along(tab: BrowserTab, y: F64) -> Int {
   List.filled_by(100, i => tab.color_at(stage, F64(i) * 12.0, pixels_down)).count(it => it.a == 255)
 }
 
-pub fn click_at(tab: BrowserTab, x: F64, y: F64) {
-  point(tab, x, y)
-  tab.pointer_down()
-  tab.pointer_up()
-}
-
-// Presses Move for whoever stands at a spot.
-pub fn pick_up(tab: BrowserTab, x: F64, y: F64) {
-  click_at(tab, x, y - 18.0)
-  tab.click("Move")
-}
-
 pub fn line(tab: BrowserTab) -> Text { tab.texts(css("#advice"))[0] }
 
 pub fn card(tab: BrowserTab) -> List<Text> { tab.texts(css("aside h2")) }
@@ -136,7 +180,7 @@ pub fn card(tab: BrowserTab) -> List<Text> { tab.texts(css("aside h2")) }
 // The name and the color of whoever stands at a spot.
 pub fn met_at(tab: BrowserTab, x: F64, y: F64) -> Text {
   tab.press("escape")
-  point(tab, x, y - 18.0)
+  point_at_person(tab, x, y)
   wait(1s)
   name = card(tab).first() else return "nobody"
   lap = [-8.0, -4.0, 0.0, 4.0, 8.0].map(dx => {
@@ -147,13 +191,4 @@ pub fn met_at(tab: BrowserTab, x: F64, y: F64) -> Text {
   (_, dye) = [(red, "red"), (blue, "blue"), (hemp, "hemp")].first_where(it => lap.has(it.0))
     else ("", "another color")
   "{name} in {dye}"
-}
-
-pub fn touch(tab: BrowserTab, x: F64, y: F64, finger: Int = 1) {
-  tab.finger_down(stage, x * scale_of(tab), y * scale_of(tab), finger: finger)
-}
-
-pub fn tap_at(tab: BrowserTab, x: F64, y: F64) {
-  touch(tab, x, y)
-  tab.finger_up()
 }

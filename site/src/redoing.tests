@@ -1,13 +1,8 @@
 // Redo, as a player meets it.
 import test_tabs { BrowserTab, css, role, wait }
-import ./playing { mud_shown, open_page, people_shown }
+import ./playing { flick, mud_shown, open_page, people_shown, wash_away }
 
 with test_tabs
-
-fn flick(tab: BrowserTab) {
-  tab.press("f")
-  wait(5s)
-}
 
 // The list of families with the Fengs' names, and the colors along the strip below the scroll.
 fn village_shown(tab: BrowserTab) -> List<Text> {
@@ -65,8 +60,7 @@ test "there's nothing to redo after a throw, a reload, a new scroll or a change 
       [2400, 2400, 4800]
     }
     :new_scroll => {
-      tab.click("New scroll")
-      tab.click("Wash it away")
+      wash_away(tab)
       [0, 0, 0]
     }
     :other_tab => {

@@ -1,6 +1,6 @@
 import test_tabs { BrowserTab, css, role, wait }
 import ./helpers { save_of }
-import ./playing { open_hamlet, open_page }
+import ./playing { census, open_hamlet, open_page, open_with_people, point_at_person, stage }
 
 with test_tabs
 
@@ -27,8 +27,8 @@ test "the register lists everyone once, and finds someone who's far down the scr
 
   // The scroll has rolled to put them in the middle.
   wait(200ms)
-  box = tab.bounding_box(playing.stage)
-  expect tab.color_at(playing.stage, box.width / 2.0, box.height * 485.0 / 800.0).a == 255
+  box = tab.bounding_box(stage)
+  expect tab.color_at(stage, box.width / 2.0, box.height * 485.0 / 800.0).a == 255
 }
 
 test "an empty register says what to do" {
@@ -45,7 +45,7 @@ fn names_in(tab: BrowserTab, title: Str, places: [(Int, Int)]) -> List<Text> {
     .filter_map(row => row.strip_suffix(" A sturdy villager, sitting").map(name => Text(name)))
   tab.click("Close")
   for i, (x, y) in places {
-    playing.point(tab, F64(x), F64(y - 18))
+    point_at_person(tab, F64(x), F64(y))
     expect tab.texts(css("aside h2")) == [names[i]]
   }
 
@@ -55,10 +55,10 @@ fn names_in(tab: BrowserTab, title: Str, places: [(Int, Int)]) -> List<Text> {
 test "relatives who would share a name take the next ones, the oldest first, and keep them" {
   set_time_limit(120s)
   places = List.filled_by(41, i => (100 + 100 * i, 400)) + [(100, 460)]
-  tab = playing.open_with_people(places)
-  expect playing.census(tab) == "42 people, 1 family"
+  tab = open_with_people(places)
+  expect census(tab) == "42 people, 1 family"
   expect names_in(tab, "Feng family", [(100, 400), (100, 460)]) == ["Feng An", "Feng Bao"]
-  playing.point(tab, 200, 382)
+  point_at_person(tab, 200, 400)
   expect tab.texts(css("aside h2")) == ["Bao"]
 
   tab.store(:local, "scroll", save_of(helpers.scroll_at(places + [(150, 430)])))

@@ -2,24 +2,14 @@
 import test_tabs { BoundingBox, BrowserTab, css, role, wait }
 import ./helpers { drop_at, save_of, spatter_with }
 import ./playing {
-  card, census, click_at, line, met_at, mud_shown, open_couples, open_page, pick_up, point, stage,
+  begin_renaming, card, census, click_at, click_person, dip, enter_name, line, met_at, mud_shown,
+  open_couples, open_page, open_with_people, people_shown, pick_up, point, stage, tap_person,
 }
 import ./scroll { Scroll, read_save }
 
 with test_tabs
 
 const field = "Given name"
-
-// Presses Rename for whoever stands at a spot.
-fn begin(tab: BrowserTab, x: F64, y: F64) {
-  click_at(tab, x, y - 18.0)
-  tab.click("Rename")
-}
-
-fn enter(tab: BrowserTab, name: Str) {
-  tab.type(field, name)
-  tab.press("enter")
-}
 
 fn is_open(tab: BrowserTab) -> Bool { tab.count(css("aside input")) == 1 }
 
@@ -43,9 +33,9 @@ fn expect_bao_called(tab: BrowserTab, name: Str) {
 test "Bao becomes Little Fish, which can be undone and redone, and a second window follows" {
   set_time_limit(180s)
   (tab, second) = (open_couples(), open_page())
-  begin(tab, 350, 400)
+  begin_renaming(tab, 350, 400)
   expect tab.value(field) == "Bao"
-  enter(tab, "Little Fish")
+  enter_name(tab, "Little Fish")
   expect card(tab) == ["Feng Little Fish"] and not is_open(tab) and tab.is_focused("Rename")
   for it in [tab, second] { expect_bao_called(it, "Feng Little Fish") }
 
@@ -63,8 +53,8 @@ test "Bao becomes Little Fish, which can be undone and redone, and a second wind
 test "a new name goes with them when they're moved" {
   set_time_limit(120s)
   tab = open_couples()
-  begin(tab, 350, 400)
-  enter(tab, "Little Fish")
+  begin_renaming(tab, 350, 400)
+  enter_name(tab, "Little Fish")
   pick_up(tab, 350, 400)
   point(tab, 1000, 400)
   expect line(tab) == "Feng Little Fish would join the Jiang family."
@@ -79,9 +69,9 @@ test "a new name goes with them when they're moved" {
 
 test "someone who's renamed while they're alone keeps that name when a newcomer joins them" {
   set_time_limit(120s)
-  tab = playing.open_with_people([(300, 400)])
-  begin(tab, 300, 400)
-  enter(tab, "小泥")
+  tab = open_with_people([(300, 400)])
+  begin_renaming(tab, 300, 400)
+  enter_name(tab, "小泥")
   expect card(tab) == ["小泥"]
   saved = read_save(tab.stored(:local, "scroll") else "") else panic("the name should be saved")
   var later = Scroll.restore(saved) else panic("the save should open")
@@ -98,7 +88,7 @@ test "a name that can't be used is refused with its reason, and others are tidie
   set_time_limit(120s)
   tab = open_couples()
   save = tab.stored(:local, "scroll")
-  begin(tab, 950, 400)
+  begin_renaming(tab, 950, 400)
   for (typed, reason) in [
     ("", "A name needs at least one character."),
     ("   ", "A name needs at least one character."),
@@ -120,7 +110,7 @@ test "a name that can't be used is refused with its reason, and others are tidie
     ("An", "An"),
     ("<b>Bo</b>", "<b>Bo</b>"),
   ] {
-    enter(tab, typed)
+    enter_name(tab, typed)
     expect card(tab) == ["Jiang {name}"] and not is_open(tab)
     tab.click("Rename")
     expect tab.value(field) == name and reasons(tab).is_empty()
@@ -131,7 +121,7 @@ test "a name that can't be used is refused with its reason, and others are tidie
 
 test "the field opens with the name selected, and has the keys until Escape or Cancel" {
   tab = open_couples()
-  begin(tab, 300, 400)
+  begin_renaming(tab, 300, 400)
   for key in ["f", "i", "f", "i", "right", "right", "left", "?"] { tab.press(key) }
 
   wait(2s)
@@ -150,25 +140,25 @@ test "Undo's keys in the field leave the scroll alone, and only a new name ends 
   set_time_limit(120s)
   tab = open_couples()
   for name in ["Pebble", "Reed"] {
-    begin(tab, 300, 400)
-    enter(tab, name)
+    begin_renaming(tab, 300, 400)
+    enter_name(tab, name)
   }
 
   tab.click("Undo")
-  begin(tab, 300, 400)
+  begin_renaming(tab, 300, 400)
   for key in ["ctrl+z", "ctrl+shift+z"] { tab.press(key) }
 
-  enter(tab, " Pebble ")
+  enter_name(tab, " Pebble ")
   expect card(tab) == ["Feng Pebble"] and tab.is_enabled("Redo")
   tab.click("Rename")
-  enter(tab, "pebble")
+  enter_name(tab, "pebble")
   expect card(tab) == ["Feng pebble"] and tab.is_disabled("Redo")
 }
 
 test "a move in another window closes the field, and Rename is disabled until mud has stood up" {
   set_time_limit(180s)
   (tab, second) = (open_couples(), open_page())
-  begin(tab, 300, 400)
+  begin_renaming(tab, 300, 400)
   tab.type(field, "Pebble")
   pick_up(second, 950, 400)
   click_at(second, 900, 600)
@@ -177,14 +167,14 @@ test "a move in another window closes the field, and Rename is disabled until mu
   expect met_at(tab, 300, 400) == "Feng An in red"
 
   tab.press("f")
-  click_at(tab, 300, 382)
+  click_person(tab, 300, 400)
   for _ in 0..4 {
-    expect tab.is_disabled("Rename") and playing.people_shown(tab) == 4
+    expect tab.is_disabled("Rename") and people_shown(tab) == 4
     wait(800ms)
   }
 
   wait(2s)
-  expect tab.is_enabled("Rename") and playing.people_shown(tab) > 4 and not is_open(tab)
+  expect tab.is_enabled("Rename") and people_shown(tab) > 4 and not is_open(tab)
 }
 
 type Interruption = close | other_person | roll | move | undo | flick
@@ -192,13 +182,13 @@ type Interruption = close | other_person | roll | move | undo | flick
 test "whatever closes the card, or has Nuwa flick, closes the field and leaves the name" {
   set_time_limit(300s)
   tab = open_couples()
-  begin(tab, 950, 400)
-  enter(tab, "Reed")
-  begin(tab, 300, 400)
+  begin_renaming(tab, 950, 400)
+  enter_name(tab, "Reed")
+  begin_renaming(tab, 300, 400)
   tab.type(field, "Pebble")
   match Interruption.all[each(0..6)] {
     :close => tab.click("Close the card")
-    :other_person => click_at(tab, 900, 382)
+    :other_person => click_person(tab, 900, 400)
     :roll => tab.type("Roll the scroll", "1")
     :move => {
       tab.click("Move")
@@ -210,16 +200,16 @@ test "whatever closes the card, or has Nuwa flick, closes the field and leaves t
 
   expect not is_open(tab)
   tab.type("Roll the scroll", "0")
-  click_at(tab, 300, 382)
+  click_person(tab, 300, 400)
   expect card(tab) == ["Feng An"] and not is_open(tab)
 }
 
 test "mud that leaves a rope that's still swinging closes the field" {
   tab = open_couples()
-  playing.dip(tab)
+  dip(tab)
   point(tab, 100, 200)
   tab.pointer_up()
-  begin(tab, 350, 400)
+  begin_renaming(tab, 350, 400)
   expect is_open(tab) and mud_shown(tab)[1] == 400
   wait(500ms)
   expect not is_open(tab) and mud_shown(tab)[1] > 400
@@ -227,10 +217,10 @@ test "mud that leaves a rope that's still swinging closes the field" {
 
 test "a renaming doesn't save over a scroll that its tab has missed, and says so" {
   tab = open_couples()
-  begin(tab, 950, 400)
+  begin_renaming(tab, 950, 400)
   newer = save_of(helpers.scroll_at([(300, 400)]))
   tab.store(:local, "scroll", newer, is_heard: false)
-  enter(tab, "Pebble")
+  enter_name(tab, "Pebble")
   expect tab.stored(:local, "scroll") == newer and census(tab) == "1 person, 0 families"
   expect tab.screen().contains("your last change wasn't kept") and card(tab).is_empty()
 }
@@ -257,8 +247,7 @@ fn expect_whole_and_apart(tab: BrowserTab, targets: [Text]) {
 // Chooses Feng An, of the two couples.
 fn tap_an(height: Int) -> BrowserTab {
   tab = open_couples(touch_screen: (360, height))
-  playing.touch(tab, 300, 382)
-  tab.finger_up(finger: 1)
+  tap_person(tab, 300, 400)
   tab
 }
 
@@ -274,7 +263,7 @@ test "on a phone, the widest name can be typed and read, and every button can st
 
   wait(1s)
   tab.tap("Rename")
-  enter(tab, "WWWWWWWWWWWWW")
+  enter_name(tab, "WWWWWWWWWWWWW")
   expect_whole_and_apart(tab, [css("aside h2"), field, "Save", "Cancel", css("#objection")])
   for button in ["Cancel", "Move", "Cancel", "Close the card"] {
     wait(1s)
@@ -297,7 +286,7 @@ test "on a phone, the field outlasts a tap that misses it, and the keyboard's co
 test "on a phone, the list has room for a long name" {
   tab = tap_an(700)
   tab.tap("Rename")
-  enter(tab, "Maximilianus")
+  enter_name(tab, "Maximilianus")
   tab.tap(css("#census"))
   tab.tap(css("[role=treeitem]", showing: "Feng family"))
   name = css(".tree-label", text: "Feng Maximilianus")
@@ -331,12 +320,12 @@ test "someone on a full scroll can be renamed, and still has that name after a r
   full = helpers.world_after(40)
   tab = open_page(saved: save_of(full.scroll))
   (feet, people) = (full.village.villagers[0].feet(), census(tab))
-  begin(tab, feet.x, feet.y)
-  enter(tab, "Little Fish")
+  begin_renaming(tab, feet.x, feet.y)
+  enter_name(tab, "Little Fish")
   name = card(tab)
   tab.reload()
   wait(300ms)
-  click_at(tab, feet.x, feet.y - 18.0)
+  click_person(tab, feet.x, feet.y)
   expect name[0].ends_with(" Little Fish") and card(tab) == name and census(tab) == people
   expect mud_shown(tab) == [0, 96_000, 96_000]
 }

@@ -1,27 +1,20 @@
 // Telling two fingers, which roll the scroll, from one, which leads Nuwa.
 import random { Rng }
 import test_tabs { BrowserTab, wait }
-import ./playing { card, mud_shown, open_couples, people_shown, phone, scale_of, stage, tap_at }
+import ./playing {
+  card, line, middle_above, mud_shown, open_couples, people_shown, phone, slide, tap_person, touch,
+}
 
 with test_tabs
 
-// Across the stage these go by pixels, and down it by the paper's units.
-fn land(tab: BrowserTab, finger: Int, x: F64, y: F64) {
-  tab.finger_down(stage, x, y * scale_of(tab), finger: finger)
-}
-
-fn slide(tab: BrowserTab, finger: Int, x: F64, y: F64) {
-  tab.finger_move(stage, x, y * scale_of(tab), finger: finger)
-}
-
-// Slides two fingers 150 pixels to the left, and leaves them down.
+// Slides two fingers 195 units to the left, which is 150 pixels on the phone, and leaves them down.
 fn roll(tab: BrowserTab, y: F64, apart: Duration) {
-  land(tab, 1, 250, y)
+  touch(tab, 325, y)
   wait(apart)
-  land(tab, 2, 320, y)
+  touch(tab, 415, y, finger: 2)
   for step in 1..=3 {
-    slide(tab, 1, 250.0 - 50.0 * F64(step), y)
-    slide(tab, 2, 320.0 - 50.0 * F64(step), y)
+    slide(tab, 325.0 - 65.0 * F64(step), y)
+    slide(tab, 415.0 - 65.0 * F64(step), y, finger: 2)
     wait(50ms)
   }
 }
@@ -45,7 +38,7 @@ fn undo_a_flick() -> BrowserTab {
 // The two couples, with a renaming to redo.
 fn undo_a_renaming() -> BrowserTab {
   tab = open_couples(touch_screen: phone)
-  tap_at(tab, 300, 382)
+  tap_person(tab, 300, 400)
   tab.tap("Rename")
   tab.type("Given name", "Tom")
   tab.tap("Save")
@@ -62,13 +55,13 @@ test "two fingers low on the plain roll the scroll, and dip nothing" {
   expect has_rolled(tab) and mud_shown(tab) == [100, 400, 500]
   tab.tap("Redo")
   tab.type("Roll the scroll", "0")
-  tap_at(tab, 300, 382)
+  tap_person(tab, 300, 400)
   expect card(tab) == ["Feng Tom"]
 }
 
 test "one finger that's held by the river dips the rope" {
   tab = open_couples(touch_screen: phone)
-  land(tab, 1, 250, 690)
+  touch(tab, 325, 690)
   wait(2s)
   expect mud_shown(tab) == [2400, 400, 2800]
 }
@@ -78,8 +71,8 @@ test "the last finger of a roll throws no mud" {
   tab = undo_a_flick()
   roll(tab, 330, 0ms)
   tab.finger_up(finger: 2)
-  for x in [90.0, 34.0] {
-    slide(tab, 1, x, 330)
+  for x in [115.0, 45.0] {
+    slide(tab, x, 330)
     wait(100ms)
   }
 
@@ -100,17 +93,21 @@ test "Nuwa finishes her own flick while two fingers roll" {
   expect has_rolled(tab) and mud_shown(tab) == [0, 2800, 2800]
 }
 
+// A point on the phone's stage, below Cancel.
+fn anywhere(edit rng: Rng) -> (F64, F64) { (F64(13 + rng.below(430)), F64(150 + rng.below(640))) }
+
 // Fingers 1 and 2 are down. These and a third slide, lift and land anywhere, until none is left.
 fn fumble(tab: BrowserTab, edit rng: Rng, check: fn()) {
   var down: List<Int> = [1, 2]
   while not down.is_empty() {
-    (finger, x, y) = (1 + rng.below(3), F64(10 + rng.below(330)), F64(150 + rng.below(640)))
+    finger = 1 + rng.below(3)
+    (x, y) = anywhere(edit rng)
     if not down.has(finger) {
       if rng.below(3) > 0 { continue }
-      land(tab, finger, x, y)
+      touch(tab, x, y, finger: finger)
       down.push(finger)
     } else if rng.below(2) == 0 {
-      slide(tab, finger, x, y)
+      slide(tab, x, y, finger: finger)
     } else {
       tab.finger_up(finger: finger)
       down.retain(it => it != finger)
@@ -126,13 +123,7 @@ fn fumble(tab: BrowserTab, edit rng: Rng, check: fn()) {
 
 // All that the wheel leaves alone, when no card is open.
 fn state_of(tab: BrowserTab) -> (List<Int>, List<Text>, Text, Bool, Text?) {
-  (
-    mud_shown(tab),
-    card(tab),
-    playing.line(tab),
-    tab.is_enabled("Redo"),
-    tab.stored(:local, "scroll"),
-  )
+  (mud_shown(tab), card(tab), line(tab), tab.is_enabled("Redo"), tab.stored(:local, "scroll"))
 }
 
 test "whatever two fingers do after landing together, they only roll" {
@@ -141,20 +132,21 @@ test "whatever two fingers do after landing together, they only roll" {
   var rng = random.new(seed)
   tab = if seed == 0 { undo_a_flick() } else { undo_a_renaming() }
   if seed == 2 {
-    tap_at(tab, 300, 382)
+    tap_person(tab, 300, 400)
     tab.tap("Move")
   }
 
   before = state_of(tab)
   for apart in [0ms, 50ms, 100ms, 150ms] {
     // The first lands on someone, or else anywhere.
-    for (x, y) in [(300.0, 382.0), (F64(20 + rng.below(400)), F64(150 + rng.below(640)))] {
+    for (x, y) in [(300.0, middle_above(400)), anywhere(edit rng)] {
       tab.type("Roll the scroll", "0")
-      playing.touch(tab, x, y)
-      if rng.below(2) == 0 { slide(tab, 1, F64(rng.below(330)), F64(rng.below(800))) }
+      touch(tab, x, y)
+      if rng.below(2) == 0 { slide(tab, F64(rng.below(430)), F64(rng.below(800))) }
       wait(apart)
       expect state_of(tab) == before
-      land(tab, 2, F64(10 + rng.below(330)), F64(150 + rng.below(640)))
+      second = anywhere(edit rng)
+      touch(tab, second.0, second.1, finger: 2)
       fumble(tab, edit rng, () => { expect state_of(tab) == before })
     }
   }
@@ -166,15 +158,15 @@ test "once a second finger has come late, neither leads Nuwa until both have lif
   tab = undo_a_flick()
   before = state_of(tab)
   for apart in [200ms, 500ms, 1s] {
-    land(tab, 1, 250, 200)
+    touch(tab, 325, 200)
     wait(apart)
-    land(tab, 2, 100, 690)
+    touch(tab, 130, 690, finger: 2)
     fumble(tab, edit rng, () => { expect state_of(tab) == before })
   }
 
-  land(tab, 1, 250, 330)
+  touch(tab, 325, 330)
   wait(500ms)
-  slide(tab, 1, 50, 330)
+  slide(tab, 65, 330)
   wait(500ms)
   expect mud_shown(tab)[1] > 400
 }
@@ -182,13 +174,13 @@ test "once a second finger has come late, neither leads Nuwa until both have lif
 test "two fingers only roll, even if one of them lands on a button" {
   set_time_limit(120s)
   tab = undo_a_renaming()
-  tap_at(tab, 300, 382)
+  tap_person(tab, 300, 400)
   for finger in each([1, 2], [2, 1]) {
-    if finger == 1 { land(tab, 1, 100, 690) } else { tab.finger_down("Move", 9, 9, finger: 2) }
+    if finger == 1 { touch(tab, 130, 690) } else { tab.finger_down("Move", 9, 9, finger: 2) }
     wait(100ms)
   }
 
-  slide(tab, 1, 20, 690)
+  slide(tab, 25, 690)
   wait(1s)
   lift_both(tab)
   expect has_rolled(tab) and mud_shown(tab) == [100, 400, 500] and tab.is_enabled("Redo")
@@ -197,19 +189,19 @@ test "two fingers only roll, even if one of them lands on a button" {
 test "one finger throws mud with a quick swipe, and spills none with a gentle lift" {
   set_time_limit(120s)
   tab = undo_a_flick()
-  land(tab, 1, 250, 420)
+  touch(tab, 325, 420)
   for step in 1..=8 {
     wait(50ms)
-    slide(tab, 1, 250, 420.0 - 12.0 * F64(step))
+    slide(tab, 325, 420.0 - 12.0 * F64(step))
   }
 
   tab.finger_up()
   wait(1s)
   expect mud_shown(tab) == [2400, 400, 2800]
 
-  land(tab, 1, 250, 330)
+  touch(tab, 325, 330)
   wait(50ms)
-  slide(tab, 1, 50, 330)
+  slide(tab, 65, 330)
   if each(true, false) { tab.finger_up() }
   wait(1s)
   expect mud_shown(tab)[1] > 400

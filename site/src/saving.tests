@@ -2,7 +2,10 @@
 import json
 import test_tabs { BrowserTab, css, wait }
 import ./helpers { drop_at, save_of, scroll_of }
-import ./playing { make_people, mud_shown, open_hamlet, people_shown }
+import ./playing {
+  begin_renaming, census, click_at, dip, enter_name, flick, make_people, mud_shown, open_couples,
+  open_hamlet, open_page, people_shown, pick_up, point, point_at_person, swing, wash_away,
+}
 import ./scroll { Saved, Scroll }
 
 with test_tabs
@@ -33,10 +36,7 @@ fn make(tab: BrowserTab, change: Change) {
   match change {
     :flick => make_people(tab)
     :undo => tab.click("Undo")
-    :start_over => {
-      tab.click("New scroll")
-      tab.click("Wash it away")
-    }
+    :start_over => wash_away(tab)
   }
 
   wait(300ms)
@@ -71,7 +71,7 @@ fn refused_save() -> Text {
 
 test "a save that's refused for one person isn't destroyed by the next flick" {
   set_time_limit(120s)
-  tab = playing.open_page(saved: refused_save())
+  tab = open_page(saved: refused_save())
   make_people(tab)
   expect tab.stored(:local, "scroll.unread") == refused_save()
 }
@@ -80,7 +80,7 @@ test "any save that won't open is reported and kept, and costs an open tab nobod
   set_time_limit(180s)
   bad = each(refused_save(), Text(refused_save().first_bytes(500)))
   was_open = each(false, true)
-  tab = if was_open { open_hamlet() } else { playing.open_page(saved: bad) }
+  tab = if was_open { open_hamlet() } else { open_page(saved: bad) }
   if was_open { tab.store(:local, "scroll", bad) }
   wait(300ms)
   elders = if was_open { 6 } else { 0 }
@@ -110,13 +110,13 @@ test "whenever and however a player leaves, they come back to all the mud that t
     :hide => tab.hide()  // A phone may end a hidden tab with no warning.
   }
 
-  later = playing.open_page()
+  later = open_page()
   expect mud_shown(later) == mud and people_shown(later) > 6
 }
 
 test "a flick carries on after a look at another tab, and is still one step to undo" {
   set_time_limit(120s)
-  (first, second) = (open_hamlet(), playing.open_page())
+  (first, second) = (open_hamlet(), open_page())
   first.press("f")
   wait(1500ms)
   first.hide()
@@ -153,12 +153,9 @@ fn hold(tab: BrowserTab, shortcut: Str) {
 
 test "however long a key is held, it takes one flick off the page if it's Undo's, and else none" {
   set_time_limit(180s)
-  tab = playing.open_page()
+  tab = open_page()
   var flicks = 4
-  for _ in 0..flicks {
-    tab.press("f")
-    wait(5s)
-  }
+  for _ in 0..flicks { flick(tab) }
 
   tab.focus("Undo")
   for shortcut in ["left", "right", "?", "escape", "ctrl+shift+z", "f"] {
@@ -182,7 +179,7 @@ test "however long a key is held, it takes one flick off the page if it's Undo's
 }
 
 test "an arrow key that's held goes on rolling" {
-  tab = playing.open_page()
+  tab = open_page()
   hold(tab, "right")
   for _ in 0..2 { tab.press("left") }
 
@@ -191,7 +188,7 @@ test "an arrow key that's held goes on rolling" {
 
 test "two tabs that flick at once end with the same scroll, which has everyone who was there" {
   set_time_limit(120s)
-  tabs = [open_hamlet(), playing.open_page()]
+  tabs = [open_hamlet(), open_page()]
   for tab in tabs { tab.press("f") }
 
   wait(6s)
@@ -208,7 +205,7 @@ fn notices(tab: BrowserTab) -> List<Text> {
 
 test "a window says so when another's flick replaces its own, and the others say nothing" {
   set_time_limit(180s)
-  tabs = [playing.open_page(), playing.open_page(), playing.open_page()]
+  tabs = [open_page(), open_page(), open_page()]
   tabs[0].press("f")
   wait(1500ms)
   tabs[1].press("f")
@@ -227,7 +224,7 @@ type News = in_view | while_hidden | on_leaving | on_returning
 
 test "however a tab learns of a newer scroll, the player finds one notice just if mud was wet" {
   set_time_limit(400s)
-  tab = playing.open_page()
+  tab = open_page()
   tab.press("f")
 
   // By then she's still dipping, or has begun to throw, or most has landed, or it has stood up.
@@ -249,21 +246,20 @@ test "however a tab learns of a newer scroll, the player finds one notice just i
 
 test "a tab says nothing if the newer scroll kept the wet mud that it saved on leaving" {
   set_time_limit(120s)
-  (first, second) = (playing.open_page(), playing.open_page())
+  (first, second) = (open_page(), open_page())
   first.press("f")
   wait(2s)
   first.hide()
   wait(300ms)
   kept = people_shown(second)
-  second.press("f")
-  wait(5s)
+  flick(second)
   first.show()
   expect people_shown(first) == people_shown(second) > kept > 0 and notices(first).is_empty()
 }
 
 test "Redo doesn't save over a scroll that its tab has missed, and says so once" {
   set_time_limit(120s)
-  tab = playing.open_page()
+  tab = open_page()
   tab.press("f")
   wait(each(1700ms, 5s))
   tab.click("Undo")
@@ -280,8 +276,7 @@ fn save_with(people: Int) -> Text {
 
 fn expect_to_play_on(tab: BrowserTab) {
   elders = people_shown(tab)
-  tab.press("f")
-  wait(5s)
+  flick(tab)
   saved = json.decode<Saved>(tab.stored(:local, "scroll") else "")
   expect saved.people.size == people_shown(tab) > elders
   expect not tab.screen().contains("Something went wrong")
@@ -290,18 +285,18 @@ fn expect_to_play_on(tab: BrowserTab) {
 test "mud that stands up just after another window has saved gives way, and the game goes on" {
   set_time_limit(180s)
   five = helpers.scroll_at(helpers.couples + [(600, 600)])
-  (newer, census) = each(
+  (newer, count) = each(
     (save_of(five), "5 people, 2 families"),
     (save_with(0), "0 people, 0 families"),
     (save_with(60), "60 people, 0 families"),
   )
 
-  tab = playing.open_couples()
+  tab = open_couples()
   tab.press("f")
   wait(2s)
   tab.store(:local, "scroll", newer, is_heard: false)
   wait(3s)
-  expect playing.census(tab) == census and tab.stored(:local, "scroll") == newer
+  expect census(tab) == count and tab.stored(:local, "scroll") == newer
   expect tab.screen().contains("your last change wasn't kept")
   expect_to_play_on(tab)
 }
@@ -311,25 +306,23 @@ type Pastime = pointing | moving | renaming | browsing | dipping | swinging | fl
 // Begins something, lets `interrupt` happen in the middle of it, and goes on as if it hadn't.
 fn pass_time(tab: BrowserTab, pastime: Pastime, interrupt: fn()) {
   match pastime {
-    :pointing => playing.point(tab, 950, 382)
-    :moving | :redoing => playing.pick_up(tab, 950, 400)
+    :pointing => point_at_person(tab, 950, 400)
+    :moving | :redoing => pick_up(tab, 950, 400)
     :renaming => {
-      playing.click_at(tab, 950, 382)
-      tab.click("Rename")
-      tab.type("Given name", "Chun")
-      tab.press("enter")
+      begin_renaming(tab, 950, 400)
+      enter_name(tab, "Chun")
     }
     :browsing => tab.click(css("#census"))
-    :dipping | :swinging => playing.dip(tab)
+    :dipping | :swinging => dip(tab)
     :flicking => tab.press("f")
   }
 
   match pastime {
-    :moving => playing.point(tab, 650, 500)
-    :swinging => playing.swing(tab)
+    :moving => point(tab, 650, 500)
+    :swinging => swing(tab)
     :flicking => wait(2900ms)
     :redoing => {
-      playing.click_at(tab, 650, 500)
+      click_at(tab, 650, 500)
       tab.click("Undo")
     }
     else => {}
@@ -338,7 +331,7 @@ fn pass_time(tab: BrowserTab, pastime: Pastime, interrupt: fn()) {
   interrupt()
   match pastime {
     :pointing | :flicking => {}
-    :moving => playing.click_at(tab, 650, 500)
+    :moving => click_at(tab, 650, 500)
     :renaming => for key in ["x", "enter"] { tab.press(key) }
     :browsing => tab.click("Close")
     :dipping | :swinging => tab.pointer_up()
@@ -352,14 +345,11 @@ fn pass_time(tab: BrowserTab, pastime: Pastime, interrupt: fn()) {
 test "whatever a window is doing when another saves, it comes to that scroll and plays on" {
   set_time_limit(600s)
   (pastime, is_heard) = (Pastime.all[each(0..8)], each(true, false))
-  tab = playing.open_couples()
+  tab = open_couples()
   pass_time(tab, pastime, () => tab.store(:local, "scroll", save_with(0), is_heard: is_heard))
 
   // A window that had nothing to save finds out on its next flick.
-  if not is_heard and pastime is :pointing | :browsing | :dipping {
-    tab.press("f")
-    wait(5s)
-  }
+  if not is_heard and pastime is :pointing | :browsing | :dipping { flick(tab) }
 
   expect people_shown(tab) == 0 and tab.stored(:local, "scroll") == save_with(0)
   expect is_heard or notices(tab).size == 1

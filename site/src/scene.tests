@@ -3,7 +3,10 @@ import random
 import test_tabs { BrowserTab, TestColor, css, wait }
 import ./clan
 import ./helpers { drop_at, save_of, scroll_of }
-import ./playing { color, open_hamlet }
+import ./playing {
+  color, mud_shown, open_after_long_move, open_hamlet, open_lane, open_page, open_with_people,
+  people_shown, point, point_at_person, points_on, scale_of, stage, wash_away,
+}
 import ./scroll { Saved, Scroll }
 import ./splash { Splash }
 import ./vector
@@ -32,7 +35,7 @@ test "a family wears its color, someone alone wears hemp, and a speck stays mud"
 
 test "a tenth family wears the color that's farthest off, and not its neighbors'" {
   couples = List.filled_by(18, i => (300 + 400 * (i / 2), 400 + 50 * (i % 2)))
-  tab = playing.open_with_people(couples + [(300, 570), (300, 520)])
+  tab = open_with_people(couples + [(300, 570), (300, 520)])
   expect wears(tab, 300, 450, "#c4452f")
   expect wears(tab, 300, 520, "#7f913f") and wears(tab, 300, 570, "#7f913f")
 
@@ -58,7 +61,7 @@ fn saved_village(tab: BrowserTab) -> Village {
 test "people who were alone change their clothes when a flick gives them a family" {
   set_time_limit(120s)
   loners = scroll_of(List.filled_by(10, i => drop_at(250 + 100 * i, 600, 150)))
-  tab = playing.open_page(saved: save_of(loners))
+  tab = open_page(saved: save_of(loners))
   expect wears(tab, 650, 600, "#b3a68f")
   tab.click("Flick for me")
   wait(9s)
@@ -70,8 +73,7 @@ test "people who were alone change their clothes when a flick gives them a famil
 test "a new scroll wipes away the people, their stains and their cottage" {
   tab = open_hamlet()
   expect color(tab, "#ground", 800, 600).b < 160 and color(tab, "#ground", 310, 424).b < 160
-  tab.click("New scroll")
-  tab.click("Wash it away")
+  wash_away(tab)
   wait(300ms)
   expect color(tab, "#ground", 800, 600).b > 160 and color(tab, "#ground", 310, 424).b > 160
   expect paint_at(tab, 800, 595) == "none" and paint_at(tab, 1100, 600) == "none"
@@ -85,21 +87,21 @@ test "someone whose family is to their right holds their fan on that side" {
 // The loose speck is at 1100, so it shows how far the scroll has rolled.
 test "the wheel and two fingers roll the scroll, without spilling any mud" {
   tab = open_hamlet()
-  scale = playing.scale_of(tab)
-  tab.scroll_by(playing.stage, 0, 500.0 * scale)
+  scale = scale_of(tab)
+  tab.scroll_by(stage, 0, 500.0 * scale)
   wait(300ms)
   expect paint_at(tab, 600, 600) == "#5b3a1e"
 
   for finger in [1, 2] {
-    tab.finger_down(playing.stage, 600, F64(finger) * 60.0, finger: finger)
+    tab.finger_down(stage, 600, F64(finger) * 60.0, finger: finger)
   }
 
   for finger in [1, 2] {
-    tab.finger_move(playing.stage, 600.0 - 200.0 * scale, F64(finger) * 60.0, finger: finger)
+    tab.finger_move(stage, 600.0 - 200.0 * scale, F64(finger) * 60.0, finger: finger)
   }
 
   wait(300ms)
-  expect paint_at(tab, 400, 600) == "#5b3a1e" and playing.mud_shown(tab) == [184, 730, 914]
+  expect paint_at(tab, 400, 600) == "#5b3a1e" and mud_shown(tab) == [184, 730, 914]
 }
 
 test "the overview marks the couple down the scroll, and its slider rolls to them" {
@@ -109,7 +111,7 @@ test "the overview marks the couple down the scroll, and its slider rolls to the
   expect (mark.r, mark.g, mark.b) == (0x37, 0x72, 0x9e)
   tab.type("Roll the scroll", "100")
   wait(300ms)
-  right_edge = tab.bounding_box(playing.stage).width / playing.scale_of(tab)
+  right_edge = tab.bounding_box(stage).width / scale_of(tab)
   expect wears(tab, right_edge - 800.0, 500, "#37729e")
 }
 
@@ -117,13 +119,13 @@ test "someone whose family is to their left holds their fan on that side" {
   drops = [
     drop_at(240, 500, 30), drop_at(300, 500, 100), drop_at(315, 500, 100), drop_at(300, 475, 4),
   ]
-  tab = playing.open_page(saved: save_of(scroll_of(drops)))
+  tab = open_page(saved: save_of(scroll_of(drops)))
   expect paint_at(tab, 275, 450) != "none" and paint_at(tab, 341, 450) == "none"
 }
 
 // The rope hangs at 68% of the stage's width, and the breeze moves it a little to either side.
 fn is_rope_muddy_at(tab: BrowserTab, y: F64) -> Bool {
-  x = 0.68 * tab.bounding_box(playing.stage).width / playing.scale_of(tab)
+  x = 0.68 * tab.bounding_box(stage).width / scale_of(tab)
   List.filled_by(13, i => x - 9.0 + 1.5 * F64(i)).any(it => paint_at(tab, it, y) == "#5b3a1e")
 }
 
@@ -151,7 +153,7 @@ test "after any change to the window, the picture is the same as if the page had
 }
 
 fn roll_by(tab: BrowserTab, distance: F64) {
-  tab.scroll_by(playing.stage, 0, distance * playing.scale_of(tab))
+  tab.scroll_by(stage, 0, distance * scale_of(tab))
   wait(100ms)
 }
 
@@ -160,7 +162,7 @@ fn colors_at_ends(tab: BrowserTab, canvas: Str, splash: Splash, left: F64) -> Li
   spots = splash.drops.filter(it => it.mud >= 20).map(it => it.spot).sorted_by(it => it.x)
   (first, last) = (spots[0], spots[spots.size - 1])
   expect last.x - first.x > 450
-  right = tab.bounding_box(playing.stage).width / playing.scale_of(tab) - 10.0
+  right = tab.bounding_box(stage).width / scale_of(tab) - 10.0
   var rolled = left, colors = List<TestColor>()
   for (spot, x) in [(first, right), (last, 10.0)] {
     roll_by(tab, F64(spot.x) - x - rolled)
@@ -173,18 +175,18 @@ fn colors_at_ends(tab: BrowserTab, canvas: Str, splash: Splash, left: F64) -> Li
 
 test "a long stain shows for as long as either end of it is in view" {
   scroll = scroll_of(List.filled_by(41, i => drop_at(1600 + 20 * i, 600, 200)))
-  tab = playing.open_page(saved: save_of(scroll))
+  tab = open_page(saved: save_of(scroll))
   expect colors_at_ends(tab, "#ground", scroll.people[0].splash, 0.0).all(it => it.b < 160)
 }
 
 test "a long, wet splash shows for as long as either end of it is in view" {
   set_time_limit(300s)
-  tab = playing.open_page()
+  tab = open_page()
   roll_by(tab, 1500.0)
 
   // She trails the rope through the river as she swings, so it never runs dry.
   for swing in 0..160 {
-    playing.point(tab, if swing % 2 == 0 { 500.0 } else { 900.0 }, 686.0 - F64(swing % 3) * 60.0)
+    point(tab, if swing % 2 == 0 { 500.0 } else { 900.0 }, 686.0 - F64(swing % 3) * 60.0)
     if swing == 0 { tab.pointer_down() }
     wait(200ms)
   }
@@ -195,7 +197,7 @@ test "a long, wet splash shows for as long as either end of it is in view" {
   wet = Scroll.restore(last_save(tab)) else panic("the save should open")
   puddle = wet.spatter.splashes.max_by(it => it.mud()) else panic("there should be mud")
   expect colors_at_ends(tab, "#life", puddle, 1500.0).map(it => it.r) == [0x5b, 0x5b]
-  expect playing.people_shown(tab) == 0
+  expect people_shown(tab) == 0
 }
 
 // How much shows of the robe of the Jiang who's behind the tree, and of the hat of the Feng who's
@@ -203,14 +205,14 @@ test "a long, wet splash shows for as long as either end of it is in view" {
 fn robe_and_hat(tab: BrowserTab) -> (Int, Int) {
   wait(200ms)
   (
-    playing.points_on(540, 455).count(((x, y)) => paint_at(tab, F64(x), F64(y)) == "#37729e"),
+    points_on(540, 455).count(((x, y)) => paint_at(tab, F64(x), F64(y)) == "#37729e"),
     [599.0, 600.0, 601.0].count(x => paint_at(tab, x, 523) == "#d2ab5c"),
   )
 }
 
 // Nobody fidgets in this one.
 fn still_lane(has_tree: Bool) -> BrowserTab {
-  tab = playing.open_lane(has_tree)
+  tab = open_lane(has_tree)
   tab.set_reduced_motion(true)
   tab.resize(1280, 800, pixel_ratio: 2.0)
   tab.reload()
@@ -224,9 +226,9 @@ test "a tree covers someone who's behind it, except while their card shows" {
   tab = still_lane(true)
   covered = robe_and_hat(tab)
   expect covered.0 < robe / 2 and covered.1 == hat
-  playing.point(tab, 540, 437)
+  point_at_person(tab, 540, 455)
   expect tab.texts(css("aside h2")) == ["Jiang Fei"] and robe_and_hat(tab) == (robe, hat)
-  playing.point(tab, 900, 600)
+  point(tab, 900, 600)
   expect robe_and_hat(tab) == covered
 }
 
@@ -237,7 +239,7 @@ fn open_throng(seed: Int) -> BrowserTab {
     helpers.scroll_at([(200 + rng.below(700), 300 + rng.below(380))]).people[0]
   })
 
-  playing.open_page(saved: json.encode(Saved { ..Scroll().saved(), people }))
+  open_page(saved: json.encode(Saved { ..Scroll().saved(), people }))
 }
 
 test "in any throng, a cottage hides those behind it, and no home hides anyone in front" {
@@ -274,21 +276,21 @@ test "in any throng, a cottage hides those behind it, and no home hides anyone i
 test "loose mud and the red thread show over a cottage" {
   trio = [drop_at(600, 560, 100), drop_at(670, 530, 100), drop_at(670, 460, 100)]
   scroll = scroll_of(trio[..] + [drop_at(610, 430, 100), drop_at(580, 485, 16)])
-  tab = playing.open_page(saved: save_of(scroll))
+  tab = open_page(saved: save_of(scroll))
   expect saved_village(tab).homes.map(it => (it.spot.x, it.spot.y)) == [(600, 500)]
-  playing.point(tab, 600, 542)
+  point_at_person(tab, 600, 560)
   wait(200ms)
   expect paint_at(tab, 580, 485) == "#5b3a1e"
   expect [604.0, 605.0, 606.0].map(x => color(tab, "#life", x, 490)).any(it => it.r > 2 * it.g)
 }
 
 test "someone who has been moved far from their splash shows where they stand, and their stain stays" {
-  tab = playing.open_after_long_move()
+  tab = open_after_long_move()
   expect paint_at(tab, 300, 495) == "none" and color(tab, "#ground", 300, 500).b < 160
   expect wears(tab, 650, 500, "#c4452f")
   roll_by(tab, 2500.0)
   expect wears(tab, 500, 500, "#b3a68f") and color(tab, "#ground", 500, 500).b > 160
-  playing.point(tab, 500, 482)
+  point_at_person(tab, 500, 500)
   expect tab.texts(css("aside h2")) == ["An"]
 }
 
@@ -299,7 +301,7 @@ test "the ground takes a family's color where they stand, far from their splashe
     moved.move(mover, vector.xy(500.0 + 50.0 * F64(mover), 500.0))
   }
 
-  bare = color(playing.open_page(), "#ground", 525, 500)
-  tab = playing.open_page(saved: save_of(moved.scroll))
+  bare = color(open_page(), "#ground", 525, 500)
+  tab = open_page(saved: save_of(moved.scroll))
   expect color(tab, "#ground", 525, 500).g < bare.g - 10
 }

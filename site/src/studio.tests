@@ -1,6 +1,8 @@
 import test_tabs { wait }
 import ./helpers { save_of }
-import ./playing { census, make_people, mud_shown, open_hamlet, open_page, people_shown }
+import ./playing {
+  census, dip, make_people, mud_shown, open_hamlet, open_page, people_shown, swing, wash_away,
+}
 
 with test_tabs
 
@@ -21,10 +23,9 @@ test "new people are still there after a reload" {
 test "two tabs share one scroll, even if one is in the middle of a swing" {
   set_time_limit(120s)
   (first, second) = (open_hamlet(), open_page())
-  playing.dip(first)
-  playing.swing(first)
-  second.click("New scroll")
-  second.click("Wash it away")
+  dip(first)
+  swing(first)
+  wash_away(second)
   wait(2s)
   for tab in [first, second] {
     expect people_shown(tab) == 0 and mud_shown(tab) == [0, 0, 0]
@@ -36,8 +37,7 @@ test "a new scroll has to be confirmed, and then stays empty" {
   tab.click("New scroll")
   tab.click("Cancel")
   expect people_shown(tab) == 6
-  tab.click("New scroll")
-  tab.click("Wash it away")
+  wash_away(tab)
   tab.reload()
   expect people_shown(tab) == 0 and tab.is_disabled("New scroll")
 }
@@ -65,8 +65,7 @@ test "Undo can't reach back past a new scroll, from this tab or another" {
   make_people(first)
   expect first.is_enabled("Undo") and census(second) == census(first)
   washer = if each(true, false) { first } else { second }
-  washer.click("New scroll")
-  washer.click("Wash it away")
+  wash_away(washer)
   wait(300ms)
   expect first.is_disabled("Undo")
 }
@@ -74,8 +73,8 @@ test "Undo can't reach back past a new scroll, from this tab or another" {
 test "mud that's wet at a reload stands up afterward" {
   set_time_limit(120s)
   tab = open_hamlet()
-  playing.dip(tab)
-  playing.swing(tab)
+  dip(tab)
+  swing(tab)
   mud = mud_shown(tab)
   expect people_shown(tab) == 6 and mud[1] > 730
   tab.reload()
