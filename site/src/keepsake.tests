@@ -1,6 +1,8 @@
 import test_tabs { BrowserTab }
 import ./helpers { drop_at, save_of, scroll_of }
-import ./playing { open_after_long_move, open_hamlet, open_lane, open_page, points_on }
+import ./playing {
+  blue, hemp, is_on_lap, open_after_long_move, open_hamlet, open_lane, open_page, points_on, red,
+}
 import ./png_reader { Picture }
 
 with test_tabs
@@ -13,26 +15,25 @@ fn saved_picture(tab: BrowserTab) -> Picture {
 }
 
 // Positions are in the paper's units, from the picture's left edge.
-fn paint_at(picture: Picture, x: Int, y: Int) -> Text { picture.color_at(x * 3 / 2, y * 3 / 2) }
+fn pixel(picture: Picture, x: Int, y: Int) -> Text { picture.color_at(x * 3 / 2, y * 3 / 2) }
 
-// Looks for a color along the lap or the hem of whoever is at a spot.
-fn wears(picture: Picture, x: Int, y: Int, dye: Str) -> Bool {
-  [-8, -4, 0, 4, 8].any(dx => paint_at(picture, x + dx, y - 5) == dye)
+fn is_pictured_in(picture: Picture, x: Int, y: Int, dye: Str) -> Bool {
+  is_on_lap(dye, (dx, dy) => pixel(picture, x + dx, y + dy))
 }
 
 test "the saved picture has everyone in their colors, with their cottage and the loose mud" {
   set_time_limit(180s)
   (picture, left) = (saved_picture(open_hamlet()), 88)
-  for x in [308, 370, 430] { expect wears(picture, x - left, 500, "#c4452f") }
+  for x in [308, 370, 430] { expect is_pictured_in(picture, x - left, 500, red) }
 
-  for x in [4000, 4060] { expect wears(picture, x - left, 500, "#37729e") }
+  for x in [4000, 4060] { expect is_pictured_in(picture, x - left, 500, blue) }
 
-  expect wears(picture, 800 - left, 600, "#b3a68f")
-    and not wears(picture, 900 - left, 600, "#b3a68f")
-  expect paint_at(picture, 1100 - left, 600) == "#5b3a1e"
+  expect is_pictured_in(picture, 800 - left, 600, hemp)
+    and not is_pictured_in(picture, 900 - left, 600, hemp)
+  expect pixel(picture, 1100 - left, 600) == "#5b3a1e"
 
   // The cottage's thatch has less blue in it than the bare plain.
-  expect paint_at(picture, 310 - left, 424)[5..] < "a0" < paint_at(picture, 610 - left, 424)[5..]
+  expect pixel(picture, 310 - left, 424)[5..] < "a0" < pixel(picture, 610 - left, 424)[5..]
 }
 
 test "a picture of people who are all out of view has them in its middle" {
@@ -40,15 +41,15 @@ test "a picture of people who are all out of view has them in its middle" {
   couple = scroll_of([drop_at(3000, 350, 150), drop_at(3060, 390, 150)])
   picture = saved_picture(open_page(saved: save_of(couple)))
   expect picture.width == 2100
-  expect wears(picture, 670, 350, "#c4452f") and wears(picture, 730, 390, "#c4452f")
+  expect is_pictured_in(picture, 670, 350, red) and is_pictured_in(picture, 730, 390, red)
 }
 
 test "in the saved picture, a tree covers someone behind it, and a cottage nobody in front" {
   set_time_limit(180s)
   robes = [false, true].map(has_tree => {
     picture = saved_picture(open_lane(has_tree))
-    expect paint_at(picture, 600, 523) == "#d2ab5c"
-    points_on(540, 455).count(((x, y)) => paint_at(picture, x, y) == "#37729e")
+    expect pixel(picture, 600, 523) == "#d2ab5c"
+    points_on(540, 455).count(((x, y)) => pixel(picture, x, y) == blue)
   })
 
   expect robes[0] > 10 and robes[1] < robes[0] / 2
@@ -58,6 +59,7 @@ test "the saved picture has someone where they've been moved to" {
   set_time_limit(180s)
   (picture, left) = (saved_picture(open_after_long_move()), 130)
   expect picture.width == (3000 + 220 - left) * 3 / 2
-  expect wears(picture, 3000 - left, 500, "#b3a68f") and wears(picture, 650 - left, 500, "#c4452f")
-  expect not ["#b3a68f", "#c4452f"].any(dye => wears(picture, 300 - left, 500, dye))
+  expect is_pictured_in(picture, 3000 - left, 500, hemp)
+    and is_pictured_in(picture, 650 - left, 500, red)
+  expect not [hemp, red].any(dye => is_pictured_in(picture, 300 - left, 500, dye))
 }

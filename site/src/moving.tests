@@ -1,12 +1,11 @@
 // Moving someone, as a player meets it.
-import test_tabs { BoundingBox, BrowserTab, css, role, wait }
-import ./helpers { drop_at, save_of, spatter_with }
+import test_tabs { BoundingBox, BrowserTab, css, wait }
+import ./helpers { drop_at, save_of }
 import ./playing {
   card, census, click_at, click_person, color, dip, line, met_at, mud_shown, open_couples,
   open_hamlet, open_page, open_with_people, people_shown, phone, pick_up, point, points_on,
-  scale_of, slide, stage, tap_person, touch, wash_away,
+  press_in_list, rows_listed, save_a_newcomer, scale_of, slide, stage, tap_person, touch, wash_away,
 }
-import ./scroll { Scroll, read_save }
 
 with test_tabs
 
@@ -47,18 +46,13 @@ test "after a move and a newcomer, a reload has the same families, places and co
   tab = open_couples()
   pick_up(tab, 350, 400)
   click_at(tab, 1000, 400)
-  saved = read_save(tab.stored(:local, "scroll") else "") else panic("the move should be saved")
-  var later = Scroll.restore(saved) else panic("the save should open")
-  spatter_with(edit later, [drop_at(300, 460, 100)])
-  tab.store(:local, "scroll", save_of(later))
+  save_a_newcomer(tab, 300, 460)
   tab.reload()
 
   expect met_at(tab, 300, 400) == "Yao An in red" and met_at(tab, 300, 460) == "Yao En in red"
   expect met_at(tab, 1000, 400) == "Jiang Bao in blue"
-  tab.click(css("#census"))
-  for title in ["Yao family", "Jiang family"] { tab.click(css("[role=treeitem]", showing: title)) }
-
-  expect tab.texts(role(:treeitem)).map(row => row.replace(" A sturdy villager, sitting", "")) == [
+  rows = rows_listed(tab, ["Yao family", "Jiang family"])
+  expect rows.map(row => row.replace(" A sturdy villager, sitting", "")) == [
     "Jiang family 3 people", "Jiang Bao", "Jiang Chun", "Jiang Dan",
     "Yao family 2 people", "Yao An", "Yao En",
   ]
@@ -248,9 +242,7 @@ test "a faint copy shows where they'd stand, even once they're out of view" {
 test "picking someone from the list of families rolls to them, and the move goes on" {
   tab = open_hamlet()
   pick_up(tab, 800, 600)
-  tab.click(css("#census"))
-  for row in ["Jiang family", "Jiang Fei"] { tab.click(css("[role=treeitem]", showing: row)) }
-
+  press_in_list(tab, ["Jiang family", "Jiang Fei"])
   middle = tab.bounding_box(stage).width / scale_of(tab) / 2.0
   click_at(tab, middle + 50.0, 500)
   expect card(tab) == ["Jiang Dan"]

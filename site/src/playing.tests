@@ -1,15 +1,18 @@
 // Steps and questions that the page tests share. Positions are in the paper's units, from the left
 // of the stage.
-import test_tabs { BrowserTab, TestColor, css, open_blank_tab, wait }
+import json
+import test_tabs { BrowserTab, TestColor, css, open_blank_tab, role, wait }
 import ./helpers { drop_at, save_of, scroll_of }
+import ./scroll { Saved, Scroll }
 import ./vector { xy }
 import ./world { World }
 
 pub const stage: Text = css("#life")
 
-const red = "#c4452f"
-const blue = "#37729e"
-const hemp = "#b3a68f"
+// The tests keep their own colors, apart from the page's.
+pub const red = "#c4452f"
+pub const blue = "#37729e"
+pub const hemp = "#b3a68f"
 
 // The width and the height of a phone's screen, in pixels.
 pub const phone = (390, 800)
@@ -177,18 +180,60 @@ pub fn line(tab: BrowserTab) -> Text { tab.texts(css("#advice"))[0] }
 
 pub fn card(tab: BrowserTab) -> List<Text> { tab.texts(css("aside h2")) }
 
+pub fn hex(it: TestColor) -> Text {
+  if it.a == 0 { "none" } else { "#{it.r.hex(2)}{it.g.hex(2)}{it.b.hex(2)}" }
+}
+
+// The color at a point of the layer that has the people and the mud.
+pub fn paint_at(tab: BrowserTab, x: F64, y: F64) -> Text { hex(color(tab, "#life", x, y)) }
+
+// Looks for a color along someone's lap or hem, given the colors at offsets from their feet. A
+// small figure has only a few pixels there that are clear of the inked folds.
+pub fn is_on_lap(dye: Str, color_from_feet: fn(Int, Int) -> Text) -> Bool {
+  [-8, -4, 0, 4, 8].any(dx => color_from_feet(dx, -5) == dye)
+}
+
+pub fn wears(tab: BrowserTab, x: F64, y: F64, dye: Str) -> Bool {
+  is_on_lap(dye, (dx, dy) => paint_at(tab, x + F64(dx), y + F64(dy)))
+}
+
 // The name and the color of whoever stands at a spot.
 pub fn met_at(tab: BrowserTab, x: F64, y: F64) -> Text {
   tab.press("escape")
   point_at_person(tab, x, y)
   wait(1s)
   name = card(tab).first() else return "nobody"
-  lap = [-8.0, -4.0, 0.0, 4.0, 8.0].map(dx => {
-    it = color(tab, "#life", x + dx, y - 5.0)
-    "#{it.r.hex(2)}{it.g.hex(2)}{it.b.hex(2)}"
-  })
+  worn = [(red, "red"), (blue, "blue"), (hemp, "hemp")].first_where(it => wears(tab, x, y, it.0))
+  "{name} in {worn?.1 else "another color"}"
+}
 
-  (_, dye) = [(red, "red"), (blue, "blue"), (hemp, "hemp")].first_where(it => lap.has(it.0))
-    else ("", "another color")
-  "{name} in {dye}"
+// Opens the list of families, and presses these rows. That unfolds a family, or picks a person.
+pub fn press_in_list(tab: BrowserTab, rows: [Str]) {
+  tab.click(css("#census"))
+  for row in rows { tab.click(css("[role=treeitem]", showing: row)) }
+}
+
+// The rows of the list of families, with these unfolded.
+pub fn rows_listed(tab: BrowserTab, families: [Str]) -> List<Text> {
+  press_in_list(tab, families)
+  rows = tab.texts(role(:treeitem))
+  tab.click("Close")
+  rows
+}
+
+// The names that the list gives a family's people, if each is a round drop of 100 grains.
+pub fn names_listed(tab: BrowserTab, family: Str) -> List<Text> {
+  rows_listed(tab, [family])
+    .filter_map(row => row.strip_suffix(" A sturdy villager, sitting").map(name => Text(name)))
+}
+
+pub fn last_save(tab: BrowserTab) -> Saved {
+  json.decode<Saved>(tab.stored(:local, "scroll") else panic("the scroll should have been saved"))
+}
+
+// Has another tab add a round drop of 100 grains to the saved scroll.
+pub fn save_a_newcomer(tab: BrowserTab, x: Int, y: Int) {
+  var later = Scroll.restore(last_save(tab)) else panic("the save should open")
+  helpers.spatter_with(edit later, [drop_at(x, y, 100)])
+  tab.store(:local, "scroll", save_of(later))
 }

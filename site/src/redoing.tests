@@ -1,6 +1,6 @@
 // Redo, as a player meets it.
-import test_tabs { BrowserTab, css, role, wait }
-import ./playing { flick, mud_shown, open_page, people_shown, wash_away }
+import test_tabs { BrowserTab, css, wait }
+import ./playing { flick, mud_shown, open_page, people_shown, rows_listed, wash_away }
 
 with test_tabs
 
@@ -10,11 +10,7 @@ fn village_shown(tab: BrowserTab) -> List<Text> {
   strip = tab.bounding_box(css("#overview"))
   colors =
     List.filled_by(30, i => "{tab.color_at(css("#overview"), 4.0 * F64(i), strip.height / 2.0).r}")
-  tab.click(css("#census"))
-  tab.click(css("[role=treeitem]", showing: "Feng family"))
-  rows = tab.texts(role(:treeitem))
-  tab.click("Close")
-  rows + colors
+  rows_listed(tab, ["Feng family"]) + colors
 }
 
 test "each Redo brings back one flick, which is saved and can be undone again" {

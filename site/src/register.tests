@@ -1,6 +1,8 @@
 import test_tabs { BrowserTab, css, role, wait }
 import ./helpers { save_of }
-import ./playing { census, open_hamlet, open_page, open_with_people, point_at_person, stage }
+import ./playing {
+  card, census, names_listed, open_hamlet, open_page, open_with_people, point_at_person, stage,
+}
 
 with test_tabs
 
@@ -23,7 +25,7 @@ test "the register lists everyone once, and finds someone who's far down the scr
     "Dan A slender villager, sitting",
   ]
   tab.click(css("[role=treeitem]", showing: "Jiang Fei"))
-  expect tab.texts(css("aside h2")) == ["Jiang Fei"]
+  expect card(tab) == ["Jiang Fei"]
 
   // The scroll has rolled to put them in the middle.
   wait(200ms)
@@ -37,19 +39,13 @@ test "an empty register says what to do" {
   expect tab.is_visible("Nobody lives here yet. Dip the rope and swing it.")
 }
 
-// The names that the register gives a family's people, each of which has to be on their card too.
-fn names_in(tab: BrowserTab, title: Str, places: [(Int, Int)]) -> List<Text> {
-  tab.click(css("#census"))
-  tab.click(css("[role=treeitem]", showing: title))
-  names = tab.texts(role(:treeitem))
-    .filter_map(row => row.strip_suffix(" A sturdy villager, sitting").map(name => Text(name)))
-  tab.click("Close")
+// The list has these Fengs and no others, and each is on the card at their place.
+fn expect_fengs(tab: BrowserTab, places: [(F64, F64)], names: [Text]) {
+  expect names_listed(tab, "Feng family") == names
   for i, (x, y) in places {
-    point_at_person(tab, F64(x), F64(y))
-    expect tab.texts(css("aside h2")) == [names[i]]
+    point_at_person(tab, x, y)
+    expect card(tab) == [names[i]]
   }
-
-  names
 }
 
 test "relatives who would share a name take the next ones, the oldest first, and keep them" {
@@ -57,13 +53,16 @@ test "relatives who would share a name take the next ones, the oldest first, and
   places = List.filled_by(41, i => (100 + 100 * i, 400)) + [(100, 460)]
   tab = open_with_people(places)
   expect census(tab) == "42 people, 1 family"
-  expect names_in(tab, "Feng family", [(100, 400), (100, 460)]) == ["Feng An", "Feng Bao"]
+  expect_fengs(tab, [(100, 400), (100, 460)], ["Feng An", "Feng Bao"])
   point_at_person(tab, 200, 400)
-  expect tab.texts(css("aside h2")) == ["Bao"]
+  expect card(tab) == ["Bao"]
 
   tab.store(:local, "scroll", save_of(helpers.scroll_at(places + [(150, 430)])))
   if each(false, true) { tab.reload() }
   wait(300ms)
-  expect names_in(tab, "Feng family", [(100, 400), (200, 400), (100, 460), (150, 430)])
-    == ["Feng An", "Feng Chun", "Feng Bao", "Feng Dan"]
+  expect_fengs(
+    tab,
+    [(100, 400), (200, 400), (100, 460), (150, 430)],
+    ["Feng An", "Feng Chun", "Feng Bao", "Feng Dan"],
+  )
 }

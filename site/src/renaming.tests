@@ -1,11 +1,11 @@
 // Renaming someone, as a player meets it.
-import test_tabs { BoundingBox, BrowserTab, css, role, wait }
-import ./helpers { drop_at, save_of, spatter_with }
+import test_tabs { BoundingBox, BrowserTab, css, wait }
+import ./helpers { save_of }
 import ./playing {
   begin_renaming, card, census, click_at, click_person, dip, enter_name, line, met_at, mud_shown,
-  open_couples, open_page, open_with_people, people_shown, pick_up, point, stage, tap_person,
+  names_listed, open_couples, open_page, open_with_people, people_shown, pick_up, point,
+  save_a_newcomer, stage, tap_person,
 }
-import ./scroll { Scroll, read_save }
 
 with test_tabs
 
@@ -15,18 +15,9 @@ fn is_open(tab: BrowserTab) -> Bool { tab.count(css("aside input")) == 1 }
 
 fn reasons(tab: BrowserTab) -> List<Text> { tab.texts(css("aside [role=alert]")) }
 
-fn listed(tab: BrowserTab, family: Str) -> List<Text> {
-  tab.click(css("#census"))
-  tab.click(css("[role=treeitem]", showing: family))
-  rows = tab.texts(role(:treeitem))
-    .filter_map(row => row.strip_suffix(" A sturdy villager, sitting").map(it => Text(it)))
-  tab.click("Close")
-  rows
-}
-
 fn expect_bao_called(tab: BrowserTab, name: Str) {
   expect met_at(tab, 350, 400) == "{name} in red"
-    and listed(tab, "Feng family") == ["Feng An", name]
+    and names_listed(tab, "Feng family") == ["Feng An", name]
   expect census(tab) == "4 people, 2 families" and mud_shown(tab) == [100, 400, 500]
 }
 
@@ -73,10 +64,7 @@ test "someone who's renamed while they're alone keeps that name when a newcomer 
   begin_renaming(tab, 300, 400)
   enter_name(tab, "小泥")
   expect card(tab) == ["小泥"]
-  saved = read_save(tab.stored(:local, "scroll") else "") else panic("the name should be saved")
-  var later = Scroll.restore(saved) else panic("the save should open")
-  spatter_with(edit later, [drop_at(350, 400, 100)])
-  tab.store(:local, "scroll", save_of(later))
+  save_a_newcomer(tab, 350, 400)
   for _ in 0..2 {
     expect met_at(tab, 300, 400) == "Feng 小泥 in red"
       and met_at(tab, 350, 400) == "Feng Bao in red"
@@ -116,7 +104,7 @@ test "a name that can't be used is refused with its reason, and others are tidie
     expect tab.value(field) == name and reasons(tab).is_empty()
   }
 
-  expect listed(tab, "Jiang family") == ["Jiang Chun", "Jiang <b>Bo</b>"]
+  expect names_listed(tab, "Jiang family") == ["Jiang Chun", "Jiang <b>Bo</b>"]
 }
 
 test "the field opens with the name selected, and has the keys until Escape or Cancel" {

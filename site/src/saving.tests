@@ -1,12 +1,12 @@
 // Looks for ways to lose what a player has made.
-import json
 import test_tabs { BrowserTab, css, wait }
 import ./helpers { drop_at, save_of, scroll_of }
 import ./playing {
-  begin_renaming, census, click_at, dip, enter_name, flick, make_people, mud_shown, open_couples,
-  open_hamlet, open_page, people_shown, pick_up, point, point_at_person, swing, wash_away,
+  begin_renaming, census, click_at, dip, enter_name, flick, last_save, make_people, mud_shown,
+  open_couples, open_hamlet, open_page, people_shown, pick_up, point, point_at_person, swing,
+  wash_away,
 }
-import ./scroll { Saved, Scroll }
+import ./scroll { Scroll }
 
 with test_tabs
 
@@ -192,7 +192,7 @@ test "two tabs that flick at once end with the same scroll, which has everyone w
   for tab in tabs { tab.press("f") }
 
   wait(6s)
-  saved = json.decode<Saved>(tabs[0].stored(:local, "scroll") else "")
+  saved = last_save(tabs[0])
   expect saved.people.size > 6 and saved.people[..6].sum(person => person.mud()) == 714
   for tab in tabs {
     expect people_shown(tab) == saved.people.size and mud_shown(tab) == [0, 3130, 3130]
@@ -277,8 +277,7 @@ fn save_with(people: Int) -> Text {
 fn expect_to_play_on(tab: BrowserTab) {
   elders = people_shown(tab)
   flick(tab)
-  saved = json.decode<Saved>(tab.stored(:local, "scroll") else "")
-  expect saved.people.size == people_shown(tab) > elders
+  expect last_save(tab).people.size == people_shown(tab) > elders
   expect not tab.screen().contains("Something went wrong")
 }
 

@@ -4,8 +4,9 @@ import test_tabs { BrowserTab, TestColor, css, wait }
 import ./clan
 import ./helpers { drop_at, save_of, scroll_of }
 import ./playing {
-  color, mud_shown, open_after_long_move, open_hamlet, open_lane, open_page, open_with_people,
-  people_shown, point, point_at_person, points_on, scale_of, stage, wash_away,
+  blue, card, color, hemp, hex, last_save, mud_shown, open_after_long_move, open_hamlet, open_lane,
+  open_page, open_with_people, paint_at, people_shown, point, point_at_person, points_on, red,
+  scale_of, stage, wash_away, wears,
 }
 import ./scroll { Saved, Scroll }
 import ./splash { Splash }
@@ -15,28 +16,17 @@ import ./world
 
 with test_tabs
 
-fn paint_at(tab: BrowserTab, x: F64, y: F64) -> Text {
-  it = color(tab, "#life", x, y)
-  if it.a == 0 { "none" } else { "#{it.r.hex(2)}{it.g.hex(2)}{it.b.hex(2)}" }
-}
-
-// Looks for a color along the lap or the hem of whoever is at a spot. A small figure has only
-// a few pixels there that are clear of the inked folds.
-fn wears(tab: BrowserTab, x: F64, y: F64, dye: Str) -> Bool {
-  [-8.0, -4.0, 0.0, 4.0, 8.0].any(dx => paint_at(tab, x + dx, y - 5.0) == dye)
-}
-
 test "a family wears its color, someone alone wears hemp, and a speck stays mud" {
   tab = open_hamlet()
-  expect wears(tab, 308, 500, "#c4452f") and wears(tab, 370, 500, "#c4452f")
-  expect wears(tab, 800, 600, "#b3a68f")
+  expect wears(tab, 308, 500, red) and wears(tab, 370, 500, red)
+  expect wears(tab, 800, 600, hemp)
   expect paint_at(tab, 1100, 600) == "#5b3a1e" and paint_at(tab, 1100, 585) == "none"
 }
 
 test "a tenth family wears the color that's farthest off, and not its neighbors'" {
   couples = List.filled_by(18, i => (300 + 400 * (i / 2), 400 + 50 * (i % 2)))
   tab = open_with_people(couples + [(300, 570), (300, 520)])
-  expect wears(tab, 300, 450, "#c4452f")
+  expect wears(tab, 300, 450, red)
   expect wears(tab, 300, 520, "#7f913f") and wears(tab, 300, 570, "#7f913f")
 
   village = saved_village(tab)
@@ -45,10 +35,6 @@ test "a tenth family wears the color that's farthest off, and not its neighbors'
       "Feng #c4452f", "Jiang #37729e", "Yao #dba336", "Ji #3f8f72", "Li #8c4f80",
       "Wang #dd7f3e", "Zhang #6fa9b0", "Liu #d98088", "Chen #7f913f", "Yang #7f913f",
     ]
-}
-
-fn last_save(tab: BrowserTab) -> Saved {
-  json.decode<Saved>(tab.stored(:local, "scroll") else panic("the scroll should have been saved"))
 }
 
 fn saved_village(tab: BrowserTab) -> Village {
@@ -62,7 +48,7 @@ test "people who were alone change their clothes when a flick gives them a famil
   set_time_limit(120s)
   loners = scroll_of(List.filled_by(10, i => drop_at(250 + 100 * i, 600, 150)))
   tab = open_page(saved: save_of(loners))
-  expect wears(tab, 650, 600, "#b3a68f")
+  expect wears(tab, 650, 600, hemp)
   tab.click("Flick for me")
   wait(9s)
   joiners = saved_village(tab).villagers[..10].filter(it => it.clan is not none)
@@ -108,11 +94,11 @@ test "the overview marks the couple down the scroll, and its slider rolls to the
   tab = open_hamlet()
   strip = tab.bounding_box(css("#overview"))
   mark = tab.color_at(css("#overview"), strip.width * 4000.0 / 4800.0, strip.height * 500.0 / 800.0)
-  expect (mark.r, mark.g, mark.b) == (0x37, 0x72, 0x9e)
+  expect hex(mark) == blue
   tab.type("Roll the scroll", "100")
   wait(300ms)
   right_edge = tab.bounding_box(stage).width / scale_of(tab)
-  expect wears(tab, right_edge - 800.0, 500, "#37729e")
+  expect wears(tab, right_edge - 800.0, 500, blue)
 }
 
 test "someone whose family is to their left holds their fan on that side" {
@@ -205,7 +191,7 @@ test "a long, wet splash shows for as long as either end of it is in view" {
 fn robe_and_hat(tab: BrowserTab) -> (Int, Int) {
   wait(200ms)
   (
-    points_on(540, 455).count(((x, y)) => paint_at(tab, F64(x), F64(y)) == "#37729e"),
+    points_on(540, 455).count(((x, y)) => paint_at(tab, F64(x), F64(y)) == blue),
     [599.0, 600.0, 601.0].count(x => paint_at(tab, x, 523) == "#d2ab5c"),
   )
 }
@@ -227,7 +213,7 @@ test "a tree covers someone who's behind it, except while their card shows" {
   covered = robe_and_hat(tab)
   expect covered.0 < robe / 2 and covered.1 == hat
   point_at_person(tab, 540, 455)
-  expect tab.texts(css("aside h2")) == ["Jiang Fei"] and robe_and_hat(tab) == (robe, hat)
+  expect card(tab) == ["Jiang Fei"] and robe_and_hat(tab) == (robe, hat)
   point(tab, 900, 600)
   expect robe_and_hat(tab) == covered
 }
@@ -287,11 +273,11 @@ test "loose mud and the red thread show over a cottage" {
 test "someone who has been moved far from their splash shows where they stand, and their stain stays" {
   tab = open_after_long_move()
   expect paint_at(tab, 300, 495) == "none" and color(tab, "#ground", 300, 500).b < 160
-  expect wears(tab, 650, 500, "#c4452f")
+  expect wears(tab, 650, 500, red)
   roll_by(tab, 2500.0)
-  expect wears(tab, 500, 500, "#b3a68f") and color(tab, "#ground", 500, 500).b > 160
+  expect wears(tab, 500, 500, hemp) and color(tab, "#ground", 500, 500).b > 160
   point_at_person(tab, 500, 500)
-  expect tab.texts(css("aside h2")) == ["An"]
+  expect card(tab) == ["An"]
 }
 
 test "the ground takes a family's color where they stand, far from their splashes" {
