@@ -55,7 +55,9 @@ async function expectDrawnWithin(tab, selector, frame) {
   assert.equal(ink.filter(pixel => !isInside(pixel, box)).length, 0, `${selector} is drawn outside ${frame}`)
 }
 
-async function checkTicket(tab) {
+// A reversed name leaves the line in order, a pile of accents is kept through a reload but drawn only
+// on the card, and an ordinary name isn't cut off.
+async function checkLineAndCard(tab) {
   await tab.open(couples)
   await tab.choose(350, 400)
   await tab.rename(reversed)
@@ -138,5 +140,5 @@ async function checkEveryPlace(tab) {
 
 await withTab([], async tab => {
   await checkEveryPlace(tab)
-  await checkTicket(tab)
+  await checkLineAndCard(tab)
 })

@@ -21,6 +21,16 @@ fn is_pictured_in(picture: Picture, x: Int, y: Int, dye: Str) -> Bool {
   is_on_lap(dye, (dx, dy) => pixel(picture, x + dx, y + dy))
 }
 
+test "the saved picture spans everyone, and not just those in view" {
+  tab = open_hamlet()
+  tab.click("Save picture")
+  expect test_tabs.becomes_true(10s, () => tab.downloads().size == 1)
+  png = tab.downloads()[0]
+
+  // They stand from 308 to 4060, with a margin of 220 on each side, at 1.5 pixels a unit.
+  expect png.name == "nuwa-scroll.png" and png.body.be32(16) == 6288 and png.body.be32(20) == 1200
+}
+
 test "the saved picture has everyone in their colors, with their cottage and the loose mud" {
   set_time_limit(180s)
   (picture, left) = (saved_picture(open_hamlet()), 88)

@@ -203,16 +203,6 @@ test "a move ends Redo" {
   expect tab.is_disabled("Redo")
 }
 
-test "a move doesn't save over a scroll that its tab has missed, and says so" {
-  tab = open_couples()
-  pick_up(tab, 950, 400)
-  newer = save_of(helpers.scroll_at([(300, 400)]))
-  tab.store(:local, "scroll", newer, is_heard: false)
-  click_at(tab, 600, 600)
-  expect tab.stored(:local, "scroll") == newer and census(tab) == "1 person, 0 families"
-  expect tab.screen().contains("your last change wasn't kept") and card(tab).is_empty()
-}
-
 // Whether a faint red robe shows at a spot.
 fn has_copy_at(tab: BrowserTab, x: F64, y: F64) -> Bool {
   wait(200ms)

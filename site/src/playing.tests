@@ -148,7 +148,7 @@ pub fn make_people(tab: BrowserTab) {
 }
 
 // Has Nuwa flick, and waits until her mud has stood up.
-pub fn flick(tab: BrowserTab) {
+pub fn flick_and_wait(tab: BrowserTab) {
   tab.press("f")
   wait(5s)
 }

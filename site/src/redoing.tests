@@ -1,6 +1,6 @@
 // Redo, as a player meets it.
 import test_tabs { BrowserTab, css, wait }
-import ./playing { flick, mud_shown, open_page, people_shown, rows_listed, wash_away }
+import ./playing { flick_and_wait, mud_shown, open_page, people_shown, rows_listed, wash_away }
 
 with test_tabs
 
@@ -16,9 +16,9 @@ fn village_shown(tab: BrowserTab) -> List<Text> {
 test "each Redo brings back one flick, which is saved and can be undone again" {
   set_time_limit(180s)
   tab = open_page()
-  flick(tab)
+  flick_and_wait(tab)
   first = village_shown(tab)
-  flick(tab)
+  flick_and_wait(tab)
   (both, save) = (village_shown(tab), tab.stored(:local, "scroll"))
   expect tab.is_disabled("Redo")
   for _ in 0..2 { tab.click("Undo") }
@@ -42,13 +42,13 @@ type Ending = throw | reload | new_scroll | other_tab
 test "there's nothing to redo after a throw, a reload, a new scroll or a change in another tab" {
   set_time_limit(300s)
   tab = open_page()
-  for _ in 0..2 { flick(tab) }
+  for _ in 0..2 { flick_and_wait(tab) }
 
   tab.click("Undo")
   expect tab.is_enabled("Redo")
   mud = match Ending.all[each(0..4)] {
     :throw => {
-      flick(tab)
+      flick_and_wait(tab)
       [0, 4800, 4800]
     }
     :reload => {
@@ -60,7 +60,7 @@ test "there's nothing to redo after a throw, a reload, a new scroll or a change 
       [0, 0, 0]
     }
     :other_tab => {
-      flick(open_page())
+      flick_and_wait(open_page())
       [0, 4800, 4800]
     }
   }

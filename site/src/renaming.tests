@@ -203,16 +203,6 @@ test "mud that leaves a rope that's still swinging closes the field" {
   expect not is_open(tab) and mud_shown(tab)[1] > 400
 }
 
-test "a renaming doesn't save over a scroll that its tab has missed, and says so" {
-  tab = open_couples()
-  begin_renaming(tab, 950, 400)
-  newer = save_of(helpers.scroll_at([(300, 400)]))
-  tab.store(:local, "scroll", newer, is_heard: false)
-  enter_name(tab, "Pebble")
-  expect tab.stored(:local, "scroll") == newer and census(tab) == "1 person, 0 families"
-  expect tab.screen().contains("your last change wasn't kept") and card(tab).is_empty()
-}
-
 fn is_inside(inner: BoundingBox, outer: BoundingBox) -> Bool {
   outer.x <= inner.x
     and inner.x + inner.width <= outer.x + outer.width

@@ -1,14 +1,56 @@
-// Looks for ways to lose what a player has made.
+// The save itself: when it's made, what opens from it and how tabs share it. That a command's
+// result outlasts a reload is tested with the command.
 import test_tabs { BrowserTab, css, wait }
 import ./helpers { drop_at, save_of, scroll_of }
 import ./playing {
-  begin_renaming, census, click_at, dip, enter_name, flick, last_save, make_people, mud_shown,
-  open_couples, open_hamlet, open_page, people_shown, pick_up, point, point_at_person, swing,
-  wash_away,
+  begin_renaming, card, census, click_at, dip, enter_name, flick_and_wait, last_save, make_people,
+  mud_shown, open_couples, open_hamlet, open_page, people_shown, pick_up, point, point_at_person,
+  swing, wash_away,
 }
 import ./scroll { Scroll }
 
 with test_tabs
+
+test "a saved scroll opens with its people and its mud" {
+  tab = open_hamlet()
+  expect census(tab) == "6 people, 2 families" and mud_shown(tab) == [184, 730, 914]
+}
+
+test "new people are still there after a reload" {
+  set_time_limit(120s)
+  tab = open_page()
+  make_people(tab)
+  (people, mud) = (census(tab), mud_shown(tab))
+  tab.reload()
+  expect people_shown(tab) > 0 and census(tab) == people and mud_shown(tab) == mud
+}
+
+test "mud that's wet at a reload stands up afterward" {
+  set_time_limit(120s)
+  tab = open_hamlet()
+  dip(tab)
+  swing(tab)
+  mud = mud_shown(tab)
+  expect people_shown(tab) == 6 and mud[1] > 730
+  tab.reload()
+  expect people_shown(tab) > 6 and mud_shown(tab) == mud
+}
+
+test "a save that can't be read gives an empty scroll" {
+  expect people_shown(open_page(saved: "mud")) == 0
+}
+
+test "two tabs share one scroll, even if one is in the middle of a swing" {
+  set_time_limit(120s)
+  (first, second) = (open_hamlet(), open_page())
+  dip(first)
+  swing(first)
+  wash_away(second)
+  wait(2s)
+  for tab in [first, second] {
+    expect people_shown(tab) == 0 and mud_shown(tab) == [0, 0, 0]
+  }
+}
 
 fn fifty_people() -> Scroll {
   scroll_of(List.filled_by(50, i => drop_at(100 + 90 * i, 400, 200)))
@@ -141,51 +183,6 @@ test "a tab that was left with wet mud doesn't save it again over a newer scroll
   expect people_shown(tab) == 50
 }
 
-// Holds a shortcut until its key has repeated twice.
-fn hold(tab: BrowserTab, shortcut: Str) {
-  keys = shortcut.split('+').list()
-  for key in keys { tab.key_down(key) }
-
-  for _ in 0..2 { tab.key_repeat(keys[keys.size - 1]) }
-
-  for key in reverse keys { tab.key_up(key) }
-}
-
-test "however long a key is held, it takes one flick off the page if it's Undo's, and else none" {
-  set_time_limit(180s)
-  tab = open_page()
-  var flicks = 4
-  for _ in 0..flicks { flick(tab) }
-
-  tab.focus("Undo")
-  for shortcut in ["left", "right", "?", "escape", "ctrl+shift+z", "f"] {
-    hold(tab, shortcut)
-    expect mud_shown(tab)[1] == 2400 * flicks
-  }
-
-  for shortcut in ["enter", "space", "ctrl+z"] {
-    hold(tab, shortcut)
-    flicks -= 1
-    expect mud_shown(tab)[1] == 2400 * flicks
-  }
-
-  // Redo's keys each put one back.
-  tab.focus("Redo")
-  for shortcut in ["enter", "space", "ctrl+shift+z"] {
-    hold(tab, shortcut)
-    flicks += 1
-    expect mud_shown(tab)[1] == 2400 * flicks
-  }
-}
-
-test "an arrow key that's held goes on rolling" {
-  tab = open_page()
-  hold(tab, "right")
-  for _ in 0..2 { tab.press("left") }
-
-  expect tab.value("Roll the scroll") != "0"
-}
-
 test "two tabs that flick at once end with the same scroll, which has everyone who was there" {
   set_time_limit(120s)
   tabs = [open_hamlet(), open_page()]
@@ -252,7 +249,7 @@ test "a tab says nothing if the newer scroll kept the wet mud that it saved on l
   first.hide()
   wait(300ms)
   kept = people_shown(second)
-  flick(second)
+  flick_and_wait(second)
   first.show()
   expect people_shown(first) == people_shown(second) > kept > 0 and notices(first).is_empty()
 }
@@ -268,6 +265,26 @@ test "Redo doesn't save over a scroll that its tab has missed, and says so once"
   expect people_shown(tab) == 50 and notices(tab).size == 1 and tab.is_disabled("Redo")
 }
 
+test "a move doesn't save over a scroll that its tab has missed, and says so" {
+  tab = open_couples()
+  pick_up(tab, 950, 400)
+  newer = save_of(helpers.scroll_at([(300, 400)]))
+  tab.store(:local, "scroll", newer, is_heard: false)
+  click_at(tab, 600, 600)
+  expect tab.stored(:local, "scroll") == newer and census(tab) == "1 person, 0 families"
+  expect tab.screen().contains("your last change wasn't kept") and card(tab).is_empty()
+}
+
+test "a renaming doesn't save over a scroll that its tab has missed, and says so" {
+  tab = open_couples()
+  begin_renaming(tab, 950, 400)
+  newer = save_of(helpers.scroll_at([(300, 400)]))
+  tab.store(:local, "scroll", newer, is_heard: false)
+  enter_name(tab, "Pebble")
+  expect tab.stored(:local, "scroll") == newer and census(tab) == "1 person, 0 families"
+  expect tab.screen().contains("your last change wasn't kept") and card(tab).is_empty()
+}
+
 // So many people in rows, each of them alone.
 fn save_with(people: Int) -> Text {
   places = List.filled_by(people, i => (100 + 100 * (i % 40), 400 + 200 * (i / 40)))
@@ -276,7 +293,7 @@ fn save_with(people: Int) -> Text {
 
 fn expect_to_play_on(tab: BrowserTab) {
   elders = people_shown(tab)
-  flick(tab)
+  flick_and_wait(tab)
   expect last_save(tab).people.size == people_shown(tab) > elders
   expect not tab.screen().contains("Something went wrong")
 }
@@ -348,7 +365,7 @@ test "whatever a window is doing when another saves, it comes to that scroll and
   pass_time(tab, pastime, () => tab.store(:local, "scroll", save_with(0), is_heard: is_heard))
 
   // A window that had nothing to save finds out on its next flick.
-  if not is_heard and pastime is :pointing | :browsing | :dipping { flick(tab) }
+  if not is_heard and pastime is :pointing | :browsing | :dipping { flick_and_wait(tab) }
 
   expect people_shown(tab) == 0 and tab.stored(:local, "scroll") == save_with(0)
   expect is_heard or notices(tab).size == 1

@@ -140,8 +140,9 @@ test "a newcomer whose turn it is for a name that was typed takes the next" {
   expect names(settled) == ["Feng Bao", "Feng Chun", "Chun"]
 }
 
-// The ticket's rules, on a plain list. It shares no code with Settlement or Kinship. `family`
-// counts the families that had formed before theirs.
+// The README's rules for joining and leaving a family, for its color and for its people's given
+// names, on a plain list. It shares no code with Settlement or Kinship. `family` counts the
+// families that had formed before theirs.
 data Resident { place: (Int, Int), name: Int, family: Int? = none }
 data Model { people: List<Resident> = [], dyes: List<Int> = [] }
 

@@ -1,36 +1,12 @@
-import test_tabs { wait }
+// The commands on the whole scroll, such as New scroll and Undo, and their keys. Moving, renaming
+// and Redo have files of their own, and any test of the save itself belongs in saving.tests.
+import test_tabs { BrowserTab, wait }
 import ./helpers { save_of }
 import ./playing {
-  census, dip, make_people, mud_shown, open_hamlet, open_page, people_shown, swing, wash_away,
+  census, flick_and_wait, make_people, mud_shown, open_hamlet, open_page, people_shown, wash_away,
 }
 
 with test_tabs
-
-test "a saved scroll opens with its people and its mud" {
-  tab = open_hamlet()
-  expect census(tab) == "6 people, 2 families" and mud_shown(tab) == [184, 730, 914]
-}
-
-test "new people are still there after a reload" {
-  set_time_limit(120s)
-  tab = open_page()
-  make_people(tab)
-  (people, mud) = (census(tab), mud_shown(tab))
-  tab.reload()
-  expect people_shown(tab) > 0 and census(tab) == people and mud_shown(tab) == mud
-}
-
-test "two tabs share one scroll, even if one is in the middle of a swing" {
-  set_time_limit(120s)
-  (first, second) = (open_hamlet(), open_page())
-  dip(first)
-  swing(first)
-  wash_away(second)
-  wait(2s)
-  for tab in [first, second] {
-    expect people_shown(tab) == 0 and mud_shown(tab) == [0, 0, 0]
-  }
-}
 
 test "a new scroll has to be confirmed, and then stays empty" {
   tab = open_hamlet()
@@ -40,10 +16,6 @@ test "a new scroll has to be confirmed, and then stays empty" {
   wash_away(tab)
   tab.reload()
   expect people_shown(tab) == 0 and tab.is_disabled("New scroll")
-}
-
-test "a save that can't be read gives an empty scroll" {
-  expect people_shown(open_page(saved: "mud")) == 0
 }
 
 test "Undo takes back the last flick for good, and leaves the rest" {
@@ -70,27 +42,6 @@ test "Undo can't reach back past a new scroll, from this tab or another" {
   expect first.is_disabled("Undo")
 }
 
-test "mud that's wet at a reload stands up afterward" {
-  set_time_limit(120s)
-  tab = open_hamlet()
-  dip(tab)
-  swing(tab)
-  mud = mud_shown(tab)
-  expect people_shown(tab) == 6 and mud[1] > 730
-  tab.reload()
-  expect people_shown(tab) > 6 and mud_shown(tab) == mud
-}
-
-test "the saved picture spans everyone, and not just those in view" {
-  tab = open_hamlet()
-  tab.click("Save picture")
-  expect test_tabs.becomes_true(10s, () => tab.downloads().size == 1)
-  png = tab.downloads()[0]
-
-  // They stand from 308 to 4060, with a margin of 220 on each side, at 1.5 pixels a unit.
-  expect png.name == "nuwa-scroll.png" and png.body.be32(16) == 6288 and png.body.be32(20) == 1200
-}
-
 test "a scroll of a thousand people takes its last flick, and then says that it's full" {
   set_time_limit(180s)
   tab = open_page(saved: save_of(helpers.world_after(39).scroll))
@@ -104,4 +55,49 @@ test "a scroll of a thousand people takes its last flick, and then says that it'
   people = census(tab)
   tab.reload()
   expect census(tab) == people and mud_shown(tab) == [0, 96_000, 96_000]
+}
+
+// Holds a shortcut until its key has repeated twice.
+fn hold(tab: BrowserTab, shortcut: Str) {
+  keys = shortcut.split('+').list()
+  for key in keys { tab.key_down(key) }
+
+  for _ in 0..2 { tab.key_repeat(keys[keys.size - 1]) }
+
+  for key in reverse keys { tab.key_up(key) }
+}
+
+test "however long a key is held, it takes one flick off the page if it's Undo's, and else none" {
+  set_time_limit(180s)
+  tab = open_page()
+  var flicks = 4
+  for _ in 0..flicks { flick_and_wait(tab) }
+
+  tab.focus("Undo")
+  for shortcut in ["left", "right", "?", "escape", "ctrl+shift+z", "f"] {
+    hold(tab, shortcut)
+    expect mud_shown(tab)[1] == 2400 * flicks
+  }
+
+  for shortcut in ["enter", "space", "ctrl+z"] {
+    hold(tab, shortcut)
+    flicks -= 1
+    expect mud_shown(tab)[1] == 2400 * flicks
+  }
+
+  // Redo's keys each put one back.
+  tab.focus("Redo")
+  for shortcut in ["enter", "space", "ctrl+shift+z"] {
+    hold(tab, shortcut)
+    flicks += 1
+    expect mud_shown(tab)[1] == 2400 * flicks
+  }
+}
+
+test "an arrow key that's held goes on rolling" {
+  tab = open_page()
+  hold(tab, "right")
+  for _ in 0..2 { tab.press("left") }
+
+  expect tab.value("Roll the scroll") != "0"
 }
