@@ -4,7 +4,8 @@ import ./helpers { drop_at, save_of }
 import ./playing {
   card, census, click_at, click_person, color, dip, line, met_at, mud_shown, open_couples,
   open_hamlet, open_page, open_with_people, people_shown, phone, pick_up, point, points_on,
-  press_in_list, rows_listed, save_a_newcomer, scale_of, slide, stage, tap_person, touch, wash_away,
+  press_in_list, rows_listed, save_a_newcomer, scale_of, slide, stage, tap_at, tap_person, touch,
+  wash_away,
 }
 
 with test_tabs
@@ -132,6 +133,38 @@ test "Escape or Cancel calls a move off with nothing changed, and brings back th
   expect card(tab) == ["Feng Bao"] and not tab.is_visible("Cancel")
   click_at(tab, 600, 300)
   expect tab.stored(:local, "scroll") == save and tab.is_disabled("Undo")
+}
+
+test "once the scroll has been rolled, even back again, calling a move off brings back no card" {
+  tab = open_couples()
+  pick_up(tab, 350, 400)
+  for key in ["right", "left"] { tab.press(key) }
+
+  point(tab, 600, 600)
+  expect line(tab) == "Feng Bao would be alone."
+  tab.press("escape")
+  expect not tab.is_visible("Cancel") and card(tab).is_empty()
+  expect census(tab) == "4 people, 2 families" and tab.is_disabled("Undo")
+}
+
+test "the right button sets nobody down" {
+  tab = open_couples()
+  pick_up(tab, 350, 400)
+  point(tab, 600, 600)
+  tab.right_click(stage)
+  expect tab.is_visible("Cancel")
+  expect census(tab) == "4 people, 2 families" and tab.is_disabled("Undo")
+}
+
+test "the keys for Undo and Redo leave a move on while those are disabled" {
+  tab = open_couples()
+  pick_up(tab, 350, 400)
+  expect tab.is_disabled("Undo") and tab.is_disabled("Redo")
+  for key in ["ctrl+z", "ctrl+shift+z"] { tab.press(key) }
+
+  expect tab.is_visible("Cancel")
+  click_at(tab, 1000, 400)
+  expect card(tab) == ["Jiang Bao"]
 }
 
 type Interruption = flick | undo | redo | new_scroll | other_tab
@@ -267,6 +300,23 @@ test "on a phone, two fingers roll during a move, and one aims and sets them dow
   expect has_copy_at(tab, 300, 400) and tab.is_visible("Feng Bao would join the Jiang family.")
   tab.finger_up(finger: 1)
   expect card(tab) == ["Jiang Bao"] and mud_shown(tab) == [100, 400, 500]
+}
+
+test "a second finger that comes late takes away the aim, and neither sets them down" {
+  tab = open_couples(touch_screen: phone)
+  tap_person(tab, 300, 400)
+  tab.tap("Move")
+  wait(1s)
+  touch(tab, 150, 600)
+  wait(500ms)
+  expect line(tab) == "Feng An would be alone."
+  touch(tab, 250, 600, finger: 2)
+  expect line(tab) == "Click or touch the paper to set Feng An down."
+  for finger in [1, 2] { tab.finger_up(finger: finger) }
+
+  expect tab.is_visible("Cancel") and tab.is_disabled("Undo")
+  tap_at(tab, 150, 600)
+  expect card(tab) == ["An"] and census(tab) == "4 people, 1 family"
 }
 
 test "on a small phone, a tap doesn't go on to press the button that appears under it" {

@@ -36,6 +36,9 @@ test "what can't be seen isn't counted" {
   expect length(unseen) == 0 and length("{unseen}Bao{unseen}") == 3
 }
 
+// The blank braille cell can't be seen either, which is one of the README's limits.
+expect length("\u{2800}") == 1
+
 test "names are alike if a reader couldn't tell them apart" {
   expect are_alike("Zo\u{eb}", "Zoe\u{308}") and are_alike("Bao", "Bao\u{200b}")
   expect not are_alike("Bao", "bao") and not are_alike("Zoe", "Zo\u{eb}")

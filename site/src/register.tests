@@ -1,7 +1,8 @@
 import test_tabs { BrowserTab, css, role, wait }
 import ./helpers { save_of }
 import ./playing {
-  card, census, names_listed, open_hamlet, open_page, open_with_people, point_at_person, stage,
+  card, census, names_listed, open_hamlet, open_page, open_with_people, point_at_person,
+  press_in_list, stage,
 }
 
 with test_tabs
@@ -65,4 +66,24 @@ test "relatives who would share a name take the next ones, the oldest first, and
     [(100, 400), (200, 400), (100, 460), (150, 430)],
     ["Feng An", "Feng Chun", "Feng Bao", "Feng Dan"],
   )
+}
+
+test "the eighty-first family has the first surname again, and a number" {
+  set_time_limit(120s)
+  tab = open_with_people(List.filled_by(162, i => {
+    couple = i / 2
+    (100 + 200 * (couple % 21) + 50 * (i % 2), 300 + 100 * (couple / 21))
+  }))
+
+  expect census(tab) == "162 people, 81 families"
+  press_in_list(tab, ["Feng family no. 2"])
+  rows = tab.texts(role(:treeitem))
+  expect rows[rows.size - 4..] == [
+    "Shao family 2 people",
+    "Feng family no. 2 2 people",
+    "Feng Xiu A sturdy villager, sitting",
+    "Feng Ying A sturdy villager, sitting",
+  ]
+  tab.click(css("[role=treeitem]", showing: "Feng Ying"))
+  expect card(tab) == ["Feng Ying"] and tab.is_visible("One of 2 in the Feng family no. 2")
 }

@@ -317,6 +317,19 @@ test "mud that stands up just after another window has saved gives way, and the 
   expect_to_play_on(tab)
 }
 
+// This is one of the README's limits, and not what a player would want.
+test "a first flick that stands up just after an empty scroll is saved only shows on a reload" {
+  set_time_limit(120s)
+  tab = open_page()
+  tab.press("f")
+  wait(2s)
+  tab.store(:local, "scroll", save_with(0), is_heard: false)
+  wait(3s)
+  expect people_shown(tab) == 0 and notices(tab).is_empty()
+  tab.reload()
+  expect people_shown(tab) == last_save(tab).people.size > 0
+}
+
 type Pastime = pointing | moving | renaming | browsing | dipping | swinging | flicking | redoing
 
 // Begins something, lets `interrupt` happen in the middle of it, and goes on as if it hadn't.
