@@ -4,6 +4,7 @@ import widgets/toasts
 import widgets/tooltips
 import ./graphics
 import ./overview { Overview }
+import ./pointers
 import ./stage { Stage }
 import ./studio
 import ./tally { Tally }
@@ -17,7 +18,7 @@ view Page() {
     class="dark"
     on.keydown={toolbar.press(event)}
     on.mount={graphics.watch(element)}
-    on.pointerdown={stage.notice_press(event)}
+    on.pointerdown={pointers.press_anywhere(event)}
   >
     <header>
       <h1><img src="/seal.svg" alt="" width="32" height="32"/>"Nuwa Flicks the Rope"</h1><Toolbar/>
