@@ -60,12 +60,14 @@ pub view Card(number: Int, on.move: PointerEvent) {
   live feet = studio.creation.village.villagers[number].feet()
   live across = (@feet.x - studio.shown.left) / studio.shown.width
   live can_edit = studio.creation.can_edit()
+  live is_renaming = studio.activity is :renaming(_)
+  live is_chosen = @is_renaming or studio.activity is :chosen(_)
 
   <aside
     class="light"
     class.on-left={@across > 0.5}
     class.above={@feet.y > 440.0}
-    class.renaming={studio.is_renaming}
+    class.renaming={@is_renaming}
     aria-label={@about.name}
     style.--x="{100.0 * @across}%"
     style.--y="{@feet.y * studio.shown.scale}px"
@@ -73,7 +75,7 @@ pub view Card(number: Int, on.move: PointerEvent) {
     <header>
       <div class="title">
         <h2><Name villager={studio.creation.village.villagers[number]}/></h2>
-        if studio.chosen is not none {
+        if @is_chosen {
           <div class="edits">
             <button id="rename" class="small" disabled={not @can_edit} on.click={rename()}>
               "Rename"
@@ -84,13 +86,13 @@ pub view Card(number: Int, on.move: PointerEvent) {
           </div>
         }
       </div>
-      if studio.chosen is not none {
-        <button class="ghost icon small" aria-label="Close the card" on.click={studio.choose(none)}>
+      if @is_chosen {
+        <button class="ghost icon small" aria-label="Close the card" on.click={studio.close_card()}>
           <Icon name={icons.x}/>
         </button>
       }
     </header>
-    if studio.is_renaming {
+    if @is_renaming {
       <NameForm given_name={studio.creation.village.villagers[number].given_name}/>
     }
     <p>{@about.family}</p>

@@ -21,12 +21,12 @@ pub view NameForm(given_name: Str) {
 
   fn save() {
     @objection = studio.rename(@typed)
-    if studio.chosen is none { return }  // A newer scroll has been opened instead.
+    if studio.activity is :idle { return }  // A newer scroll has been opened instead.
     Window.focus(if @objection is none { "rename" } else { "given-name" })
   }
 
   fn cancel() {
-    studio.cancel_renaming()
+    studio.call_off_edit()
     Window.focus("rename")
   }
 

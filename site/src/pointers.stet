@@ -149,9 +149,9 @@ fn catch_up() {
 
 fn lead(step: Step, event: PointerEvent) {
   match step {
-    :press => {
-      studio.choose(studio.person_at(event.x, event.y))
-      if studio.chosen is none { studio.lead(event.x, event.y) }
+    :press => match studio.person_at(event.x, event.y) {
+      some(person) => studio.choose(person)
+      none => studio.lead(event.x, event.y)
     }
     :drag(_) => if studio.mover is none { studio.lead(event.x, event.y) }
     :lift => {}  // She's let go however a press ends.
@@ -162,9 +162,9 @@ fn lead(step: Step, event: PointerEvent) {
 // Placing someone, from the press on Move until they're set down or Cancel is pressed. The second
 // half of a double press on Move does neither.
 
-pub fn press_move(person: Int, click: PointerEvent) {
+pub fn press_move(click: PointerEvent) {
   double_press.begin(click)
-  studio.begin_move(person)
+  studio.begin_move()
 }
 
 fn place(step: Step, event: PointerEvent) {
@@ -180,7 +180,7 @@ fn place(step: Step, event: PointerEvent) {
 
 // Stet itself drops a second click on a button, but not every tap that counts as a second one here.
 pub fn press_cancel(click: PointerEvent) {
-  if not double_press.is_second_tap(click) { studio.cancel_move() }
+  if not double_press.is_second_tap(click) { studio.call_off_edit() }
 }
 
 // A drag can go on past the edge of the paper.

@@ -45,7 +45,7 @@ pub view Stage() {
     }
     <div aria-live="polite">
       if studio.mover is none and studio.introduced is some(number) {
-        <Card number={number} key={number} on.move={pointers.press_move(number, value)}/>
+        <Card number={number} key={number} on.move={pointers.press_move(value)}/>
       }
     </div>
   </div>

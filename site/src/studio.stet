@@ -1,6 +1,7 @@
 // The page's state, and all the ways to change it.
 import storage
 import widgets/toasts
+import ./activity { Activity }
 import ./naming
 import ./paper { Spot }
 import ./scroll { Scroll, read_save }
@@ -16,68 +17,55 @@ live kept =
 pub var creation = World(Random.below(1_000_000_000))
 pub live shown = @creation.shown
 
-// The page introduces whoever is being moved, or else was chosen by a click or a tap, or else is
-// under the pointer.
-pub var chosen: Int? = none
-var pointed_at: Int? = none
-pub live introduced = [@mover, @chosen, @pointed_at].filter_map(it => it).first()
+// It goes back to idle whenever the scroll is replaced, since a person's number may then mean
+// someone else, or nobody.
+pub var activity = Activity.idle
 
-pub fn choose(person: Int?) {
-  if person != @chosen { cancel_renaming() }
-  @chosen = person
-  @pointed_at = none
-}
-
-pub fn visit(person: Int) {
-  roll_to(@creation.village.villagers[person].feet().x - @shown.width / 2.0)
-  if @mover is none { choose(person) }
-}
-
-pub fn point_at(person: Int?) { @pointed_at = person }
-
-pub fn person_at(x: F64, y: F64) -> Int? { @creation.village.person_at(@shown.point_under(x, y)) }
-
-// Whoever is being moved, and the pixel of the stage that they're being held over.
-pub var mover: Int? = none
-var aim: Vector? = none
+pub live introduced = @activity.person()
+pub live mover: Int? = if @activity is :moving(move) { move.person } else { none }
+live aim: Vector? = if @activity is :moving(move) { move.aim } else { none }
 live wish = @aim.map(pixel => @shown.point_under(pixel.x, pixel.y))
 pub live destination = spot_for_mover()
 
 fn spot_for_mover() -> Spot? { @creation.village.settlement.spot_for(try @mover, try @wish) }
 
-pub fn begin_move(person: Int) {
-  if not @creation.can_edit() { return }
-  cancel_renaming()
-  @mover = person
-  @aim = none
+pub fn person_at(x: F64, y: F64) -> Int? { @creation.village.person_at(@shown.point_under(x, y)) }
+
+pub fn point_at(person: Int?) { @activity.point_at(person) }
+
+pub fn choose(person: Int) { @activity.choose(person) }
+
+pub fn close_card() { @activity.close_card() }
+
+pub fn visit(person: Int) {
+  roll_to(@creation.village.villagers[person].feet().x - @shown.width / 2.0)
+  choose(person)
 }
 
-pub fn aim_at(pixel: Vector?) { @aim = pixel }
+pub fn begin_move() {
+  if @creation.can_edit() { @activity.begin_move() }
+}
 
-pub fn cancel_move() { @mover = none }
+pub fn aim_at(pixel: Vector?) { @activity.aim_at(pixel) }
 
 pub fn set_down() {
   person = @mover else return
   point = @wish else return
-  cancel_move()
+  @activity = :chosen(person)
   @creation.move(person, point)
-  choose(person)
   save()
 }
 
-// Whether the chosen person's card has its field for a new name open.
-pub var is_renaming = false
-
-pub fn begin_renaming() { @is_renaming = @chosen is not none and @creation.can_edit() }
-
-pub fn cancel_renaming() { @is_renaming = false }
+pub fn begin_renaming() {
+  if @creation.can_edit() { @activity.begin_renaming() }
+}
 
 // If the name can't be used, this says why, and the field stays open.
 pub fn rename(typed: Str) -> Objection? {
-  if not @is_renaming { return none }
-  (person, name) = (try @chosen, naming.tidy(typed))
+  :renaming(person) = @activity else return none
+  name = naming.tidy(typed)
   if @creation.village.settlement.objection_to(person, name) is some(why) { return why }
-  cancel_renaming()
+  @activity.end_edit()
   if name != @creation.village.villagers[person].given_name {
     @creation.rename(person, name)
     save()
@@ -86,16 +74,7 @@ pub fn rename(typed: Str) -> Objection? {
   none
 }
 
-fn call_off_edits() {
-  cancel_move()
-  cancel_renaming()
-}
-
-// People's numbers may mean someone else on the scroll that's coming, or nobody.
-fn forget_people() {
-  cancel_move()
-  choose(none)
-}
+pub fn call_off_edit() { @activity.end_edit() }
 
 task resume { open_saved() }
 
@@ -110,7 +89,7 @@ fn open_saved() {
     )
   }
 
-  forget_people()
+  @activity = :idle
   @creation.open(Scroll.restore(@kept.value) else panic("a save is only read if it can be opened"))
 }
 
@@ -156,27 +135,27 @@ fn save() {
 }
 
 pub fn start_over() {
-  forget_people()
+  @activity = :idle
   @creation.open(Scroll())
   save()
 }
 
 pub fn flick() {
   if not @creation.can_flick() { return }
-  call_off_edits()
+  call_off_edit()
   @creation.flick()
 }
 
 pub fn undo() {
   if not @creation.can_undo() { return }
-  forget_people()
+  @activity = :idle
   @creation.undo()
   save()
 }
 
 pub fn redo() {
   if not @creation.can_redo() { return }
-  forget_people()
+  @activity = :idle
   @creation.redo()
   save()
 }
@@ -193,7 +172,7 @@ pub fn advance(seconds: F64) {
     }
   }
 
-  if @creation.is_wet() { call_off_edits() }
+  if @creation.is_wet() { call_off_edit() }
 }
 
 pub fn resize(pixels_across: F64, pixels_down: F64, sharpness: F64) {
@@ -201,7 +180,7 @@ pub fn resize(pixels_across: F64, pixels_down: F64, sharpness: F64) {
 }
 
 pub fn roll_to(left: F64) {
-  choose(none)
+  close_card()
   @creation.show(@shown.rolled_to(left))
 }
 
@@ -209,7 +188,7 @@ pub fn roll_by(pixels: F64) { roll_to(@shown.left + pixels / @shown.scale) }
 
 // Takes hold of Nuwa's hand if need be, and leads it to a pixel of the stage. She stays in view.
 pub fn lead(x: F64, y: F64) {
-  choose(none)
+  close_card()
   point = @shown.point_under(x.clamp(0.0, @shown.width * @shown.scale), y)
   if @creation.hand.guide == :player {
     @creation.hand.lead(point)

@@ -25,7 +25,7 @@ var shows_help = false
 
 pub fn press(event: KeyEvent) {
   if event.key == "Escape" {
-    if studio.mover is none { studio.choose(none) } else { studio.cancel_move() }
+    if studio.mover is none { studio.close_card() } else { studio.call_off_edit() }
   }
 
   chosen = @listener.press(event, @commands) else return
