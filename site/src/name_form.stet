@@ -20,9 +20,14 @@ pub view NameForm(given_name: Str) {
   var objection: Objection? = none
 
   fn save() {
-    @objection = studio.rename(@typed)
-    if studio.activity is :idle { return }  // A newer scroll has been opened instead.
-    Window.focus(if @objection is none { "rename" } else { "given-name" })
+    match studio.rename(@typed) {
+      :accepted => Window.focus("rename")
+      :refused(why) => {
+        @objection = why
+        Window.focus("given-name")
+      }
+      :card_gone => {}
+    }
   }
 
   fn cancel() {

@@ -248,10 +248,10 @@ test "a tab says nothing if the newer scroll kept the wet mud that it saved on l
   wait(2s)
   first.hide()
   wait(300ms)
-  kept = people_shown(second)
+  elders = people_shown(second)
   flick_and_wait(second)
   first.show()
-  expect people_shown(first) == people_shown(second) > kept > 0 and notices(first).is_empty()
+  expect people_shown(first) == people_shown(second) > elders > 0 and notices(first).is_empty()
 }
 
 test "Redo doesn't save over a scroll that its tab has missed, and says so once" {

@@ -1,18 +1,14 @@
-// The page's state, and all the ways to change it.
-import storage
-import widgets/toasts
+// The world on the page and what the player is doing to it, with all the ways to change them.
 import ./activity { Activity }
 import ./naming
 import ./paper { Spot }
-import ./scroll { Scroll, read_save }
+import ./saving { save }
+import ./scroll { Scroll }
 import ./settlement { Objection }
 import ./sound
 import ./vector { Vector }
 import ./viewport { Viewport }
 import ./world { World }
-
-live kept =
-  storage.slot("scroll", Scroll().saved(), from_text: read_save, on.outside_change: open_saved())
 
 pub var creation = World(Random.below(1_000_000_000))
 pub live shown = @creation.shown
@@ -60,83 +56,31 @@ pub fn begin_renaming() {
   if @creation.can_edit() { @activity.begin_renaming() }
 }
 
-// If the name can't be used, this says why, and the field stays open.
-pub fn rename(typed: Str) -> Objection? {
-  :renaming(person) = @activity else return none
-  name = naming.tidy(typed)
-  if @creation.village.settlement.objection_to(person, name) is some(why) { return why }
-  @activity.end_edit()
-  if name != @creation.village.villagers[person].given_name {
-    @creation.rename(person, name)
-    save()
-  }
+// After `refused` the field stays open, and after `card_gone` there's no card to go back to.
+pub type Renaming = accepted | refused(Objection) | card_gone
 
-  none
+pub fn rename(typed: Str) -> Renaming {
+  :renaming(person) = @activity else return :card_gone
+  name = naming.tidy(typed)
+  if @creation.village.settlement.objection_to(person, name) is some(why) { return :refused(why) }
+  @activity.end_edit()
+  if name == @creation.village.villagers[person].given_name { return :accepted }
+  @creation.rename(person, name)
+  match save() {
+    :saved => :accepted
+    :reopened => :card_gone
+  }
 }
 
 pub fn call_off_edit() { @activity.end_edit() }
 
-task resume { open_saved() }
-
-fn open_saved() {
-  // Wet mud is saved on leaving, so another tab may have kept it. If not, the notice stays until
-  // it's dismissed, since the player is likely to be looking at that other tab.
-  if @creation.is_wet() and not @kept.value.has_all(@creation.scroll.saved().loose) {
-    toasts.show(
-      "Another tab had changed the scroll, so your flick wasn't kept.",
-      kind: :warning,
-      duration: 0s,
-    )
-  }
-
+pub fn open(take scroll: Scroll) {
   @activity = :idle
-  @creation.open(Scroll.restore(@kept.value) else panic("a save is only read if it can be opened"))
-}
-
-task report_unreadable_save {
-  run while @kept.is_unreadable
-
-  toasts.show(
-    "The saved scroll couldn't be opened. This browser will keep a copy of it.",
-    kind: :error,
-    duration: 0s,
-  )
-}
-
-// A hidden tab may miss what another one saves. It also gets no frames, so its mud may never dry.
-task follow_visibility {
-  loop {
-    await Window.wait_for(["visibilitychange", "pagehide"])
-    @kept.read_again()
-    if @creation.is_wet() { save() }
-  }
-}
-
-// A save only replaces the scroll that this tab was working on. If there's a newer one, that's
-// opened instead, so finish with people's numbers before calling this.
-fn save() {
-  (known, wanted) = (@kept.value, @creation.scroll.saved())
-  was_wet = @creation.is_wet()
-  was_current = @kept.change(newest => {
-    if newest != known { return false }
-    newest = wanted
-    true
-  })
-
-  if was_current { return }
-  open_saved()
-
-  // Wet mud has a notice of its own.
-  if was_wet { return }
-  toasts.show(
-    "Another tab had changed the scroll, so your last change wasn't kept.",
-    kind: :warning,
-  )
+  @creation.open(scroll)
 }
 
 pub fn start_over() {
-  @activity = :idle
-  @creation.open(Scroll())
+  open(Scroll())
   save()
 }
 
