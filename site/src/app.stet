@@ -5,6 +5,7 @@ import widgets/tooltips
 import ./graphics
 import ./overview { Overview }
 import ./pointers
+import ./scroll
 import ./stage { Stage }
 import ./studio
 import ./tally { Tally }
@@ -12,6 +13,11 @@ import ./toolbar { Toolbar }
 
 // Any control that starts over has to ask first.
 claim before studio.start_over() { dialog.confirm returned true }
+
+// Otherwise the scroll is only ever replaced by one that was saved.
+claim before studio.open(_) {
+  dialog.confirm returned true or scroll.Scroll.restore returned some(_)
+}
 
 view Page() {
   <main
