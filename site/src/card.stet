@@ -58,6 +58,7 @@ fn rename() {
 pub view Card(number: Int, on.move: PointerEvent) {
   live about = introduce(studio.creation.village, number, studio.creation.scroll.people[number])
   live feet = studio.creation.village.villagers[number].feet()
+  live dye = clan.dye_of(studio.creation.village.villagers[number].clan)
   live across = (@feet.x - studio.shown.left) / studio.shown.width
   live can_edit = studio.creation.can_edit()
   live is_renaming = studio.activity is :renaming(_)
@@ -97,8 +98,8 @@ pub view Card(number: Int, on.move: PointerEvent) {
     }
     <p>{@about.family}</p>
     <canvas
-      // They change their clothes when they take a family's name.
-      key={(@about.name, graphics.restarts)}
+      // The portrait is painted again if their color changes.
+      key={(@dye, graphics.restarts)}
       width="520"
       height="288"
       aria-hidden="true"

@@ -1,20 +1,14 @@
-// What tells one family from another, which is its name and the color that it wears, and what tells
-// its people apart.
+// What tells one family from another, which is its surname and the color that it wears.
 import json { Json }
 import ./naming
 import ./paper { Spot }
 
 // Feng comes first, since it's said to have been Nuwa's own surname.
-const surnames: List<Text> = words_of("""
+const surnames: List<Text> = naming.words_of("""
   Feng Jiang Yao Ji Li Wang Zhang Liu Chen Yang Huang Zhao Wu Zhou Xu Sun Ma Zhu Hu Guo
   He Lin Gao Luo Zheng Liang Xie Song Tang Han Deng Cao Peng Zeng Xiao Tian Dong Pan Yuan Cai
   Yu Du Ye Cheng Wei Su Ding Ren Shen Lu Cui Zhong Tan Fan Jin Shi Liao Jia Xia Fu
   Fang Bai Zou Meng Xiong Qin Qiu Yin Xue Yan Duan Lei Hou Long Tao Gu Mao Hao Gong Shao
-  """)
-
-const given_names: List<Text> = words_of("""
-  An Bao Chun Dan En Fei Guang Hua Jing Kang Lan Mei Ning Ping Qing Rong Shan Ting Wen Xin Yun Zhen
-  Bo Cong Dai Fen Hai Jun Kai Lian Ming Nian Pei Quan Rui Shu Tong Xiu Ying Zhi Hong
   """)
 
 pub table Dye | color: Str {
@@ -30,8 +24,6 @@ pub table Dye | color: Str {
 }
 
 pub Dye is Json
-
-fn words_of(text: Str) -> List<Text> { text.words().map(word => Text(word)) }
 
 // Families are numbered in the order that they formed.
 pub data Clan is Json { number: Size, wears: Dye }
@@ -80,51 +72,15 @@ fn room_for(dye: Dye, spot: Spot, wearers: [Wearer]) -> Int {
   room
 }
 
-// A name is from the list, or is one that the player could have chosen.
-pub fn is_given_name(name: Text) -> Bool {
-  given_names.has(name) or 1 <= naming.length(name) <= naming.longest
-}
-
-// People are given the names in turn.
-pub fn first_name(person: Int) -> Text {
-  claim is_given_name(result)
-
-  given_names[person % given_names.size]
-}
-
-// Someone keeps their own name if they can, and otherwise has the next one that isn't taken. After
-// a name that isn't on the list comes the first that is.
-pub fn free_name(own: Text, taken: [Text]) -> Text {
-  proved require is_given_name(own)
-  claim is_given_name(result)
-  claim every it in taken {
-    not naming.are_alike(it, result) and not naming.are_alike(result, it)
-  }
-
-  claim is_taken(own, taken) or result == own
-
-  if not is_taken(own, taken) { return own }
-  start = given_names.find(own) else 0
-  for step in 0..given_names.size {
-    name = given_names[(start + step) % given_names.size]
-    if not is_taken(name, taken) { return name }
-  }
-
-  panic("a family has fewer people than there are names")
-}
-
-fn is_taken(name: Text, taken: [Text]) -> Bool { taken.any(it => naming.are_alike(it, name)) }
-
-// Someone who's alone has no surname yet.
-pub fn name_of(given: Str, clan: Clan?) -> Text {
-  if clan is some(theirs) { "{theirs.surname()} {given}" } else { given }
+// What a full name has in front of the given name. Someone who's alone has no surname yet.
+pub fn before_given_name(clan: Clan?) -> Text {
+  if clan is some(theirs) { "{theirs.surname()} " } else { "" }
 }
 
 // Someone who's alone wears undyed hemp.
 pub fn dye_of(clan: Clan?) -> Text { clan?.dye() else "#b3a68f" }
 
-expect free_name("Dan", ["Dan"]) == "En" and free_name("Tom", ["Tom"]) == "An"
-expect name_of("Bao", none) == "Bao" and name_of("Bao", Clan { number: 4, wears: :red }) == "Li Bao"
+expect before_given_name(none) == "" and before_given_name(Clan { number: 4, wears: :red }) == "Li "
 
 test "no two families have the same title" {
   expect Set.of(List.filled_by(2500, number => Clan { number, wears: :red }.title())).size == 2500

@@ -46,3 +46,6 @@ test "names are alike if a reader couldn't tell them apart" {
 }
 
 expect are_alike("Kang", "\u{212a}ang") and length("") == 0
+
+expect free_name("Dan", ["Dan"]) == "En" and free_name("Tom", ["Tom"]) == "An"
+expect given_names.size == 41 and given_names.all(name => 1 <= length(name) <= 12)

@@ -27,7 +27,7 @@ pub type Settlement {
   claim every household: Int { @clans.has(household) == (@kinship.size(household) >= 2) }
   claim are_numbered(@clans, @clans_formed)
   // Everyone has a usable name, which a reader can tell from each of their relatives'.
-  claim every name in @given_names { clan.is_given_name(name) }
+  claim every name in @given_names { naming.is_given_name(name) }
   claim are_told_apart(@kinship.households, @given_names)
   // Just the families of three or more have a cottage.
   claim every household: Int {
@@ -81,7 +81,7 @@ pub fn Settlement.welcome(edit self, origin: Vector) {
 
   newcomer = @size()
   @kinship.add(find_room(origin, elbow_room, taken_spots(@kinship.spots, @cottages)))
-  @given_names.push(clan.first_name(newcomer))
+  @given_names.push(naming.first_name(newcomer))
   @look_for_family(newcomer)
 }
 
@@ -264,25 +264,26 @@ fn Settlement.look_for_family(edit self, seeker: Int) {
 // Those who are new to a family choose names that it doesn't have, the oldest first.
 fn name_joiners(edit names: List<Text>, members: [Int], take named: List<Int>) {
   proved require every member in members { 0 <= member < names.size }
-  proved require every name in names { clan.is_given_name(name) }
-  proved require have_own_names(named, names)
-  claim names.size == old names.size and every name in names { clan.is_given_name(name) }
-  claim have_own_names(members, names)
+  proved require every name in names { naming.is_given_name(name) }
+  proved require have_unlike_names(named, names)
+  claim names.size == old names.size and every name in names { naming.is_given_name(name) }
+  claim have_unlike_names(members, names)
   claim every person, name in old names {
     names[person] == name or (members.has(person) and not (old named).has(person))
   }
 
   for at, member in members {
-    invariant have_own_names(named, names)
+    invariant have_unlike_names(named, names)
     invariant every one in members[..at] { named.has(one) }
 
     if named.has(member) { continue }
-    names[member] = clan.free_name(names[member], named.map(other => names[other]))
+    names[member] = naming.free_name(names[member], named.map(other => names[other]))
     named.push(member)
   }
 }
 
-spec fn have_own_names(people: [Int], names: [Text]) -> Bool {
+// No two of these people have names that read alike.
+spec fn have_unlike_names(people: [Int], names: [Text]) -> Bool {
   (every one in people { 0 <= one < names.size }) and every one in people {
     every other in people { one == other or not are_alike(names[one], names[other]) }
   }
@@ -315,7 +316,7 @@ pub spec fn Saved.is_sound(self) -> Bool {
       @clans.has(household) == (size_of(@households, household) >= 2)
     })
     and are_numbered(@clans, @clans_formed)
-    and (every name in @given_names { clan.is_given_name(name) })
+    and (every name in @given_names { naming.is_given_name(name) })
     and are_told_apart(@households, @given_names)
     and every household: Int {
       @cottages.has(household) == (size_of(@households, household) >= builders)
@@ -344,7 +345,7 @@ pub fn Settlement.restore(saved: Saved) -> Settlement? {
   if not is_for_families_of(2, saved.clans, kin) { return none }
   if not is_for_families_of(builders, saved.cottages, kin) { return none }
   if not has_own_numbers(saved.clans, saved.clans_formed) { return none }
-  if not has_own_names(saved.households, saved.given_names) { return none }
+  if not are_names_sound(saved.households, saved.given_names) { return none }
   Settlement {
     kinship: kin,
     given_names: saved.given_names,
@@ -369,13 +370,14 @@ fn has_own_numbers(clans: Map<Int, Clan>, formed: Int) -> Bool {
   })
 }
 
-fn has_own_names(households: [Int], names: [Text]) -> Bool {
+// Whether everyone has a usable name, which is unlike each of their relatives'.
+fn are_names_sound(households: [Int], names: [Text]) -> Bool {
   claim result
-    == (are_told_apart(households, names) and every name in names { clan.is_given_name(name) })
+    == (are_told_apart(households, names) and every name in names { naming.is_given_name(name) })
 
   if households.size != names.size { return false }
   for person, name in names {
-    if not clan.is_given_name(name) { return false }
+    if not naming.is_given_name(name) { return false }
     for elder in 0..person {
       if households[elder] == households[person] and are_alike(names[elder], name) { return false }
     }

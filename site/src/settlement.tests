@@ -13,7 +13,10 @@ fn set_down(edit settled: Settlement, mover: Int, x: Int, y: Int) {
 }
 
 fn names(settled: Settlement) -> List<Text> {
-  List.filled_by(settled.size(), it => clan.name_of(settled.given_names[it], settled.clan_of(it)))
+  List.filled_by(
+    settled.size(),
+    it => clan.before_given_name(settled.clan_of(it)) + settled.given_names[it],
+  )
 }
 
 fn dyes(settled: Settlement) -> List<Str> {

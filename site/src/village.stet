@@ -24,7 +24,7 @@ pub data Villager {
   clan: Clan?,
 }
 
-pub fn Villager.name(self) -> Text { clan.name_of(@given_name, @clan) }
+pub fn Villager.name(self) -> Text { clan.before_given_name(@clan) + @given_name }
 
 pub fn Villager.feet(self) -> Vector { Vector.at(@spot) }
 
