@@ -44,7 +44,7 @@ fn paint_figure(pen: Pen, villager: Villager) {
     else => 0.98
   }
 
-  pen.transform(scale, 0, -0.14 * villager.figure.lean * scale, scale, 182, 138)
+  pen.transform(scale, 0, -body.slant(villager.figure) * scale, scale, 182, 138)
   body.paint(pen, villager.figure, clan.dye_of(villager.clan))
 }
 

@@ -1,6 +1,7 @@
 // Acts out the village. People rise from their splashes one after another, dry into their colors,
 // turn to their families and fidget. None of this changes the village itself.
 import browser
+import ./art/body
 import ./art/brush { Pen, wet_mud }
 import ./art/mud
 import ./art/sprite { Sprite }
@@ -82,20 +83,28 @@ pub fn Crowd.total_dryness(self) -> F64 { @actors.sum(actor => actor.dryness()) 
 
 fn Actor.dryness(self) -> F64 { ((@age - rising_seconds) / dyeing_seconds).clamp(0.0, 1.0) }
 
-// Returns those who are in view and have begun to rise, and lets go of the sprites that are out of
-// view, since a whole scroll's would take too much of a phone's memory. Whoever is `introduced`
-// keeps theirs, for their copy to wear.
-pub fn Crowd.cast(edit self, world: World, introduced: Int?) -> List<Int> {
-  var cast = List<Int>()
-  for number, villager in world.village.villagers {
-    if not world.shown.shows(villager.feet().x) and introduced != number {
-      @actors[number].costume = none
-    } else if @actors[number].age > 0.0 {
-      cast.push(number)
+// Whoever is `introduced` counts as in view, so that their copy has a sprite to wear.
+fn is_in_view(world: World, number: Int, introduced: Int?) -> Bool {
+  introduced == number or world.shown.shows(world.village.villagers[number].feet().x)
+}
+
+// A whole scroll's sprites would take too much of a phone's memory.
+pub fn Crowd.drop_sprites_out_of_view(edit self, world: World, introduced: Int?) {
+  for number, edit actor in @actors {
+    if actor.costume is not none and not is_in_view(world, number, introduced) {
+      actor.costume = none
     }
   }
+}
 
-  cast
+// Those who are in view and have begun to rise.
+pub fn Crowd.people_to_paint(self, world: World, introduced: Int?) -> List<Int> {
+  var people = List<Int>()
+  for number, actor in @actors {
+    if actor.age > 0.0 and is_in_view(world, number, introduced) { people.push(number) }
+  }
+
+  people
 }
 
 // A splash fades as its person rises.
@@ -126,7 +135,7 @@ pub fn Crowd.paint_copy(self, pen: Pen, village: Village, number: Int, feet: Vec
   worn = @actors[number].costume else return
   villager = village.villagers[number]
   size = villager.figure.height / 100.0
-  slant = villager.figure.lean * 0.14
+  slant = body.slant(villager.figure)
 
   pen.save()
   pen.transform(size * turn_of(villager.side), 0, -size * slant, size, feet.x, feet.y)
@@ -148,7 +157,7 @@ fn Actor.paint(self, pen: Pen, villager: Villager, time: F64) {
   (sway, hop) = fidget(villager.figure.pose, time)
   size = villager.figure.height / 100.0
   breadth = if @turn < 0.0 { min(@turn, -0.3) } else { max(@turn, 0.3) }
-  slant = villager.figure.lean * 0.14 + sway * @turn
+  slant = body.slant(villager.figure) + sway * @turn
 
   pen.save()
   pen.transform(size * breadth, 0, -size * slant * risen, size * risen, feet.x, feet.y - hop * size)

@@ -30,19 +30,24 @@ pub type Scene {
 }
 
 pub fn Scene.new(world: World) -> Scene {
-  sheet = brush.new_sheet(F64(paper.width), F64(paper.height), landscape_scale)
-  landscape.paint(sheet)
-  Scene { backdrop: sheet, goddess: Nuwa(world.hand.position), actors: Crowd(world.village) }
+  backdrop = brush.new_sheet(F64(paper.width), F64(paper.height), landscape_scale)
+  paint_backdrop(backdrop)
+  Scene { backdrop, goddess: Nuwa(world.hand.position), actors: Crowd(world.village) }
 }
 
 // Replaces every picture that has been kept, since the browser may have wiped them.
 pub fn Scene.repaint(edit self) {
-  @backdrop.set_transform(landscape_scale, 0, 0, landscape_scale, 0, 0)
-  landscape.paint(@backdrop)
+  paint_backdrop(@backdrop)
   @actors.drop_sprites()
   for edit homestead in @homesteads { homestead.drop_picture() }
 
   @painted = none
+}
+
+// This sets the pen's scale, since a sheet that the browser has wiped has lost that too.
+fn paint_backdrop(pen: Pen) {
+  pen.set_transform(landscape_scale, 0, 0, landscape_scale, 0, 0)
+  landscape.paint(pen)
 }
 
 pub fn Scene.advance(edit self, world: World, seconds: F64) {
@@ -107,6 +112,7 @@ pub fn Scene.paint_ground(edit self, pen: Pen, world: World) {
 
 // This needs a clear sheet of its own, to lie over the ground.
 pub fn Scene.paint_life(edit self, pen: Pen, world: World, introduced: Int?) {
+  @actors.drop_sprites_out_of_view(world, introduced)
   @paint_people(pen, world, introduced)
 
   // These go under the people, each below the last. They come afterward so that no home rubs them
@@ -146,7 +152,7 @@ pub fn Scene.paint_destination(self, pen: Pen, village: Village, mover: Int, spo
 // The homes are on the ground's layer, so each is uncovered once those behind it have been painted.
 fn Scene.paint_people(edit self, pen: Pen, world: World, introduced: Int?) {
   village = world.village
-  var pieces = @actors.cast(world, introduced).map(number => Piece.person(number))
+  var pieces = @actors.people_to_paint(world, introduced).map(number => Piece.person(number))
   for number, home in village.homes {
     if world.shown.shows(F64(home.spot.x)) { pieces.push(:home(number)) }
   }
