@@ -7,8 +7,8 @@ import ./brush { Pen, clay, ink, shell_white }
 
 const edge = 1.9
 
-// A figure leans as its splash did. This is how far it goes to the right for each unit of its height.
-// `paint` draws it upright, so whoever places it has to shear it by this.
+// A figure leans as its splash did. This is how far it goes to the right for each unit of its
+// height. `paint` draws it upright, so whoever places it has to shear it by this.
 pub fn slant(figure: Figure) -> F64 { figure.lean * 0.14 }
 
 data Stance {
