@@ -1,7 +1,7 @@
 import test_tabs { css, wait }
 import ./playing {
-  census, color, dip, make_people, mud_shown, open_hamlet, open_page, paint_along, people_shown,
-  point, stage, swing, touch,
+  card, census, color, dip, make_people, mud_shown, open_hamlet, open_page, paint_along,
+  people_shown, point, press_in_list, stage, swing, touch,
 }
 
 with test_tabs
@@ -10,6 +10,18 @@ test "a muddy river runs below a pale, empty plain" {
   tab = open_page()
   expect color(tab, "#ground", 300, 400).b > 150 and color(tab, "#ground", 300, 780).b < 110
   expect census(tab) == "0 people, 0 families" and mud_shown(tab) == [0, 0, 0]
+}
+
+test "the README's first village is made as it says" {
+  set_time_limit(120s)
+  tab = open_page()
+  tab.click("Flick for me")
+  wait(5s)
+  expect tab.texts(css("#mud")) == ["0 on the rope + 2,400 on the page = 2,400 grains dipped"]
+  expect 20 <= people_shown(tab) <= 40
+  press_in_list(tab, ["Feng family"])
+  tab.click(css("[role=treeitem][aria-level='2'][aria-posinset='1']"))
+  expect card(tab)[0].starts_with("Feng ") and tab.is_enabled("Rename") and tab.is_enabled("Move")
 }
 
 test "dipping loads the rope, and swinging it makes people" {
