@@ -37,7 +37,8 @@ pub fn press(event: PointerEvent) {
   }
 }
 
-// Hears every press on the page, after `press` has heard one on the paper.
+// Hears every press on the page, since a second finger or a second tap may miss the paper. For one
+// that's on the paper, this comes after `press`.
 pub fn press_anywhere(event: PointerEvent) {
   if @gesture is :waiting(_, _) and pairing.makes_a_pair(event, @down.count()) {
     begin(:rolling, event)

@@ -205,8 +205,7 @@ test "a window says so when another's flick replaces its own, and the others say
   tabs = [open_page(), open_page(), open_page()]
   tabs[0].press("f")
   wait(1500ms)
-  tabs[1].press("f")
-  wait(5s)
+  flick_and_wait(tabs[1])
   for tab in tabs {
     expect people_shown(tab) == people_shown(tabs[0]) > 0 and mud_shown(tab) == [0, 2400, 2400]
   }
