@@ -19,6 +19,17 @@ async function restartGraphics(tab) {
   await tab.until(() => window.isRestored)
 }
 
+// Just where the tip of Nuwa's tail comes to rest depends on how long the frames are, by enough to
+// change a pixel. So the page is told that each takes a tenth of a second, however long it does.
+function evenOutFrames() {
+  const request = window.requestAnimationFrame
+  let frame, clock = 0
+  window.requestAnimationFrame = draw => request(time => {
+    if (time !== frame) [frame, clock] = [time, clock + 100]
+    draw(clock)
+  })
+}
+
 // A GPU that's drawn in software can take long over one frame, so this also waits for Nuwa's tail to
 // come to rest.
 async function settledPicture(tab) {
@@ -32,8 +43,8 @@ async function settledPicture(tab) {
 }
 
 async function expectPicture(tab, wanted, when) {
-  const wrong = differences(wanted, await settledPicture(tab)).length
-  assert.equal(wrong, 0, `${wrong} pixels are wrong ${when}`)
+  const wrong = differences(wanted, await settledPicture(tab))
+  assert.equal(wrong.length, 0, `${wrong.length} pixels are wrong ${when}, from ${JSON.stringify(wrong[0])}`)
 }
 
 // A browser may keep only some canvases on the GPU. This wipes those that aren't on the page, as a
@@ -87,7 +98,6 @@ async function checkTwoCouples(tab) {
 
 // This has every kind of picture that the page keeps, and something both to undo and to redo.
 async function checkBusyScroll(tab) {
-  await tab.send("Page.enable")
   await tab.send("Page.addScriptToEvaluateOnNewDocument", { source: `(${trackSheets})()` })
   await tab.open([...couples, [600, 560], [650, 570], [550, 570], [600, 610], [540, 455], [4000, 500]])
   await tab.choose(300, 400)
@@ -111,6 +121,8 @@ async function checkBusyScroll(tab) {
 }
 
 await withTab(flags, async tab => {
+  await tab.send("Page.enable")
+  await tab.send("Page.addScriptToEvaluateOnNewDocument", { source: `(${evenOutFrames})()` })
   await checkBusyScroll(tab)
   await checkTwoCouples(tab)
 })
